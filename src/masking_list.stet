@@ -1,0 +1,68 @@
+// The masking list, which has an entry on each line:
+//
+//     secret hunter2
+//     field account
+//     line Cookie
+
+pub type Kind =
+  | secret  // this exact text, wherever it appears
+  | field   // the value after this label
+  | line    // the rest of the line after this label
+
+pub data Entry { kind: Kind, text: Text }
+
+pub table Problem | message: LogLine {
+  not_utf8        | "it isn't UTF-8"
+  unfinished      | "it has no newline, so it may be half written"
+  no_entries      | "the list has no entries, so it may be half written"
+  unknown_kind    | "it has to begin with secret, field, line or #"
+  no_text         | "there's nothing after its first word"
+  bad_label       | "a label can't have a quote or any of = : , # in it"
+  control_byte    | "it has a control character in it"
+}
+
+// This holds no text from the list, because it's logged and the line may be a secret.
+pub data Invalid { line_number: Int, problem: Problem }
+
+pub Invalid is Shown {
+  fn text(self) -> LogLine { "line {@line_number}: {@problem.message}" }
+}
+
+// A label with one of these is a slip, such as `field token=` or `field a, b`, that would match
+// nothing.
+const not_in_labels = ascii_set("=:,#\"'")
+
+const blank = ascii_set(" \t")
+
+fn parse_entry(line: Str) -> Entry {
+  word_end = line.find_in(blank) else line.size
+  kind = Kind.from_name(line[..word_end]) else fail Problem.unknown_kind
+  text = line[word_end..].trim()
+  if text.is_empty() { fail Problem.no_text }
+  if text.bytes.any(byte => byte < ' ' and byte != '\t') { fail Problem.control_byte }
+  if kind is :secret { return Entry { kind, text } }
+
+  if text.find_in(not_in_labels) is not none { fail Problem.bad_label }
+  Entry { kind, text: text.lower_ascii() }
+}
+
+// One bad line makes the whole list invalid, since skipping it would show what it was meant to
+// hide.
+pub fn parse(contents: [u8]) -> Set<Entry> {
+  var entries = Set<Entry>(), line_number = 0
+  var rest = contents.strip_prefix("\u{feff}") else contents
+  while not rest.is_empty() {
+    line_number += 1
+    (bytes, some(after)) = rest.cut('\n') else fail Invalid { line_number, problem: :unfinished }
+    rest = after
+    line = bytes.trim().utf8() else fail Invalid { line_number, problem: :not_utf8 }
+    if line.is_empty() or line.starts_with("#") { continue }
+    entries.add(parse_entry(line) catch problem { fail Invalid { line_number, problem } })
+  }
+
+  if entries.is_empty() {
+    fail Invalid { line_number: line_number + 1, problem: :no_entries }
+  }
+
+  entries
+}

@@ -1,0 +1,32 @@
+test "each kind of entry is read, and labels lose their case" {
+  entries = parse("# Payments\n\nsecret Open  Sesame #1\nfield Account No\nline\tCookie\n")
+  expect entries.keys() == [
+    Entry { kind: :secret, text: "Open  Sesame #1" },
+    Entry { kind: :field, text: "account no" },
+    Entry { kind: :line, text: "cookie" },
+  ]
+}
+
+test "a byte-order mark, CR LF and stray blanks don't become part of a secret" {
+  expect parse("\u{feff}  secret  abc \r\n") == parse("secret abc\n")
+}
+
+test "a mistake is reported by its line" {
+  expect parse("field a\nsecert b\n") fails Invalid { line_number: 2, problem: :unknown_kind }
+  expect parse("secret \n") fails Invalid { line_number: 1, problem: :no_text }
+  expect parse("field token=\n") fails Invalid { line_number: 1, problem: :bad_label }
+  expect parse("line a # why\n") fails Invalid { line_number: 1, problem: :bad_label }
+  expect parse("secret a\rsecret b\n") fails Invalid { line_number: 1, problem: :control_byte }
+  expect parse([0xff, '\n']) fails Invalid { line_number: 1, problem: :not_utf8 }
+}
+
+test "a list that may be half written is invalid" {
+  expect parse("") fails Invalid { problem: :no_entries, .. }
+  expect parse("# Payments\n") fails Invalid { problem: :no_entries, .. }
+  expect parse("field a\nsecret hun") fails Invalid { line_number: 2, problem: :unfinished }
+}
+
+test "no list gives an entry that's empty or spans lines" (text: Text, kind: Kind) {
+  entries = parse("{kind.name} {text}\n") catch _ { return }
+  expect entries.all(entry => not entry.text.is_empty() and not entry.text.contains("\n"))
+}
