@@ -1,0 +1,89 @@
+// Decides which bytes of a log are shown, given where its sensitive values are. Positions count
+// bytes from the start of the text.
+
+pub data Span { start: Size, end: Size } where start < end
+
+pub type Piece =
+  | shown(Span)   // these bytes go in the copy as they are
+  | hidden(Span)  // the stand-in for these bytes goes in the copy
+
+pub type Cover {
+  // The values that have been found and not yet released, in any order.
+  pub readonly values: List<Span> = [],
+  // Every byte before this position has been shown or hidden.
+  pub readonly done: Size = 0,
+}
+
+pub fn Cover.new() -> Cover { Cover {} }
+
+pub fn Cover.add(edit self, value: Span) {
+  claim @values == old @values + [value] and @done == old @done
+
+  @values.push(value)
+}
+
+// Where the first `count` pieces end, if they began at `from`.
+spec fn reach(pieces: [Piece], count: Int, from: Int) -> Int {
+  match pieces.get(count - 1) {
+    some(:shown(span)) | some(:hidden(span)) => span.end
+    none => from
+  }
+}
+
+spec fn continues(piece: Piece, from: Int) -> Bool {
+  match piece {
+    :shown(span) => span.start == from < span.end
+    :hidden(span) => span.start <= from < span.end
+  }
+}
+
+// Returns the pieces that begin before `frontier`. The caller promises that no value it finds later
+// will begin there.
+//
+// Values that overlap each get their own stand-in, so that a value's stand-in never depends on its
+// neighbors. One that's wholly inside another needs none.
+pub fn Cover.release(edit self, frontier: Size) -> List<Piece> {
+  // No byte of a value is shown, however the values overlap.
+  claim every piece in result {
+    if piece is :shown(span) {
+      every value in old @values { span.end <= value.start or value.end <= span.start }
+    }
+  }
+
+  // Nothing is shown from the ending that's held back, or from what an earlier call dealt with.
+  claim every piece in result {
+    if piece is :shown(span) { old @done <= span.start < span.end <= frontier }
+  }
+
+  // A value is only forgotten once it's behind us, so no later call can show it either.
+  claim @done >= old @done and @done >= frontier
+  claim every value in old @values { value.end <= @done or @values.has(value) }
+
+  // Only values are hidden.
+  claim every piece in result {
+    if piece is :hidden(span) { (old @values).has(span) }
+  }
+
+  // The pieces leave no gap, and go forward, so nothing else is dropped or shown twice.
+  claim @done == reach(result, result.size, old @done)
+  claim every at, piece in result { continues(piece, reach(result, at, old @done)) }
+
+  @values.sort_by(value => (value.start, -value.end))
+  var pieces = List<Piece>(), released = 0
+  while released < @values.size and @values[released].start < frontier {
+    value = @values[released]
+    released += 1
+    if value.end <= @done { continue }
+    if @done < value.start { pieces.push(:shown(Span { start: @done, end: value.start })) }
+    pieces.push(:hidden(value))
+    @done = value.end
+  }
+
+  @values.remove_range(0, released)
+  if @done < frontier {
+    pieces.push(:shown(Span { start: @done, end: frontier }))
+    @done = frontier
+  }
+
+  pieces
+}
