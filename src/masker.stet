@@ -1,0 +1,68 @@
+// Masks a text as it arrives. It looks for values a byte at a time, so it can't tell how the text
+// was divided.
+import ./cover { Cover, Span }
+import ./masking_list { Entry, Kind }
+import ./matcher { Matcher }
+import ./stand_ins { StandIns }
+
+// A masking list, ready for use.
+pub type Rules { secrets: Matcher, stand_ins: StandIns }
+
+pub fn Rules.new(entries: Set<Entry>, key: stand_ins.Key) -> Rules {
+  Rules { secrets: matcher_for(entries, :secret), stand_ins: StandIns.new(key) }
+}
+
+fn matcher_for(entries: Set<Entry>, kind: Kind) -> Matcher {
+  Matcher.new(entries.filter_map(entry => if entry.kind == kind { entry.text } else { none }))
+}
+
+// No value spans lines. So after a newline a Masker holds nothing back, and a new one can take
+// over.
+pub type Masker {
+  secret_state: matcher.State = matcher.start,
+  cover: Cover = Cover.new(),
+  // The ending that's held back, and the position where it begins.
+  held: List<u8> = [],
+  held_from: Size = 0,
+}
+
+pub fn Masker.new() -> Masker { Masker {} }
+
+// Takes the next bytes of the text, and returns all the output that later bytes can't change. Every
+// call has to pass the same rules.
+pub fn Masker.feed(edit self, rules: Rules, bytes: [u8]) -> List<u8> {
+  scanned = @held.size
+  @held.extend(bytes)
+  for at in scanned..@held.size { @scan(rules, @held_from + at, @held[at]) }
+
+  @release(rules, @held_from + @held.size - rules.secrets.unfinished(@secret_state))
+}
+
+inline fn Masker.scan(edit self, rules: Rules, position: Size, byte: u8) {
+  @secret_state = rules.secrets.next(@secret_state, byte)
+  size = rules.secrets.matched(@secret_state)
+  if size > 0 {
+    @cover.add(Span { start: position + 1 - size, end: position + 1 })
+  }
+}
+
+// `frontier` is the first position at which a value that hasn't been found yet could begin.
+fn Masker.release(edit self, rules: Rules, frontier: Size) -> List<u8> {
+  var output = List<u8>()
+  if frontier == @held_from { return output }
+
+  for piece in @cover.release(frontier) {
+    match piece {
+      :shown(span) => output.extend(@bytes_in(span))
+      :hidden(span) => output.extend(rules.stand_ins.of(@bytes_in(span)))
+    }
+  }
+
+  @held.remove_range(0, frontier - @held_from)
+  @held_from = frontier
+  output
+}
+
+fn Masker.bytes_in(self, span: Span) -> [u8] {
+  @held[span.start - @held_from..span.end - @held_from]
+}
