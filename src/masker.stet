@@ -1,15 +1,26 @@
 // Masks a text as it arrives. It looks for values a byte at a time, so it can't tell how the text
 // was divided.
 import ./cover { Cover, Span }
+import ./fields { Fields }
 import ./masking_list { Entry, Kind }
 import ./matcher { Matcher }
 import ./stand_ins { StandIns }
 
 // A masking list, ready for use.
-pub type Rules { secrets: Matcher, stand_ins: StandIns }
+pub type Rules {
+  secrets: Matcher,
+  field_labels: Matcher,
+  line_labels: Matcher,
+  stand_ins: StandIns,
+}
 
 pub fn Rules.new(entries: Set<Entry>, key: stand_ins.Key) -> Rules {
-  Rules { secrets: matcher_for(entries, :secret), stand_ins: StandIns.new(key) }
+  Rules {
+    secrets: matcher_for(entries, :secret),
+    field_labels: matcher_for(entries, :field),
+    line_labels: matcher_for(entries, :line),
+    stand_ins: StandIns.new(key),
+  }
 }
 
 fn matcher_for(entries: Set<Entry>, kind: Kind) -> Matcher {
@@ -20,6 +31,9 @@ fn matcher_for(entries: Set<Entry>, kind: Kind) -> Matcher {
 // over.
 pub type Masker {
   secret_state: matcher.State = matcher.start,
+  field_state: matcher.State = matcher.start,
+  line_state: matcher.State = matcher.start,
+  fields: Fields = Fields.new(),
   cover: Cover = Cover.new(),
   // The ending that's held back, and the position where it begins.
   held: List<u8> = [],
@@ -33,17 +47,36 @@ pub fn Masker.new() -> Masker { Masker {} }
 pub fn Masker.feed(edit self, rules: Rules, bytes: [u8]) -> List<u8> {
   scanned = @held.size
   @held.extend(bytes)
-  for at in scanned..@held.size { @scan(rules, @held_from + at, @held[at]) }
+  for at in scanned..@held.size {
+    @scan_for_secrets(rules, at)
+    @scan_for_fields(rules, at)
+  }
 
-  @release(rules, @held_from + @held.size - rules.secrets.unfinished(@secret_state))
+  end = @held_from + @held.size
+  @release(
+    rules,
+    min(end - rules.secrets.unfinished(@secret_state), @fields.unfinished_from() else end),
+  )
 }
 
-inline fn Masker.scan(edit self, rules: Rules, position: Size, byte: u8) {
-  @secret_state = rules.secrets.next(@secret_state, byte)
+inline fn Masker.scan_for_secrets(edit self, rules: Rules, at: Size) {
+  @secret_state = rules.secrets.next(@secret_state, @held[at])
   size = rules.secrets.matched(@secret_state)
-  if size > 0 {
-    @cover.add(Span { start: position + 1 - size, end: position + 1 })
+  end = @held_from + at + 1
+  if size > 0 { @cover.add(Span { start: end - size, end }) }
+}
+
+inline fn Masker.scan_for_fields(edit self, rules: Rules, at: Size) {
+  byte = @held[at]
+  position = @held_from + at
+  if not @fields.is_idle() {
+    @fields.read(@held[..at], position, byte, value => @cover.add(value))
   }
+
+  @field_state = rules.field_labels.next(@field_state, byte.lower_ascii())
+  if rules.field_labels.matched(@field_state) > 0 { @fields.begin(:one_value, position + 1) }
+  @line_state = rules.line_labels.next(@line_state, byte.lower_ascii())
+  if rules.line_labels.matched(@line_state) > 0 { @fields.begin(:whole_line, position + 1) }
 }
 
 // `frontier` is the first position at which a value that hasn't been found yet could begin.

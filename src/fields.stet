@@ -1,0 +1,148 @@
+// Finds where the value after a label begins and ends, a byte at a time.
+//
+// Every label gets its own reader, even one inside another field's value. Otherwise a stray quote
+// earlier in the line could put a value out of reach.
+import ./cover { Span }
+
+pub type Extent = one_value | whole_line
+
+type Step =
+  | after_label(Extent)  // waiting for = or :
+  | before_value(Extent)
+  | after_backslash  // this may be \" from JSON that's inside a JSON string
+  | bare
+  | quoted(Quote)
+  | rest_of_line
+
+data Quote {
+  mark: u8,
+  is_escaped: Bool,     // it opened with \" and closes the same way
+  backslashes: u8 = 0,  // how many were just read, modulo 4
+}
+
+// start..end is the value so far, without any trailing bytes that may not be part of it.
+data Reader { step: Step, start: Size, end: Size }
+
+const blanks = ascii_set(" \t")
+const separators = ascii_set("=:")
+const before_separator = ascii_set(" \t\"'\\]")
+const after_separator = ascii_set(" \t=:>")
+const ends_bare_value = ascii_set(" \t\r\n,;&")
+const trails_bare_value = ascii_set("\"'\\)]}>.")
+
+// In `Authorization: Bearer abc`, the word after the scheme is the part that matters.
+const schemes: List<Text> = ["bearer", "basic"]
+
+fn Quote.is_closed_by(self, byte: u8) -> Bool {
+  byte == @mark and if @is_escaped { @backslashes == 1 } else { @backslashes % 2 == 0 }
+}
+
+fn Quote.after(self, byte: u8) -> Quote {
+  Quote { ..self, backslashes: if byte == '\\' { (@backslashes + 1) % 4 } else { 0 } }
+}
+
+fn waiting(step: Step, position: Size) -> Reader { Reader { step, start: position, end: position } }
+
+// Returns the reader for a value whose first byte this is.
+fn begin_value(extent: Extent, position: Size, byte: u8) -> Reader? {
+  next = position + 1
+
+  // Brackets can nest and can be quoted, so no closing one is trusted to be the end.
+  if extent is :whole_line or byte is '[' | '{' {
+    return if byte == '\r' {
+      none
+    } else {
+      Reader { step: :rest_of_line, start: position, end: next }
+    }
+  }
+
+  match byte {
+    '"' | '\'' => waiting(:quoted(Quote { mark: byte, is_escaped: false }), next)
+    '\\' => waiting(:after_backslash, position)
+    else => waiting(:bare, position).read_bare(position, byte)
+  }
+}
+
+fn Reader.read_bare(self, position: Size, byte: u8) -> Reader? {
+  if ends_bare_value.has(byte) { return none }
+  Reader { ..self, step: :bare, end: if trails_bare_value.has(byte) { @end } else { position + 1 } }
+}
+
+// Returns the reader after one more byte, or none if that byte ends the field.
+fn Reader.read(self, position: Size, byte: u8) -> Reader? {
+  if byte == '\n' { return none }
+  next = position + 1
+  match @step {
+    :after_label(extent) if separators.has(byte) => waiting(:before_value(extent), next)
+    :after_label(_) if before_separator.has(byte) => waiting(@step, next)
+    :after_label(_) => none
+    :before_value(_) if after_separator.has(byte) => waiting(@step, next)
+    :before_value(extent) => begin_value(extent, position, byte)
+    :after_backslash if byte is '"' | '\'' =>
+      waiting(:quoted(Quote { mark: byte, is_escaped: true }), next)
+    :after_backslash | :bare => @read_bare(position, byte)
+    :quoted(quote) if quote.is_closed_by(byte) => none
+    :quoted(quote) => Reader {
+      ..self,
+      step: :quoted(quote.after(byte)),
+      end: if byte == '\r' { @end } else { next },
+    }
+    :rest_of_line => Reader { ..self, end: if byte.is_space() { @end } else { next } }
+  }
+}
+
+// Returns the value of a field that this byte has ended, or none if it's empty.
+fn Reader.value(self, position: Size, byte: u8) -> Span? {
+  end = if @step is :quoted(quote) and quote.is_closed_by(byte) {
+    if quote.is_escaped { position - 1 } else { position }
+  } else {
+    @end
+  }
+
+  if @start < end { Span { start: @start, end } } else { none }
+}
+
+fn ends_with_scheme(text: [u8]) -> Bool {
+  schemes.any(scheme => text.last_items(scheme.size).equals_no_case_ascii(scheme))
+}
+
+pub type Fields { readers: List<Reader> = [] }
+
+pub fn Fields.new() -> Fields { Fields {} }
+
+pub inline fn Fields.is_idle(self) -> Bool { @readers.is_empty() }
+
+// Starts on the field of a label that ends just before `position`.
+pub fn Fields.begin(edit self, extent: Extent, position: Size) {
+  @readers.push(waiting(:after_label(extent), position))
+}
+
+// Reads the byte at `position`, and passes on each value that it ends. `before` is the text up to
+// that byte, from at least as far back as `unfinished_from`.
+pub fn Fields.read(edit self, before: [u8], position: Size, byte: u8, found: fn(Span)) {
+  var kept = 0
+  for at in 0..@readers.size {
+    reader = @readers[at]
+    var next = reader.read(position, byte)
+    if next is none {
+      if reader.value(position, byte) is some(value) { found(value) }
+      if reader.step is :bare and blanks.has(byte) and ends_with_scheme(before) {
+        next = waiting(:before_value(:one_value), position + 1)
+      }
+    }
+
+    // Two readers at the same step will end together, so the first one covers the other's value.
+    // Keeping just that one means that there are only ever a few, whatever a line holds.
+    if next is some(going) and not @readers[..kept].any(other => other.covers(going)) {
+      @readers[kept] = going
+      kept += 1
+    }
+  }
+
+  @readers.truncate(kept)
+}
+
+fn Reader.covers(self, other: Reader) -> Bool { @step == other.step and @start <= other.start }
+
+// Returns the first position at which a value that hasn't ended yet may begin.
+pub fn Fields.unfinished_from(self) -> Size? { @readers.map(reader => reader.start).min() }
