@@ -1,0 +1,62 @@
+// All of one log's unmasked text, across its rotations, in a private folder. Copies are made from
+// this and not from the log's files, which may be gone by the time that a copy has to be rebuilt.
+import bytes { Bytes }
+import io
+import system { FileTime }
+
+// Where in the log's files the archive's text ends.
+pub data Place {
+  inode: Int,
+  offset: Size,
+  // The latest modification time of any file that's been read.
+  modified: FileTime,
+}
+
+// Text beyond `size` is from an append that didn't finish, and will be read from the log again.
+data Checkpoint { size: Size = 0, place: Place? = none }
+
+Checkpoint is Bytes { is_saved = true }
+
+pub type Archive { folder: Path, checkpoint: Checkpoint, is_saved: Bool = true }
+
+pub fn Archive.open(folder: Path) -> Archive {
+  io.make_private_folders(folder)
+  path: Path = "{folder}/checkpoint"
+  if not io.exists(path) { return Archive { folder, checkpoint: Checkpoint {} } }
+  checkpoint = bytes.try_decode<Checkpoint>(io.read(path)) else fail io.error(path, :invalid)
+  Archive { folder, checkpoint }
+}
+
+pub fn Archive.size(self) -> Size { @checkpoint.size }
+
+// Returns none if the log has never been seen.
+pub fn Archive.place(self) -> Place? { @checkpoint.place }
+
+pub fn Archive.read(self, start: Size, end: Size) -> List<u8> {
+  require start <= end <= @size()
+
+  if start == end { return [] }
+  file = io.open("{@folder}/text")
+  file.read_exact(start, end - start) else fail file.error(:changed)
+}
+
+// If this fails, the archive is as it was. Call `save` afterward to make the text outlast a crash.
+pub fn Archive.append(edit self, text: [u8], place: Place) {
+  claim if fails { identical(self, old self) }
+  claim if succeeds { @size() == old @size() + text.size and @place() == place }
+
+  file = io.open_to_write("{@folder}/text", create: @size() == 0)
+  size = file.size()
+  if size < @size() { fail file.error(:changed) }
+  if size > @size() { file.resize(@size()) }
+  file.write_at(@size(), text)
+  file.sync()
+  @checkpoint = Checkpoint { size: @size() + text.size, place }
+  @is_saved = false
+}
+
+pub fn Archive.save(edit self) {
+  if @is_saved { return }
+  io.save("{@folder}/checkpoint", bytes.encode(@checkpoint))
+  @is_saved = true
+}

@@ -1,0 +1,56 @@
+import system { FakeDisk }
+
+with Fs, Disk, FileInfo, FileControl = FakeDisk.new()
+
+fn place_at(offset: Size) -> Place {
+  Place { inode: 7, offset, modified: FileTime.from_seconds(1) }
+}
+
+fn Archive.add_and_save(edit self, text: Str) {
+  @append(text, place_at(@size() + text.size))
+  @save()
+}
+
+fn Archive.text(self) -> Text { @read(0, @size()).utf8_lossy() }
+
+test "only what was saved is there after a restart, and the rest is written over" {
+  var archive = Archive.open("app")
+  archive.add_and_save("one\n")
+  archive.append("unsaved\n", place_at(12))
+
+  archive = Archive.open("app")
+  expect archive.place() == place_at(4)
+  archive.add_and_save("two\n")
+  expect archive.text() == "one\ntwo\n"
+}
+
+test "whenever the power fails, the text and the place agree" {
+  var archive = Archive.open("app")
+  archive.add_and_save("one\n")
+  Disk.power_loss_after = each(0..12)
+  archive.add_and_save("two\n") catch _ {}
+  Disk.restart(each(0..8))
+
+  archive = Archive.open("app")
+  expect archive.text() is "one\n" | "one\ntwo\n"
+  expect archive.place() == place_at(archive.size())
+}
+
+test "an append can be tried again after the disk was full" {
+  var archive = Archive.open("app")
+  Fs.free_bytes = 2
+  expect archive.add_and_save("one\n") fails io.Error { reason: :full, .. }
+  Fs.free_bytes = 1_000_000
+  archive.add_and_save("one\n")
+  expect archive.text() == "one\n"
+}
+
+test "damage is reported, and not taken for an empty archive" {
+  var archive = Archive.open("app")
+  archive.add_and_save("one\n")
+  io.save("app/text", "o")
+  expect archive.text() fails io.Error { reason: :changed, .. }
+  expect archive.add_and_save("two\n") fails io.Error { reason: :changed, .. }
+  io.save("app/checkpoint", "")
+  expect Archive.open("app") fails io.Error { reason: :invalid, .. }
+}
