@@ -1,0 +1,99 @@
+// Keeps one log's copy equal to its archive, masked by the current rules.
+//
+// Nothing is saved about a copy, and it's never synced. Instead a run begins by comparing the copy
+// with what it should hold, which covers a crash, a list that changed meanwhile and tampering
+// alike.
+import file_details
+import io
+import ./archive { Archive }
+import ./masker { Rules }
+import ./pass { Pass }
+
+// The private folder, among the copies, where one is built before it's shared.
+pub const drafts = ".logmask"
+
+type Stage =
+  | shared
+  | condemned           // it has to be withdrawn before anything else is done
+  | draft(until: Size)  // it's shared once this much of the archive is in it
+
+pub type MaskedCopy { name: Text, stage: Stage = :shared, writer: Pass = Pass.new() }
+
+pub fn MaskedCopy.new(name: Str) -> MaskedCopy { MaskedCopy { name } }
+
+fn MaskedCopy.draft_name(self) -> Text { "{drafts}/{@name}" }
+
+// Compares some more of the copy with what it should hold, and withdraws it if it's wrong. Returns
+// true if there's more to compare. This never adds to a copy.
+pub fn MaskedCopy.check(edit self, folder: io.Folder, archive: Archive, rules: Rules) -> Bool {
+  if @stage is :shared {
+    match @compare(folder, archive, rules) {
+      :right => return false
+      :right_so_far => return true
+      :wrong => @stage = :condemned
+    }
+  }
+
+  if @stage is :condemned {
+    @withdraw(folder)
+    folder.remove(@draft_name(), durable: false)
+    @stage = :draft(archive.size())
+    @writer = Pass.new()
+  }
+
+  false
+}
+
+type Verdict = right | right_so_far | wrong
+
+fn MaskedCopy.compare(edit self, folder: io.Folder, archive: Archive, rules: Rules) -> Verdict {
+  if folder.stat(@name)?.kind != :file { return :wrong }
+  file = folder.open(@name)
+  if file.size() == @writer.confirmed { return :right }
+
+  // The copy has more in it than the whole archive makes.
+  if @writer.has_reached(archive.size()) { return :wrong }
+
+  @writer.advance(archive, rules, archive.size())
+  if @writer.compare_with(file) { :right_so_far } else { :wrong }
+}
+
+// The file is emptied as well as removed, so that it's also taken from those who have it open. One
+// with a second name isn't, since that could be the log itself.
+fn MaskedCopy.withdraw(self, folder: io.Folder) {
+  found = file_details.metadata_in(folder, @name) else return
+  if found.kind is :file and found.links == 1 {
+    folder.open_to_write(@name, create: false).resize(0) catch e {
+      Log.line("{@name}: readers who have the copy open can still see it: {e}")
+    }
+  }
+
+  folder.remove(@name)
+  Log.line("{@name}: the copy is withdrawn, and will be rebuilt")
+}
+
+// Adds some more of the archive to the copy or its draft, and shares a draft that's complete.
+// Returns true if there's more to add. Call it only after a `check` that succeeded.
+pub fn MaskedCopy.write(edit self, folder: io.Folder, archive: Archive, rules: Rules) -> Bool {
+  if @stage is :shared and @writer.has_reached(archive.size()) { return false }
+  file = match @stage {
+    :shared => folder.open_to_write(@name, create: false)
+    :draft(_) => folder.open_to_write(@draft_name(), durable: false)
+    :condemned => return false
+  }
+
+  // The next `check` deals with a file that doesn't end where this expects.
+  size = file.size()
+  if size < @writer.confirmed { @stage = :condemned }
+  if size != @writer.confirmed and @stage is not :draft(_) { return true }
+
+  @writer.advance(archive, rules, archive.size())
+  @writer.write_to(file)
+  if @stage is :draft(until) and @writer.has_reached(until) {
+    folder.rename(@draft_name(), @name, durable: false)
+    @stage = :shared
+    Log.line("{@name}: the copy is ready")
+  }
+
+  not @writer.has_reached(archive.size())
+}

@@ -1,0 +1,96 @@
+import system { FakeDisk, FakeLog, FileTime }
+import ./archive { Place }
+import ./examples { test_key, with_stand_ins }
+import ./masking_list
+
+with Fs, Disk, FileInfo, FileControl = FakeDisk.new(), Log = FakeLog.new()
+
+type Running { archive: Archive, rules: Rules, masked: MaskedCopy }
+
+fn rules_of(list: Str) -> Rules { Rules.new(masking_list.parse(list), test_key) }
+
+fn start(list: Str) -> Running {
+  io.make_folders("out/{drafts}")
+  Running { archive: Archive.open("state"), rules: rules_of(list), masked: MaskedCopy.new("app") }
+}
+
+fn Running.log(edit self, text: Str) {
+  @archive.append(text, Place { inode: 1, offset: 0, modified: FileTime.from_seconds(0) })
+  @archive.save()
+}
+
+fn Running.check(edit self) -> Bool {
+  @masked.check(io.Folder.open_to_edit("out"), @archive, @rules)
+}
+
+fn Running.write(edit self) -> Bool {
+  @masked.write(io.Folder.open_to_edit("out"), @archive, @rules)
+}
+
+// Works until there's nothing left to do, and returns the copy.
+fn Running.settle(edit self) -> Text {
+  while @check() or @write() {}
+  io.read_text("out/app")
+}
+
+fn withdrawals() -> Int { Log.lines.count(line => line.contains("withdrawn")) }
+
+test "a copy grows with its archive, and a restart leaves it in place" {
+  var running = start("secret abc\n")
+  running.log("1 abc\n2 a")
+  expect running.settle() == with_stand_ins("1 «abc»\n2 ")
+
+  running = start("secret abc\n")
+  running.log("bc\n")
+  expect running.settle() == with_stand_ins("1 «abc»\n2 «abc»\n")
+  expect withdrawals() == 0
+}
+
+test "a copy that another list made is taken even from a reader who has it open" {
+  var running = start("secret abc\n")
+  running.log("abc xyz\n")
+  _ = running.settle()
+  reader = io.open("out/app")
+
+  running = start("secret xyz\n")
+  while running.check() {}
+  expect not io.exists("out/app") and reader.size() == 0
+  expect running.settle() == with_stand_ins("abc «xyz»\n")
+}
+
+test "a copy that was removed, cut short or added to is made again" {
+  var running = start("secret abc\n")
+  running.log("one\n")
+  _ = running.settle()
+  match each(none, some("on"), some("one\nabc")) {
+    some(text) => io.save("out/app", text)
+    none => io.remove("out/app")
+  }
+
+  expect running.settle() == "one\n"
+}
+
+test "a link in a copy's place is replaced, and its target is left alone" {
+  var running = start("secret abc\n")
+  running.log("abc\n")
+  io.save("original", "abc\n")
+  if each(false, true) {
+    file_details.make_symlink("../original", "out/app")
+  } else {
+    file_details.make_hard_link("original", "out/app")
+  }
+
+  expect running.settle() == with_stand_ins("«abc»\n")
+  expect io.read_text("original") == "abc\n"
+}
+
+test "a write that a full disk cut short is finished later" {
+  var running = start("secret abc\n")
+  if each(false, true) { _ = running.settle() }
+  running.log("one abc two\n")
+  Fs.free_bytes = 6
+  expect running.settle() fails io.Error { reason: :full, .. }
+  Fs.free_bytes = 1_000_000
+  expect running.settle() == with_stand_ins("one «abc» two\n")
+  expect withdrawals() == 0
+}

@@ -1,0 +1,49 @@
+// One run of a masker over an archive, a slice at a time. Its output is either written to a copy or
+// compared with one.
+import io
+import ./archive { Archive }
+import ./masker { Masker, Rules }
+
+// The most that's masked for one log before the others get a turn.
+const max_slice = 4 << 20
+
+pub type Pass {
+  masker: Masker = Masker.new(),
+  // How much of the archive has been masked.
+  pub readonly masked: Size = 0,
+  // How much of the copy is known to be this pass's output.
+  pub readonly confirmed: Size = 0,
+  // The output that comes after that.
+  pub readonly output: List<u8> = [],
+}
+
+pub fn Pass.new() -> Pass { Pass {} }
+
+// Returns true once all the output for the archive's first `end` bytes is confirmed.
+pub fn Pass.has_reached(self, end: Size) -> Bool { @masked >= end and @output.is_empty() }
+
+// Masks the next slice before `end`, unless earlier output is still waiting.
+pub fn Pass.advance(edit self, archive: Archive, rules: Rules, end: Size) {
+  if not @output.is_empty() or @masked >= end { return }
+  text = archive.read(@masked, min(end, @masked + max_slice))
+  @output = @masker.feed(rules, text)
+  @masked += text.size
+}
+
+fn Pass.confirm(edit self, size: Size) {
+  @output.remove_range(0, size)
+  @confirmed += size
+}
+
+// Confirms as much of the output as the file has room for. Returns false if the file differs there.
+pub fn Pass.compare_with(edit self, file: io.File) -> Bool {
+  size = min(@output.size, Size.of(file.size() - @confirmed) else return false)
+  if size > 0 and file.read_exact(@confirmed, size) != @output[..size] { return false }
+  @confirm(size)
+  true
+}
+
+pub fn Pass.write_to(edit self, file: io.File) {
+  file.write_at(@confirmed, @output)
+  @confirm(@output.size)
+}
