@@ -1,6 +1,9 @@
-// Moves what's written to a log into its archive.
+// Moves what's written to a log into its archive, one file after another as the log is rotated.
+// The files make one text, so a secret is caught even if a rotation splits it.
+import file_details
 import io
 import ./archive { Archive, Place }
+import ./rotation { Rotated }
 
 // The most that's read from one log before the others get a turn.
 const max_read = 4 << 20
@@ -9,27 +12,25 @@ const max_read = 4 << 20
 // since it can be truncated and grow back between two looks, and inodes are reused.
 const overlap = 4096
 
+// Some of an application's processes may still be writing to the old file when the new one begins.
+const quiet_before_moving_on = 1s
+
+// Keeping a deleted file open keeps its space from being freed.
+const quiet_before_closing = 1m
+
 pub type Follower {
   name: Text,
   // The file that the archive's place is in. It stays open, so it can be read after it's renamed.
   current: io.File? = none,
+  // The log's new file, while `current` is given time to go quiet.
+  next: io.File? = none,
+  quiet_since: MonotonicTime,
   must_search: Bool = true,
+  // The log was deleted and has been read to its end.
+  is_closed: Bool = false,
 }
 
-pub fn Follower.new(name: Str) -> Follower { Follower { name } }
-
-// Returns the file's text from `offset` on, or none if the text before that isn't what the archive
-// ends with. Both come from one read, so that a truncation can't slip in between them.
-fn read_on(file: io.File, archive: Archive, offset: Size, max_size: Size) -> List<u8>? {
-  known = archive.read(archive.size() - min(offset, overlap), archive.size())
-  var text = List.filled(known.size + (file.size() - offset).clamp(0, max_size), u8(0))
-  text.truncate(file.read_at(offset - known.size, edit text))
-  copy try text.strip_prefix(known)
-}
-
-fn open_if_there(folder: io.Folder, name: Str) -> io.File? {
-  folder.open(name) catch io.Error { reason: :missing, .. } { none }
-}
+pub fn Follower.new(name: Str) -> Follower { Follower { name, quiet_since: Clock.monotonic() } }
 
 // Archives some of what's new in the log. Returns true if there may be more to do right away.
 pub fn Follower.collect(edit self, folder: io.Folder, edit archive: Archive) -> Bool {
@@ -39,35 +40,156 @@ pub fn Follower.collect(edit self, folder: io.Folder, edit archive: Archive) -> 
   }
 
   if @current is some(file) and archive.place() is some(place) {
-    modified = max(place.modified, file.stat().modified)
-    text = read_on(file, archive, place.offset, max_read) else {
+    // This comes before the read, so that its time is never that of a later truncation.
+    stat = file.stat()
+    text = read_on(file, archive, place, place.offset, max_read) else {
       @must_search = true
       return true
     }
 
     if not text.is_empty() {
-      archive.append(text, Place { ..place, offset: place.offset + text.size, modified })
+      modified = max(place.modified, stat.modified)
+      archive.append(text, Place { inode: stat.inode, offset: place.offset + text.size, modified })
+      @quiet_since = Clock.monotonic()
+      if text.size == max_read { return true }
     }
-
-    return text.size == max_read
   }
 
-  @start_on(open_if_there(folder, @name) else return false, edit archive)
+  @move_on(folder, edit archive)
 }
 
-// Finds the file that the archive's place is in, after a restart or a truncation.
+// Returns a file's text from `offset` on, or none if what's before that isn't what was archived
+// from there. Both come from one read, so that a truncation can't slip in between them.
+fn read_on(
+  file: io.File,
+  archive: Archive,
+  place: Place,
+  offset: Size,
+  max_size: Size,
+) -> List<u8>? {
+  require offset <= place.offset
+
+  end = archive.size() - place.offset + offset
+  known = archive.read(end - min(offset, overlap), end)
+  var text = List.filled(known.size + (file.size() - offset).clamp(0, max_size), u8(0))
+  text.truncate(file.read_at(offset - known.size, edit text))
+  copy try text.strip_prefix(known)
+}
+
+fn open_if_there(folder: io.Folder, name: Str) -> io.File? {
+  folder.open(name) catch io.Error { reason: :missing, .. } { none }
+}
+
+// Finds the file that the archive's place is in, after a restart or a truncation. That's the same
+// file under any name, or else the copy that was made of it before it was truncated.
 fn Follower.search(self, folder: io.Folder, archive: Archive) -> io.File? {
   place = try archive.place()
-  file = try open_if_there(folder, @name)
-  if read_on(file, archive, place.offset, 0) is none { return none }
-  file
+  if place.offset == 0 { return none }
+
+  listing = folder.list()
+  rotated = rotation.rotated_files(@name, listing)
+  same_file = listing.filter(entry => entry.stat.kind is :file and entry.stat.inode == place.inode)
+  copies = rotated.filter(file => file.age.modified >= place.modified)
+  for name in same_file.map(entry => entry.name) + copies.map(file => file.name) + [@name] {
+    file = open_if_there(folder, name) else continue
+    if read_on(file, archive, place, place.offset, 0) is not none { return file }
+  }
+
+  @fail_if_rotated(folder, rotated)
+  Log.line("{@name}: the file was truncated or removed, so any unread lines at its end are lost")
+  none
 }
 
-fn Follower.start_on(edit self, take file: io.File, edit archive: Archive) -> Bool {
-  stat = file.stat()
-  text = read_on(file, archive, 0, max_read) else panic("at offset 0 there's nothing to compare")
-  if text.is_empty() { return false }
-  archive.append(text, Place { inode: stat.inode, offset: text.size, modified: stat.modified })
-  @current = file
+// A listing that's made in the middle of a rotation may leave a file out, or have its old name.
+fn Follower.fail_if_rotated(self, folder: io.Folder, before: [Rotated]) {
+  after = rotation.rotated_files(@name, folder.list())
+  if after.map(file => (file.name, file.inode)) != before.map(file => (file.name, file.inode)) {
+    fail folder.error(@name, :changed)
+  }
+}
+
+// Starts on the log's next file, if it has one and the current one is finished.
+fn Follower.move_on(edit self, folder: io.Folder, edit archive: Archive) -> Bool {
+  live = open_if_there(folder, @name)
+  if is_same_file(live, @current) or (live is none and @is_closed) { return false }
+  place = archive.place() else {
+    // The log begins here. Files that were rotated before it was first seen are left out.
+    stat = live?.stat() else return false
+    archive.append([], Place { inode: stat.inode, offset: 0, modified: stat.modified })
+    return true
+  }
+
+  // Once a later file has been rotated in its turn, there's no need to wait for the current one.
+  if @next is none or is_same_file(@next, live) {
+    if @missed_file(folder, archive, place) is some(missed) {
+      @next = missed
+    } else if (live?.size() else 0) == 0 {
+      // An empty file may only mean that the application hasn't reopened its log yet.
+      @close_if_deleted()
+      return false
+    } else {
+      if @next is none { @quiet_since = Clock.monotonic() }
+      @next = live
+      if @current is not none and not @is_quiet_for(quiet_before_moving_on) { return false }
+    }
+  }
+
+  @switch_to_next(edit archive, place)
   true
+}
+
+fn is_same_file(first: io.File?, second: io.File?) -> Bool {
+  first is some(one) and second is some(other) and one.stat().is_same_file(other.stat())
+}
+
+fn Follower.is_quiet_for(self, time: Duration) -> Bool { Clock.monotonic() - @quiet_since >= time }
+
+// Returns the oldest rotated file that came after the current one.
+fn Follower.missed_file(self, folder: io.Folder, archive: Archive, place: Place) -> io.File? {
+  current = @current?.stat()
+  modified = max(place.modified, current?.modified else place.modified)
+  rotated = rotation.rotated_files(@name, folder.list())
+  for missed in rotation.files_after(rotated, current?.inode, modified) {
+    file = folder.open(missed.name)
+    @fail_if_rotated(folder, rotated)
+    if current is not none or not is_already_archived(file, archive, place) { return file }
+  }
+
+  @fail_if_rotated(folder, rotated)
+  none
+}
+
+// A log can grow between being copied and being truncated, and then more was read than its copy
+// has.
+fn is_already_archived(file: io.File, archive: Archive, place: Place) -> Bool {
+  size = file.size()
+  size <= place.offset and read_on(file, archive, place, size, 0) is not none
+}
+
+fn Follower.switch_to_next(edit self, edit archive: Archive, place: Place) {
+  some(file) = @next else panic("the caller chose a next file")
+  stat = file.stat()
+  var modified = max(place.modified, stat.modified)
+  if @current?.stat() is some(current) {
+    if current.size > place.offset { return }
+    modified = max(modified, current.modified)
+  }
+
+  text = read_on(file, archive, place, 0, max_read) else panic("offset 0 has nothing before it")
+  if text.is_empty() {
+    @next = none
+    return
+  }
+
+  archive.append(text, Place { inode: stat.inode, offset: text.size, modified })
+  @current = @next.take()
+  @quiet_since = Clock.monotonic()
+  @is_closed = false
+}
+
+fn Follower.close_if_deleted(edit self) {
+  if not @is_quiet_for(quiet_before_closing) { return }
+  if @current is some(file) and file_details.metadata_of(file).links > 0 { return }
+  @current = none
+  @is_closed = true
 }

@@ -1,7 +1,8 @@
 import file_details
-import system { FakeDisk }
+import system { FakeDisk, FakeLog }
+import tasks
 
-with Fs, Disk, FileInfo, FileControl = FakeDisk.new()
+with Fs, Disk, FileInfo, FileControl = FakeDisk.new(), Log = FakeLog.new()
 
 type Running { follower: Follower, archive: Archive }
 
@@ -43,4 +44,126 @@ test "a truncated log is read from its start, even if it has grown back" {
   write(text)
   if each(false, true) { running = start() }
   expect running.look() == "one\n{text}"
+}
+
+// Looks, gives the old file time to go quiet, and looks again.
+fn Running.settle(edit self) -> Text {
+  _ = @look()
+  _ = tasks.sleep(2s)
+  @look()
+}
+
+type Style = rename | copy_and_truncate
+
+fn rotate(style: Style) {
+  var count = 0
+  while io.exists("logs/app.log.{count + 1}") { count += 1 }
+  for number in reverse 1..count + 1 {
+    io.rename("logs/app.log.{number}", "logs/app.log.{number + 1}")
+  }
+
+  match style {
+    :rename => io.rename("logs/app.log", "logs/app.log.1")
+    :copy_and_truncate => write(io.read_text("logs/app.log"), "app.log.1")
+  }
+
+  truncate()
+}
+
+fn after_one_line() -> Running {
+  var running = start()
+  write("one\n")
+  expect running.look() == "one\n"
+  running
+}
+
+test "the end of a rotated file is read first, even after a restart" {
+  var running = after_one_line()
+  write("two\n")
+  rotate(each(Style.all))
+  write("three\n")
+  if each(false, true) { running = start() }
+  expect running.settle() == "one\ntwo\nthree\n"
+}
+
+test "the old file is followed until the new one has text and the old one is quiet" {
+  var running = after_one_line()
+  rotate(:rename)
+  _ = running.settle()
+  write("two\n", "app.log.1")
+  write("four\n")
+  _ = running.look()
+  write("three\n", "app.log.1")
+  expect running.settle() == "one\ntwo\nthree\nfour\n"
+
+  rotate(:rename)
+  write("five\n")
+  expect running.settle() == "one\ntwo\nthree\nfour\nfive\n"
+}
+
+test "a file is found under any name after a restart" {
+  var running = after_one_line()
+  write("two\n")
+  io.rename("logs/app.log", "logs/old")
+  write("three\n")
+  running = start()
+  expect running.settle() == "one\ntwo\nthree\n"
+}
+
+test "files that are deleted are still read to their ends, and then let go" {
+  var running = after_one_line()
+  write("two\n")
+  io.remove("logs/app.log")
+  write("three\n")
+  _ = running.look()
+  io.remove("logs/app.log")
+  expect running.settle() == "one\ntwo\nthree\n"
+
+  _ = tasks.sleep(2m)
+  _ = running.look()
+  expect Disk.open_count() == 0
+  write("four\n")
+  expect running.look() == "one\ntwo\nthree\nfour\n"
+}
+
+test "a copy that's shorter than what was read isn't read again" {
+  var running = after_one_line()
+  write("two\n")
+  _ = running.look()
+  _ = tasks.sleep(1s)
+  write("one\n", "app.log.1")
+  truncate()
+  write("three\n")
+  expect running.settle() == "one\ntwo\nthree\n"
+}
+
+test "files that were rotated before the log was first seen are left out" {
+  var running = start()
+  write("old\n")
+  rotate(:rename)
+  _ = running.look()
+  write("new\n")
+  expect running.settle() == "new\n"
+}
+
+type Step = write_line | rotate | look | pause | restart
+
+test "every line is archived once and in order" (style: Style, steps: [Step; 24]) {
+  var running = start(), expected = ""
+  truncate()
+  _ = running.look()
+  for number, step in steps {
+    match step {
+      :write_line => {
+        write("line {number}\n")
+        expected.add("line {number}\n")
+      }
+      :rotate => rotate(style)
+      :look => expect expected.starts_with(running.look())
+      :pause => _ = tasks.sleep(2s)
+      :restart => running = start()
+    }
+  }
+
+  expect running.settle() == expected
 }
