@@ -17,11 +17,31 @@ type Stage =
   | condemned           // it has to be withdrawn before anything else is done
   | draft(until: Size)  // it's shared once this much of the archive is in it
 
-pub type MaskedCopy { name: Text, stage: Stage = :shared, writer: Pass = Pass.new() }
+// Goes over the lines that were written by earlier rules, which come before `end` in the archive.
+type Review { pass: Pass, end: Size }
+
+pub type MaskedCopy {
+  name: Text,
+  stage: Stage = :shared,
+  writer: Pass = Pass.new(),
+  review: Review? = none,
+}
 
 pub fn MaskedCopy.new(name: Str) -> MaskedCopy { MaskedCopy { name } }
 
 fn MaskedCopy.draft_name(self) -> Text { "{drafts}/{@name}" }
+
+// Call this when the rules change. New lines go on being added while the old ones are reviewed, so
+// a copy that the change doesn't affect is never interrupted.
+pub fn MaskedCopy.begin_review(edit self) {
+  if @stage is not :shared {
+    @stage = :condemned
+    return
+  }
+
+  @writer = @writer.from_current_line()
+  @review = Review { pass: Pass.new(), end: @writer.masked }
+}
 
 // Compares some more of the copy with what it should hold, and withdraws it if it's wrong. Returns
 // true if there's more to compare. This never adds to a copy.
@@ -39,6 +59,7 @@ pub fn MaskedCopy.check(edit self, folder: io.Folder, archive: Archive, rules: R
     folder.remove(@draft_name(), durable: false)
     @stage = :draft(archive.size())
     @writer = Pass.new()
+    @review = none
   }
 
   false
@@ -49,7 +70,15 @@ type Verdict = right | right_so_far | wrong
 fn MaskedCopy.compare(edit self, folder: io.Folder, archive: Archive, rules: Rules) -> Verdict {
   if folder.stat(@name)?.kind != :file { return :wrong }
   file = folder.open(@name)
-  if file.size() == @writer.confirmed { return :right }
+  if edit @review is some(review) {
+    review.pass.advance(archive, rules, review.end)
+    if not review.pass.compare_with(file) or not review.pass.output.is_empty() { return :wrong }
+    if review.pass.has_reached(review.end) { @review = none }
+  }
+
+  if file.size() == @writer.confirmed {
+    return if @review is none { :right } else { :right_so_far }
+  }
 
   // The copy has more in it than the whole archive makes.
   if @writer.has_reached(archive.size()) { return :wrong }

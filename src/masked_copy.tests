@@ -1,6 +1,7 @@
 import system { FakeDisk, FakeLog, FileTime }
 import ./archive { Place }
 import ./examples { test_key, with_stand_ins }
+import ./masker { Masker }
 import ./masking_list
 
 with Fs, Disk, FileInfo, FileControl = FakeDisk.new(), Log = FakeLog.new()
@@ -93,4 +94,95 @@ test "a write that a full disk cut short is finished later" {
   Fs.free_bytes = 1_000_000
   expect running.settle() == with_stand_ins("one «abc» two\n")
   expect withdrawals() == 0
+}
+
+fn Running.change_list(edit self, list: Str) {
+  @rules = rules_of(list)
+  @masked.begin_review()
+}
+
+test "a new entry that overlaps a masked value is fully covered" {
+  var running = start("secret abcd\n")
+  running.log("abcdef\nend\n")
+  _ = running.settle()
+  running.change_list("secret abcd\nsecret cdef\n")
+  while running.check() {}
+  expect not io.exists("out/app")
+  expect running.settle() == with_stand_ins("«abcd»«cdef»\nend\n")
+}
+
+test "a copy is withdrawn if its unfinished line may be the start of a new entry" {
+  var running = start("secret abc\n")
+  running.log("one\nxy")
+  _ = running.settle()
+  running.change_list("secret abc\nsecret xyz\n")
+  expect running.settle() == "one\n"
+  running.log("z\n")
+  expect running.settle() == with_stand_ins("one\n«xyz»\n")
+}
+
+// This takes more than one slice to mask.
+fn long_text() -> Text { "{"-".repeat(999)}\n".repeat(4500) }
+
+test "new lines are added to a copy while it's being reviewed" {
+  var running = start("secret abc\n")
+  running.log(long_text())
+  _ = running.settle()
+  running.change_list("secret abc\nsecret xyz\n")
+  running.log("xyz\n")
+  expect running.check()
+  _ = running.write()
+  expect io.read_text("out/app").ends_with(with_stand_ins("-\n«xyz»\n"))
+  _ = running.settle()
+  expect withdrawals() == 0
+}
+
+test "a draft isn't shared, and starts over if the list changes again" {
+  var running = start("secret abc\n")
+  running.log("xyz\n" + long_text())
+  _ = running.check()
+  expect running.write() and not io.exists("out/app")
+  running.change_list("secret abc\nsecret xyz\n")
+  running.log("last\n")
+  expect running.settle() == with_stand_ins("«xyz»\n") + long_text() + "last\n"
+}
+
+type Word = a | b | ab | ba | bab
+
+type Step =
+  | log(Word)
+  | end_line
+  | add_secret(Word)
+  | add_field(Word)
+  | equals
+  | check
+  | write
+  | restart
+
+test "whatever happens on the way, a copy ends up as its text masked in one go" (
+  steps: [Step; 30],
+) {
+  var list = "secret aa\n", text = ""
+  var running = start(list)
+  for step in steps {
+    match step {
+      :log(word) => text.add(word.name)
+      :equals => text.add("=")
+      :end_line => text.add("\n")
+      :add_secret(word) => list.add("secret {word.name}\n")
+      :add_field(word) => list.add("field {word.name}\n")
+      :check => _ = running.check()
+      :write => {
+        _ = running.check()
+        _ = running.write()
+      }
+      :restart => running = start(list)
+    }
+
+    if step is :add_secret(_) | :add_field(_) { running.change_list(list) }
+    running.log(text[running.archive.size()..])
+  }
+
+  var masker = Masker.new()
+  expect running.settle().bytes == masker.feed(rules_of(list), text)
 }

@@ -7,6 +7,9 @@ import ./masker { Masker, Rules }
 // The most that's masked for one log before the others get a turn.
 const max_slice = 4 << 20
 
+// The start of a line, in the archive and in the copy.
+data LineStart { in_archive: Size = 0, in_copy: Size = 0 }
+
 pub type Pass {
   masker: Masker = Masker.new(),
   // How much of the archive has been masked.
@@ -15,9 +18,18 @@ pub type Pass {
   pub readonly confirmed: Size = 0,
   // The output that comes after that.
   pub readonly output: List<u8> = [],
+  // The last line that's been begun, and the last one that has only confirmed output before it.
+  masked_line: LineStart = LineStart {},
+  confirmed_line: LineStart = LineStart {},
 }
 
 pub fn Pass.new() -> Pass { Pass {} }
+
+// Returns a pass that takes over from the start of this one's current line, perhaps by other rules.
+pub fn Pass.from_current_line(self) -> Pass {
+  line = @confirmed_line
+  Pass { masked: line.in_archive, confirmed: line.in_copy, masked_line: line, confirmed_line: line }
+}
 
 // Returns true once all the output for the archive's first `end` bytes is confirmed.
 pub fn Pass.has_reached(self, end: Size) -> Bool { @masked >= end and @output.is_empty() }
@@ -26,13 +38,20 @@ pub fn Pass.has_reached(self, end: Size) -> Bool { @masked >= end and @output.is
 pub fn Pass.advance(edit self, archive: Archive, rules: Rules, end: Size) {
   if not @output.is_empty() or @masked >= end { return }
   text = archive.read(@masked, min(end, @masked + max_slice))
-  @output = @masker.feed(rules, text)
+  lines_end = if text.find_last('\n') is some(newline) { newline + 1 } else { 0 }
+  if lines_end > 0 {
+    @output = @masker.feed(rules, text[..lines_end])
+    @masked_line = LineStart { in_archive: @masked + lines_end, in_copy: @confirmed + @output.size }
+  }
+
+  @output.append(@masker.feed(rules, text[lines_end..]))
   @masked += text.size
 }
 
 fn Pass.confirm(edit self, size: Size) {
   @output.remove_range(0, size)
   @confirmed += size
+  if @confirmed >= @masked_line.in_copy { @confirmed_line = @masked_line }
 }
 
 // Confirms as much of the output as the file has room for. Returns false if the file differs there.
