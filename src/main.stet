@@ -6,7 +6,11 @@ import cli
 import glob
 import io
 import ./folders { Paths }
+import ./masked_copy { MaskedCopy }
 import ./runner
+
+// The claims in `round` say when a copy may be added to, and nothing goes around them.
+claim never uses MaskedCopy.write except [runner.Runner.round]
 
 // Keeps masked copies of growing logs.
 data Options {

@@ -1,7 +1,8 @@
 // These tests run the real main on a simulated machine.
 import file_details
 import server/scenarios {
-  CommandResult, HostProcess, main_host, read_file, run_command, start_command, wait, write_file,
+  CommandResult, HostProcess, count_writes_containing, main_host, read_file, run_command,
+  start_command, wait, write_file,
 }
 import ./examples { test_key, with_stand_ins }
 
@@ -79,6 +80,99 @@ test "the key is made once, and a value has one stand-in in every log and run" {
     _ = launch()
     expect read_file("out/app.log") is some(text) and text.starts_with("account=[masked:")
     expect read_file("out/web.log") == read_file("out/app.log")
+  })
+}
+
+fn inode_of(path: Path) -> Int? {
+  main_host().run_function(() => (io.stat(path) catch e { panic("{e}") })?.inode)
+}
+
+test "a new entry rebuilds the copies that show it, even from files that are long gone" {
+  with_machine(() => {
+    append("logs/app.log", "key sesame\n")
+    append("logs/gone.log", "sesame\n")
+    append("logs/web.log", "hunter2\n")
+    stop(launch())
+    on_machine(() => io.remove("logs/gone.log"))
+    process = launch()
+    on_machine(() => io.remove("logs/app.log"))
+    append("logs/app.log", "rotated\n")
+    expect_copy("app.log", "key sesame\nrotated\n")
+    unaffected = inode_of("out/web.log")
+
+    append("masks", "secret sesame\n")
+    append("logs/app.log", "sesame again\n")
+    expect_copy("app.log", "key «sesame»\nrotated\n«sesame» again\n")
+    expect_copy("gone.log", "«sesame»\n")
+    expect inode_of("out/web.log") == unaffected
+    expect not process.stderr().contains("web.log: the copy is withdrawn")
+  })
+}
+
+test "a line that's logged after its entry is saved is never written unmasked" {
+  with_machine(() => {
+    _ = launch()
+    append("masks", "secret sesame\n")
+    append("logs/app.log", "open sesame\n")
+    expect count_writes_containing("open sesame") == 1
+    expect_copy("app.log", "open «sesame»\n")
+    expect count_writes_containing("open sesame") == 2  // The second is to the archive.
+  })
+}
+
+type Breakage = removed | emptied | mistyped | half_written | denied | folder
+
+fn break_list(breakage: Breakage) {
+  on_machine(() => match breakage {
+    :removed => io.remove("masks")
+    :emptied => io.save("masks", "")
+    :mistyped => io.save("masks", "{list}sesame\n")
+    :half_written => io.save("masks", "{list}secret sesame")
+    :denied => file_details.chmod("masks", 0)
+    :folder => {
+      io.remove("masks")
+      io.make_folders("masks")
+    }
+  })
+}
+
+test "output pauses while the list is broken, and nothing is lost to a rotation meanwhile" {
+  with_machine(() => {
+    append("logs/app.log", "one\n")
+    var process = launch()
+    break_list(each(Breakage.all))
+    if each(false, true) {
+      stop(process)
+      process = launch()
+    }
+
+    append("logs/app.log", "two sesame\n")
+    on_machine(() => io.remove("logs/app.log"))
+    append("logs/app.log", "three\n")
+    expect_copy("app.log", "one\n")
+    expect process.stderr().count("output is paused") == 1
+    expect not process.stderr().contains("sesame")
+
+    on_machine(() => {
+      io.remove("masks")
+      io.save("masks", "{list}secret sesame\n")
+    })
+
+    expect_copy("app.log", "one\ntwo «sesame»\nthree\n")
+  })
+}
+
+test "an entry that's removed stays masked until a restart" {
+  with_machine(() => {
+    append("logs/app.log", "hunter2\n")
+    process = launch()
+    write_file("masks", "field account\nsecret other\n")
+    append("logs/app.log", "hunter2\n")
+    expect_copy("app.log", "«hunter2»\n«hunter2»\n")
+
+    stop(process)
+    _ = launch()
+    expect_copy("app.log", "hunter2\nhunter2\n")
   })
 }
 

@@ -7,9 +7,8 @@ import ./archive { Archive }
 import ./folders { Folders, Paths }
 import ./follower { Follower }
 import ./masked_copy { MaskedCopy }
-import ./masker { Rules }
-import ./masking_list
 import ./trouble { Trouble }
+import ./watched_list { WatchedList }
 
 const poll_interval = 500ms
 
@@ -25,15 +24,16 @@ type Runner {
   paths: Paths,
   pattern: glob.Pattern,
   folders: Folders,
-  rules: Rules,
+  list: WatchedList,
   logs: Map<Text, FollowedLog> = Map(),
   listing: Trouble = Trouble.new(),
+  pause: Trouble = Trouble.new(),
 }
 
 pub fn run(paths: Paths, pattern: glob.Pattern) {
   opened = Folders.open(paths)
-  rules = Rules.new(masking_list.parse(io.read(paths.list)), opened.key)
-  var runner = Runner { paths, pattern, folders: opened, rules }
+  list = WatchedList.new(paths.list, opened.key)
+  var runner = Runner { paths, pattern, folders: opened, list }
 
   // A log that's gone still has a copy to look after.
   for name in io.list_names(paths.archives()) { runner.follow(name) }
@@ -53,9 +53,31 @@ fn Runner.follow(edit self, name: Str) {
 
 // Returns true if there's more to do right away.
 fn Runner.round(edit self) -> Bool {
+  // Nothing is added to a copy unless the list has just been read and found valid.
+  claim before MaskedCopy.write(_, _, _, _) { last WatchedList.refresh returned _ }
+
+  // The list is read after the logs. So if an entry is saved before a line is logged, that line
+  // never shows it, even for a moment.
+  claim before Follower.collect(_, _, _) { not WatchedList.refresh called }
+
   more_to_collect = @collect()
-  more_to_copy = @update_copies()
+  is_list_valid = @refresh_list()
+  more_to_copy = @update_copies(is_paused: not is_list_valid)
   more_to_collect or more_to_copy
+}
+
+fn Runner.refresh_list(edit self) -> Bool {
+  has_changed = @list.refresh() catch e {
+    @pause.report("output is paused until the masking list is valid: {e}")
+    return false
+  }
+
+  @pause.clear("the masking list is valid, so output resumes")
+  if has_changed {
+    for _, edit log in @logs { log.masked.begin_review() }
+  }
+
+  true
 }
 
 fn Runner.follow_new_logs(edit self) -> io.Folder {
@@ -89,12 +111,14 @@ fn Runner.collect(edit self) -> Bool {
   has_more
 }
 
-fn Runner.update_copies(edit self) -> Bool {
+// A pause doesn't stop a copy from being withdrawn for an entry that the list had before it broke.
+fn Runner.update_copies(edit self, is_paused: Bool) -> Bool {
+  some(rules) = @list.rules else return false
   var has_more = false
   for name, edit log in @logs {
     {
-      if log.masked.check(@folders.copies, log.archive, @rules) { has_more = true }
-      if log.masked.write(@folders.copies, log.archive, @rules) { has_more = true }
+      if log.masked.check(@folders.copies, log.archive, rules) { has_more = true }
+      if not is_paused and log.masked.write(@folders.copies, log.archive, rules) { has_more = true }
       log.writing.clear("{name}: updating its copy again")
     } catch e {
       log.writing.report("{name}: can't update its copy: {e}")
