@@ -62,6 +62,21 @@ test "a secret that's split across writes and a restart never shows" {
   })
 }
 
+test "a write or a new entry is acted on at once, without waiting for the timer" {
+  with_machine(() => {
+    _ = launch()
+    for secret in ["one", "two", "three"] {
+      append("logs/app.log", "{secret}\n")
+      wait(200ms)
+      expect read_file("out/app.log") is some(text) and text.contains(secret)
+
+      on_machine(() => io.save("masks", io.read_text("masks") + "secret {secret}\n"))
+      wait(200ms)
+      expect read_file("out/app.log") is some(rebuilt) and not rebuilt.contains(secret)
+    }
+  })
+}
+
 test "new logs are picked up, if their names match" {
   with_machine(() => {
     _ = launch("--match *.out")
@@ -130,8 +145,8 @@ fn break_list(breakage: Breakage) {
     :half_written => io.save("masks", "{list}secret sesame")
     :denied => file_details.chmod("masks", 0)
     :folder => {
-      io.remove("masks")
-      io.make_folders("masks")
+      io.make_folders("folder")
+      expect io.swap("folder", "masks")
     }
   })
 }

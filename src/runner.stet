@@ -8,9 +8,8 @@ import ./folders { Folders, Paths }
 import ./follower { Follower }
 import ./masked_copy { MaskedCopy }
 import ./trouble { Trouble }
+import ./wakeups { Wakeups }
 import ./watched_list { WatchedList }
-
-const poll_interval = 500ms
 
 type FollowedLog {
   archive: Archive,
@@ -38,8 +37,11 @@ pub fn run(paths: Paths, pattern: glob.Pattern) {
   // A log that's gone still has a copy to look after.
   for name in io.list_names(paths.archives()) { runner.follow(name) }
 
+  changes = Wakeups.new()
   while tasks.yield_now() {
-    if not runner.round() { _ = tasks.sleep(poll_interval) }
+    changes.watch(paths.logs)
+    changes.watch(paths.list)
+    if not runner.round() { changes.wait() }
   }
 }
 

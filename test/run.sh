@@ -32,3 +32,38 @@ printf 'ter2 ok\n' >&3
 wait_for shows 'account=# # ok\n'
 
 test "$(stat -c %a state state/key state/logs | xargs)" = '700 600 700'
+
+# The application goes on writing to its old file for a while, and a secret spans the two.
+mv logs/app.log logs/app.log.1
+: > logs/app.log
+printf 'open sesame hunt' >&3
+exec 3>> logs/app.log
+printf 'er2\n' >&3
+wait_for shows 'account=# # ok\nopen sesame #\n'
+rm logs/app.log.1
+
+# An editor replaces the list with a new file. A reader who has the old copy open loses it too.
+exec 4< out/app.log
+{ cat masks; echo 'secret sesame'; } > masks.new
+mv masks.new masks
+wait_for shows 'account=# # ok\nopen # #\n'
+test -z "$(cat <&4)"
+
+mv masks masks.away
+wait_for grep -q 'output is paused' messages
+printf 'paused\n' >&3
+wait_for grep -q paused state/logs/app.log/text
+cp logs/app.log logs/app.log.1
+: > logs/app.log
+printf 'truncated\n' >&3
+wait_for grep -q truncated state/logs/app.log/text
+shows 'account=# # ok\nopen # #\n'
+cp masks.away masks
+wait_for shows 'account=# # ok\nopen # #\npaused\ntruncated\n'
+
+# A signal doesn't let out what's held back.
+printf 'hunter' >&3
+wait_for grep -q 'hunter$' state/logs/app.log/text
+kill -TERM $logmask
+wait $logmask || test $? = 143
+shows 'account=# # ok\nopen # #\npaused\ntruncated\n'
