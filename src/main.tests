@@ -2,7 +2,7 @@
 import file_details
 import server/scenarios {
   CommandResult, HostProcess, count_writes_containing, main_host, read_file, run_command,
-  start_command, wait, write_file,
+  set_disk_fault, start_command, wait, write_file,
 }
 import ./examples { test_key, with_stand_ins }
 
@@ -188,6 +188,40 @@ test "an entry that's removed stays masked until a restart" {
     stop(process)
     _ = launch()
     expect_copy("app.log", "hunter2\nhunter2\n")
+  })
+}
+
+test "a full disk delays the copy, and loses nothing" {
+  with_machine(() => {
+    process = launch()
+    append("logs/app.log", "one hunter2\n")
+    set_disk_fault(:full)
+    expect_copy("app.log", "")
+    expect process.stderr().contains("can't follow it")
+    set_disk_fault(:ok)
+    expect_copy("app.log", "one «hunter2»\n")
+  })
+}
+
+test "no crash or disk fault in a rotation and a rebuild loses, repeats or shows anything" {
+  set_time_limit(120s)
+  with_machine(() => {
+    append("logs/app.log", "one sesame\ntwo hun")
+    stop(launch())
+
+    append("logs/app.log", "ter")
+    on_machine(() => {
+      io.rename("logs/app.log", "logs/app.log.1")
+      io.save("logs/app.log", "2\nthree account=42\n")
+      io.save("masks", "{list}secret sesame\n")
+      io.sync("logs/app.log.1")
+    })
+
+    simulate(() => stop(launch()))
+    expect not (read_file("out/app.log") else "").contains("hun")
+
+    _ = launch()
+    expect_copy("app.log", "one «sesame»\ntwo «hunter2»\nthree account=«42»\n")
   })
 }
 
