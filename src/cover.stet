@@ -79,7 +79,7 @@ pub fn Cover.release(edit self, frontier: Size) -> List<Piece> {
     @done = value.end
   }
 
-  @values.remove_range(0, released)
+  @values = copy @values[released..]
   if @done < frontier {
     pieces.push(:shown(Span { start: @done, end: frontier }))
     @done = frontier

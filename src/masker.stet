@@ -91,7 +91,8 @@ fn Masker.release(edit self, rules: Rules, frontier: Size) -> List<u8> {
     }
   }
 
-  @held.remove_range(0, frontier - @held_from)
+  // A new list gives back the memory, which would otherwise add up over many logs.
+  @held = copy @held[frontier - @held_from..]
   @held_from = frontier
   output
 }

@@ -49,7 +49,7 @@ pub fn Pass.advance(edit self, archive: Archive, rules: Rules, end: Size) {
 }
 
 fn Pass.confirm(edit self, size: Size) {
-  @output.remove_range(0, size)
+  @output = copy @output[size..]  // A new list gives back the memory.
   @confirmed += size
   if @confirmed >= @masked_line.in_copy { @confirmed_line = @masked_line }
 }
