@@ -86,6 +86,16 @@ test "new logs are picked up, if their names match" {
   })
 }
 
+test "a compressed file or a link is never copied, and that's said once" {
+  with_machine(() => {
+    append("logs/app.log.1.gz", "packed")
+    on_machine(() => file_details.make_symlink("../masks", "logs/link.log"))
+    process = launch("--match *")
+    expect read_file("out/app.log.1.gz") is none and read_file("out/link.log") is none
+    expect process.stderr().count("it's left out") == 2
+  })
+}
+
 test "the key is made once, and a value has one stand-in in every log and run" {
   with_machine(() => {
     on_machine(() => io.remove("state/key"))

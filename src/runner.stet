@@ -25,6 +25,8 @@ type Runner {
   folders: Folders,
   list: WatchedList,
   logs: Map<Text, FollowedLog> = Map(),
+  // The names that match, and that were reported as unfit to follow.
+  left_out: Set<Text> = Set(),
   listing: Trouble = Trouble.new(),
   pause: Trouble = Trouble.new(),
 }
@@ -82,11 +84,26 @@ fn Runner.refresh_list(edit self) -> Bool {
   true
 }
 
+// A compressed file would pass through the masker with its secrets intact.
+const compressed_endings: List<Text> = [".gz", ".bz2", ".xz", ".zst", ".lz4", ".zip", ".Z"]
+
+fn refusal(name: Str, stat: io.Stat) -> LogLine? {
+  if stat.kind is not :file { return "it isn't a regular file" }
+  if compressed_endings.any(ending => name.ends_with(ending)) { return "it's compressed" }
+  none
+}
+
 fn Runner.follow_new_logs(edit self) -> io.Folder {
   folder = io.Folder.open_to_read(@paths.logs)
   for name in folder.list_names() {
     if @logs.has(name) or name.starts_with(".") or not @pattern.matches(name) { continue }
-    if folder.stat(name)?.kind == :file { @follow(name) }
+    stat = folder.stat(name) else continue
+    if refusal(name, stat) is some(reason) {
+      if not @left_out.has(name) { Log.line("{name}: it's left out, since {reason}") }
+      @left_out.add(name)
+    } else {
+      @follow(name)
+    }
   }
 
   folder
