@@ -5,12 +5,23 @@
 import cli
 import glob
 import io
-import ./folders { Paths }
+import ./archive { Archive }
+import ./folders { Folders, Paths }
 import ./masked_copy { MaskedCopy }
 import ./runner
 
 // The claims in `round` say when a copy may be added to, and nothing goes around them.
 claim never uses MaskedCopy.write except [runner.Runner.round]
+
+claim never uses files except [
+  files.read,
+  Folders.open,
+  Archive.open,
+  Archive.append,
+  Archive.save,
+  MaskedCopy.check,
+  MaskedCopy.write,
+]
 
 // Keeps masked copies of growing logs.
 data Options {

@@ -44,8 +44,17 @@ pub fn MaskedCopy.begin_review(edit self) {
 }
 
 // Compares some more of the copy with what it should hold, and withdraws it if it's wrong. Returns
-// true if there's more to compare. This never adds to a copy.
+// true if there's more to compare.
 pub fn MaskedCopy.check(edit self, folder: io.Folder, archive: Archive, rules: Rules) -> Bool {
+  // This runs during a pause too, so it can only empty and remove files.
+  claim never uses files except [
+    files.read,
+    io.Folder.open_to_write,
+    io.File.resize,
+    io.Folder.remove,
+  ]
+  claim before io.File.resize(_, size) { size == 0 }
+
   if @stage is :shared {
     match @compare(folder, archive, rules) {
       :right => return false
