@@ -17,3 +17,35 @@
 5. Nothing is added to any copy while the list is unreadable or invalid.
 6. No line is lost or repeated, through rotations, pauses, rebuilds and crashes.
 7. The original logs are never changed.
+
+## Other rules
+Masking
+- A stand-in is the first 64 bits of the value's HMAC-SHA-256, in hex. It isn't masked in its turn,
+  so a short secret can turn up in one by chance.
+- Values that overlap get a stand-in each, side by side. One that's wholly inside another gets none.
+- A label matches in any ASCII case and at the end of a longer word, so `field pin` masks `spin=3`.
+- A label can't have a quote or any of `=:,#` in it. Blanks around an entry aren't part of it.
+- Quotes, closing brackets, backslashes and periods at the end of an unquoted value aren't part of it.
+- An ending that's held back stays so until the log's next write settles it, even at exit.
+
+Following
+- A log's files make one text, with nothing between them. It begins with the file that's there when
+  the log is first seen.
+- After a rename, the old file is followed until the new one has text and the old one has been quiet
+  for a second. What's written to the old one after that is missed.
+- Files that were begun and rotated unseen are read if they have names such as app.log.1 or
+  app.log-20270108, in the order of their last writes. One that's already been compressed or deleted,
+  or whose last write was before an older file's, is missed without a warning.
+- If the file that was being read is gone or truncated, and has no rotated copy, there's a warning.
+- Links, compressed files and names that begin with a dot are never followed.
+- A log stays followed for as long as it's in `--state`, even if it's gone or no longer matches.
+
+Copies
+- `--copies` has to be empty the first time, and can't hold the list, the logs or the state.
+- A copy that's removed, or changed in size, is rebuilt. A run begins by reviewing every copy.
+- A copy whose log isn't in `--state` is left alone, so new entries don't reach it.
+- A withdrawn copy that has a second hard link is removed but not emptied.
+
+Failures
+- It exits with 2 for a bad command line, and with 1 if it can't start, as when another run has its
+  folders or its key is missing or damaged. Later failures are logged once and tried again.
