@@ -134,6 +134,15 @@ test "a new entry rebuilds the copies that show it, even from files that are lon
   })
 }
 
+test "a new entry is masked even if it takes the place of others" {
+  with_machine(() => {
+    append("logs/app.log", "hunter2 sesame7\n")
+    _ = launch()
+    write_file("masks", each("field account\nsecret sesame7\n", "secret sesame7\n"))
+    expect_copy("app.log", "«hunter2» «sesame7»\n")
+  })
+}
+
 test "a line that's logged after its entry is saved is never written unmasked" {
   with_machine(() => {
     _ = launch()

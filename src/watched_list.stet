@@ -1,5 +1,6 @@
 // The masking list as it changes on disk.
 import file_details
+import io
 import ./masker { Rules }
 import ./masking_list { Entry }
 import ./stand_ins
@@ -15,6 +16,15 @@ pub type WatchedList {
   // This is none until the list has been valid once.
   pub readonly rules: Rules? = none,
 }
+  // Every entry of the last valid list is among the entries, and the rules are made from those.
+  claim if @contents is some(contents) {
+    masking_list.parse(contents) returns listed and @entries.has_all(listed)
+  }
+  claim if @rules is some(rules) {
+    identical(rules, Rules.new(@entries, @key))
+  } else {
+    @entries.is_empty()
+  }
 
 pub fn WatchedList.new(path: Path, key: stand_ins.Key) -> WatchedList { WatchedList { path, key } }
 
@@ -24,6 +34,13 @@ pub fn WatchedList.refresh(edit self) -> Bool {
   // Whatever the file holds, no entry is forgotten.
   claim every entry in old @entries { @entries.has(entry) }
 
+  // It only succeeds if what it has just read is the last valid list.
+  claim if succeeds { last io.File.read_all returned read and @contents == read }
+
+  // The caller is told of every new entry, and otherwise the rules stay as they were.
+  claim if succeeds { result == not (old @entries).has_all(@entries) }
+  claim if fails or not result { identical(@rules, old @rules) }
+
   // The file's size and time aren't trusted to show a change, since an edit can keep both.
   contents = file_details.open_regular_file(@path).read_all()
   if contents == @contents { return false }
@@ -31,8 +48,8 @@ pub fn WatchedList.refresh(edit self) -> Bool {
   @contents = contents
 
   has_gained = not @entries.has_all(listed)
-  @entries.add_all(listed)
   if has_gained {
+    @entries.add_all(listed)
     @rules = Rules.new(@entries, @key)
     Log.line("entries being masked: {@entries.size}")
   }
