@@ -51,6 +51,13 @@ fn lock(folder: Path) -> io.Lock {
 }
 
 fn load_key(paths: Paths) -> stand_ins.Key {
+  // A new key is all random, and never takes the place of another.
+  claim before io.save_new_private(_, key, _) { last Random.bytes(32) returned key }
+  claim never uses files except [files.read, io.save_new_private]
+
+  // The key that's used is the one on disk, so the next run gets it too.
+  claim if succeeds { last io.read returned saved and result == saved }
+
   path: Path = "{paths.state}/key"
   if not io.exists(path) {
     error.check(

@@ -108,6 +108,36 @@ test "the key is made once, and a value has one stand-in in every log and run" {
   })
 }
 
+test "each new state gets a key of its own, so nobody else can work out its stand-ins" {
+  with_machine(() => {
+    append("logs/app.log", "account=42\n")
+    for name in ["one", "two"] {
+      _ = start_command("--list masks --logs logs --copies {name} --state {name}.state")
+    }
+
+    settle()
+    copies = ["one", "two"].map(name => read_file("{name}/app.log") else "")
+    expect copies.all(text => text.starts_with("account=[masked:"))
+    expect copies[0] != copies[1]
+  })
+}
+
+fn mode_of(path: Path) -> Int? {
+  main_host()
+    .run_function(() => (file_details.metadata(path, follow: false) catch e { panic("{e}") })?.mode)
+}
+
+test "only the copies can be read by other users" {
+  with_machine(() => {
+    on_machine(() => io.remove_tree("state"))
+    _ = launch()
+    expect mode_of("state") == 0o700 and mode_of("state/key") == 0o600
+    expect mode_of("state/logs") == 0o700 and mode_of("state/logs/app.log") == 0o700
+    expect mode_of("out/.logmask") == 0o700
+    expect mode_of("out") == 0o755 and mode_of("out/app.log") == 0o644
+  })
+}
+
 fn inode_of(path: Path) -> Int? {
   main_host().run_function(() => (io.stat(path) catch e { panic("{e}") })?.inode)
 }

@@ -31,7 +31,7 @@ wait_for shows 'account=# '
 printf 'ter2 ok\n' >&3
 wait_for shows 'account=# # ok\n'
 
-test "$(stat -c %a state state/key state/logs | xargs)" = '700 600 700'
+test "$(stat -c %a state state/key state/logs out/.logmask | xargs)" = '700 600 700 700'
 
 # The application goes on writing to its old file for a while, and a secret spans the two.
 mv logs/app.log logs/app.log.1
