@@ -31,14 +31,18 @@ type Runner {
   pause: Trouble = Trouble.new(),
 }
 
-pub fn run(paths: Paths, pattern: glob.Pattern) {
+fn Runner.new(paths: Paths, pattern: glob.Pattern) -> Runner {
   opened = Folders.open(paths)
   list = WatchedList.new(paths.list, opened.key)
   var runner = Runner { paths, pattern, folders: opened, list }
 
   // A log that's gone still has a copy to look after.
   for name in io.list_names(paths.archives()) { runner.follow(name) }
+  runner
+}
 
+pub fn run(paths: Paths, pattern: glob.Pattern) {
+  var runner = Runner.new(paths, pattern)
   changes = Wakeups.new()
   while tasks.yield_now() {
     changes.watch(paths.logs)
@@ -63,6 +67,9 @@ fn Runner.round(edit self) -> Bool {
   // The list is read after the logs. So if an entry is saved before a line is logged, that line
   // never shows it, even for a moment.
   claim before Follower.collect(_, _, _) { not WatchedList.refresh called }
+
+  // A pause doesn't stop a review: once the list has been valid, each round checks every copy.
+  claim if @list.rules is not none { MaskedCopy.check.calls.size == @logs.size }
 
   more_to_collect = @collect()
   is_list_valid = @refresh_list()

@@ -1,0 +1,145 @@
+// These tests take the loop a round at a time, to see what's shared between two rounds.
+import file_details
+import system { FakeDisk, FakeLog }
+import ./examples { test_key, with_stand_ins }
+
+with Fs, Disk, FileInfo, FileControl = FakeDisk.new(), Log = FakeLog.new()
+
+fn set_up(list: Str) {
+  io.make_folders("logs")
+  io.make_private_folders("state")
+  io.save_private("state/key", test_key)
+  io.save("masks", list)
+}
+
+fn start() -> Runner {
+  paths = Paths { list: "masks", logs: "logs", copies: "out", state: "state" }
+  Runner.new(paths, glob.Pattern.read("*.log", glob.Options {}))
+}
+
+fn Runner.settle(edit self) {
+  while @round() {}
+}
+
+fn append(path: Path, text: Str) { file_details.append(path, text, 0o644) }
+
+// This takes more than one round to read, to mask or to review.
+fn long_text() -> Text { "{"-".repeat(999)}\n".repeat(4500) }
+
+test "a copy that shows a new entry is withdrawn even if the list breaks during its review" {
+  set_up("secret abc\n")
+  append("logs/app.log", long_text() + "xyz\n")
+  var runner = start()
+  runner.settle()
+
+  append("masks", "secret xyz\n")
+  expect runner.round() and io.read_text("out/app.log").ends_with("xyz\n")
+  append("masks", "oops\n")
+  runner.settle()
+  expect not io.exists("out/app.log") and io.list_names("out/.logmask").is_empty()
+
+  io.save("masks", "secret abc\nsecret xyz\n")
+  runner.settle()
+  expect io.read_text("out/app.log") == long_text() + with_stand_ins("«xyz»\n")
+}
+
+test "a long rebuild holds up neither the other copies nor the collection of new lines" {
+  set_up("secret abc\n")
+  append("logs/app.log", "xyz\n" + long_text())
+  append("logs/web.log", "one\n")
+  var runner = start()
+  runner.settle()
+
+  append("masks", "secret xyz\n")
+  append("logs/app.log", "last\n")
+  append("logs/web.log", "two xyz\n")
+  expect runner.round() and not io.exists("out/app.log")
+  expect io.read_text("out/web.log") == with_stand_ins("one\ntwo «xyz»\n")
+  expect io.read_text("state/logs/app.log/text").ends_with("last\n")
+
+  runner.settle()
+  expect io.read_text("out/app.log") == with_stand_ins("«xyz»\n") + long_text() + "last\n"
+}
+
+test "a log that can't be read or copied doesn't stop the others" {
+  set_up("secret abc\n")
+  for name in ["a.log", "b.log"] { append("logs/{name}", "one\n") }
+  var runner = start()
+  runner.settle()
+
+  blocked: Path = if each(false, true) { "logs/a.log" } else { "out/a.log" }
+  for name in ["a.log", "b.log"] { append("logs/{name}", "two\n") }
+  file_details.chmod(blocked, 0)
+  runner.settle()
+  runner.settle()
+  expect io.read_text("out/b.log") == "one\ntwo\n"
+  expect Log.lines.count(line => line.starts_with(`"a.log": can't`)) == 1
+
+  file_details.chmod(blocked, 0o644)
+  runner.settle()
+  expect io.read_text("out/a.log") == "one\ntwo\n"
+}
+
+type Name = app | web
+type Word = ant | bee | cow
+
+type Step = log(Name, Word) | add_entry(Word) | replace_list(Word) | break_list | round | restart
+
+fn copy_of(name: Name) -> Text {
+  io.read_text("out/{name.name}.log") catch io.Error { reason: :missing, .. } { "" }
+}
+
+// What the copies should hold, worked out from the spec alone.
+type Model {
+  logged: Map<Name, List<Word>> = Map(),
+  listed: Set<Word> = Set.of([Word.ant]),
+  is_broken: Bool = false,
+  masked: Set<Word> = Set(),
+  copies: Map<Name, Text> = Map(),
+}
+
+fn Model.list(self) -> Text {
+  @listed.map(word => "secret {word.name}\n").join("") + if @is_broken { "oops\n" } else { "" }
+}
+
+fn Model.round(edit self) {
+  if @is_broken { return }
+  @masked.add_all(@listed)
+  for name, words in @logged {
+    lines = words.map(word => if @masked.has(word) { "«{word.name}»\n" } else { "{word.name}\n" })
+    @copies[name] = with_stand_ins(lines.join(""))
+  }
+}
+
+test "the copies follow the logs and the list, and stand still in a pause" (steps: [Step; 20]) {
+  var model = Model {}
+  set_up(model.list())
+  var runner: Runner? = start()
+  for step in steps {
+    match step {
+      :log(name, word) => {
+        append("logs/{name.name}.log", "{word.name}\n")
+        model.logged.get_or_insert(name, []).push(word)
+      }
+      :add_entry(word) => model.listed.add(word)
+      :replace_list(word) => model.listed = Set.of([word])
+      :break_list => {}
+      :round => {
+        if edit runner is some(running) { running.settle() }
+        model.round()
+      }
+      :restart => {
+        runner = none  // This gives up its locks.
+        runner = start()
+        model.masked = Set()
+      }
+    }
+
+    if step is :add_entry(_) | :replace_list(_) | :break_list {
+      model.is_broken = step is :break_list
+      io.save("masks", model.list())
+    }
+
+    for name in Name.all { expect copy_of(name) == (model.copies.get(name) else "") }
+  }
+}
