@@ -49,11 +49,7 @@ fn begin_value(extent: Extent, position: Size, byte: u8) -> Reader? {
 
   // Brackets can nest and can be quoted, so no closing one is trusted to be the end.
   if extent is :whole_line or byte is '[' | '{' {
-    return if byte == '\r' {
-      none
-    } else {
-      Reader { step: :rest_of_line, start: position, end: next }
-    }
+    return Reader { step: :rest_of_line, start: position, end: next }
   }
 
   match byte {
@@ -77,6 +73,7 @@ fn Reader.read(self, position: Size, byte: u8) -> Reader? {
     :after_label(_) if before_separator.has(byte) => waiting(@step, next)
     :after_label(_) => none
     :before_value(_) if after_separator.has(byte) => waiting(@step, next)
+    :before_value(:whole_line) if byte.is_space() => waiting(@step, next)
     :before_value(extent) => begin_value(extent, position, byte)
     :after_backslash if byte is '"' | '\'' =>
       waiting(:quoted(Quote { mark: byte, is_escaped: true }), next)
