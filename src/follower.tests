@@ -46,6 +46,17 @@ test "a truncated log is read from its start, even if it has grown back" {
   expect running.look() == "one\n{text}"
 }
 
+test "a log that has grown back is noticed even if it only differs 4096 bytes back" {
+  var running = start()
+  ending = "{"-".repeat(each(8, 100, 4094))}\n"
+  write("same\n1{ending}")
+  _ = running.look()
+  truncate()
+  write("same\n2{ending}")
+  if each(false, true) { running = start() }
+  expect running.look() == "same\n1{ending}same\n2{ending}"
+}
+
 // Looks, gives the old file time to go quiet, and looks again.
 fn Running.settle(edit self) -> Text {
   _ = @look()
@@ -126,6 +137,15 @@ test "files that are deleted are still read to their ends, and then let go" {
   expect running.look() == "one\ntwo\nthree\nfour\n"
 }
 
+test "a renamed file is still followed after a long silence" {
+  var running = after_one_line()
+  io.rename("logs/app.log", "logs/old")
+  _ = tasks.sleep(2m)
+  _ = running.look()
+  write("two\n", "old")
+  expect running.look() == "one\ntwo\n"
+}
+
 test "a copy that's shorter than what was read isn't read again" {
   var running = after_one_line()
   write("two\n")
@@ -148,15 +168,21 @@ test "files that were rotated before the log was first seen are left out" {
 
 type Step = write_line | rotate | look | pause | restart
 
-test "every line is archived once and in order" (style: Style, steps: [Step; 24]) {
+test "every line is archived once and in order" (
+  style: Style,
+  do_lines_end_alike: Bool,
+  steps: [Step; 24],
+) {
   var running = start(), expected = ""
   truncate()
   _ = running.look()
   for number, step in steps {
     match step {
       :write_line => {
-        write("line {number}\n")
-        expected.add("line {number}\n")
+        line =
+          "line {number}{if do_lines_end_alike { " of a log whose lines end alike" } else { "" }}\n"
+        write(line)
+        expected.add(line)
       }
       :rotate => rotate(style)
       :look => expect expected.starts_with(running.look())
