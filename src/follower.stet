@@ -120,6 +120,7 @@ fn Follower.move_on(edit self, folder: io.Folder, edit archive: Archive) -> Bool
   }
 
   // Once a later file has been rotated in its turn, there's no need to wait for the current one.
+  var is_live = false
   if @next is none or is_same_file(@next, live) {
     if @missed_file(folder, archive, place) is some(missed) {
       @next = missed
@@ -130,11 +131,12 @@ fn Follower.move_on(edit self, folder: io.Folder, edit archive: Archive) -> Bool
     } else {
       if @next is none { @quiet_since = Clock.monotonic() }
       @next = live
+      is_live = true
       if @current is not none and not @is_quiet_for(quiet_before_moving_on) { return false }
     }
   }
 
-  @switch_to_next(edit archive, place)
+  @switch_to_next(folder, edit archive, place, is_live)
   true
 }
 
@@ -166,7 +168,13 @@ fn is_already_archived(file: io.File, archive: Archive, place: Place) -> Bool {
   size <= place.offset and read_on(file, archive, place, size, 0) is not none
 }
 
-fn Follower.switch_to_next(edit self, edit archive: Archive, place: Place) {
+fn Follower.switch_to_next(
+  edit self,
+  folder: io.Folder,
+  edit archive: Archive,
+  place: Place,
+  is_live: Bool,
+) {
   some(file) = @next else panic("the caller chose a next file")
   stat = file.stat()
   var modified = max(place.modified, stat.modified)
@@ -180,6 +188,9 @@ fn Follower.switch_to_next(edit self, edit archive: Archive, place: Place) {
     @next = none
     return
   }
+
+  // If the file was copied and truncated just before that read, its copy has to come first.
+  if is_live and @missed_file(folder, archive, place) is not none { return }
 
   archive.append(text, Place { inode: stat.inode, offset: text.size, modified })
   @current = @next.take()

@@ -4,6 +4,7 @@ import server/scenarios {
   CommandResult, HostProcess, count_writes_containing, main_host, read_file, run_command,
   set_disk_fault, start_command, wait, write_file,
 }
+import sim
 import ./examples { test_key, with_stand_ins }
 
 with scenarios
@@ -271,6 +272,54 @@ test "no crash or disk fault in a rotation and a rebuild loses, repeats or shows
 
     _ = launch()
     expect_copy("app.log", "one «sesame»\ntwo «hunter2»\nthree account=«42»\n")
+  })
+}
+
+type Rotation = rename | copy_and_truncate
+
+fn rotate(style: Rotation) {
+  on_machine(() => {
+    for number in reverse 1..=2 {
+      older: Path = "logs/app.log.{number}"
+      if io.exists(older) { io.rename(older, "logs/app.log.{number + 1}") }
+    }
+
+    match style {
+      :rename => io.rename("logs/app.log", "logs/app.log.1")
+      :copy_and_truncate => io.copy_file("logs/app.log", "logs/app.log.1")
+    }
+
+    io.open_to_write("logs/app.log").resize(0)
+  })
+}
+
+test "a rotation between any two of the program's file operations loses and repeats nothing" {
+  set_time_limit(120s)
+  style = each(Rotation.all)
+  last_operation = 400
+  with_machine(() => {
+    append("logs/app.log", "one\n")
+    stop(launch())
+    for line in ["two\n", "three\n"] {
+      append("logs/app.log", line)
+      rotate(style)
+    }
+
+    append("logs/app.log", "four hun")
+    operation = each(1..=last_operation)
+    (_, rotated) = sim.pause_at_file_operation(
+      operation,
+      1m,
+      () => launch(),
+      _ => {
+        rotate(style)
+        append("logs/app.log", "ter2\n")
+      },
+    )
+
+    if operation == last_operation { expect rotated is none }  // So none was left out.
+    if rotated is none { return }
+    expect_copy("app.log", "one\ntwo\nthree\nfour «hunter2»\n")
   })
 }
 
