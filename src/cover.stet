@@ -12,14 +12,50 @@ pub type Cover {
   pub readonly values: List<Span> = [],
   // Every byte before this position has been shown or hidden.
   pub readonly done: Size = 0,
+  // For proofs: every value that was ever added, every piece that was ever released, and the latest
+  // frontier.
+  pub readonly found: ProofOnly<List<Span>> = proof_only([]),
+  pub readonly released: ProofOnly<List<Piece>> = proof_only([]),
+  pub readonly frontier: ProofOnly<Size> = proof_only(0),
+}
+  // No byte of a value was ever shown, even before that value was found.
+  claim every piece in @released {
+    if piece is :shown(span) {
+      span.end <= @frontier and every value in @found { are_apart(span, value) }
+    }
+  }
+
+  // The pieces make up the whole text as far as `done`, and only values are hidden.
+  claim @frontier <= @done == reach(@released, @released.size, 0)
+  claim every at, piece in @released { continues(piece, reach(@released, at, 0)) }
+  claim every piece in @released {
+    if piece is :hidden(span) { @found.has(span) }
+  }
+
+  claim every value in @found { value.end <= @done or @values.has(value) }
+  claim every value in @values { @frontier <= value.start and @found.has(value) }
+
+pub spec fn are_apart(one: Span, other: Span) -> Bool {
+  one.end <= other.start or other.end <= one.start
+}
+
+// All that's changed since `before` is that values were added, which end by `end`.
+pub spec fn Cover.extends(self, before: Cover, end: Int) -> Bool {
+  @released == before.released
+    and @frontier == before.frontier
+    and (every value in before.found { @found.has(value) })
+    and every value in @found { before.found.has(value) or value.end <= end }
 }
 
 pub fn Cover.new() -> Cover { Cover {} }
 
 pub fn Cover.add(edit self, value: Span) {
+  proved require value.start >= @frontier
   claim @values == old @values + [value] and @done == old @done
+  claim @found == old @found + [value] and @released == old @released and @frontier == old @frontier
 
   @values.push(value)
+  @found = proof_only(@found + [value])
 }
 
 // Where the first `count` pieces end, if they began at `from`.
@@ -37,12 +73,15 @@ spec fn continues(piece: Piece, from: Int) -> Bool {
   }
 }
 
-// Returns the pieces that begin before `frontier`. The caller promises that no value it finds later
-// will begin there.
+// Returns the pieces that begin before `frontier`. After that, `add` can't be given a value that
+// begins there.
 //
 // Values that overlap each get their own stand-in, so that a value's stand-in never depends on its
 // neighbors. One that's wholly inside another needs none.
 pub fn Cover.release(edit self, frontier: Size) -> List<Piece> {
+  proved require frontier >= @frontier
+  claim @released == old @released + result and @frontier == frontier and @found == old @found
+
   // No byte of a value is shown, however the values overlap.
   claim every piece in result {
     if piece is :shown(span) {
@@ -71,6 +110,21 @@ pub fn Cover.release(edit self, frontier: Size) -> List<Piece> {
   @values.sort_by(value => (value.start, -value.end))
   var pieces = List<Piece>(), released = 0
   while released < @values.size and @values[released].start < frontier {
+    invariant 0 <= released <= @values.size and @done >= old @done
+    invariant @done == reach(pieces, pieces.size, old @done)
+    invariant every at, piece in pieces { continues(piece, reach(pieces, at, old @done)) }
+    invariant every at in 0..released { @values[at].end <= @done }
+    invariant every piece in pieces {
+      if piece is :hidden(span) { @values.has(span) }
+    }
+
+    invariant every piece in pieces {
+      if piece is :shown(span) {
+        old @done <= span.start < span.end <= frontier
+          and every value in @values { are_apart(span, value) }
+      }
+    }
+
     value = @values[released]
     released += 1
     if value.end <= @done { continue }
@@ -85,5 +139,7 @@ pub fn Cover.release(edit self, frontier: Size) -> List<Piece> {
     @done = frontier
   }
 
+  @released = proof_only(@released + pieces)
+  @frontier = proof_only(frontier)
   pieces
 }

@@ -1,6 +1,10 @@
 fn span(start: Size, end: Size) -> Span { Span { start, end } }
 
-fn cover_of(values: [Span]) -> Cover { Cover { values: copy values } }
+fn cover_of(values: [Span]) -> Cover {
+  var cover = Cover.new()
+  for value in values { cover.add(value) }
+  cover
+}
 
 test "overlapping values are both hidden, and one inside another is not hidden again" {
   var cover = cover_of([span(4, 8), span(3, 4), span(2, 5), span(2, 6), span(4, 8)])

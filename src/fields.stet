@@ -2,7 +2,7 @@
 //
 // Every label gets its own reader, even one inside another field's value. Otherwise a stray quote
 // earlier in the line could put a value out of reach.
-import ./cover { Span }
+import ./cover { Cover, Span }
 
 pub type Extent = one_value | whole_line
 
@@ -105,6 +105,13 @@ fn ends_with_scheme(text: [u8]) -> Bool {
 
 pub type Fields { readers: List<Reader> = [] }
 
+// Every value that hasn't ended yet lies between these positions.
+pub spec fn Fields.is_within(self, from: Int, to: Int) -> Bool {
+  every reader in @readers { reader.is_within(from, to) }
+}
+
+spec fn Reader.is_within(self, from: Int, to: Int) -> Bool { from <= @start <= to and @end <= to }
+
 pub fn Fields.new() -> Fields { Fields {} }
 
 pub inline fn Fields.is_idle(self) -> Bool { @readers.is_empty() }
@@ -114,15 +121,24 @@ pub fn Fields.begin(edit self, extent: Extent, position: Size) {
   @readers.push(waiting(:after_label(extent), position))
 }
 
-// Reads the byte at `position`, and passes on each value that it ends. `before` is the text up to
+// Reads the byte at `position`, and covers each value that it ends. `before` is the text up to
 // that byte, from at least as far back as `unfinished_from`.
-pub fn Fields.read(edit self, before: [u8], position: Size, byte: u8, found: fn(Span)) {
+pub fn Fields.read(edit self, before: [u8], position: Size, byte: u8, edit cover: Cover) {
+  proved require cover.frontier <= position and @is_within(cover.frontier, position)
+  claim @is_within(cover.frontier, position + 1) and cover.extends(old cover, position)
+
   var kept = 0
   for at in 0..@readers.size {
+    invariant 0 <= kept <= at
+      and @readers.size == old @readers.size
+      and cover.extends(old cover, position)
+    invariant every done in 0..kept { @readers[done].is_within(cover.frontier, position + 1) }
+    invariant every left in at..@readers.size { @readers[left].is_within(cover.frontier, position) }
+
     reader = @readers[at]
     var next = reader.read(position, byte)
     if next is none {
-      if reader.value(position, byte) is some(value) { found(value) }
+      if reader.value(position, byte) is some(value) { cover.add(value) }
       if reader.step is :bare and blanks.has(byte) and ends_with_scheme(before) {
         next = waiting(:before_value(:one_value), position + 1)
       }

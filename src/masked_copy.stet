@@ -27,6 +27,12 @@ pub type MaskedCopy {
   review: Review? = none,
 }
 
+// No pass that's still in use was begun by other rules.
+pub spec fn MaskedCopy.goes_with(self, rules: Rules) -> Bool {
+  @stage is :condemned
+    or (@writer.goes_with(rules) and if @review is some(review) { review.pass.goes_with(rules) })
+}
+
 pub fn MaskedCopy.new(name: Str) -> MaskedCopy { MaskedCopy { name } }
 
 fn MaskedCopy.draft_name(self) -> Text { "{drafts}/{@name}" }
@@ -34,6 +40,8 @@ fn MaskedCopy.draft_name(self) -> Text { "{drafts}/{@name}" }
 // Call this when the rules change. New lines go on being added while the old ones are reviewed, so
 // a copy that the change doesn't affect is never interrupted.
 pub fn MaskedCopy.begin_review(edit self) {
+  claim every rules: Rules { @goes_with(rules) }
+
   if @stage is not :shared {
     @stage = :condemned
     return
@@ -46,6 +54,9 @@ pub fn MaskedCopy.begin_review(edit self) {
 // Compares some more of the copy with what it should hold, and withdraws it if it's wrong. Returns
 // true if there's more to compare.
 pub fn MaskedCopy.check(edit self, folder: io.Folder, archive: Archive, rules: Rules) -> Bool {
+  proved require @goes_with(rules)
+  claim @goes_with(rules)
+
   // This runs during a pause too, so it can only empty and remove files.
   claim never uses files except [
     files.read,
@@ -77,6 +88,9 @@ pub fn MaskedCopy.check(edit self, folder: io.Folder, archive: Archive, rules: R
 type Verdict = right | right_so_far | wrong
 
 fn MaskedCopy.compare(edit self, folder: io.Folder, archive: Archive, rules: Rules) -> Verdict {
+  proved require @stage is :shared and @goes_with(rules)
+  claim @goes_with(rules)
+
   if folder.stat(@name)?.kind != :file { return :wrong }
   file = folder.open(@name)
   if edit @review is some(review) {
@@ -113,6 +127,9 @@ fn MaskedCopy.withdraw(self, folder: io.Folder) {
 // Adds some more of the archive to the copy or its draft, and shares a draft that's complete.
 // Returns true if there's more to add. Call it only after a `check` that succeeded.
 pub fn MaskedCopy.write(edit self, folder: io.Folder, archive: Archive, rules: Rules) -> Bool {
+  proved require @goes_with(rules)
+  claim @goes_with(rules)
+
   if @stage is :shared and @writer.has_reached(archive.size()) { return false }
   file = match @stage {
     :shared => folder.open_to_write(@name, create: false)

@@ -1,6 +1,6 @@
 // Masks a text as it arrives. It looks for values a byte at a time, so it can't tell how the text
 // was divided.
-import ./cover { Cover, Span }
+import ./cover { Cover, Piece, Span }
 import ./fields { Fields }
 import ./masking_list { Entry, Kind }
 import ./matcher { Matcher }
@@ -13,6 +13,7 @@ pub type Rules {
   line_labels: Matcher,
   stand_ins: StandIns,
 }
+  claim @secrets.is_built()
 
 pub fn Rules.new(entries: Set<Entry>, key: stand_ins.Key) -> Rules {
   Rules {
@@ -24,6 +25,8 @@ pub fn Rules.new(entries: Set<Entry>, key: stand_ins.Key) -> Rules {
 }
 
 fn matcher_for(entries: Set<Entry>, kind: Kind) -> Matcher {
+  claim result.is_built()
+
   Matcher.new(entries.filter_map(entry => if entry.kind == kind { entry.text } else { none }))
 }
 
@@ -38,16 +41,65 @@ pub type Masker {
   // The ending that's held back, and the position where it begins.
   held: List<u8> = [],
   held_from: Size = 0,
+  // For proofs: all that it has been fed.
+  text: ProofOnly<List<u8>> = proof_only([]),
+}
+  claim @held_from == @cover.frontier <= @text.size and @held == @text[@held_from..]
+  claim every value in @cover.found { value.end <= @text.size }
+
+// It has read the text as far as `end` by these rules, and holds all that may still become a value.
+spec fn Masker.has_scanned(self, rules: Rules, end: Int) -> Bool {
+  @has_scanned_secrets(rules, end) and @has_scanned_fields(rules, end)
 }
 
-pub fn Masker.new() -> Masker { Masker {} }
+spec fn Masker.has_scanned_secrets(self, rules: Rules, end: Int) -> Bool {
+  rules.secrets.has_state(@secret_state)
+    and @held_from + rules.secrets.unfinished(@secret_state) <= end
+}
+
+spec fn Masker.has_scanned_fields(self, rules: Rules, end: Int) -> Bool {
+  rules.field_labels.has_state(@field_state)
+    and rules.line_labels.has_state(@line_state)
+    and @fields.is_within(@held_from, end)
+}
+
+// That's true of a new masker and any rules, and after that, of the rules that it's been fed by.
+pub spec fn Masker.goes_with(self, rules: Rules) -> Bool { @has_scanned(rules, @text.size) }
+
+// What these pieces of a text look like in a copy.
+spec fn spelled(pieces: [Piece], text: [u8], stand_ins: StandIns) -> [u8] {
+  pieces.flat_map(piece => match piece {
+    :shown(span) => part_of(text, span)
+    :hidden(span) => stand_ins.of(part_of(text, span)).bytes
+  })
+}
+
+spec fn part_of(text: [u8], span: Span) -> [u8] {
+  text[min(span.start, text.size)..min(span.end, text.size)]
+}
+
+pub fn Masker.new() -> Masker {
+  claim every rules: Rules { result.goes_with(rules) }
+
+  Masker {}
+}
 
 // Takes the next bytes of the text, and returns all the output that later bytes can't change. Every
 // call has to pass the same rules.
 pub fn Masker.feed(edit self, rules: Rules, bytes: [u8]) -> List<u8> {
+  proved require @goes_with(rules)
+  claim @goes_with(rules) and @text == old @text + bytes
+
+  // The output is exactly the pieces that the cover has just released.
+  claim (old @cover.released).is_prefix_of(@cover.released)
+  claim result == spelled(@cover.released[old @cover.released.size..], @text, rules.stand_ins)
+
   scanned = @held.size
   @held.extend(bytes)
+  @text = proof_only(@text + bytes)
   for at in scanned..@held.size {
+    invariant @has_scanned(rules, @held_from + at) and @cover.released == old @cover.released
+
     @scan_for_secrets(rules, at)
     @scan_for_fields(rules, at)
   }
@@ -60,6 +112,9 @@ pub fn Masker.feed(edit self, rules: Rules, bytes: [u8]) -> List<u8> {
 }
 
 inline fn Masker.scan_for_secrets(edit self, rules: Rules, at: Size) {
+  proved require at < @held.size and @has_scanned_secrets(rules, @held_from + at)
+  claim @has_scanned_secrets(rules, @held_from + at + 1) and @cover.extends(old @cover, @text.size)
+
   @secret_state = rules.secrets.next(@secret_state, @held[at])
   size = rules.secrets.matched(@secret_state)
   end = @held_from + at + 1
@@ -67,11 +122,12 @@ inline fn Masker.scan_for_secrets(edit self, rules: Rules, at: Size) {
 }
 
 inline fn Masker.scan_for_fields(edit self, rules: Rules, at: Size) {
+  proved require at < @held.size and @has_scanned_fields(rules, @held_from + at)
+  claim @has_scanned_fields(rules, @held_from + at + 1) and @cover.extends(old @cover, @text.size)
+
   byte = @held[at]
   position = @held_from + at
-  if not @fields.is_idle() {
-    @fields.read(@held[..at], position, byte, value => @cover.add(value))
-  }
+  if not @fields.is_idle() { @fields.read(@held[..at], position, byte, edit @cover) }
 
   @field_state = rules.field_labels.next(@field_state, byte.lower_ascii())
   if rules.field_labels.matched(@field_state) > 0 { @fields.begin(:one_value, position + 1) }
@@ -81,13 +137,21 @@ inline fn Masker.scan_for_fields(edit self, rules: Rules, at: Size) {
 
 // `frontier` is the first position at which a value that hasn't been found yet could begin.
 fn Masker.release(edit self, rules: Rules, frontier: Size) -> List<u8> {
+  proved require @held_from <= frontier <= @text.size
+  claim @held_from == frontier and @cover.found == old @cover.found
+  claim (old @cover.released).is_prefix_of(@cover.released)
+  claim result == spelled(@cover.released[old @cover.released.size..], @text, rules.stand_ins)
+
   var output = List<u8>()
   if frontier == @held_from { return output }
 
-  for piece in @cover.release(frontier) {
+  pieces = @cover.release(frontier)
+  for at, piece in pieces {
+    invariant output == spelled(pieces[..at], @text, rules.stand_ins)
+
     match piece {
-      :shown(span) => output.extend(@bytes_in(span))
-      :hidden(span) => output.extend(rules.stand_ins.of(@bytes_in(span)))
+      :shown(span) => output.extend(part_at(@held, @held_from, span))
+      :hidden(span) => output.extend(rules.stand_ins.of(part_at(@held, @held_from, span)))
     }
   }
 
@@ -97,6 +161,6 @@ fn Masker.release(edit self, rules: Rules, frontier: Size) -> List<u8> {
   output
 }
 
-fn Masker.bytes_in(self, span: Span) -> [u8] {
-  @held[span.start - @held_from..span.end - @held_from]
+fn part_at(held: [u8], held_from: Size, span: Span) -> [u8] {
+  held[span.start - held_from..span.end - held_from]
 }

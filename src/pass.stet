@@ -23,6 +23,8 @@ pub type Pass {
   confirmed_line: LineStart = LineStart {},
 }
 
+pub spec fn Pass.goes_with(self, rules: Rules) -> Bool { @masker.goes_with(rules) }
+
 pub fn Pass.new() -> Pass { Pass {} }
 
 // Returns a pass that takes over from the start of this one's current line, perhaps by other rules.
@@ -36,6 +38,9 @@ pub fn Pass.has_reached(self, end: Size) -> Bool { @masked >= end and @output.is
 
 // Masks the next slice before `end`, unless earlier output is still waiting.
 pub fn Pass.advance(edit self, archive: Archive, rules: Rules, end: Size) {
+  proved require @goes_with(rules)
+  claim @goes_with(rules)
+
   if not @output.is_empty() or @masked >= end { return }
   text = archive.read(@masked, min(end, @masked + max_slice))
   lines_end = if text.find_last('\n') is some(newline) { newline + 1 } else { 0 }

@@ -30,6 +30,10 @@ type Runner {
   listing: Trouble = Trouble.new(),
   pause: Trouble = Trouble.new(),
 }
+  // Every copy is being masked by the latest rules.
+  claim if @list.rules is some(rules) {
+    every _, log in @logs { log.masked.goes_with(rules) }
+  }
 
 fn Runner.new(paths: Paths, pattern: glob.Pattern) -> Runner {
   opened = Folders.open(paths)
