@@ -1,6 +1,8 @@
 // Finds many strings at once in a text that arrives a byte at a time (Aho-Corasick). The library's
 // searchers can't say how much of a text's ending may still become a match, and this one can.
 
+part proofs/matcher
+
 // Stands for the longest ending of the text so far that some string begins with.
 pub type State = u32
 
@@ -14,8 +16,8 @@ type Node {
   fallback: State = start,
   matched: u32 = 0,
   unfinished: u32 = 0,
-  // The size of the ending that it stands for.
-  depth: ProofOnly<Int> = proof_only(0),
+  // For proofs: the ending that it stands for.
+  ending: ProofOnly<List<u8>> = proof_only([]),
 }
 
 pub type Matcher {
@@ -24,128 +26,209 @@ pub type Matcher {
   edges: List<u8>,
   // Most bytes are read at `start`, so its children are in a table.
   after_start: [State; 256],
+  // For proofs: the strings that it looks for.
+  pub readonly strings: ProofOnly<List<Text>>,
 }
   // These hold while it's being built, too.
-  claim @nodes.size == @edges.size >= 1 and @nodes[0].depth == 0
+  claim @nodes.size == @edges.size >= 1 and @nodes[0].ending.size == 0
+  claim @strings.size <= Size.max_items()
+    and every string in @strings { string.size <= Size.max_items() }
   claim every at, node in @nodes {
-    node.fallback < max(at, 1) and node.end_of_children <= @nodes.size
+    node.fallback < max(at, 1)
+      and node.end_of_children <= @nodes.size
+      and max(node.matched, node.unfinished) <= node.ending.size <= at
   }
-  claim every at, node in @nodes { node.depth <= at }
-  claim every node in @nodes { node.matched <= node.depth and node.unfinished <= node.depth }
-  claim every node in @nodes { @nodes[node.fallback].depth <= node.depth }
+  claim every at in 1..@nodes.size {
+    node = @nodes[at]
+    node.ending.size > 0 and is_longest(@nodes[node.fallback].ending, node.ending[1..], @strings)
+  }
   claim every node in @nodes {
     every child in node.first_child..node.end_of_children {
-      @nodes[child].depth == node.depth + 1 and node.unfinished == node.depth
+      @nodes[child].ending == node.ending + [@edges[child]] and node.unfinished == node.ending.size
     }
   }
-  claim every child in @after_start { child < @nodes.size and @nodes[child].depth <= 1 }
+  claim every byte, child in @after_start {
+    child == start or (child < @nodes.size and @nodes[child].ending == [u8(byte)])
+  }
+  claim every at, node in @nodes {
+    if node.ending.size == 1 { @after_start[@edges[at]] != start }
+  }
 
-pub spec fn Matcher.is_built(self) -> Bool {
-  every node in @nodes { @nodes[node.fallback].unfinished <= node.unfinished }
-}
+pub spec fn Matcher.is_built(self) -> Bool { @is_finished_before(@nodes.size) }
 
 pub spec fn Matcher.has_state(self, state: State) -> Bool { state < @nodes.size }
+
+// This is the state after reading this text.
+pub spec fn Matcher.is_after(self, state: State, text: [u8]) -> Bool {
+  @has_state(state) and is_longest(@nodes[state].ending, text, @strings)
+}
+
+// `next` keeps up with the text, and then `matched` misses no string that the text ends with.
+pub proof fn misses_nothing(matcher: Matcher, state: State, text: [u8], byte: u8) {
+  require matcher.is_built(), matcher.is_after(state, text)
+  claim if matcher.next(state, byte) returns next {
+    matcher.is_after(next, text + [byte]) and every string in matcher.strings {
+      if appears_at(text + [byte], string.bytes, text.size + 1 - string.size) {
+        string.size <= matcher.matched(next)
+      }
+    }
+  }
+
+  if matcher.next(state, byte) returns next {
+    longest_extends(
+      matcher.nodes[state].ending,
+      text,
+      byte,
+      matcher.nodes[next].ending,
+      matcher.strings,
+    )
+    ending_decides(matcher.nodes[next].ending, text + [byte])
+    prove every string in matcher.strings {
+      if appears_at(text + [byte], string.bytes, text.size + 1 - string.size) {
+        is_ending(string.bytes, text + [byte])
+      }
+    }
+  }
+}
 
 // The sorted strings first..end, which are the ones that begin with the same `depth` bytes.
 data Branch { first: Size, end: Size, depth: Size }
 
 pub fn Matcher.new(take strings: List<Text>) -> Matcher {
-  claim result.is_built()
+  claim result.is_built() and every string in old strings { result.strings.has(string) }
 
   strings.sort()
-  var matcher = Matcher { nodes: [Node {}], edges: [0], after_start: [start; 256] }
+  var matcher = Matcher {
+    nodes: [Node {}],
+    edges: [0],
+    after_start: [start; 256],
+    strings: proof_only(strings),
+  }
 
   // Nodes are finished in order of depth, so a node's fallback is always finished before it is.
   var branches = Deque<Branch>(), state = start
   branches.push_back(Branch { first: 0, end: strings.size, depth: 0 })
   while branches.pop_front() is some(branch) {
-    invariant state + branches.size == matcher.nodes.size
-    invariant every at in 0..branches.size { branches[at].depth == matcher.nodes[state + at].depth }
-    invariant every at in 0..state {
-      matcher.nodes[matcher.nodes[at].fallback].unfinished <= matcher.nodes[at].unfinished
-    }
+    invariant matcher.strings == strings and matcher.is_finished_before(state)
+    invariant matcher.has_waiting(branches.items(), state)
 
-    var node = matcher.nodes[state]
-    node.matched = matcher.nodes[node.fallback].matched
-    node.unfinished = matcher.nodes[node.fallback].unfinished
-
-    var first = branch.first
-    while first < branch.end and strings[first].size == branch.depth {
-      node.matched = u32(branch.depth)
-      first += 1
-    }
-
-    node.first_child = u32(matcher.nodes.size)
-    spec before = matcher.nodes
-    while first < branch.end {
-      invariant state + 1 + branches.size == matcher.nodes.size
-        and before.size <= matcher.nodes.size
-      invariant every at in 0..before.size { identical(matcher.nodes[at], before[at]) }
-      invariant every at in before.size..matcher.nodes.size {
-        matcher.nodes[at].depth == branch.depth + 1
-      }
-
-      invariant every at in 0..branches.size {
-        branches[at].depth == matcher.nodes[state + 1 + at].depth
-      }
-
-      invariant node.unfinished
-        == if matcher.nodes.size > before.size {
-          branch.depth
-        } else {
-          before[node.fallback].unfinished
-        }
-
-      byte = strings[first][branch.depth]
-      end = first + strings[first..branch.end].partition_point(text => text[branch.depth] == byte)
-      matcher.add_child(state, byte)
-      branches.push_back(Branch { first, end, depth: branch.depth + 1 })
-      node.unfinished = u32(branch.depth)
-      first = end
-    }
-
-    node.end_of_children = u32(matcher.nodes.size)
-    matcher.nodes[state] = node
+    matcher.finish(state, strings, branch, edit branches)
     state += 1
   }
 
   matcher
 }
 
+// Gives a node its children, and adds their branches to those that are waiting.
+fn Matcher.finish(
+  edit self,
+  state: State,
+  strings: [Text],
+  branch: Branch,
+  edit branches: Deque<Branch>,
+) {
+  proved require @strings == strings and strings.sorted((a, b) => a < b)
+  proved require @is_finished_before(state) and @has_waiting(branches.items(), state + 1)
+  proved require is_branch_of(branch, @nodes[state].ending, strings)
+  claim @strings == strings
+    and @is_finished_before(state + 1)
+    and @has_waiting(branches.items(), state + 1)
+
+  var node = @nodes[state]
+  node.matched = @nodes[node.fallback].matched
+  node.unfinished = @nodes[node.fallback].unfinished
+
+  proof branch_is_sorted(branch, node.ending, strings)
+  var first = branch.first
+  while first < branch.end and strings[first].size == branch.depth {
+    invariant branch.first <= first <= branch.end
+    invariant every at in branch.first..first { strings[at].size == branch.depth }
+    invariant node.matched
+      == if first > branch.first { branch.depth } else { @nodes[node.fallback].matched }
+
+    node.matched = u32(branch.depth)
+    first += 1
+  }
+
+  proof matched_is_longest(self, state, branch, first, node.matched)
+  node.first_child = u32(@nodes.size)
+  while first < branch.end {
+    invariant @has_grown_from(old self)
+      and @is_finished_before(state)
+      and @has_waiting(branches.items(), state + 1)
+    invariant @has_children(node, branch, first)
+    invariant node.unfinished
+      == if @nodes.size > node.first_child {
+        branch.depth
+      } else {
+        @nodes[node.fallback].unfinished
+      }
+
+    byte = strings[first][branch.depth]
+    end = first + strings[first..branch.end].partition_point(text => text[branch.depth] == byte)
+    proof next_branch(branch, node.ending, strings, first, end, byte)
+    @add_child(state, byte)
+    branches.push_back(Branch { first, end, depth: branch.depth + 1 })
+    node.unfinished = u32(branch.depth)
+    first = end
+  }
+
+  node.end_of_children = u32(@nodes.size)
+  @nodes[state] = node
+}
+
 fn Matcher.add_child(edit self, parent: State, byte: u8) {
-  proved require parent < @nodes.size
-  claim @nodes.size == old @nodes.size + 1
-    and @nodes[old @nodes.size].depth == @nodes[parent].depth + 1
-  claim every at in 0..old @nodes.size { identical(@nodes[at], (old @nodes)[at]) }
+  proved require parent < @nodes.size and @is_finished_before(parent)
+  claim @has_grown_from(old self) and @is_finished_before(parent) and @edges == old @edges + [byte]
+  claim @nodes[old @nodes.size].ending == @nodes[parent].ending + [byte]
 
   fallback = if parent == start { start } else { @next(@nodes[parent].fallback, byte) }
+  spec ending = @nodes[parent].ending
+  prove if parent != start {
+    is_longest(@nodes[fallback].ending, ending[1..] + [byte], @strings)
+  } by {
+    longest_extends(
+      @nodes[@nodes[parent].fallback].ending,
+      ending[1..],
+      byte,
+      @nodes[fallback].ending,
+      @strings,
+    )
+  }
+
+  prove (ending + [byte])[1..] == if parent == start { [] } else { ending[1..] + [byte] }
+
   if parent == start { @after_start[byte] = u32(@nodes.size) }
-  @nodes.push(Node { fallback, depth: proof_only(@nodes[parent].depth + 1) })
+  @nodes.push(Node { fallback, ending: proof_only(ending + [byte]) })
   @edges.push(byte)
 }
 
 pub inline fn Matcher.next(self, state: State, byte: u8) -> State {
-  proved require @has_state(state)
-  claim @has_state(result) and @nodes[result].depth <= @nodes[state].depth + 1
+  proved require @has_state(state) and @is_finished_before(state + 1)
+  claim @is_after(result, @nodes[state].ending + [byte])
 
   // A match, finished or not, never begins before the ending that was unfinished.
-  claim if @is_built() {
-    max(@matched(result), @unfinished(result)) <= @unfinished(state) + 1
-  }
+  claim max(@matched(result), @unfinished(result)) <= @unfinished(state) + 1
 
+  spec text = @nodes[state].ending
   var at = state
   while at != start {
-    invariant at < @nodes.size and @nodes[at].depth <= @nodes[state].depth
-    invariant if @is_built() { @nodes[at].unfinished <= @nodes[state].unfinished }
+    invariant at <= state and @nodes[at].unfinished <= @nodes[state].unfinished
+    invariant @is_next_within(at, text, byte)
 
     node = @nodes[at]
     for child in node.first_child..node.end_of_children {
-      if @edges[child] == byte { return child }
+      if @edges[child] == byte {
+        proof child_is_next(self, at, text, byte, child)
+        return child
+      }
     }
 
+    proof fallback_is_next(self, at, text, byte)
     at = node.fallback
   }
 
+  proof child_is_next(self, start, text, byte, @after_start[byte])
   @after_start[byte]
 }
 
