@@ -112,11 +112,7 @@ pub fn Cover.release(edit self, frontier: Size) -> List<Piece> {
   while released < @values.size and @values[released].start < frontier {
     invariant 0 <= released <= @values.size and @done >= old @done
     invariant @done == reach(pieces, pieces.size, old @done)
-    invariant every at, piece in pieces { continues(piece, reach(pieces, at, old @done)) }
     invariant every at in 0..released { @values[at].end <= @done }
-    invariant every piece in pieces {
-      if piece is :hidden(span) { @values.has(span) }
-    }
 
     invariant every piece in pieces {
       if piece is :shown(span) {

@@ -132,6 +132,8 @@ pub fn Fields.read(edit self, before: [u8], position: Size, byte: u8, edit cover
     invariant 0 <= kept <= at
       and @readers.size == old @readers.size
       and cover.extends(old cover, position)
+
+    // The readers that are kept have read this byte, and the rest haven't yet.
     invariant every done in 0..kept { @readers[done].is_within(cover.frontier, position + 1) }
     invariant every left in at..@readers.size { @readers[left].is_within(cover.frontier, position) }
 

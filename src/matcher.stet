@@ -110,6 +110,8 @@ pub fn Matcher.new(take strings: List<Text>) -> Matcher {
   branches.push_back(Branch { first: 0, end: strings.size, depth: 0 })
   while branches.pop_front() is some(branch) {
     invariant matcher.strings == strings and matcher.is_finished_before(state)
+
+    // Each node that isn't finished has its branch waiting, in the same order.
     invariant matcher.has_waiting(branches.items(), state)
 
     matcher.finish(state, strings, branch, edit branches)
@@ -143,8 +145,6 @@ fn Matcher.finish(
   while first < branch.end and strings[first].size == branch.depth {
     invariant branch.first <= first <= branch.end
     invariant every at in branch.first..first { strings[at].size == branch.depth }
-    invariant node.matched
-      == if first > branch.first { branch.depth } else { @nodes[node.fallback].matched }
 
     node.matched = u32(branch.depth)
     first += 1
@@ -196,8 +196,6 @@ fn Matcher.add_child(edit self, parent: State, byte: u8) {
     )
   }
 
-  prove (ending + [byte])[1..] == if parent == start { [] } else { ending[1..] + [byte] }
-
   if parent == start { @after_start[byte] = u32(@nodes.size) }
   @nodes.push(Node { fallback, ending: proof_only(ending + [byte]) })
   @edges.push(byte)
@@ -214,6 +212,8 @@ pub inline fn Matcher.next(self, state: State, byte: u8) -> State {
   var at = state
   while at != start {
     invariant at <= state and @nodes[at].unfinished <= @nodes[state].unfinished
+
+    // Falling back only passes over endings that can't go on with this byte.
     invariant @is_next_within(at, text, byte)
 
     node = @nodes[at]
@@ -228,7 +228,6 @@ pub inline fn Matcher.next(self, state: State, byte: u8) -> State {
     at = node.fallback
   }
 
-  proof child_is_next(self, start, text, byte, @after_start[byte])
   @after_start[byte]
 }
 

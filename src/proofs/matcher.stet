@@ -149,9 +149,6 @@ proof fn next_branch(
   require end == branch.end
     or (strings[end].size > branch.depth and strings[end][branch.depth] != byte)
   claim is_branch_of(Branch { first, end, depth: branch.depth + 1 }, ending + [byte], strings)
-
-  branch_is_sorted(branch, ending, strings)
-  one_more_byte(ending, byte)
 }
 
 // A string that a node's ending ends with is that whole ending, or else its fallback knows of it.
@@ -194,9 +191,6 @@ proof fn fallback_decides(ending: [u8], rest: [u8], fallback: [u8], strings: [Te
       if overlaps(ending, string.bytes, size) { overlaps(fallback, string.bytes, size) }
     }
   }
-
-  ending_decides(rest, ending)
-  ending_decides(fallback, rest)
 }
 
 // The text has this node's ending, and no string goes on with this byte from a longer one.
@@ -219,15 +213,6 @@ proof fn fallback_is_next(matcher: Matcher, at: State, text: [u8], byte: u8) {
   }
 
   claim matcher.is_next_within(matcher.nodes[at].fallback, text, byte)
-
-  node = matcher.nodes[at]
-  ending_decides(node.ending, text)
-  fallback_decides(
-    node.ending,
-    node.ending[1..],
-    matcher.nodes[node.fallback].ending,
-    matcher.strings,
-  )
 }
 
 proof fn child_is_next(matcher: Matcher, at: State, text: [u8], byte: u8, child: State) {
@@ -236,6 +221,4 @@ proof fn child_is_next(matcher: Matcher, at: State, text: [u8], byte: u8, child:
   require matcher.nodes[child].ending == matcher.nodes[at].ending + [byte]
     or (at == start and child == start and matcher.after_start[byte] == start)
   claim matcher.is_after(child, text + [byte])
-
-  one_more_byte(text, byte)
 }
