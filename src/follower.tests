@@ -112,6 +112,67 @@ test "the old file is followed until the new one has text and the old one is qui
   expect running.settle() == "one\ntwo\nthree\nfour\nfive\n"
 }
 
+test "the old file is followed for as long as it's written to, even after a silence" {
+  var running = after_one_line()
+  rotate(:rename)
+  _ = tasks.sleep(1m)
+  write("new\n")
+  _ = running.look()
+  for _ in 0..3 {
+    _ = tasks.sleep(900ms)
+    write("late\n", "app.log.1")
+    _ = running.look()
+  }
+
+  expect running.settle() == "one\nlate\nlate\nlate\nnew\n"
+}
+
+test "a rotated file that takes several reads is read to its end" {
+  var running = after_one_line()
+  long = "{"-".repeat(999)}\n".repeat(4500)
+  write(long)
+  expect running.look() == "one\n{long}"
+  write(long)
+  for line in ["two\n", "three\n"] {
+    rotate(:rename)
+    write(line)
+  }
+
+  expect running.settle() == "one\n{long}{long}two\nthree\n"
+}
+
+fn warnings() -> Int {
+  Log.lines.count(line => line.contains("unread lines at its end are lost"))
+}
+
+test "there's a warning if a truncated file has no copy" {
+  var running = after_one_line()
+  truncate()
+  write("two\n")
+  expect running.settle() == "one\ntwo\n" and warnings() == 1
+}
+
+test "a copy is found even if the disk's clock hasn't moved since the last read" {
+  var running = after_one_line()
+  some(place) = running.archive.place() else panic("a line was read")
+  write("two\n")
+  rotate(:copy_and_truncate)
+  file_details.set_times("logs/app.log.1", place.modified, place.modified)
+  write("three\n")
+  expect running.settle() == "one\ntwo\nthree\n" and warnings() == 0
+}
+
+test "a compressed file, a link or a folder isn't taken for a rotated file" {
+  var running = after_one_line()
+  write("packed", "app.log.gz.1")
+  io.save("other", "other\n")
+  file_details.make_symlink("../other", "logs/app.log.2")
+  io.make_folders("logs/app.log.3/inner")
+  io.remove("logs/app.log")
+  write("two\n")
+  expect running.settle() == "one\ntwo\n"
+}
+
 test "a file is found under any name after a restart" {
   var running = after_one_line()
   write("two\n")

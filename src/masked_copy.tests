@@ -147,6 +147,63 @@ test "a draft isn't shared, and starts over if the list changes again" {
   expect running.settle() == with_stand_ins("«xyz»\n") + long_text() + "last\n"
 }
 
+test "nothing of an earlier run's draft gets into a copy" {
+  var running = start("secret abc\nsecret xyz\n")
+  io.save("out/{drafts}/app", "{"-".repeat(100)}xyz\n")
+  running.log("one\n")
+  _ = running.check()
+  _ = running.write()
+  expect io.read_text("out/app") == "one\n"
+}
+
+test "a draft that's cut short is never shared with a hole in it" {
+  var running = start("secret abc\n")
+  running.log(long_text())
+  _ = running.check()
+  expect running.write()
+  io.open_to_write("out/{drafts}/app").resize(10)
+  _ = running.write()
+  expect not io.exists("out/app")
+  expect running.settle() == long_text()
+}
+
+test "a copy that's changed just after its check isn't added to" {
+  var running = start("secret abc\n")
+  running.log("one\n")
+  _ = running.settle()
+  running.log("two\n")
+  _ = running.check()
+  changed = each("on", "one\n-")
+  io.save("out/app", changed)
+  _ = running.write()
+  expect io.read_text("out/app") == changed
+  expect running.settle() == "one\ntwo\n"
+}
+
+test "a power failure doesn't bring back a copy that was withdrawn" {
+  var running = start("secret abc\n")
+  running.log("xyz\n")
+  _ = running.settle()
+  io.sync_tree("out")
+  running.change_list("secret abc\nsecret xyz\n")
+  while running.check() {}
+  Disk.restart(each(0..8))
+  expect not io.exists("out/app")
+}
+
+test "a half-written copy stays in place when it doesn't show the new entry" {
+  var running = start("secret abc\n")
+  _ = running.settle()
+  running.log("one\ntwo\n")
+  Fs.free_bytes = 6
+  expect running.settle() fails io.Error { reason: :full, .. }
+  _ = running.check()
+  Fs.free_bytes = 1_000_000
+  running.change_list("secret abc\nsecret xyz\n")
+  expect running.settle() == "one\ntwo\n"
+  expect withdrawals() == 0
+}
+
 type Word = a | b | ab | ba | bab
 
 type Step =
