@@ -97,6 +97,20 @@ test "a compressed file or a link is never copied, and that's said once" {
   })
 }
 
+test "no kind of compressed file is copied, and nor is a name that begins with a dot" {
+  with_machine(() => {
+    for name in ["a.gz", "a.bz2", "a.xz", "a.zst", "a.lz4", "a.zip", "a.Z", ".hidden"] {
+      append("logs/{name}", "text\n")
+    }
+
+    _ = launch("--match {each("*", ".*")}")
+    on_machine(() => {
+      expect io.list_names("out").all(name => name is ".logmask" | "app.log")
+      expect io.list_names("state/logs").all(name => name == "app.log")
+    })
+  })
+}
+
 test "the key is made once, and a value has one stand-in in every log and run" {
   with_machine(() => {
     on_machine(() => io.remove("state/key"))
@@ -333,10 +347,20 @@ test "it refuses to start where it could destroy logs or share secrets" {
     shared = "--list, --logs and --state can't be in --copies, which is shared"
     expect_refusal("--list masks --logs logs --copies logs --state state", shared)
     expect_refusal("--list masks --logs logs --copies out --state out/state", shared)
+    expect_refusal("--list out/masks --logs logs --copies out --state state", shared)
+    private = "--logs and --copies can't be in --state"
+    expect_refusal("--list masks --logs state/logs --copies out --state state", private)
+    expect_refusal("--list masks --logs logs --copies state/out --state state", private)
     expect_refusal(
       "--list masks --logs out --copies logs --state state",
       "--copies has to be an empty folder the first time",
     )
+  })
+}
+
+test "a bad command line exits with 2" {
+  with_machine(() => {
+    expect run_command(each("--list masks", "{arguments} --match logs/")).exit_code == 2
   })
 }
 

@@ -20,6 +20,12 @@ test "a mistake is reported by its line" {
   expect parse([0xff, '\n']) fails Invalid { line_number: 1, problem: :not_utf8 }
 }
 
+test "a label can't have punctuation that would keep it from matching, but a secret can" {
+  mark = each("=", ":", ",", "#", "\"", "'")
+  expect parse("{each("field", "line")} a{mark}b\n") fails Invalid { problem: :bad_label, .. }
+  expect parse("secret a{mark}\tb\n").keys() == [Entry { kind: :secret, text: "a{mark}\tb" }]
+}
+
 test "a list that may be half written is invalid" {
   expect parse("") fails Invalid { problem: :no_entries, .. }
   expect parse("# Payments\n") fails Invalid { problem: :no_entries, .. }
