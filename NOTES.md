@@ -25,6 +25,9 @@ Masking
 - Values that overlap get a stand-in each, side by side. One that's wholly inside another gets none.
 - A label matches in any ASCII case and at the end of a longer word, so `field pin` masks `spin=3`.
 - A label can't have a quote or any of `=:,#` in it. Blanks around an entry aren't part of it.
+- Blanks, quotes, backslashes and `]` can come between a label and its `=` or `:`. After that, blanks
+  and any more of `=:>` come before the value, and show. A blank is a space or a tab.
+- Only a newline ends a line. A carriage return ends a `field` value that has no quotes or brackets.
 - Quotes, closing brackets, backslashes and periods at the end of an unquoted value aren't part of it.
 - An ending that's held back stays so until the log's next write settles it, even at exit.
 
@@ -37,6 +40,8 @@ Following
   app.log-20270108, in the order of their last writes. One that's already been compressed or deleted,
   or whose last write was before an older file's, is missed without a warning.
 - If the file that was being read is gone or truncated, and has no rotated copy, there's a warning.
+- A truncation is missed if the file has grown back by the next look, with the same last 4,096 bytes
+  before the place that was reached.
 - Links, compressed files and names that begin with a dot are never followed.
 - A log stays followed for as long as it's in `--state`, even if it's gone or no longer matches.
 

@@ -49,19 +49,37 @@ While the list is missing, unreadable, empty or has a bad line, nothing is added
 logs are still collected, so the copies catch up afterward. The reason goes to standard error.
 
 ## What's proved
-- Given the values that were found, the pieces that a copy is made from show no byte of any of them,
-  however they overlap, and nothing of the ending that's held back. They drop and repeat no other
-  text. Finding the values and that ending, and turning the pieces into bytes, are only tested.
-- Nothing is added to a copy unless the list was read without a failure in the same round, and after
-  the logs were. Which lists are invalid, and that a new entry is put to use, are only tested.
-- The set of entries never loses one during a run.
+The proofs are about calls that return. They don't rule out a panic, or output that's held back too
+long.
+
+- **The masker never shows a byte of a listed secret,** however secrets overlap and however the text
+  is divided, even when it has only had the start of one. This covers finding the secrets, and goes
+  as far as the bytes that the masker returns.
+- It never shows a byte of a field's value that it finds, even one that it only finds in a later
+  write. Which text is a field's value is only tested.
+- Its output is the text in order, with a stand-in in place of each value that was found. Nothing
+  else is dropped or repeated. That it finds no more than it should is only tested.
+- Once a list has been read, each of its secrets is looked for in all the text that's masked from
+  then on, and no entry is forgotten during a run. Parsing the list, and putting labels to use, are
+  only tested.
+- Nothing is added to a copy unless the list was read and parsed without a failure in the same round,
+  and after the logs were. Which lists are invalid is only tested.
+- A pause doesn't stop the copies from being checked, and a check can only empty and remove files.
+  That it withdraws the right copies is only tested.
+- A new key is 32 random bytes, and never replaces another.
+
+The proofs about masking stop at one masker and the text that it's given. Getting that text from the
+logs, writing the output to the copy, and handing over to a new masker at the start of a line when
+the list changes, are only tested.
 
 ## What's only tested
-- Secrets are masked as by a slow and obvious version, and the output is the same however the writes
-  are divided. Fields are tried in each format above, and amid generated punctuation.
-- Stand-ins are the same in every log and run.
-- Rotation, withdrawal, rebuilding and pauses, with generated sequences of steps, and with simulated
-  kills, power failures and full disks.
+- Secrets and fields are masked exactly as by a slow and obvious version, src/plain.tests, and the
+  output is the same however the writes are divided. Fields are tried in each format above, amid
+  generated punctuation, and with every byte in each position.
+- Stand-ins are the same in every log and run, and differ from those of another `--state`.
+- Other users can't read `--state` or an unfinished copy.
+- Rotation, withdrawal, rebuilding and pauses, with generated sequences of steps, with a rotation
+  before each of a run's file operations, and with simulated kills, power failures and full disks.
 - test/run.sh uses real files and signals. test/stress.py has several applications write and rotate
   while the list grows and the program is killed, and compares the copies with Python's own answer.
 
