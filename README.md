@@ -57,7 +57,7 @@ long.
   as far as the bytes that the masker returns.
 - It never shows a byte of a field's value that it finds, even one that it only finds in a later
   write. Which text is a field's value is only tested.
-- Its output is the text in order, with a stand-in in place of each value that was found. Nothing
+- Its output is the text in order, with stand-ins in place of the values that were found. Nothing
   else is dropped or repeated. That it finds no more than it should is only tested.
 - Once a list has been read, each of its secrets is looked for in all the text that's masked from
   then on, and no entry is forgotten during a run. Parsing the list, and putting labels to use, are
