@@ -137,6 +137,20 @@ test "new lines are added to a copy while it's being reviewed" {
   expect withdrawals() == 0
 }
 
+test "a copy is withdrawn even if the list gains an entry in every round" {
+  var running = start("secret abc\n")
+  running.log(long_text() + "xyz\n")
+  _ = running.settle()
+  var list = "secret abc\n"
+  for secret in ["xyz", "one", "two", "three"] {
+    list.add("secret {secret}\n")
+    running.change_list(list)
+    _ = running.check()
+  }
+
+  expect not io.exists("out/app")
+}
+
 test "a draft isn't shared, and starts over if the list changes again" {
   var running = start("secret abc\n")
   running.log("xyz\n" + long_text())
