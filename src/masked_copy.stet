@@ -22,6 +22,8 @@ type Review { pass: Pass, end: Size }
 
 pub type MaskedCopy {
   name: Text,
+  // The most that's masked for one log before the others get a turn.
+  max_slice: Size,
   stage: Stage = :shared,
   writer: Pass = Pass.new(),
   review: Review? = none,
@@ -33,7 +35,9 @@ pub spec fn MaskedCopy.goes_with(self, rules: Rules) -> Bool {
     or (@writer.goes_with(rules) and if @review is some(review) { review.pass.goes_with(rules) })
 }
 
-pub fn MaskedCopy.new(name: Str) -> MaskedCopy { MaskedCopy { name } }
+pub fn MaskedCopy.new(name: Str, max_slice: Size = 4 << 20) -> MaskedCopy {
+  MaskedCopy { name, max_slice }
+}
 
 fn MaskedCopy.draft_name(self) -> Text { "{drafts}/{@name}" }
 
@@ -94,7 +98,7 @@ fn MaskedCopy.compare(edit self, folder: io.Folder, archive: Archive, rules: Rul
   if folder.stat(@name)?.kind != :file { return :wrong }
   file = folder.open(@name)
   if edit @review is some(review) {
-    review.pass.advance(archive, rules, review.end)
+    review.pass.advance(archive, rules, review.end, @max_slice)
     if not review.pass.compare_with(file) or not review.pass.output.is_empty() { return :wrong }
     if review.pass.has_reached(review.end) { @review = none }
   }
@@ -106,7 +110,7 @@ fn MaskedCopy.compare(edit self, folder: io.Folder, archive: Archive, rules: Rul
   // The copy has more in it than the whole archive makes.
   if @writer.has_reached(archive.size()) { return :wrong }
 
-  @writer.advance(archive, rules, archive.size())
+  @writer.advance(archive, rules, archive.size(), @max_slice)
   if @writer.compare_with(file) { :right_so_far } else { :wrong }
 }
 
@@ -142,7 +146,7 @@ pub fn MaskedCopy.write(edit self, folder: io.Folder, archive: Archive, rules: R
   if size < @writer.confirmed { @stage = :condemned }
   if size != @writer.confirmed and @stage is not :draft(_) { return true }
 
-  @writer.advance(archive, rules, archive.size())
+  @writer.advance(archive, rules, archive.size(), @max_slice)
   @writer.write_to(file)
   if @stage is :draft(until) and @writer.has_reached(until) {
     folder.rename(@draft_name(), @name, durable: false)

@@ -151,6 +151,47 @@ test "a copy is withdrawn even if the list gains an entry in every round" {
   expect not io.exists("out/app")
 }
 
+type Meanwhile = nothing | new_line | new_entry
+
+// Takes one round, after a change that's no reason to withdraw the copy.
+fn Running.take_round(edit self, meanwhile: Meanwhile, edit list: Text) {
+  match meanwhile {
+    :nothing => {}
+    :new_line => @log("---\n")
+    :new_entry => {
+      list.add("secret {list.size}\n")
+      @change_list(list)
+    }
+  }
+
+  _ = @check()
+  _ = @write()
+}
+
+test "whatever else happens, a copy that shows an entry is withdrawn within two passes over it" (
+  lines_before: u8,
+  before_logging: [Meanwhile; 3],
+  before_listing: [Meanwhile; 3],
+  afterward: [Meanwhile; 8],
+) {
+  var list = "secret abc\n"
+  var running = start(list)
+  running.masked = MaskedCopy.new("app", max_slice: 4)  // That's a line in each round.
+  running.log("---\n".repeat(lines_before % 10))
+  _ = running.settle()
+  for meanwhile in before_logging { running.take_round(meanwhile, edit list) }
+  running.log("xyz\n")
+  running.take_round(:nothing, edit list)
+  for meanwhile in before_listing { running.take_round(meanwhile, edit list) }
+  expect io.read_text("out/app").contains("xyz") and withdrawals() == 0
+
+  list.add("secret xyz\n")
+  running.change_list(list)
+  lines = running.archive.size() / 4
+  for round in 0..2 * lines { running.take_round(afterward[round % 8], edit list) }
+  expect withdrawals() == 1
+}
+
 test "a draft isn't shared, and starts over if the list changes again" {
   var running = start("secret abc\n")
   running.log("xyz\n" + long_text())

@@ -4,9 +4,6 @@ import io
 import ./archive { Archive }
 import ./masker { Masker, Rules }
 
-// The most that's masked for one log before the others get a turn.
-const max_slice = 4 << 20
-
 // The start of a line, in the archive and in the copy.
 data LineStart { in_archive: Size = 0, in_copy: Size = 0 }
 
@@ -37,7 +34,7 @@ pub fn Pass.from_current_line(self) -> Pass {
 pub fn Pass.has_reached(self, end: Size) -> Bool { @masked >= end and @output.is_empty() }
 
 // Masks the next slice before `end`, unless earlier output is still waiting.
-pub fn Pass.advance(edit self, archive: Archive, rules: Rules, end: Size) {
+pub fn Pass.advance(edit self, archive: Archive, rules: Rules, end: Size, max_slice: Size) {
   proved require @goes_with(rules)
   claim @goes_with(rules)
 
