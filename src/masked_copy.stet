@@ -18,7 +18,12 @@ type Stage =
   | draft(until: Size)  // it's shared once this much of the archive is in it
 
 // Goes over the lines that were written by earlier rules, which come before `end` in the archive.
-type Review { pass: Pass, end: Size }
+type Review {
+  pass: Pass,
+  end: Size,
+  // If the rules changed during this review, another comes after it, and ends here.
+  next_end: Size? = none,
+}
 
 pub type MaskedCopy {
   name: Text,
@@ -52,7 +57,16 @@ pub fn MaskedCopy.begin_review(edit self) {
   }
 
   @writer = @writer.from_current_line()
-  @review = Review { pass: Pass.new(), end: @writer.masked }
+
+  // A review that started over for each entry might never get to the later lines.
+  @review = match @review {
+    some(review) => Review {
+      pass: review.pass.from_current_line(),
+      end: review.end,
+      next_end: @writer.masked,
+    }
+    none => Review { pass: Pass.new(), end: @writer.masked }
+  }
 }
 
 // Compares some more of the copy with what it should hold, and withdraws it if it's wrong. Returns
@@ -100,7 +114,9 @@ fn MaskedCopy.compare(edit self, folder: io.Folder, archive: Archive, rules: Rul
   if edit @review is some(review) {
     review.pass.advance(archive, rules, review.end, @max_slice)
     if not review.pass.compare_with(file) or not review.pass.output.is_empty() { return :wrong }
-    if review.pass.has_reached(review.end) { @review = none }
+    if review.pass.has_reached(review.end) {
+      @review = if review.next_end is some(end) { Review { pass: Pass.new(), end } } else { none }
+    }
   }
 
   if file.size() == @writer.confirmed {
