@@ -246,6 +246,16 @@ test "a power failure doesn't bring back a copy that was withdrawn" {
   expect not io.exists("out/app")
 }
 
+test "a copy doesn't go on showing a new entry because its archive is gone" {
+  var running = start("secret abc\n")
+  running.log("xyz\n")
+  _ = running.settle()
+  io.remove("state/text")
+  running.change_list("secret abc\nsecret xyz\n")
+  expect running.settle() fails io.Error { reason: :missing, .. }
+  expect not io.exists("out/app")
+}
+
 test "a half-written copy stays in place when it doesn't show the new entry" {
   var running = start("secret abc\n")
   _ = running.settle()
