@@ -256,6 +256,48 @@ test "a copy doesn't go on showing a new entry because its archive is gone" {
   expect not io.exists("out/app")
 }
 
+type Fault = archive_removed | archive_cut | archive_denied | copy_denied
+
+fn Fault.during(self, step: fn() fails io.Error) {
+  text = io.read("state/text")
+  match self {
+    :archive_removed => io.remove("state/text")
+    :archive_cut => io.save("state/text", text[..text.size - 1])
+    :archive_denied => file_details.chmod("state/text", 0)
+    :copy_denied => file_details.chmod("out/app", 0o044)
+  }
+
+  step()
+  io.remove("state/text")
+  io.save("state/text", text)
+  if io.exists("out/app") { file_details.chmod("out/app", 0o644) }
+}
+
+test "whatever can't be read, and whenever, a copy only stays if it's known to be right" {
+  var running = start("secret abc\n")
+  running.log("one\ntwo\nxyz\n")
+  _ = running.settle()
+  running.masked = MaskedCopy.new("app", max_slice: 4)
+  is_restart = each(false, true)
+  if not is_restart { _ = running.settle() }
+  running.change_list("secret abc\nsecret xyz\n")
+  for _ in 0..each(0..3) { _ = running.check() }
+
+  fault = each(Fault.all)
+  fault.during(() => {
+    for _ in 0..3 {
+      _ = running.check() catch _ { false }
+    }
+
+    expect not io.exists("out/app")
+  })
+
+  expect running.settle() == with_stand_ins("one\ntwo\n«xyz»\n")
+  running.log("end\n")
+  fault.during(() => { expect running.settle() fails io.Error { .. } })
+  expect running.settle() == with_stand_ins("one\ntwo\n«xyz»\nend\n") and withdrawals() == 1
+}
+
 test "a half-written copy stays in place when it doesn't show the new entry" {
   var running = start("secret abc\n")
   _ = running.settle()
