@@ -32,6 +32,8 @@ pub type MaskedCopy {
   stage: Stage = :shared,
   writer: Pass = Pass.new(),
   review: Review? = none,
+  // All of the copy has been made or compared during this run, and since the rules last changed.
+  is_trusted: Bool = false,
 }
 
 // No pass that's still in use was begun by other rules.
@@ -51,6 +53,7 @@ fn MaskedCopy.draft_name(self) -> Text { "{drafts}/{@name}" }
 pub fn MaskedCopy.begin_review(edit self) {
   claim every rules: Rules { @goes_with(rules) }
 
+  @is_trusted = false
   if @stage is not :shared {
     @stage = :condemned
     return
@@ -69,8 +72,8 @@ pub fn MaskedCopy.begin_review(edit self) {
   }
 }
 
-// Compares some more of the copy with what it should hold, and withdraws it if it's wrong. Returns
-// true if there's more to compare.
+// Compares some more of the copy with what it should hold, and withdraws it if it's wrong or can't
+// be reviewed. Returns true if there's more to compare.
 pub fn MaskedCopy.check(edit self, folder: io.Folder, archive: Archive, rules: Rules) -> Bool {
   proved require @goes_with(rules)
   claim @goes_with(rules)
@@ -85,8 +88,17 @@ pub fn MaskedCopy.check(edit self, folder: io.Folder, archive: Archive, rules: R
   claim before io.File.resize(_, size) { size == 0 }
 
   if @stage is :shared {
-    match @compare(folder, archive, rules) {
-      :right => return false
+    verdict = @compare(folder, archive, rules) catch e {
+      if @is_trusted { fail e }
+      Log.line("{@name}: the copy can't be reviewed: {e}")
+      Verdict.wrong
+    }
+
+    match verdict {
+      :right => {
+        @is_trusted = true
+        return false
+      }
       :right_so_far => return true
       :wrong => @stage = :condemned
     }
@@ -167,6 +179,7 @@ pub fn MaskedCopy.write(edit self, folder: io.Folder, archive: Archive, rules: R
   if @stage is :draft(until) and @writer.has_reached(until) {
     folder.rename(@draft_name(), @name, durable: false)
     @stage = :shared
+    @is_trusted = true
     Log.line("{@name}: the copy is ready")
   }
 
