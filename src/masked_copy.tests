@@ -71,6 +71,16 @@ test "a copy that was removed, cut short or added to is made again" {
   expect running.settle() == "one\n"
 }
 
+test "a copy is rebuilt even if the empty drafts folder was tidied away" {
+  var running = start("secret abc\n")
+  running.log("one\n")
+  _ = running.settle()
+  io.remove("out/{drafts}")
+  io.remove("out/app")
+  expect running.settle() == "one\n"
+  expect file_details.metadata("out/{drafts}", follow: false)?.mode == 0o700
+}
+
 test "a link in a copy's place is replaced, and its target is left alone" {
   var running = start("secret abc\n")
   running.log("abc\n")
