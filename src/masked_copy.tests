@@ -332,6 +332,9 @@ type Step =
   | check
   | write
   | restart
+  | remove_copy
+  | remove_draft
+  | remove_drafts
 
 test "whatever happens on the way, a copy ends up as its text masked in one go" (
   steps: [Step; 30],
@@ -351,6 +354,9 @@ test "whatever happens on the way, a copy ends up as its text masked in one go" 
         _ = running.write()
       }
       :restart => running = start(list)
+      :remove_copy => io.remove("out/app")
+      :remove_draft => io.remove("out/{drafts}/app")
+      :remove_drafts => io.remove_tree("out/{drafts}")
     }
 
     if step is :add_secret(_) | :add_field(_) { running.change_list(list) }
