@@ -25,7 +25,7 @@ pub fn Folders.open(paths: Paths) -> Folders {
   // destroy the logs. The drafts folder marks the folder as this program's.
   if not copies.exists(masked_copy.drafts) {
     error.check(copies.list_names().is_empty(), "--copies has to be an empty folder the first time")
-    copies.make_folders(masked_copy.drafts, mode: 0o700)
+    masked_copy.make_drafts_folder(copies)
   }
 
   Folders { copies, key: load_key(paths), locks: [state_lock, copies_lock] }

@@ -12,6 +12,10 @@ import ./pass { Pass }
 // The private folder, among the copies, where one is built before it's shared.
 pub const drafts = ".logmask"
 
+pub fn make_drafts_folder(copies: io.Folder) {
+  if not copies.exists(drafts) { copies.make_folders(drafts, mode: 0o700) }
+}
+
 type Stage =
   | shared
   | condemned           // it has to be withdrawn before anything else is done
@@ -165,7 +169,10 @@ pub fn MaskedCopy.write(edit self, folder: io.Folder, archive: Archive, rules: R
   if @stage is :shared and @writer.has_reached(archive.size()) { return false }
   file = match @stage {
     :shared => folder.open_to_write(@name, create: false)
-    :draft(_) => folder.open_to_write(@draft_name(), durable: false)
+    :draft(_) => {
+      make_drafts_folder(folder)
+      folder.open_to_write(@draft_name(), durable: false)
+    }
     :condemned => return false
   }
 
