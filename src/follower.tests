@@ -227,6 +227,17 @@ test "files that were rotated before the log was first seen are left out" {
   expect running.settle() == "new\n"
 }
 
+test "a log isn't archived again because a power failure took its last line" {
+  var running = after_one_line()
+  io.sync_tree("logs")
+  write("two\n")
+  _ = running.look()
+  Disk.restart(0)
+  write("three\n")
+  running = start()
+  expect running.settle() == "one\ntwo\nthree\n"
+}
+
 type Step = write_line | rotate | look | pause | restart
 
 test "every line is archived once and in order" (
