@@ -265,3 +265,32 @@ test "every line is archived once and in order" (
 
   expect running.settle() == expected
 }
+
+type PowerStep = write_line | rotate | look | power_failure
+
+test "power failures repeat nothing, and lose nothing that was archived" (steps: [PowerStep; 16]) {
+  var running = after_one_line(), archived = "one\n"
+  for number, step in steps {
+    match step {
+      :write_line => write("line {number}\n")
+      :rotate => if io.exists("logs/app.log") {
+        io.rename("logs/app.log", "logs/app.log-{20270101 + number}", durable: false)
+      }
+      :look => {
+        text = running.settle()
+        expect text.starts_with(archived)
+        archived = text
+      }
+      :power_failure => {
+        Disk.restart(number % 4)
+        running = start()
+      }
+    }
+  }
+
+  write("last\n")
+  text = running.settle().replace("\0", "")  // A torn write can leave zeros.
+  expect text.ends_with("last\n")
+  lines = text.lines().map(line => "{line}")
+  expect Set.of(lines).size == lines.size
+}
