@@ -49,6 +49,7 @@ pub fn Follower.collect(edit self, folder: io.Folder, edit archive: Archive) -> 
 
     if not text.is_empty() {
       modified = max(place.modified, stat.modified)
+      sync_log(file)
       archive.append(text, Place { inode: stat.inode, offset: place.offset + text.size, modified })
       @quiet_since = Clock.monotonic()
       if text.size == max_read { return true }
@@ -74,6 +75,16 @@ fn read_on(
   var text = List.filled(known.size + (file.size() - offset).clamp(0, max_size), u8(0))
   text.truncate(file.read_at(offset - known.size, edit text))
   copy try text.strip_prefix(known)
+}
+
+// If a power failure undid a write or a rotation that's in the archive, the file would be read
+// again from its start. That's no reason to stop following one that can't be synced.
+fn sync_log(file: io.File) {
+  file.sync() catch _ {}
+}
+
+fn sync_names(folder: io.Folder) {
+  folder.sync() catch _ {}
 }
 
 fn open_if_there(folder: io.Folder, name: Str) -> io.File? {
@@ -192,6 +203,8 @@ fn Follower.switch_to_next(
   // If the file was copied and truncated just before that read, its copy has to come first.
   if is_live and @missed_file(folder, archive, place) is not none { return }
 
+  sync_log(file)
+  sync_names(folder)
   archive.append(text, Place { inode: stat.inode, offset: text.size, modified })
   @current = @next.take()
   @quiet_since = Clock.monotonic()

@@ -15,6 +15,8 @@ claim never uses MaskedCopy.write except [runner.Runner.round]
 
 claim never uses files except [
   files.read,
+  io.File.sync,
+  io.Folder.sync,
   Folders.open,
   Archive.open,
   Archive.append,
