@@ -127,6 +127,18 @@ test "the old file is followed for as long as it's written to, even after a sile
   expect running.settle() == "one\nlate\nlate\nlate\nnew\n"
 }
 
+test "a late write to a file that's been left doesn't get it read again" {
+  var running = after_one_line()
+  rotate(:rename)
+  write("two\n")
+  _ = running.settle()
+  write("late\n", "app.log.1")
+  rotate(:rename)
+  write("three\n")
+  if each(false, true) { running = start() }
+  expect running.settle() == "one\ntwo\nthree\n"
+}
+
 test "a rotated file that takes several reads is read to its end" {
   var running = after_one_line()
   long = "{"-".repeat(999)}\n".repeat(4500)
