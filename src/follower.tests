@@ -1,5 +1,5 @@
 import file_details
-import system { FakeDisk, FakeLog }
+import system { FakeDisk, FakeLog, FileTime }
 import tasks
 
 with Fs, Disk, FileInfo, FileControl = FakeDisk.new(), Log = FakeLog.new()
@@ -21,6 +21,11 @@ fn Running.look(edit self) -> Text {
 fn write(text: Str, name: Str = "app.log") { file_details.append("logs/{name}", text, 0o644) }
 
 fn truncate() { io.open_to_write("logs/app.log").resize(0) }
+
+fn set_modified(name: Str, ahead: Duration) {
+  time = FileTime.of(Clock.now() + ahead)
+  file_details.set_times("logs/{name}", time, time)
+}
 
 test "a log is followed from when it appears, and across a restart" {
   var running = start()
@@ -276,6 +281,39 @@ test "every line is archived once and in order" (
   }
 
   expect running.settle() == expected
+}
+
+type UntidyStep = tidy(Step) | late_write(Bool) | touch(Bool)
+
+// Returns the lines that were written under the log's own name, and those that were archived.
+fn follow_untidy_log(steps: [UntidyStep]) -> (List<Text>, List<Text>) {
+  var running = after_one_line(), written: List<Text> = ["one"]
+  for number, step in steps {
+    match step {
+      :tidy(:write_line) | :tidy(:rotate) => {
+        if step is :tidy(:rotate) { rotate(:rename) }
+        write("line {number}\n")
+        written.push("line {number}")
+      }
+      :tidy(:look) => _ = running.look()
+      :tidy(:pause) => _ = running.settle()
+      :tidy(:restart) => running = start()
+      :late_write(is_older) | :touch(is_older) => {
+        name = if is_older { "app.log.2" } else { "app.log.1" }
+        if not io.exists("logs/{name}") { continue }
+        if step is :touch(_) { set_modified(name, 24h) } else { write("late {number}\n", name) }
+      }
+    }
+  }
+
+  (written, running.settle().lines().map(line => "{line}"))
+}
+
+test "whichever old files are written to or touched, no line is archived twice" (
+  steps: [UntidyStep; 48],
+) {
+  (_, archived) = follow_untidy_log(steps)
+  expect Set.of(archived).size == archived.size
 }
 
 type PowerStep = write_line | rotate | look | power_failure
