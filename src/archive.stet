@@ -3,6 +3,7 @@
 import bytes { Bytes }
 import io
 import system { FileTime }
+import ./mark { Mark }
 
 // Where in the log's files the archive's text ends.
 pub data Place {
@@ -10,6 +11,8 @@ pub data Place {
   offset: Size,
   // The latest modification time of any file that's been read.
   modified: FileTime,
+  // The files that were read before this one. A late write can make one of them look new.
+  finished: List<Mark> = [],
 }
 
 // Text beyond `size` is from an append that didn't finish, and will be read from the log again.

@@ -3,14 +3,11 @@
 import file_details
 import io
 import ./archive { Archive, Place }
+import ./mark { Mark, overlap }
 import ./rotation { Rotated }
 
 // The most that's read from one log before the others get a turn.
 const max_read = 4 << 20
-
-// A file is known by this much of the text before the place. Its size and inode aren't enough,
-// since it can be truncated and grow back between two looks, and inodes are reused.
-const overlap = 4096
 
 // Some of an application's processes may still be writing to the old file when the new one begins.
 const quiet_before_moving_on = 1s
@@ -50,7 +47,13 @@ pub fn Follower.collect(edit self, folder: io.Folder, edit archive: Archive) -> 
     if not text.is_empty() {
       modified = max(place.modified, stat.modified)
       sync_log(file)
-      archive.append(text, Place { inode: stat.inode, offset: place.offset + text.size, modified })
+      archive.append(text, Place {
+        ..place,
+        inode: stat.inode,
+        offset: place.offset + text.size,
+        modified,
+      })
+
       @quiet_since = Clock.monotonic()
       if text.size == max_read { return true }
     }
@@ -165,6 +168,7 @@ fn Follower.missed_file(self, folder: io.Folder, archive: Archive, place: Place)
   for missed in rotation.files_after(rotated, current?.inode, modified) {
     file = folder.open(missed.name)
     @fail_if_rotated(folder, rotated)
+    if place.finished.any(finished => finished.is_of(file)) { continue }
     if current is not none or not is_already_archived(file, archive, place) { return file }
   }
 
@@ -203,12 +207,21 @@ fn Follower.switch_to_next(
   // If the file was copied and truncated just before that read, its copy has to come first.
   if is_live and @missed_file(folder, archive, place) is not none { return }
 
+  finished = @finished_files(folder, place)
   sync_log(file)
   sync_names(folder)
-  archive.append(text, Place { inode: stat.inode, offset: text.size, modified })
+  archive.append(text, Place { inode: stat.inode, offset: text.size, modified, finished })
   @current = @next.take()
   @quiet_since = Clock.monotonic()
   @is_closed = false
+}
+
+// Returns the marks of the current file and of the earlier ones that are still there.
+fn Follower.finished_files(self, folder: io.Folder, place: Place) -> List<Mark> {
+  rotated = rotation.rotated_files(@name, folder.list())
+  var marks = place.finished.filter(finished => rotated.any(file => file.inode == finished.inode))
+  if @current is some(file) and Mark.at(file, place.offset) is some(last) { marks.push(last) }
+  marks
 }
 
 fn Follower.close_if_deleted(edit self) {
