@@ -144,6 +144,44 @@ test "a late write to a file that's been left doesn't get it read again" {
   expect running.settle() == "one\ntwo\nthree\n"
 }
 
+test "a late write to the current file doesn't hide the one that came after it" {
+  var running = after_one_line()
+  rotate(:rename)
+  write("two\n")
+  _ = tasks.sleep(1s)
+  write("late\n", "app.log.1")
+  rotate(:rename)
+  write("three\n")
+  expect running.settle() == "one\nlate\ntwo\nthree\n"
+}
+
+test "a time far in the future is forgotten once the log is written again" {
+  var running = start()
+  write("one\n")
+  set_modified("app.log", 24h * 3650)
+  _ = running.look()
+  write("two\n")
+  _ = running.look()
+  style = each(Style.all)
+  for line in ["three\n", "four\n"] {
+    write(line)
+    rotate(style)
+  }
+
+  expect running.settle() == "one\ntwo\nthree\nfour\n"
+}
+
+test "a long log's copy is found even if the log was written to after it was copied" {
+  var running = after_one_line()
+  long = "{"-".repeat(999)}\n".repeat(4500)
+  write(long)
+  io.copy_file("logs/app.log", "logs/app.log.1")
+  write("lost by the rotation itself\n")
+  _ = running.follower.collect(io.Folder.open_to_read("logs"), edit running.archive)
+  truncate()
+  expect running.settle().size == "one\n{long}".size
+}
+
 test "a rotated file that takes several reads is read to its end" {
   var running = after_one_line()
   long = "{"-".repeat(999)}\n".repeat(4500)
