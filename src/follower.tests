@@ -323,8 +323,9 @@ test "every line is archived once and in order" (
 
 type UntidyStep = tidy(Step) | late_write(Bool) | touch(Bool)
 
-// Returns the lines that were written under the log's own name, and those that were archived.
-fn follow_untidy_log(steps: [UntidyStep]) -> (List<Text>, List<Text>) {
+test "whichever old files are written to or touched, each of the log's own lines is archived once" (
+  steps: [UntidyStep; 48],
+) {
   var running = after_one_line(), written: List<Text> = ["one"]
   for number, step in steps {
     match step {
@@ -344,13 +345,8 @@ fn follow_untidy_log(steps: [UntidyStep]) -> (List<Text>, List<Text>) {
     }
   }
 
-  (written, running.settle().lines().map(line => "{line}"))
-}
-
-test "whichever old files are written to or touched, no line is archived twice" (
-  steps: [UntidyStep; 48],
-) {
-  (_, archived) = follow_untidy_log(steps)
+  archived = running.settle().lines().map(line => "{line}")
+  expect written.filter(line => not archived.has(line)) == []
   expect Set.of(archived).size == archived.size
 }
 
