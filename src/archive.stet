@@ -9,7 +9,7 @@ import ./mark { Mark }
 pub data Place {
   inode: Int,
   offset: Size,
-  // The latest modification time of any file that's been read.
+  // No file that comes after this one had its last write before this time.
   modified: FileTime,
   // The files that were read before this one. A late write can make one of them look new.
   finished: List<Mark> = [],

@@ -2,6 +2,7 @@
 // The files make one text, so a secret is caught even if a rotation splits it.
 import file_details
 import io
+import system { FileTime }
 import ./archive { Archive, Place }
 import ./mark { Mark, overlap }
 import ./rotation { Rotated }
@@ -15,12 +16,15 @@ const quiet_before_moving_on = 1s
 // Keeping a deleted file open keeps its space from being freed.
 const quiet_before_closing = 1m
 
+// The file to read after the current one, and what the place's `modified` will then be.
+type Next { file: io.File, modified: FileTime }
+
 pub type Follower {
   name: Text,
   // The file that the archive's place is in. It stays open, so it can be read after it's renamed.
   current: io.File? = none,
   // The log's new file, while `current` is given time to go quiet.
-  next: io.File? = none,
+  next: Next? = none,
   quiet_since: MonotonicTime,
   must_search: Bool = true,
   // The log was deleted and has been read to its end.
@@ -45,7 +49,8 @@ pub fn Follower.collect(edit self, folder: io.Folder, edit archive: Archive) -> 
     }
 
     if not text.is_empty() {
-      modified = max(place.modified, stat.modified)
+      is_live = folder.stat(@name) is some(live) and live.is_same_file(stat)
+      modified = if is_live { stat.modified } else { place.modified }
       sync_log(file)
       archive.append(text, Place {
         ..place,
@@ -103,7 +108,12 @@ fn Follower.search(self, folder: io.Folder, archive: Archive) -> io.File? {
   listing = folder.list()
   rotated = rotation.rotated_files(@name, listing)
   same_file = listing.filter(entry => entry.stat.kind is :file and entry.stat.inode == place.inode)
-  copies = rotated.filter(file => file.age.modified >= place.modified)
+  var copies = rotated.filter(file => file.age.modified >= place.modified)
+
+  // A long file's copy can have unread text even though a later write to the file has been seen.
+  earlier = rotated.last_where(file => file.age.modified < place.modified)
+  if place.offset >= max_read and earlier is some(file) { copies.push(file) }
+
   for name in same_file.map(entry => entry.name) + copies.map(file => file.name) + [@name] {
     file = open_if_there(folder, name) else continue
     if read_on(file, archive, place, place.offset, 0) is not none { return file }
@@ -125,7 +135,10 @@ fn Follower.fail_if_rotated(self, folder: io.Folder, before: [Rotated]) {
 // Starts on the log's next file, if it has one and the current one is finished.
 fn Follower.move_on(edit self, folder: io.Folder, edit archive: Archive) -> Bool {
   live = open_if_there(folder, @name)
-  if is_same_file(live, @current) or (live is none and @is_closed) { return false }
+  if (@current is some(current) and is_same_file(current, live)) or (live is none and @is_closed) {
+    return false
+  }
+
   place = archive.place() else {
     // The log begins here. Files that were rotated before it was first seen are left out.
     stat = live?.stat() else return false
@@ -135,18 +148,21 @@ fn Follower.move_on(edit self, folder: io.Folder, edit archive: Archive) -> Bool
 
   // Once a later file has been rotated in its turn, there's no need to wait for the current one.
   var is_live = false
-  if @next is none or is_same_file(@next, live) {
-    if @missed_file(folder, archive, place) is some(missed) {
-      @next = missed
-    } else if (live?.size() else 0) == 0 {
+  if @next is none or (@next is some(next) and is_same_file(next.file, live)) {
+    live_modified = live?.stat().modified else place.modified
+    if @missed_file(folder, archive, place) is some(file) {
+      // A time after the live file's is from a late write, and says nothing about later files.
+      time = file.stat().modified
+      @next = Next { file, modified: if time <= live_modified { time } else { place.modified } }
+    } else if take live is some(file) and file.size() > 0 {
+      if @next is none { @quiet_since = Clock.monotonic() }
+      @next = Next { file, modified: live_modified }
+      is_live = true
+      if @current is not none and not @is_quiet_for(quiet_before_moving_on) { return false }
+    } else {
       // An empty file may only mean that the application hasn't reopened its log yet.
       @close_if_deleted()
       return false
-    } else {
-      if @next is none { @quiet_since = Clock.monotonic() }
-      @next = live
-      is_live = true
-      if @current is not none and not @is_quiet_for(quiet_before_moving_on) { return false }
     }
   }
 
@@ -154,8 +170,8 @@ fn Follower.move_on(edit self, folder: io.Folder, edit archive: Archive) -> Bool
   true
 }
 
-fn is_same_file(first: io.File?, second: io.File?) -> Bool {
-  first is some(one) and second is some(other) and one.stat().is_same_file(other.stat())
+fn is_same_file(file: io.File, live: io.File?) -> Bool {
+  live is some(other) and file.stat().is_same_file(other.stat())
 }
 
 fn Follower.is_quiet_for(self, time: Duration) -> Bool { Clock.monotonic() - @quiet_since >= time }
@@ -163,13 +179,13 @@ fn Follower.is_quiet_for(self, time: Duration) -> Bool { Clock.monotonic() - @qu
 // Returns the oldest rotated file that came after the current one.
 fn Follower.missed_file(self, folder: io.Folder, archive: Archive, place: Place) -> io.File? {
   current = @current?.stat()
-  modified = max(place.modified, current?.modified else place.modified)
   rotated = rotation.rotated_files(@name, folder.list())
-  for missed in rotation.files_after(rotated, current?.inode, modified) {
+  for missed in rotation.files_after(rotated, current?.inode, place.modified) {
     file = folder.open(missed.name)
     @fail_if_rotated(folder, rotated)
     if place.finished.any(finished => finished.is_of(file)) { continue }
-    if current is not none or not is_already_archived(file, archive, place) { return file }
+    is_newer = current is some(stat) and missed.age.modified >= stat.modified
+    if is_newer or not is_already_archived(file, archive, place) { return file }
   }
 
   @fail_if_rotated(folder, rotated)
@@ -190,13 +206,9 @@ fn Follower.switch_to_next(
   place: Place,
   is_live: Bool,
 ) {
-  some(file) = @next else panic("the caller chose a next file")
+  some(Next { file, modified }) = @next else panic("the caller chose a next file")
   stat = file.stat()
-  var modified = max(place.modified, stat.modified)
-  if @current?.stat() is some(current) {
-    if current.size > place.offset { return }
-    modified = max(modified, current.modified)
-  }
+  if @current is some(current) and current.size() > place.offset { return }
 
   text = read_on(file, archive, place, 0, max_read) else panic("offset 0 has nothing before it")
   if text.is_empty() {
@@ -211,7 +223,7 @@ fn Follower.switch_to_next(
   sync_log(file)
   sync_names(folder)
   archive.append(text, Place { inode: stat.inode, offset: text.size, modified, finished })
-  @current = @next.take()
+  @current = @next.take()?.file
   @quiet_since = Clock.monotonic()
   @is_closed = false
 }

@@ -35,12 +35,12 @@ pub fn rotated_files(log: Str, listing: [io.Entry]) -> List<Rotated> {
   listing.filter_map(entry => rotated_file(log, entry)).sorted_by(file => file.age)
 }
 
-// Returns the files that came after the one being read, if any is. `modified` is the time of the
-// last write to it or to any before it.
+// Returns the files that came after the one being read, if any is. `modified` is the time of a
+// write that came before them all, which its own last write may not have.
 pub fn files_after(files: [Rotated], current_inode: Int?, modified: FileTime) -> List<Rotated> {
   current = files.first_where(file => file.inode == current_inode)
     else return files.filter(file => file.age.modified > modified)
 
-  age = Age { ..current.age, modified: max(modified, current.age.modified) }
-  files.filter(file => file.age > age)
+  age = Age { ..current.age, modified }
+  files.filter(file => file.inode != current.inode and file.age > age)
 }
