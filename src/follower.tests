@@ -273,6 +273,23 @@ test "a copy that's shorter than what was read isn't read again" {
   expect running.settle() == "one\ntwo\nthree\n"
 }
 
+// These lines take up more than the 4096 bytes that a file is known by.
+fn numbered_lines(batch: Int) -> Text {
+  List.filled_by(50, line => "{batch} {line} {"-".repeat(90)}\n").join("")
+}
+
+test "a log that's been copied and not yet truncated isn't read as well as its copy" {
+  var running = after_one_line()
+  rotate(:copy_and_truncate)
+  write(numbered_lines(1))
+  io.rename("logs/app.log.1", "logs/app.log.2")
+  io.copy_file("logs/app.log", "logs/app.log.1")
+  _ = running.settle()
+  truncate()
+  write("last\n")
+  expect running.settle() == "one\n{numbered_lines(1)}last\n"
+}
+
 test "files that were rotated before the log was first seen are left out" {
   var running = start()
   write("old\n")
