@@ -367,6 +367,36 @@ test "whichever old files are written to or touched, each of the log's own lines
   expect Set.of(archived).size == archived.size
 }
 
+test "every line is archived once and in order, however slowly a log is copied and truncated" (
+  steps: [Step; 40],
+) {
+  var running = after_one_line(), expected = "one\n", stage = 0
+  for number, step in steps {
+    match step {
+      // A line that's written between the copy's end and the truncation is lost by any reader.
+      :write_line => if stage % 3 != 2 {
+        write(numbered_lines(number))
+        expected.add(numbered_lines(number))
+      }
+      :rotate => {
+        if stage % 3 == 2 {
+          truncate()
+        } else {
+          rotated = io.open_to_write("logs/app.log-{20270101 + stage / 3}")
+          rotated.add(io.read("logs/app.log")[rotated.size()..])
+        }
+
+        stage += 1
+      }
+      :look => _ = running.look()
+      :pause => _ = running.settle()
+      :restart => running = start()
+    }
+  }
+
+  expect running.settle() == expected
+}
+
 type PowerStep = write_line | rotate | look | power_failure
 
 test "power failures repeat nothing, and lose nothing that was archived" (steps: [PowerStep; 16]) {
