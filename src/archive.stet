@@ -13,6 +13,8 @@ pub data Place {
   modified: FileTime,
   // The files that were read before this one. A late write can make one of them look new.
   finished: List<Mark> = [],
+  // The file was never seen under the log's own name, so the log may still have the same text.
+  may_be_copy: Bool = false,
 }
 
 // Text beyond `size` is from an append that didn't finish, and will be read from the log again.

@@ -4,7 +4,7 @@ import file_details
 import io
 import system { FileTime }
 import ./archive { Archive, Place }
-import ./mark { Mark, overlap }
+import ./mark { Mark, creation_time, overlap }
 import ./rotation { Rotated }
 
 // The most that's read from one log before the others get a turn.
@@ -16,8 +16,8 @@ const quiet_before_moving_on = 1s
 // Keeping a deleted file open keeps its space from being freed.
 const quiet_before_closing = 1m
 
-// The file to read after the current one, and what the place's `modified` will then be.
-type Next { file: io.File, modified: FileTime }
+// The file to read after the current one, and what its Place will say of it.
+type Next { file: io.File, modified: FileTime, may_be_copy: Bool }
 
 pub type Follower {
   name: Text,
@@ -153,10 +153,11 @@ fn Follower.move_on(edit self, folder: io.Folder, edit archive: Archive) -> Bool
     if @missed_file(folder, archive, place) is some(file) {
       // A time after the live file's is from a late write, and says nothing about later files.
       time = file.stat().modified
-      @next = Next { file, modified: if time <= live_modified { time } else { place.modified } }
+      modified = if time <= live_modified { time } else { place.modified }
+      @next = Next { file, modified, may_be_copy: true }
     } else if take live is some(file) and file.size() > 0 {
       if @next is none { @quiet_since = Clock.monotonic() }
-      @next = Next { file, modified: live_modified }
+      @next = Next { file, modified: live_modified, may_be_copy: false }
       is_live = true
       if @current is not none and not @is_quiet_for(quiet_before_moving_on) { return false }
     } else {
@@ -199,6 +200,18 @@ fn is_already_archived(file: io.File, archive: Archive, place: Place) -> Bool {
   size <= place.offset and read_on(file, archive, place, size, 0) is not none
 }
 
+// Returns true if the live file has been copied to the current one, and not yet truncated. Short
+// files can be alike by chance, and it's better to repeat one than to lose one.
+fn Follower.is_reading_copy_of(self, live: io.File, archive: Archive, place: Place) -> Bool {
+  some(current) = @current else return false
+  if not place.may_be_copy or place.offset < overlap { return false }
+  if (creation_time(live), creation_time(current)) is (some(own), some(other)) and own > other {
+    return false
+  }
+
+  read_on(live, archive, place, place.offset, 0) is not none
+}
+
 fn Follower.switch_to_next(
   edit self,
   folder: io.Folder,
@@ -206,11 +219,12 @@ fn Follower.switch_to_next(
   place: Place,
   is_live: Bool,
 ) {
-  some(Next { file, modified }) = @next else panic("the caller chose a next file")
+  some(Next { file, modified, may_be_copy }) = @next else panic("the caller chose a next file")
   stat = file.stat()
   if @current is some(current) and current.size() > place.offset { return }
 
-  text = read_on(file, archive, place, 0, max_read) else panic("offset 0 has nothing before it")
+  from = if is_live and @is_reading_copy_of(file, archive, place) { place.offset } else { 0 }
+  text = read_on(file, archive, place, from, max_read) else return  // It has just been truncated.
   if text.is_empty() {
     @next = none
     return
@@ -222,7 +236,14 @@ fn Follower.switch_to_next(
   finished = @finished_files(folder, place)
   sync_log(file)
   sync_names(folder)
-  archive.append(text, Place { inode: stat.inode, offset: text.size, modified, finished })
+  archive.append(text, Place {
+    inode: stat.inode,
+    offset: from + text.size,
+    modified,
+    finished,
+    may_be_copy,
+  })
+
   @current = @next.take()?.file
   @quiet_since = Clock.monotonic()
   @is_closed = false

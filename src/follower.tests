@@ -290,6 +290,18 @@ test "a log that's been copied and not yet truncated isn't read as well as its c
   expect running.settle() == "one\n{numbered_lines(1)}last\n"
 }
 
+test "a file isn't taken for a copy just because the next one has the same text" {
+  var running = after_one_line()
+  (text, is_seen) = each(("two\n", false), (numbered_lines(1), true))
+  for _ in 0..2 {
+    rotate(:rename)
+    write(text)
+    if is_seen { _ = running.settle() }
+  }
+
+  expect running.settle() == "one\n{text}{text}"
+}
+
 test "files that were rotated before the log was first seen are left out" {
   var running = start()
   write("old\n")
