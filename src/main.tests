@@ -307,6 +307,16 @@ fn rotate(style: Rotation) {
   })
 }
 
+test "a field is masked across a truncation even if its writer doesn't append" {
+  with_machine(() => {
+    append("logs/app.log", "one\nacco")
+    _ = launch()
+    rotate(:copy_and_truncate)
+    on_machine(() => io.open_to_write("logs/app.log").write_at(8, "unt=42\n"))
+    expect_copy("app.log", "one\naccount=«42»\n")
+  })
+}
+
 test "a rotation between any two of the program's file operations loses and repeats nothing" {
   set_time_limit(120s)
   style = each(Rotation.all)
