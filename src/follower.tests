@@ -20,6 +20,9 @@ fn Running.look(edit self) -> Text {
 
 fn write(text: Str, name: Str = "app.log") { file_details.append("logs/{name}", text, 0o644) }
 
+// An application that's run as `app > app.log` keeps its offset when the file is truncated.
+fn write_at(offset: Size, text: Str) { io.open_to_write("logs/app.log").write_at(offset, text) }
+
 fn truncate() { io.open_to_write("logs/app.log").resize(0) }
 
 fn set_modified(name: Str, ahead: Duration) {
@@ -302,6 +305,20 @@ test "a file isn't taken for a copy just because the next one has the same text"
   expect running.settle() == "one\n{text}{text}"
 }
 
+test "a hole of any size at a file's start is left out, and other zeros are kept" {
+  var running = after_one_line()
+  rotate(:copy_and_truncate)
+  write_at(each(1, overlap, max_read - 1, max_read, max_read + 1), "two\0")
+  _ = running.look()
+  _ = tasks.sleep(2s)
+  _ = running.follower.collect(io.Folder.open_to_read("logs"), edit running.archive)
+  running.archive.save()
+  if each(false, true) { running = start() }
+  _ = running.look()
+  write("\0three\n")
+  expect running.settle().first_bytes(99) == "one\ntwo\0\0three\n" and warnings() == 0
+}
+
 test "files that were rotated before the log was first seen are left out" {
   var running = start()
   write("old\n")
@@ -327,6 +344,7 @@ type Step = write_line | rotate | look | pause | restart
 test "every line is archived once and in order" (
   style: Style,
   do_lines_end_alike: Bool,
+  does_writer_append: Bool,
   steps: [Step; 24],
 ) {
   var running = start(), expected = ""
@@ -337,7 +355,12 @@ test "every line is archived once and in order" (
       :write_line => {
         line =
           "line {number}{if do_lines_end_alike { " of a log whose lines end alike" } else { "" }}\n"
-        write(line)
+        if does_writer_append or style is :rename {
+          write(line)
+        } else {
+          write_at(expected.size, line)
+        }
+
         expected.add(line)
       }
       :rotate => rotate(style)
