@@ -15,6 +15,8 @@ pub data Place {
   finished: List<Mark> = [],
   // The file was never seen under the log's own name, so the log may still have the same text.
   may_be_copy: Bool = false,
+  // How many zeros the file begins with. They aren't in the archive.
+  hole: Size = 0,
 }
 
 // Text beyond `size` is from an append that didn't finish, and will be read from the log again.

@@ -51,14 +51,7 @@ pub fn Follower.collect(edit self, folder: io.Folder, edit archive: Archive) -> 
     if not text.is_empty() {
       is_live = folder.stat(@name) is some(live) and live.is_same_file(stat)
       modified = if is_live { stat.modified } else { place.modified }
-      sync_log(file)
-      archive.append(text, Place {
-        ..place,
-        inode: stat.inode,
-        offset: place.offset + text.size,
-        modified,
-      })
-
+      add_text(edit archive, file, Place { ..place, inode: stat.inode, modified }, text)
       @quiet_since = Clock.monotonic()
       if text.size == max_read { return true }
     }
@@ -78,21 +71,30 @@ fn read_on(
 ) -> List<u8>? {
   require offset <= place.offset
 
-  end = archive.size() - place.offset + offset
-  known = archive.read(end - min(offset, overlap), end)
+  size = min(offset, overlap)
+  archived = (offset - place.hole).clamp(0, size)
+  end = archive.size() - place.offset + max(offset, place.hole)
+  known = List.filled(size - archived, u8(0)) + archive.read(end - archived, end)
   var text = List.filled(known.size + (file.size() - offset).clamp(0, max_size), u8(0))
   text.truncate(file.read_at(offset - known.size, edit text))
   copy try text.strip_prefix(known)
 }
 
-// If a power failure undid a write or a rotation that's in the archive, the file would be read
-// again from its start. That's no reason to stop following one that can't be synced.
-fn sync_log(file: io.File) {
+// Archives the text that was read from a place in a file.
+fn add_text(edit archive: Archive, file: io.File, from: Place, text: [u8]) {
+  // If a power failure took text from the file that the archive kept, the file would be read again
+  // from its start. That's no reason to stop following one that can't be synced.
   file.sync() catch _ {}
-}
 
-fn sync_names(folder: io.Folder) {
-  folder.sync() catch _ {}
+  // A writer that doesn't append keeps its offset when its file is truncated, and leaves a hole.
+  zeros = if from.hole < from.offset {
+    0
+  } else {
+    text.find_where(byte => byte != 0) else text.size
+  }
+
+  end = Place { ..from, offset: from.offset + text.size, hole: from.hole + zeros }
+  archive.append(text[zeros..], end)
 }
 
 fn open_if_there(folder: io.Folder, name: Str) -> io.File? {
@@ -234,16 +236,10 @@ fn Follower.switch_to_next(
   if is_live and @missed_file(folder, archive, place) is not none { return }
 
   finished = @finished_files(folder, place)
-  sync_log(file)
-  sync_names(folder)
-  archive.append(text, Place {
-    inode: stat.inode,
-    offset: from + text.size,
-    modified,
-    finished,
-    may_be_copy,
-  })
-
+  hole = min(place.hole, from)
+  start = Place { inode: stat.inode, offset: from, modified, finished, may_be_copy, hole }
+  folder.sync() catch _ {}  // This is for the file's name, as `add_text` does for its text.
+  add_text(edit archive, file, start, text)
   @current = @next.take()?.file
   @quiet_since = Clock.monotonic()
   @is_closed = false
