@@ -80,6 +80,26 @@ test "a log that can't be read or copied doesn't stop the others" {
   expect io.read_text("out/a.log") == "one\ntwo\n"
 }
 
+fn listings() -> Int {
+  Fs.list.calls.size + Fs.list_with_stat.calls.size + FileInfo.read_folder.calls.size
+}
+
+fn listings_in_an_idle_round(edit runner: Runner) -> Int {
+  runner.settle()
+  before = listings()
+  _ = runner.round()
+  listings() - before
+}
+
+test "an empty log doesn't make each round list the folder again" {
+  set_up("secret abc\n")
+  append("logs/app.log", "one\n")
+  var runner = start()
+  for_one_log = listings_in_an_idle_round(edit runner)
+  append("logs/web.log", "")
+  expect listings_in_an_idle_round(edit runner) == for_one_log > 0
+}
+
 type Name = app | web
 type Word = ant | bee | cow
 
