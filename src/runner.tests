@@ -100,6 +100,28 @@ test "an empty log doesn't make each round list the folder again" {
   expect listings_in_an_idle_round(edit runner) == for_one_log > 0
 }
 
+type Idle = unchanged | removed | truncated | renamed | renamed_and_created | copied_and_truncated
+
+test "an idle round lists the folder once, whatever has become of its logs" (fates: [Idle; 3]) {
+  set_up("secret abc\n")
+  append("logs/app.log", "one\n")
+  var runner = start()
+  for_one_log = listings_in_an_idle_round(edit runner)
+  for number, fate in fates {
+    log: Path = "logs/{number}.log"
+    append(log, "one\n")
+    runner.settle()
+    if fate is :removed { io.remove(log) }
+    if fate is :renamed | :renamed_and_created { io.rename(log, "{log}.1") }
+    if fate is :copied_and_truncated { io.copy_file(log, "{log}.1") }
+    if fate is :truncated | :renamed_and_created | :copied_and_truncated {
+      io.open_to_write(log).resize(0)
+    }
+  }
+
+  expect listings_in_an_idle_round(edit runner) == for_one_log
+}
+
 type Name = app | web
 type Word = ant | bee | cow
 
