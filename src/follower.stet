@@ -34,7 +34,13 @@ pub type Follower {
 pub fn Follower.new(name: Str) -> Follower { Follower { name, quiet_since: Clock.monotonic() } }
 
 // Archives some of what's new in the log. Returns true if there may be more to do right away.
-pub fn Follower.collect(edit self, folder: io.Folder, edit archive: Archive) -> Bool {
+// `names` is a recent listing of the folder, which all its logs share.
+pub fn Follower.collect(
+  edit self,
+  folder: io.Folder,
+  names: [Text],
+  edit archive: Archive,
+) -> Bool {
   if @must_search {
     @current = @search(folder, archive)
     @must_search = false
@@ -57,7 +63,7 @@ pub fn Follower.collect(edit self, folder: io.Folder, edit archive: Archive) -> 
     }
   }
 
-  @move_on(folder, edit archive)
+  @move_on(folder, names, edit archive)
 }
 
 // Returns a file's text from `offset` on, or none if what's before that isn't what was archived
@@ -135,7 +141,7 @@ fn Follower.fail_if_rotated(self, folder: io.Folder, before: [Rotated]) {
 }
 
 // Starts on the log's next file, if it has one and the current one is finished.
-fn Follower.move_on(edit self, folder: io.Folder, edit archive: Archive) -> Bool {
+fn Follower.move_on(edit self, folder: io.Folder, names: [Text], edit archive: Archive) -> Bool {
   live = open_if_there(folder, @name)
   if (@current is some(current) and is_same_file(current, live)) or (live is none and @is_closed) {
     return false
@@ -152,12 +158,14 @@ fn Follower.move_on(edit self, folder: io.Folder, edit archive: Archive) -> Bool
   var is_live = false
   if @next is none or (@next is some(next) and is_same_file(next.file, live)) {
     live_modified = live?.stat().modified else place.modified
-    if @missed_file(folder, archive, place) is some(file) {
+    has_text = (live?.size() else 0) > 0
+    may_move_on = has_text or @has_later_file(folder, names, place)
+    if may_move_on and @missed_file(folder, archive, place) is some(file) {
       // A time after the live file's is from a late write, and says nothing about later files.
       time = file.stat().modified
       modified = if time <= live_modified { time } else { place.modified }
       @next = Next { file, modified, may_be_copy: true }
-    } else if take live is some(file) and file.size() > 0 {
+    } else if has_text and take live is some(file) {
       if @next is none { @quiet_since = Clock.monotonic() }
       @next = Next { file, modified: live_modified, may_be_copy: false }
       is_live = true
@@ -178,6 +186,15 @@ fn is_same_file(file: io.File, live: io.File?) -> Bool {
 }
 
 fn Follower.is_quiet_for(self, time: Duration) -> Bool { Clock.monotonic() - @quiet_since >= time }
+
+// This spares an idle log from listing the folder. What `names` lacks will be in the next round's.
+fn Follower.has_later_file(self, folder: io.Folder, names: [Text], place: Place) -> Bool {
+  listing = names
+    .filter(name => name.starts_with(@name))
+    .filter_map(name => io.Entry { name, stat: try folder.stat(name) })
+  rotated = rotation.rotated_files(@name, listing)
+  not rotation.files_after(rotated, @current?.stat().inode, place.modified).is_empty()
+}
 
 // Returns the oldest rotated file that came after the current one.
 fn Follower.missed_file(self, folder: io.Folder, archive: Archive, place: Place) -> io.File? {

@@ -11,9 +11,14 @@ fn start() -> Running {
   Running { follower: Follower.new("app.log"), archive: Archive.open("state") }
 }
 
+fn Running.collect(edit self) -> Bool {
+  folder = io.Folder.open_to_read("logs")
+  @follower.collect(folder, folder.list_names(), edit @archive)
+}
+
 // Collects all that's ready, and returns the archive's whole text.
 fn Running.look(edit self) -> Text {
-  while @follower.collect(io.Folder.open_to_read("logs"), edit @archive) {}
+  while @collect() {}
   @archive.save()
   @archive.read(0, @archive.size()).utf8_lossy()
 }
@@ -180,7 +185,7 @@ test "a long log's copy is found even if the log was written to after it was cop
   write(long)
   io.copy_file("logs/app.log", "logs/app.log.1")
   write("lost by the rotation itself\n")
-  _ = running.follower.collect(io.Folder.open_to_read("logs"), edit running.archive)
+  _ = running.collect()
   truncate()
   expect running.settle().size == "one\n{long}".size
 }
@@ -311,7 +316,7 @@ test "a hole of any size at a file's start is left out, and other zeros are kept
   write_at(each(1, overlap, max_read - 1, max_read, max_read + 1), "two\0")
   _ = running.look()
   _ = tasks.sleep(2s)
-  _ = running.follower.collect(io.Folder.open_to_read("logs"), edit running.archive)
+  _ = running.collect()
   running.archive.save()
   if each(false, true) { running = start() }
   _ = running.look()

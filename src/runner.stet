@@ -70,7 +70,7 @@ fn Runner.round(edit self) -> Bool {
 
   // The list is read after the logs. So if an entry is saved before a line is logged, that line
   // never shows it, even for a moment.
-  claim before Follower.collect(_, _, _) { not WatchedList.refresh called }
+  claim before Follower.collect(_, _, _, _) { not WatchedList.refresh called }
 
   // A pause doesn't stop a review: once the list has been valid, each round checks every copy.
   claim if @list.rules is not none { MaskedCopy.check.calls.size == @logs.size }
@@ -104,9 +104,11 @@ fn refusal(name: Str, stat: io.Stat) -> LogLine? {
   none
 }
 
-fn Runner.follow_new_logs(edit self) -> io.Folder {
+// Returns the folder of logs, and the names in it.
+fn Runner.follow_new_logs(edit self) -> (io.Folder, List<Text>) {
   folder = io.Folder.open_to_read(@paths.logs)
-  for name in folder.list_names() {
+  names = folder.list_names()
+  for name in names {
     if @logs.has(name) or name.starts_with(".") or not @pattern.matches(name) { continue }
     stat = folder.stat(name) else continue
     if refusal(name, stat) is some(reason) {
@@ -117,11 +119,11 @@ fn Runner.follow_new_logs(edit self) -> io.Folder {
     }
   }
 
-  folder
+  (folder, names)
 }
 
 fn Runner.collect(edit self) -> Bool {
-  folder = @follow_new_logs() catch e {
+  (folder, names) = @follow_new_logs() catch e {
     @listing.report("can't look for logs: {e}")
     return false
   }
@@ -130,7 +132,7 @@ fn Runner.collect(edit self) -> Bool {
   var has_more = false
   for name, edit log in @logs {
     {
-      if log.follower.collect(folder, edit log.archive) { has_more = true }
+      if log.follower.collect(folder, names, edit log.archive) { has_more = true }
       log.archive.save()
       log.reading.clear("{name}: following it again")
     } catch e {
