@@ -12,6 +12,16 @@ pub fn Paths.archives(self) -> Path { "{@state}/logs" }
 pub type Folders { pub copies: io.Folder, pub key: stand_ins.Key, locks: List<io.Lock> }
 
 pub fn Folders.open(paths: Paths) -> Folders {
+  // A start can't remove or replace the key, or put anything in a copy.
+  claim never uses files except [
+    files.read,
+    io.make_private_folders,
+    io.Folder.open_or_create,
+    io.Folder.make_folders,
+    io.lock,
+    load_key,
+  ]
+
   check_apart(paths)
   _ = io.Folder.open_to_read(paths.logs)
   io.make_private_folders(paths.state)

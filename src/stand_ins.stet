@@ -14,6 +14,9 @@ pub type StandIns { keyed: sha256.Hmac }
 pub fn StandIns.new(key: Key) -> StandIns { StandIns { keyed: sha256.Hmac.new(key) } }
 
 pub fn StandIns.of(self, value: [u8]) -> Text {
+  // Its size says nothing about the value.
+  claim result.size == "[masked:0123456789abcdef]".size
+
   var hash = copy @keyed
   hash.add(value)
   "[masked:{codec.hex(hash.digest().to_send()[..hash_size])}]"
