@@ -266,7 +266,11 @@ fn Follower.switch_to_next(
 fn Follower.finished_files(self, folder: io.Folder, place: Place) -> List<Mark> {
   rotated = rotation.rotated_files(@name, folder.list())
   var marks = place.finished.filter(finished => rotated.any(file => file.inode == finished.inode))
-  if @current is some(file) and Mark.at(file, place.offset) is some(last) { marks.push(last) }
+  if @current is some(file) and Mark.at(file, place.offset) is some(last) {
+    marks.retain(earlier => earlier.inode != last.inode)
+    marks.push(last)
+  }
+
   marks
 }
 

@@ -1,6 +1,7 @@
 import file_details
 import system { FakeDisk, FakeLog, FileTime }
 import tasks
+import unix { FileIdentity }
 
 with Fs, Disk, FileInfo, FileControl = FakeDisk.new(), Log = FakeLog.new()
 
@@ -308,6 +309,38 @@ test "a file isn't taken for a copy just because the next one has the same text"
   }
 
   expect running.settle() == "one\n{text}{text}"
+}
+
+test "a file isn't taken for a copy of one that was created after it" {
+  var running = after_one_line()
+  text = numbered_lines(1)
+  for _ in 0..2 {
+    rotate(:rename)
+    write(text)
+  }
+
+  _ = running.look()
+  for created in [2, 1] {
+    FileInfo.id_of.answer_next(:ok(FileIdentity { mount: 1, created }))
+  }
+
+  expect running.settle() == "one\n{text}{text}"
+}
+
+test "marks don't pile up, even if each copy gets the last one's inode" {
+  var running = after_one_line()
+  is_inode_reused = each(false, true)
+  for number in 0..5 {
+    if not is_inode_reused { io.remove("logs/app.log.1") }
+    io.open_to_write("logs/app.log.1").resize(0)
+    write(io.read_text("logs/app.log"), "app.log.1")
+    truncate()
+    write("{number}\n")
+    _ = running.settle()
+  }
+
+  expect running.look() == "one\n0\n1\n2\n3\n4\n"
+  expect running.archive.place()?.finished.size == 1
 }
 
 test "a hole of any size at a file's start is left out, and other zeros are kept" {
