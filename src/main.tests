@@ -255,6 +255,21 @@ test "an entry that's removed stays masked until a restart" {
   })
 }
 
+test "there's a warning of a copy that new entries can't reach" {
+  with_machine(() => {
+    append("logs/old.log", "sesame\n")
+    stop(launch())
+    on_machine(() => {
+      io.remove("logs/old.log")
+      io.remove_tree(if each(false, true) { "state" } else { "state/logs/old.log" })
+    })
+
+    messages = launch().stderr()
+    expect messages.count("new entries won't reach it") == 1 and messages.contains("old.log")
+    expect_copy("old.log", "sesame\n")
+  })
+}
+
 test "a full disk delays the copy, and loses nothing" {
   with_machine(() => {
     process = launch()

@@ -47,11 +47,23 @@ fn Runner.new(paths: Paths, pattern: glob.Pattern) -> Runner {
 
 pub fn run(paths: Paths, pattern: glob.Pattern) {
   var runner = Runner.new(paths, pattern)
+  _ = runner.collect()  // This finds the logs that are new.
+  runner.warn_of_stray_copies()
+
   changes = Wakeups.new()
   while tasks.yield_now() {
     changes.watch(paths.logs)
     changes.watch(paths.list)
     if not runner.round() { changes.wait() }
+  }
+}
+
+// These aren't withdrawn, since one can't be rebuilt and may be all that's left of its log.
+fn Runner.warn_of_stray_copies(self) {
+  for name in @folders.copies.list_names() {
+    if name != masked_copy.drafts and not @logs.has(name) {
+      Log.line("{name}: it's in --copies but not in --state, so new entries won't reach it")
+    }
   }
 }
 
