@@ -175,7 +175,8 @@ test "a new entry rebuilds the copies that show it, even from files that are lon
     expect_copy("app.log", "key «sesame»\nrotated\n«sesame» again\n")
     expect_copy("gone.log", "«sesame»\n")
     expect inode_of("out/web.log") == unaffected
-    expect not process.stderr().contains("web.log: the copy is withdrawn")
+    expect process.stderr().contains(`"app.log": the copy is withdrawn`)
+    expect not process.stderr().contains(`"web.log": the copy is withdrawn`)
   })
 }
 
