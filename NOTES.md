@@ -7,6 +7,21 @@
 - **How long may the unmasked text be kept?** A copy can only be rebuilt exactly from the original
   text, and rotation deletes that. So the program keeps all that it has read in a private folder,
   and nothing expires, there or in the copies. A bank's retention rules may need a limit.
+- **Which ways of writing a labeled field count?** Only those in README.md do. So `field account`
+  shows the value in `account_id=1`, `account%3D1`, CSV's `""account"":""1""`, XML, and where a color
+  code follows the label. `field authorization` shows the word after `Token`. Each could be added, at
+  the cost of masking more that's harmless. Try the list on real logs before sharing them.
+- **Should a line whose start is missing be hidden?** If text is lost to a truncation, or a log is
+  first seen in the middle of a line, the rest of that line is shared, even if it's `unt=12345678`.
+  Hiding the first line at each such place would be safe, but would often hide a good one.
+- **Are any logs rotated to names such as app.1.log?** Those match `*.log`, so each is copied again as
+  a log of its own, and may begin in the middle of a value. A narrower `--match` avoids that. The
+  program could leave them out, but it would then leave out a real log such as worker.1.log too.
+- **Should a copy that can't be rebuilt be destroyed?** One whose log isn't in `--state` is left
+  alone, with a warning, and new entries don't reach it. It may be all that's left of that log. And
+  a withdrawn copy's second hard link keeps its text, since that link could be the log itself.
+- **Should late writes to a file that's been left be copied?** They're missed without a warning. They
+  could be added out of order, but only if every old file were watched.
 
 ## Rules that must always hold
 1. No part of a listed secret or of a labeled field's value shows in a copy, even when secrets
@@ -38,18 +53,26 @@ Following
   for a second. What's written to the old one after that is missed.
 - Files that were begun and rotated unseen are read if they have names such as app.log.1 or
   app.log-20270108, in the order of their last writes. One that's already been compressed or deleted,
-  or whose last write was before an older file's, is missed without a warning.
+  or that's dated before the last write that was seen to the log, is missed without a warning.
+- Any other file with such a name and a later date is taken for one too, unless it's been read. So a
+  backup that's made between a log's last write and its rotation repeats its lines.
 - If the file that was being read is gone or truncated, and has no rotated copy, there's a warning.
 - A truncation is missed if the file has grown back by the next look, with the same last 4,096 bytes
-  before the place that was reached.
+  before the place that was reached, or the same text if there was less.
+- If a run is a rotation behind, and finds a log that's copied but not yet truncated, it knows the
+  copy by its last 4,096 bytes. A shorter one's lines are repeated.
+- Zero bytes at the start of a file are left out.
+- A log is synced to its disk whenever new text is read from it.
 - Links, compressed files and names that begin with a dot are never followed.
 - A log stays followed for as long as it's in `--state`, even if it's gone or no longer matches.
 
 Copies
-- `--copies` has to be empty the first time, and can't hold the list, the logs or the state.
+- `--copies` has to be empty the first time, and can't hold the list, the logs or the state. A later
+  start knows it by its folder .logmask.
 - A copy that's removed, or changed in size, is rebuilt. A run begins by reviewing every copy.
-- A copy whose log isn't in `--state` is left alone, so new entries don't reach it.
-- A withdrawn copy that has a second hard link is removed but not emptied.
+- A copy is withdrawn if a failed read stops its review, and is rebuilt once its text can be read.
+- A review carries on when the list gains another entry, but a rebuild starts over. So a withdrawn
+  copy only comes back once the list has stayed the same for as long as the rebuild takes.
 
 Failures
 - It exits with 2 for a bad command line, and with 1 if it can't start, as when another run has its

@@ -54,7 +54,8 @@ long.
 
 - **The masker never shows a byte of a listed secret,** however secrets overlap and however the text
   is divided, even when it has only had the start of one. This covers finding the secrets, and goes
-  as far as the bytes that the masker returns.
+  as far as the bytes that the masker returns. Of a stand-in, all that's proved is that its size is
+  fixed. That it's a keyed hash of the whole value is only tested.
 - It never shows a byte of a field's value that it finds, even one that it only finds in a later
   write. Which text is a field's value is only tested.
 - Its output is the text in order, with stand-ins in place of the values that were found. Nothing
@@ -64,9 +65,9 @@ long.
   only tested.
 - Nothing is added to a copy unless the list was read and parsed without a failure in the same round,
   and after the logs were. Which lists are invalid is only tested.
-- A pause doesn't stop the copies from being checked, and a check can only empty and remove files.
-  That it withdraws the right copies is only tested.
-- A new key is 32 random bytes, and never replaces another.
+- Once a run has had a valid list, a pause doesn't stop the copies from being checked, and a check
+  can only empty and remove files. That it withdraws the right copies, and how soon, is only tested.
+- A new key is 32 random bytes, and setting up the folders never removes or replaces one.
 
 The proofs about masking stop at one masker and the text that it's given. Getting that text from the
 logs, writing the output to the copy, and handing over to a new masker at the start of a line when
@@ -80,6 +81,7 @@ the list changes, are only tested.
 - Other users can't read `--state` or an unfinished copy.
 - Rotation, withdrawal, rebuilding and pauses, with generated sequences of steps, with a rotation
   before each of a run's file operations, and with simulated kills, power failures and full disks.
+  That includes late writes to old files, slow copying, and writers that don't append.
 - test/run.sh uses real files and signals. test/stress.py has several applications write and rotate
   while the list grows and the program is killed, and compares the copies with Python's own answer.
 
