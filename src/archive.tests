@@ -54,3 +54,9 @@ test "damage is reported, and not taken for an empty archive" {
   io.save("app/checkpoint", "")
   expect Archive.open("app") fails io.Error { reason: :invalid, .. }
 }
+
+test "a checkpoint that has read more than it archived is refused" {
+  _ = Archive.open("app")
+  io.save("app/checkpoint", bytes.encode(Checkpoint { size: 7, place: place_at(8) }))
+  expect Archive.open("app") fails io.Error { reason: :invalid, .. }
+}
