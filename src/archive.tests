@@ -60,3 +60,12 @@ test "a checkpoint that has read more than it archived is refused" {
   io.save("app/checkpoint", bytes.encode(Checkpoint { size: 7, place: place_at(8) }))
   expect Archive.open("app") fails io.Error { reason: :invalid, .. }
 }
+
+test "a checkpoint is accepted just if all that it has read can be read back" {
+  _ = Archive.open("app")
+  (size, offset, hole) = (each(0..4), each(0..4), each(0..4))
+  place = Place { ..place_at(offset), hole }
+  io.save("app/checkpoint", bytes.encode(Checkpoint { size, place }))
+  opened = Archive.open("app").place() catch io.Error { reason: :invalid, .. } { none }
+  expect (opened == place) == (hole <= offset <= hole + size)
+}
