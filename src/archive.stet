@@ -31,6 +31,10 @@ pub fn Archive.open(folder: Path) -> Archive {
   path: Path = "{folder}/checkpoint"
   if not io.exists(path) { return Archive { folder, checkpoint: Checkpoint {} } }
   checkpoint = bytes.try_decode<Checkpoint>(io.read(path)) else fail io.error(path, :invalid)
+  if checkpoint.place is some(place) and not 0 <= place.offset - place.hole <= checkpoint.size {
+    fail io.error(path, :invalid)
+  }
+
   Archive { folder, checkpoint }
 }
 
