@@ -256,6 +256,31 @@ test "an entry that's removed stays masked until a restart" {
   })
 }
 
+test "a restart on a half-saved list unmasks nothing, unless it's told to forget" {
+  with_machine(() => {
+    append("masks", "field authorization\n")
+    append("logs/app.log", "one hunter2\n")
+    stop(launch())
+
+    write_file("masks", "field account\n")
+    var process = launch()
+    append("logs/app.log", "two hunter2\n")
+    expect_copy("app.log", "one «hunter2»\ntwo «hunter2»\n")
+    expect process.stderr().count("2 removed entries are kept") == 1
+    expect not process.stderr().contains("hunter2") and not process.stderr().contains("withdrawn")
+    stop(process)
+
+    process = launch("--forget-removed")
+    expect_copy("app.log", "one hunter2\ntwo hunter2\n")
+    expect process.stderr().count("2 removed entries are dropped") == 1
+    expect not process.stderr().contains("hunter2")
+    stop(process)
+
+    expect not launch().stderr().contains("removed")
+    expect_copy("app.log", "one hunter2\ntwo hunter2\n")
+  })
+}
+
 test "there's a warning of a copy that new entries can't reach" {
   with_machine(() => {
     append("logs/old.log", "sesame\n")
