@@ -1,8 +1,8 @@
 // These tests run the real main on a simulated machine.
 import file_details
 import server/scenarios {
-  CommandResult, HostProcess, count_writes_containing, main_host, read_file, run_command,
-  set_disk_fault, start_command, wait, write_file,
+  CommandResult, HostProcess, count_writes_containing, main_host, power_loss, read_file,
+  run_command, set_disk_fault, start_command, wait, write_file,
 }
 import sim
 import ./examples { test_key, with_stand_ins }
@@ -278,6 +278,23 @@ test "a restart on a half-saved list unmasks nothing, unless it's told to forget
 
     expect not launch().stderr().contains("removed")
     expect_copy("app.log", "one hunter2\ntwo hunter2\n")
+  })
+}
+
+test "once a copy has used an entry, no crash or disk fault makes the next run forget it" {
+  set_time_limit(120s)
+  with_machine(() => {
+    append("logs/app.log", "hunter2 sesame\n")
+    stop(launch())
+    on_machine(() => io.save("masks", "secret sesame\n"))
+    simulate(() => stop(launch()))
+    was_used = (read_file("out/app.log") else "").contains(with_stand_ins("«sesame»"))
+
+    power_loss()
+    write_file("masks", "field account\n")
+    _ = launch()
+    expect read_file("out/app.log") is some(text) and text.starts_with(with_stand_ins("«hunter2»"))
+    if was_used { expect_copy("app.log", "«hunter2» «sesame»\n") }
   })
 }
 

@@ -173,7 +173,6 @@ test "the copies follow the logs and the list, and stand still in a pause" (step
       :restart => {
         runner = none  // This gives up its locks.
         runner = start()
-        model.masked = Set()
       }
     }
 
