@@ -1,9 +1,6 @@
 # Notes
 
 ## Open questions
-- **What should removing an entry from the list do?** The spec only speaks of gaining one. A list
-  that's read halfway through a save looks just like one with entries removed, so a removed entry
-  stays masked until the program is restarted. The restart then unmasks it in old output too.
 - **How long may the unmasked text be kept?** A copy can only be rebuilt exactly from the original
   text, and rotation deletes that. So the program keeps all that it has read in a private folder,
   and nothing expires, there or in the copies. A bank's retention rules may need a limit.
@@ -32,6 +29,8 @@
 5. Nothing is added to any copy while the list is unreadable or invalid.
 6. No line is lost or repeated, through rotations, pauses, rebuilds and crashes.
 7. The original logs are never changed.
+8. Once an entry has been used on any copy, it stays masked through every restart and crash, until
+   a start with `--forget-removed`.
 
 ## Other rules
 Masking
@@ -70,10 +69,13 @@ Copies
 - `--copies` has to be empty the first time, and can't hold the list, the logs or the state. A later
   start knows it by its folder .logmask.
 - A copy that's removed, or changed in size, is rebuilt. A run begins by reviewing every copy.
+- Output pauses while new entries can't be saved in `--state`. In any pause, a copy that shows a
+  known entry is still withdrawn, even if that entry is only remembered from an earlier run.
 - A copy is withdrawn if a failed read stops its review, and is rebuilt once its text can be read.
 - A review carries on when the list gains another entry, but a rebuild starts over. So a withdrawn
   copy only comes back once the list has stayed the same for as long as the rebuild takes.
 
 Failures
 - It exits with 2 for a bad command line, and with 1 if it can't start, as when another run has its
-  folders or its key is missing or damaged. Later failures are logged once and tried again.
+  folders, its key is missing or damaged, or its remembered entries are damaged. Later failures are
+  logged once and tried again.

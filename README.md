@@ -21,9 +21,9 @@ It follows each `*.log` in `--logs`, including new ones. `--match GLOB` chooses 
 shouldn't match rotated files. Read a copy with `tail -F`, since a rebuilt one is a new file. It's
 safe to kill the program at any time, and the next run carries on where it left off.
 
-**`--state` is as sensitive as the logs.** It has the key for the stand-ins, and all the unmasked
-text that's been read, which is what copies are rebuilt from. To drop a log's history, stop the
-program and remove both logs/NAME in `--state` and the copy.
+**`--state` is as sensitive as the logs.** It has the key for the stand-ins, every entry that's
+being masked, and all the unmasked text that's been read, which is what copies are rebuilt from. To
+drop a log's history, stop the program and remove both logs/NAME in `--state` and the copy.
 
 ## The masking list
 It has an entry on each line, and ends with a newline. A line that begins with `#` is a comment.
@@ -42,8 +42,12 @@ recognized.
 
 When the list gains an entry, each copy is reviewed while new lines go on being added to it. One that
 shows the entry is emptied and removed as soon as that's found, and comes back once it's rebuilt. The
-review and the rebuild each take about 8 seconds a gigabyte. An entry that's removed stays masked
-until the next restart.
+review and the rebuild each take about 8 seconds a gigabyte.
+
+An entry that's removed from the list stays masked, even after a restart, since a half-saved list
+looks just the same. To unmask it, start with `--forget-removed`. That drops the entries that the
+run's first valid list lacks, and rebuilds the copies. Standard error says how many removed entries
+are kept or dropped.
 
 While the list is missing, unreadable, empty or has a bad line, nothing is added to any copy. The
 logs are still collected, so the copies catch up afterward. The reason goes to standard error.
@@ -61,8 +65,10 @@ long.
 - Its output is the text in order, with stand-ins in place of the values that were found. Nothing
   else is dropped or repeated. That it finds no more than it should is only tested.
 - Once a list has been read, each of its secrets is looked for in all the text that's masked from
-  then on, and no entry is forgotten during a run. Parsing the list, and putting labels to use, are
-  only tested.
+  then on. No entry is forgotten during a run, except by its first valid list under
+  `--forget-removed`. Parsing the list, and putting labels to use, are only tested.
+- Nothing is added to a copy until a save of any new entries has succeeded. That the next run reads
+  the same entries back, even after a crash, is only tested.
 - Nothing is added to a copy unless the list was read and parsed without a failure in the same round,
   and after the logs were. Which lists are invalid is only tested.
 - Once a run has had a valid list, a pause doesn't stop the copies from being checked, and a check

@@ -8,6 +8,8 @@ pub data Paths { list: Path, logs: Path, copies: Path, state: Path }
 
 pub fn Paths.archives(self) -> Path { "{@state}/logs" }
 
+pub fn Paths.remembered(self) -> Path { "{@state}/remembered-entries" }
+
 // While this is held, no other run can use the same copies or state.
 pub type Folders { pub copies: io.Folder, pub key: stand_ins.Key, locks: List<io.Lock> }
 

@@ -1,4 +1,5 @@
 // logmask --list FILE --logs FOLDER --copies FOLDER --state FOLDER [--match GLOB]
+//         [--forget-removed]
 //
 // There's nothing to do at exit, so a signal simply ends the program. An ending that's held back
 // stays so, since the log's next write may still make a secret of it.
@@ -9,6 +10,7 @@ import ./archive { Archive }
 import ./folders { Folders, Paths }
 import ./masked_copy { MaskedCopy }
 import ./runner
+import ./watched_list { WatchedList }
 
 // The claims in `round` say when a copy may be added to, and nothing goes around them.
 claim never uses MaskedCopy.write except [runner.Runner.round]
@@ -17,7 +19,9 @@ claim never uses files except [
   files.read,
   io.File.sync,
   io.Folder.sync,
+  io.sync_parent,
   Folders.open,
+  WatchedList.remember,
   Archive.open,
   Archive.append,
   Archive.save,
@@ -32,6 +36,7 @@ data Options {
   copies: cli.File,         // the folder to share, which gets a copy of each log
   state: cli.File,          // a private folder, for the key and the unmasked text
   pattern: Text = "*.log",  // which names are logs
+  forgets_removed: Bool,    // unmask the entries that are no longer in the list
 }
 
 Options is cli.Cli {
@@ -40,6 +45,7 @@ Options is cli.Cli {
   copies as "--copies FOLDER"
   state as "--state FOLDER"
   pattern as "--match GLOB"
+  forgets_removed as "--forget-removed"
 }
 
 fn main() -> u8 {
@@ -55,6 +61,9 @@ fn main() -> u8 {
     state: options.state.path(),
   }
 
-  runner.run(paths, pattern) catch e { return io.report(1, "logmask: {e}") }
+  runner.run(paths, pattern, options.forgets_removed) catch e {
+    return io.report(1, "logmask: {e}")
+  }
+
   0
 }

@@ -147,6 +147,7 @@ test "only the copies can be read by other users" {
     on_machine(() => io.remove_tree("state"))
     _ = launch()
     expect mode_of("state") == 0o700 and mode_of("state/key") == 0o600
+    expect mode_of("state/remembered-entries") == 0o600
     expect mode_of("state/logs") == 0o700 and mode_of("state/logs/app.log") == 0o700
     expect mode_of("out/.logmask") == 0o700
     expect mode_of("out") == 0o755 and mode_of("out/app.log") == 0o644
@@ -242,7 +243,7 @@ test "output pauses while the list is broken, and nothing is lost to a rotation 
   })
 }
 
-test "an entry that's removed stays masked until a restart" {
+test "an entry that's removed stays masked until a start with --forget-removed" {
   with_machine(() => {
     append("logs/app.log", "hunter2\n")
     process = launch()
@@ -251,7 +252,7 @@ test "an entry that's removed stays masked until a restart" {
     expect_copy("app.log", "«hunter2»\n«hunter2»\n")
 
     stop(process)
-    _ = launch()
+    _ = launch("--forget-removed")
     expect_copy("app.log", "hunter2\nhunter2\n")
   })
 }

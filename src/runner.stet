@@ -29,15 +29,16 @@ type Runner {
   left_out: Set<Text> = Set(),
   listing: Trouble = Trouble.new(),
   pause: Trouble = Trouble.new(),
+  remembering: Trouble = Trouble.new(),
 }
   // Every copy is being masked by the latest rules.
   claim if @list.rules is some(rules) {
     every _, log in @logs { log.masked.goes_with(rules) }
   }
 
-fn Runner.new(paths: Paths, pattern: glob.Pattern) -> Runner {
+fn Runner.new(paths: Paths, pattern: glob.Pattern, forgets_removed: Bool) -> Runner {
   opened = Folders.open(paths)
-  list = WatchedList.new(paths.list, opened.key)
+  list = WatchedList.open(paths.list, paths.remembered(), opened.key, forgets_removed)
   var runner = Runner { paths, pattern, folders: opened, list }
 
   // A log that's gone still has a copy to look after.
@@ -45,8 +46,8 @@ fn Runner.new(paths: Paths, pattern: glob.Pattern) -> Runner {
   runner
 }
 
-pub fn run(paths: Paths, pattern: glob.Pattern) {
-  var runner = Runner.new(paths, pattern)
+pub fn run(paths: Paths, pattern: glob.Pattern, forgets_removed: Bool) {
+  var runner = Runner.new(paths, pattern, forgets_removed)
   _ = runner.collect()  // This finds the logs that are new.
   runner.warn_of_stray_copies()
 
@@ -80,16 +81,21 @@ fn Runner.round(edit self) -> Bool {
   // Nothing is added to a copy unless the list has just been read and found valid.
   claim before MaskedCopy.write(_, _, _, _) { last WatchedList.refresh returned _ }
 
+  // Nor is an entry used on a copy until it's been saved for the next run.
+  claim before MaskedCopy.write(_, _, _, _) { last WatchedList.remember returned _ }
+  claim before WatchedList.refresh(_) { not WatchedList.remember called }
+
   // The list is read after the logs. So if an entry is saved before a line is logged, that line
   // never shows it, even for a moment.
   claim before Follower.collect(_, _, _, _) { not WatchedList.refresh called }
 
-  // A pause doesn't stop a review: once the list has been valid, each round checks every copy.
+  // A pause doesn't stop a review: once there are entries, each round checks every copy.
   claim if @list.rules is not none { MaskedCopy.check.calls.size == @logs.size }
 
   more_to_collect = @collect()
   is_list_valid = @refresh_list()
-  more_to_copy = @update_copies(is_paused: not is_list_valid)
+  is_remembered = @remember_entries()
+  more_to_copy = @update_copies(is_paused: not (is_list_valid and is_remembered))
   more_to_collect or more_to_copy
 }
 
@@ -104,6 +110,16 @@ fn Runner.refresh_list(edit self) -> Bool {
     for _, edit log in @logs { log.masked.begin_review() }
   }
 
+  true
+}
+
+fn Runner.remember_entries(edit self) -> Bool {
+  @list.remember() catch e {
+    @remembering.report("output is paused until the entries can be saved: {e}")
+    return false
+  }
+
+  @remembering.clear("the entries are saved")
   true
 }
 

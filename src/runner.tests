@@ -12,9 +12,9 @@ fn set_up(list: Str) {
   io.save("masks", list)
 }
 
-fn start() -> Runner {
+fn start(forgets_removed: Bool = false) -> Runner {
   paths = Paths { list: "masks", logs: "logs", copies: "out", state: "state" }
-  Runner.new(paths, glob.Pattern.read("*.log", glob.Options {}))
+  Runner.new(paths, glob.Pattern.read("*.log", glob.Options {}), forgets_removed)
 }
 
 fn Runner.settle(edit self) {
@@ -41,6 +41,53 @@ test "a copy that shows a new entry is withdrawn even if the list breaks during 
   io.save("masks", "secret abc\nsecret xyz\n")
   runner.settle()
   expect io.read_text("out/app.log") == long_text() + with_stand_ins("«xyz»\n")
+}
+
+test "an entry that can't be saved withdraws a copy, but isn't used on one" {
+  set_up("secret abc\n")
+  append("logs/app.log", "xyz\n")
+  append("logs/web.log", "one\n")
+  var runner = start()
+  runner.settle()
+
+  file_details.chmod("state", 0o500)
+  append("masks", "secret xyz\n")
+  append("logs/web.log", "xyz\n")
+  runner.settle()
+  expect not io.exists("out/app.log") and io.read_text("out/web.log") == "one\n"
+  expect Log.lines.count(line => line.contains("until the entries can be saved")) == 1
+
+  file_details.chmod("state", 0o700)
+  runner.settle()
+  expect io.read_text("out/web.log") == with_stand_ins("one\n«xyz»\n")
+}
+
+fn run_until_idle() {
+  var runner = start()
+  runner.settle()
+}
+
+test "a state with no remembered entries begins with its next valid list" {
+  set_up("secret abc\n")
+  append("logs/app.log", "abc xyz\n")
+  run_until_idle()
+  io.remove("state/remembered-entries")
+  for list in ["secret abc\noops\n", "secret xyz\n", "secret other\n"] {
+    io.save("masks", list)
+    run_until_idle()
+  }
+
+  expect io.read_text("out/app.log") == with_stand_ins("abc «xyz»\n")
+}
+
+test "remembered entries that are cut short are refused, and not taken for fewer" {
+  set_up("secret abc\nfield pin\n")
+  run_until_idle()
+  saved = io.read("state/remembered-entries")
+  for size in 0..saved.size {
+    io.save("state/remembered-entries", saved[..size])
+    expect run_until_idle() fails io.Error { reason: :invalid, .. }
+  }
 }
 
 test "a long rebuild holds up neither the other copies nor the collection of new lines" {
@@ -125,7 +172,13 @@ test "an idle round lists the folder once, whatever has become of its logs" (fat
 type Name = app | web
 type Word = ant | bee | cow
 
-type Step = log(Name, Word) | add_entry(Word) | replace_list(Word) | break_list | round | restart
+type Step =
+  | log(Name, Word)
+  | add_entry(Word)
+  | replace_list(Word)
+  | break_list
+  | round
+  | restart(forgets: Bool)
 
 fn copy_of(name: Name) -> Text {
   io.read_text("out/{name.name}.log") catch io.Error { reason: :missing, .. } { "" }
@@ -136,6 +189,7 @@ type Model {
   logged: Map<Name, List<Word>> = Map(),
   listed: Set<Word> = Set.of([Word.ant]),
   is_broken: Bool = false,
+  will_forget: Bool = false,
   masked: Set<Word> = Set(),
   copies: Map<Name, Text> = Map(),
 }
@@ -146,6 +200,8 @@ fn Model.list(self) -> Text {
 
 fn Model.round(edit self) {
   if @is_broken { return }
+  if @will_forget { @masked = Set() }
+  @will_forget = false
   @masked.add_all(@listed)
   for name, words in @logged {
     lines = words.map(word => if @masked.has(word) { "«{word.name}»\n" } else { "{word.name}\n" })
@@ -170,9 +226,10 @@ test "the copies follow the logs and the list, and stand still in a pause" (step
         if edit runner is some(running) { running.settle() }
         model.round()
       }
-      :restart => {
+      :restart(forgets) => {
         runner = none  // This gives up its locks.
-        runner = start()
+        runner = start(forgets)
+        model.will_forget = forgets
       }
     }
 
