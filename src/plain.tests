@@ -53,8 +53,17 @@ fn values_in(entries: Set<Entry>, line: [u8]) -> List<Value> {
 
 const white_space = " \t\r\u{c}"
 
+// Returns where the color code that begins at `at` ends, if one does.
+fn color_code_end(line: [u8], at: Int) -> Int? {
+  rest = try line[at..].strip_prefix("\u{1b}[")
+  size = try rest.find_where(byte => not "0123456789;".has(byte))
+  if rest[size] == 'm' { at + size + 3 } else { none }
+}
+
+// Skips these bytes, and any color codes among them.
 fn skip_all(line: [u8], from: Int, bytes: [u8]) -> Int {
-  from + (line[from..].find_where(byte => not bytes.has(byte)) else line.size - from)
+  if color_code_end(line, from) is some(end) { return skip_all(line, end, bytes) }
+  if from < line.size and bytes.has(line[from]) { skip_all(line, from + 1, bytes) } else { from }
 }
 
 // The value at start..end, less any of these bytes at its end.
@@ -74,9 +83,17 @@ fn field_values(line: [u8], from: Int) -> List<Value> {
     if rest.starts_with(quote) { return [quoted_value(line, start + quote.size, quote)] }
   }
 
-  end = start + (rest.find_where(byte => " \t\r,;&".has(byte)) else rest.size)
-  value = trimmed(line, start, end, `"'\)]}>.`)
-  word = line[start..end].lower_ascii()
+  var end = start, value = Value { start, end: start }, word = List<u8>()
+  while end < line.size and not " \t\r,;&".has(line[end]) {
+    if color_code_end(line, end) is some(after) {
+      end = after
+    } else {
+      if not `"'\)]}>.`.has(line[end]) { value.end = end + 1 }
+      end += 1
+      word = line[start..end].lower_ascii()
+    }
+  }
+
   has_scheme = word.ends_with("bearer") or word.ends_with("basic")
   if has_scheme and line.get(end) is some(' ' | '\t') { return [value] + field_values(line, end) }
   [value]
