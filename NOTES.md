@@ -5,8 +5,8 @@
   text, and rotation deletes that. So the program keeps all that it has read in a private folder,
   and nothing expires, there or in the copies. A bank's retention rules may need a limit.
 - **Which ways of writing a labeled field count?** Only those in README.md do. So `field account`
-  shows the value in `account_id=1`, `account%3D1`, CSV's `""account"":""1""`, XML, and where a color
-  code follows the label. `field authorization` shows the word after `Token`. Each could be added, at
+  shows the value in `account_id=1`, `account%3D1`, CSV's `""account"":""1""` and XML.
+  `field authorization` shows the word after `Token`. Each could be added, at
   the cost of masking more that's harmless. Try the list on real logs before sharing them.
 - **Should a line whose start is missing be hidden?** If text is lost to a truncation, or a log is
   first seen in the middle of a line, the rest of that line is shared, even if it's `unt=12345678`.
@@ -31,6 +31,7 @@
 7. The original logs are never changed.
 8. Once an entry has been used on any copy, it stays masked through every restart and crash, until
    a start with `--forget-removed`.
+9. Color codes around a label, its separator or its value never make the value show.
 
 ## Other rules
 Masking
@@ -43,6 +44,8 @@ Masking
   and any more of `=:>` come before the value, and show. A blank is a space or a tab.
 - Only a newline ends a line. A carriage return ends a `field` value that has no quotes or brackets.
 - Quotes, closing brackets, backslashes and periods at the end of an unquoted value aren't part of it.
+- Nor are color codes there. One in the middle of a value is part of it, and so changes its stand-in,
+  as does one inside quotes, or at the end of a value that runs to the end of its line.
 - An ending that's held back stays so until the log's next write settles it, even at exit.
 
 Following

@@ -40,6 +40,10 @@ too. A value that begins with `[` or `{`, or whose quote isn't closed, is masked
 line. Text that's on a later line, in XML tags, or in an encoding such as base64 or UTF-16 isn't
 recognized.
 
+A color code (ESC, `[`, any digits and semicolons, and `m`) can come wherever a blank can between a
+label and its value, and never ends a value. Other escape sequences aren't recognized, and nor is a
+label or a secret that has a color code inside it.
+
 When the list gains an entry, each copy is reviewed while new lines go on being added to it. One that
 shows the entry is emptied and removed as soon as that's found, and comes back once it's rebuilt. The
 review and the rebuild each take about 8 seconds a gigabyte.

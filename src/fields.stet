@@ -13,6 +13,7 @@ type Step =
   | bare
   | quoted(Quote)
   | rest_of_line
+  | ended  // within something that turned out not to be a color code
 
 data Quote {
   mark: u8,
@@ -20,9 +21,15 @@ data Quote {
   backslashes: u8 = 0,  // how many were just read, modulo 4
 }
 
-// start..end is the value so far, without any trailing bytes that may not be part of it.
-data Reader { step: Step, start: Size, end: Size }
+// How much has been read of a color code, which is ESC, [, any digits and semicolons, and m.
+type Code = outside | after_escape | after_bracket
 
+// start..end is the value so far, without any trailing bytes that may not be part of it. The step
+// waits while a color code is read.
+data Reader { step: Step, start: Size, end: Size, code: Code = :outside }
+
+const escape: u8 = 0x1b
+const code_parameters = ascii_set("0123456789;")
 const blanks = ascii_set(" \t")
 const separators = ascii_set("=:")
 const before_separator = ascii_set(" \t\"'\\]")
@@ -64,11 +71,45 @@ fn Reader.read_bare(self, position: Size, byte: u8) -> Reader? {
   Reader { ..self, step: :bare, end: if trails_bare_value.has(byte) { @end } else { position + 1 } }
 }
 
+// Returns none if a color code can't go on with this byte.
+fn Code.after(self, byte: u8) -> Code? {
+  match self {
+    :after_escape if byte == '[' => :after_bracket
+    :after_bracket if code_parameters.has(byte) => :after_bracket
+    :after_bracket if byte == 'm' => :outside
+    else => none
+  }
+}
+
+// Returns the reader after a byte of a color code. Where a value may begin, the code is held back
+// until it's complete.
+fn Reader.with_code(self, code: Code, next: Size) -> Reader {
+  shows = @step is :after_label(_) or (@step is :before_value(_) and code is :outside)
+  if shows { Reader { ..waiting(@step, next), code } } else { Reader { ..self, code } }
+}
+
+// Counts what only began like a color code as any other bytes. It's at the end of `before`.
+fn Reader.without_code(self, before: [u8], position: Size) -> Reader {
+  if @step is :after_label(_) { return waiting(:ended, position) }
+  if @step is :before_value(:whole_line) {
+    return Reader { step: :rest_of_line, start: @start, end: position }
+  }
+
+  (_, some(code)) = before.cut_last(escape) else panic("the code was held back")
+  match code.cut(';') {
+    (_, some(rest)) => Reader { step: :ended, start: @start, end: position - rest.size - 1 }
+    (_, none) => Reader { step: :bare, start: @start, end: position }
+  }
+}
+
 // Returns the reader after one more byte, or none if that byte ends the field.
 fn Reader.read(self, position: Size, byte: u8) -> Reader? {
   if byte == '\n' { return none }
   next = position + 1
+  if @code.after(byte) is some(code) { return @with_code(code, next) }
   match @step {
+    :after_label(_) | :before_value(_) | :bare if byte == escape => @with_code(:after_escape, next)
+    :after_backslash if byte == escape => Reader { ..self, step: :bare, code: :after_escape }
     :after_label(extent) if separators.has(byte) => waiting(:before_value(extent), next)
     :after_label(_) if before_separator.has(byte) => waiting(@step, next)
     :after_label(_) => none
@@ -85,6 +126,7 @@ fn Reader.read(self, position: Size, byte: u8) -> Reader? {
       end: if byte == '\r' { @end } else { next },
     }
     :rest_of_line => Reader { ..self, end: if byte.is_space() { @end } else { next } }
+    :ended => none
   }
 }
 
@@ -99,8 +141,16 @@ fn Reader.value(self, position: Size, byte: u8) -> Span? {
   if @start < end { Span { start: @start, end } } else { none }
 }
 
+fn strip_last_code(text: [u8]) -> [u8]? {
+  rest = try text.strip_suffix("m")
+  bracket = try rest.find_last_where(byte => not code_parameters.has(byte))
+  rest[..bracket + 1].strip_suffix([escape, '['])
+}
+
 fn ends_with_scheme(text: [u8]) -> Bool {
-  schemes.any(scheme => text.last_items(scheme.size).equals_no_case_ascii(scheme))
+  var word = text
+  while strip_last_code(word) is some(shorter) { word = shorter }
+  schemes.any(scheme => word.last_items(scheme.size).equals_no_case_ascii(scheme))
 }
 
 pub type Fields { readers: List<Reader> = [] }
@@ -137,7 +187,11 @@ pub fn Fields.read(edit self, before: [u8], position: Size, byte: u8, edit cover
     invariant every done in 0..kept { @readers[done].is_within(cover.frontier, position + 1) }
     invariant every left in at..@readers.size { @readers[left].is_within(cover.frontier, position) }
 
-    reader = @readers[at]
+    var reader = @readers[at]
+    if reader.code is not :outside and reader.code.after(byte) is none {
+      reader = reader.without_code(before, position)
+    }
+
     var next = reader.read(position, byte)
     if next is none {
       if reader.value(position, byte) is some(value) { cover.add(value) }
@@ -157,7 +211,9 @@ pub fn Fields.read(edit self, before: [u8], position: Size, byte: u8, edit cover
   @readers.truncate(kept)
 }
 
-fn Reader.covers(self, other: Reader) -> Bool { @step == other.step and @start <= other.start }
+fn Reader.covers(self, other: Reader) -> Bool {
+  @step == other.step and @code == other.code and @start <= other.start
+}
 
 // Returns the first position at which a value that hasn't ended yet may begin.
 pub fn Fields.unfinished_from(self) -> Size? { @readers.map(reader => reader.start).min() }
