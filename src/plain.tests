@@ -74,11 +74,15 @@ fn trimmed(line: [u8], start: Int, end: Int, bytes: [u8]) -> Value {
 
 fn rest_of_line(line: [u8], start: Int) -> Value { trimmed(line, start, line.size, white_space) }
 
-// The value that comes after `from`, and the next one too if it ends with Bearer or Basic.
+// The value that comes after `from`, and the next one too if it ends with a scheme.
 fn field_values(line: [u8], from: Int) -> List<Value> {
   start = skip_all(line, from, " \t=:>")
   rest = line[start..]
   if rest.starts_with("[") or rest.starts_with("\{") { return [rest_of_line(line, start)] }
+  if rest.starts_with(`""`) and rest.get(2) is some(next) and not " \t,;&)]}>".has(next) {
+    return [doubly_quoted_value(line, start + 2)]
+  }
+
   for quote in [`"`, `'`, `\"`, `\'`] {
     if rest.starts_with(quote) { return [quoted_value(line, start + quote.size, quote)] }
   }
@@ -94,7 +98,7 @@ fn field_values(line: [u8], from: Int) -> List<Value> {
     }
   }
 
-  has_scheme = word.ends_with("bearer") or word.ends_with("basic")
+  has_scheme = "bearer basic token negotiate ntlm dpop apikey".words().any(name => word.ends_with(name))
   if has_scheme and line.get(end) is some(' ' | '\t') { return [value] + field_values(line, end) }
   [value]
 }
@@ -107,6 +111,16 @@ fn quoted_value(line: [u8], start: Int, quote: Str) -> Value {
     // In a string that's inside another, a backslash is written twice, and escapes what follows.
     if quote.size == 2 and line[at..].starts_with(`\\`) { at += 2 }
     at += if line.get(at) == '\\' { 2 } else { 1 }
+  }
+
+  trimmed(line, start, line.size, "\r")
+}
+
+fn doubly_quoted_value(line: [u8], start: Int) -> Value {
+  var at = start
+  while at < line.size {
+    if line[at..].starts_with(`""`) { return Value { start, end: at } }
+    at += if line[at..].starts_with(`\""`) { 3 } else if line[at] == '\\' { 2 } else { 1 }
   }
 
   trimmed(line, start, line.size, "\r")
