@@ -4,10 +4,6 @@
 - **How long may the unmasked text be kept?** A copy can only be rebuilt exactly from the original
   text, and rotation deletes that. So the program keeps all that it has read in a private folder,
   and nothing expires, there or in the copies. A bank's retention rules may need a limit.
-- **Which ways of writing a labeled field count?** Only those in README.md do. So `field account`
-  shows the value in `account_id=1`, `account%3D1`, CSV's `""account"":""1""` and XML.
-  `field authorization` shows the word after `Token`. Each could be added, at
-  the cost of masking more that's harmless. Try the list on real logs before sharing them.
 - **Should a line whose start is missing be hidden?** If text is lost to a truncation, or a log is
   first seen in the middle of a line, the rest of that line is shared, even if it's `unt=12345678`.
   Hiding the first line at each such place would be safe, but would often hide a good one.
@@ -46,6 +42,9 @@ Masking
 - Quotes, closing brackets, backslashes and periods at the end of an unquoted value aren't part of it.
 - Nor are color codes there. One in the middle of a value is part of it, and so changes its stand-in,
   as does one inside quotes, or at the end of a value that runs to the end of its line.
+- Two double quotes open a value that runs to the next two that no backslash escapes, or else to the
+  line's end. A backslash escapes both. If a blank, one of `,;&)]}>` or the line's end follows the
+  opening two, they're an empty value.
 - An ending that's held back stays so until the log's next write settles it, even at exit.
 
 Following

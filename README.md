@@ -31,18 +31,16 @@ It has an entry on each line, and ends with a newline. A line that begins with `
 | Entry | What's masked, marked with «» |
 |-|-|
 | `secret hunter2` | That exact text, anywhere: `x«hunter2»x` |
-| `field account` | The value after the label and `=` or `:`, as in `Account: «123».`, `to_account=«123»&n=1`, `"account": "«1 23»"` and `\"account\":\"«123»\"` |
+| `field account` | The value after the label and `=` or `:`, as in `Account: «123».`, `to_account=«123»&n=1`, `"account": "«1 23»"`, `\"account\":\"«123»\"` and CSV's `""account"":""«123»""` |
 | `line cookie` | The rest of the line after the label and `=` or `:`, as in `Cookie: «a=1; b=2»` |
 
 A field's value that has no quotes ends at a blank or one of `,;&`. **If values can have those in
-them, as `iban: GB29 NWBK 6016` does, use `line`.** After `Bearer` or `Basic`, the next word is masked
-too. A value that begins with `[` or `{`, or whose quote isn't closed, is masked to the end of its
-line. Text that's on a later line, in XML tags, or in an encoding such as base64 or UTF-16 isn't
-recognized.
+them, as `iban: GB29 NWBK 6016` does, use `line`.** After `Bearer`, `Basic`, `Token`, `Negotiate`,
+`NTLM`, `DPoP` or `ApiKey`, the next word is masked too. A value that begins with `[` or `{`, or whose
+quote isn't closed, is masked to the end of its line.
 
 A color code (ESC, `[`, any digits and semicolons, and `m`) can come wherever a blank can between a
-label and its value, and never ends a value. Other escape sequences aren't recognized, and nor is a
-label or a secret that has a color code inside it.
+label and its value, and never ends a value.
 
 When the list gains an entry, each copy is reviewed while new lines go on being added to it. One that
 shows the entry is emptied and removed as soon as that's found, and comes back once it's rebuilt. The
@@ -55,6 +53,16 @@ are kept or dropped.
 
 While the list is missing, unreadable, empty or has a bad line, nothing is added to any copy. The
 logs are still collected, so the copies catch up afterward. The reason goes to standard error.
+
+## Limits
+Try the list on real logs before you share them.
+
+- `field account` doesn't cover `account_id=`, `account%3D` or XML tags. Nor does it cover a value on a
+  later line, or text in an encoding such as base64 or UTF-16.
+- A value in doubled quotes shows if it begins with a blank or one of `,;&)]}>`, since that's also how
+  an empty value looks.
+- A label or a secret with a color code inside it isn't recognized, and nor are other escape
+  sequences.
 
 ## What's proved
 The proofs are about calls that return. They don't rule out a panic, or output that's held back too

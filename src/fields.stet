@@ -9,9 +9,12 @@ pub type Extent = one_value | whole_line
 type Step =
   | after_label(Extent)  // waiting for = or :
   | before_value(Extent)
-  | after_backslash  // this may be \" from JSON that's inside a JSON string
+  | after_backslash   // this may be \" from JSON that's inside a JSON string
+  | after_quote       // this may be the first of two, as in CSV
+  | after_two_quotes  // these may open a value, or be an empty one
   | bare
   | quoted(Quote)
+  | doubly_quoted(Recent)
   | rest_of_line
   | ended  // within something that turned out not to be a color code
 
@@ -20,6 +23,9 @@ data Quote {
   is_escaped: Bool,     // it opened with \" and closes the same way
   backslashes: u8 = 0,  // how many were just read, modulo 4
 }
+
+// What has just been read in a value that two quotes opened.
+type Recent = other | quote | backslash | backslash_and_quote
 
 // How much has been read of a color code, which is ESC, [, any digits and semicolons, and m.
 type Code = outside | after_escape | after_bracket
@@ -36,9 +42,10 @@ const before_separator = ascii_set(" \t\"'\\]")
 const after_separator = ascii_set(" \t=:>")
 const ends_bare_value = ascii_set(" \t\r\n,;&")
 const trails_bare_value = ascii_set("\"'\\)]}>.")
+const follows_empty_value = ascii_set(" \t,;&)]}>")
 
 // In `Authorization: Bearer abc`, the word after the scheme is the part that matters.
-const schemes: List<Text> = ["bearer", "basic"]
+const schemes: List<Text> = ["bearer", "basic", "token", "negotiate", "ntlm", "dpop", "apikey"]
 
 fn Quote.is_closed_by(self, byte: u8) -> Bool {
   byte == @mark and if @is_escaped { @backslashes == 1 } else { @backslashes % 2 == 0 }
@@ -46,6 +53,17 @@ fn Quote.is_closed_by(self, byte: u8) -> Bool {
 
 fn Quote.after(self, byte: u8) -> Quote {
   Quote { ..self, backslashes: if byte == '\\' { (@backslashes + 1) % 4 } else { 0 } }
+}
+
+// A backslash escapes both of the two quotes after it, since they stand for one.
+fn Recent.after(self, byte: u8) -> Recent {
+  match (self, byte) {
+    (:backslash, '"') => :backslash_and_quote
+    (:backslash, _) | (:backslash_and_quote, '"') => :other
+    (_, '"') => :quote
+    (_, '\\') => :backslash
+    else => :other
+  }
 }
 
 fn waiting(step: Step, position: Size) -> Reader { Reader { step, start: position, end: position } }
@@ -60,7 +78,8 @@ fn begin_value(extent: Extent, position: Size, byte: u8) -> Reader? {
   }
 
   match byte {
-    '"' | '\'' => waiting(:quoted(Quote { mark: byte, is_escaped: false }), next)
+    '"' => waiting(:after_quote, next)
+    '\'' => waiting(:quoted(Quote { mark: byte, is_escaped: false }), next)
     '\\' => waiting(:after_backslash, position)
     else => waiting(:bare, position).read_bare(position, byte)
   }
@@ -69,6 +88,10 @@ fn begin_value(extent: Extent, position: Size, byte: u8) -> Reader? {
 fn Reader.read_bare(self, position: Size, byte: u8) -> Reader? {
   if ends_bare_value.has(byte) { return none }
   Reader { ..self, step: :bare, end: if trails_bare_value.has(byte) { @end } else { position + 1 } }
+}
+
+fn Reader.read_quoted(self, step: Step, position: Size, byte: u8) -> Reader {
+  Reader { ..self, step, end: if byte == '\r' { @end } else { position + 1 } }
 }
 
 // Returns none if a color code can't go on with this byte.
@@ -119,12 +142,15 @@ fn Reader.read(self, position: Size, byte: u8) -> Reader? {
     :after_backslash if byte is '"' | '\'' =>
       waiting(:quoted(Quote { mark: byte, is_escaped: true }), next)
     :after_backslash | :bare => @read_bare(position, byte)
+    :after_quote if byte == '"' => waiting(:after_two_quotes, next)
+    :after_quote =>
+      @read_quoted(:quoted(Quote { mark: '"', is_escaped: false }.after(byte)), position, byte)
     :quoted(quote) if quote.is_closed_by(byte) => none
-    :quoted(quote) => Reader {
-      ..self,
-      step: :quoted(quote.after(byte)),
-      end: if byte == '\r' { @end } else { next },
-    }
+    :quoted(quote) => @read_quoted(:quoted(quote.after(byte)), position, byte)
+    :after_two_quotes if follows_empty_value.has(byte) => none
+    :after_two_quotes => @read_quoted(:doubly_quoted(Recent.other.after(byte)), position, byte)
+    :doubly_quoted(:quote) if byte == '"' => none
+    :doubly_quoted(recent) => @read_quoted(:doubly_quoted(recent.after(byte)), position, byte)
     :rest_of_line => Reader { ..self, end: if byte.is_space() { @end } else { next } }
     :ended => none
   }
@@ -132,10 +158,14 @@ fn Reader.read(self, position: Size, byte: u8) -> Reader? {
 
 // Returns the value of a field that this byte has ended, or none if it's empty.
 fn Reader.value(self, position: Size, byte: u8) -> Span? {
-  end = if @step is :quoted(quote) and quote.is_closed_by(byte) {
-    if quote.is_escaped { position - 1 } else { position }
-  } else {
-    @end
+  end = match @step {
+    :quoted(quote) if quote.is_closed_by(byte) => if quote.is_escaped {
+      position - 1
+    } else {
+      position
+    }
+    :doubly_quoted(:quote) if byte == '"' => position - 1
+    else => @end
   }
 
   if @start < end { Span { start: @start, end } } else { none }

@@ -98,7 +98,8 @@ fn field_values(line: [u8], from: Int) -> List<Value> {
     }
   }
 
-  has_scheme = "bearer basic token negotiate ntlm dpop apikey".words().any(name => word.ends_with(name))
+  has_scheme =
+    "bearer basic token negotiate ntlm dpop apikey".words().any(name => word.ends_with(name))
   if has_scheme and line.get(end) is some(' ' | '\t') { return [value] + field_values(line, end) }
   [value]
 }
