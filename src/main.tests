@@ -348,6 +348,42 @@ test "no crash or disk fault in a rotation and a rebuild loses, repeats or shows
   })
 }
 
+fn expect_only_copies(names: [Str]) {
+  on_machine(() => {
+    expect io.list_names("out").join(" ") == ".logmask {names.join(" ")}"
+  })
+}
+
+test "a log that's rotated to app.1.log has just one copy" {
+  with_machine(() => {
+    append("logs/app.log", "one acco")
+    process = launch()
+    on_machine(() => io.rename("logs/app.log", "logs/app.2.log"))
+    append("logs/app.log", "unt=12345678\n")
+    wait(2s)
+    on_machine(() => io.rename("logs/app.log", "logs/app.1.log"))
+    append("logs/app.log", "three\n")
+    expect_copy("app.log", "one account=«12345678»\nthree\n")
+    expect_only_copies(["app.log"])
+    expect process.stderr().count("app.1.log") == 1 and process.stderr().count("app.2.log") == 1
+  })
+}
+
+test "app.1.log is read if it was rotated unseen, but with no worker.log, worker.1.log is a log" {
+  with_machine(() => {
+    append("logs/app.log", "one\n")
+    stop(launch())
+    on_machine(() => io.rename("logs/app.log", "logs/app.2.log"))
+    append("logs/app.1.log", "two\n")
+    append("logs/app.log", "three\n")
+    append("logs/worker.1.log", "w\n")
+    _ = launch()
+    expect_copy("app.log", "one\ntwo\nthree\n")
+    expect_copy("worker.1.log", "w\n")
+    expect_only_copies(["app.log", "worker.1.log"])
+  })
+}
+
 type Rotation = rename | copy_and_truncate
 
 fn rotate(style: Rotation) {
