@@ -1,6 +1,7 @@
 // These tests take the loop a round at a time, to see what's shared between two rounds.
 import file_details
 import system { FakeDisk, FakeLog }
+import tasks
 import ./examples { test_key, with_stand_ins }
 
 with Fs, Disk, FileInfo, FileControl = FakeDisk.new(), Log = FakeLog.new()
@@ -167,6 +168,59 @@ test "an idle round lists the folder once, whatever has become of its logs" (fat
   }
 
   expect listings_in_an_idle_round(edit runner) == for_one_log
+}
+
+type Naming = after_ending | number | date | date_and_time
+
+fn Naming.of(self, rotation: Int) -> Path {
+  match self {
+    :after_ending => "logs/my.app.log.{99 - rotation}"
+    :number => "logs/my.app.{99 - rotation}.log"
+    :date => "logs/my.app.2027-01-{10 + rotation}.0.log"
+    :date_and_time => "logs/my.app-2027-01-08T10-00-{10 + rotation}.000.log"
+  }
+}
+
+// Gives a rotated file time to go quiet, too.
+fn Runner.catch_up(edit self) {
+  @settle()
+  _ = tasks.sleep(2s)
+  @settle()
+}
+
+type RotationStep = write_line | rename | copy_and_truncate | round | catch_up | restart
+
+test "however its rotated files are named, a log has one copy, with each line once and in order" (
+  naming: Naming,
+  steps: [RotationStep; 20],
+) {
+  set_up("secret abc\n")
+  log: Path = "logs/my.app.log"
+  append(naming.of(0), "from before it was first seen\n")
+  append(log, "first\n")
+  var runner: Runner? = start(), expected = "first\n"
+  catch_up: List<RotationStep> = [:catch_up]
+  for number, step in catch_up + steps[..] + catch_up {
+    match step {
+      :write_line => {
+        append(log, "line {number}\n")
+        expected.add("line {number}\n")
+      }
+      :rename => io.rename(log, naming.of(number))
+      :copy_and_truncate => io.copy_file(log, naming.of(number))
+      :round => if edit runner is some(running) { running.settle() }
+      :catch_up => if edit runner is some(running) { running.catch_up() }
+      :restart => {
+        runner = none
+        runner = start()
+      }
+    }
+
+    if step is :rename | :copy_and_truncate { io.open_to_write(log).resize(0) }
+  }
+
+  expect io.list_names("out") == [".logmask", "my.app.log"]
+  expect io.read_text("out/my.app.log") == expected
 }
 
 type Name = app | web
