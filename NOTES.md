@@ -7,9 +7,6 @@
 - **Should a line whose start is missing be hidden?** If text is lost to a truncation, or a log is
   first seen in the middle of a line, the rest of that line is shared, even if it's `unt=12345678`.
   Hiding the first line at each such place would be safe, but would often hide a good one.
-- **Are any logs rotated to names such as app.1.log?** Those match `*.log`, so each is copied again as
-  a log of its own, and may begin in the middle of a value. A narrower `--match` avoids that. The
-  program could leave them out, but it would then leave out a real log such as worker.1.log too.
 - **Should a copy that can't be rebuilt be destroyed?** One whose log isn't in `--state` is left
   alone, with a warning, and new entries don't reach it. It may be all that's left of that log. And
   a withdrawn copy's second hard link keeps its text, since that link could be the log itself.
@@ -52,9 +49,11 @@ Following
   the log is first seen.
 - After a rename, the old file is followed until the new one has text and the old one has been quiet
   for a second. What's written to the old one after that is missed.
-- Files that were begun and rotated unseen are read if they have names such as app.log.1 or
-  app.log-20270108, in the order of their last writes. One that's already been compressed or deleted,
-  or that's dated before the last write that was seen to the log, is missed without a warning.
+- Files that were begun and rotated unseen are read if they have names such as app.log.1, app.1.log
+  or app.log-20270108, in the order of their last writes. One that's already been compressed or
+  deleted, or that's dated before the last write that was seen to the log, is missed without a warning.
+- A name's ending begins at its last dot. If worker.log and worker.1.log are both logs, then
+  worker.1.2.log is a rotated file of worker.1.log alone.
 - Any other file with such a name and a later date is taken for one too, unless it's been read. So a
   backup that's made between a log's last write and its rotation repeats its lines.
 - If the file that was being read is gone or truncated, and has no rotated copy, there's a warning.

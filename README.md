@@ -18,8 +18,12 @@ one, so a developer can still follow one account from log to log.
     kill $!
 
 It follows each `*.log` in `--logs`, including new ones. `--match GLOB` chooses other names, and
-shouldn't match rotated files. Read a copy with `tail -F`, since a rebuilt one is a new file. It's
-safe to kill the program at any time, and the next run carries on where it left off.
+shouldn't match ones like app.log.1. Read a copy with `tail -F`, since a rebuilt one is a new file.
+It's safe to kill the program at any time, and the next run carries on where it left off.
+
+While app.log is followed, a name with a number or a date just before its ending, such as app.1.log or
+app-2027-01-08.log, is its rotated file. It gets no copy of its own, and that's said once. With no
+worker.log, worker.1.log is a log, and so is any name that's already in `--state`.
 
 **`--state` is as sensitive as the logs.** It has the key for the stand-ins, every entry that's
 being masked, and all the unmasked text that's been read, which is what copies are rebuilt from. To
@@ -63,6 +67,11 @@ Try the list on real logs before you share them.
   an empty value looks.
 - A label or a secret with a color code inside it isn't recognized, and nor are other escape
   sequences.
+- Which names are rotated files is a guess. A real log named worker.1.log that appears along with
+  worker.log, or after it, gets no copy, and its lines may be added to worker.log's copy at a rotation.
+  To have it followed, stop the program and make the folder logs/worker.1.log in `--state`. The other
+  way around, a rotated app.1.log that's in `--state`, or that's seen before app.log ever is, keeps a
+  copy of its own, which may begin in the middle of a value. Drop its history to end that.
 
 ## What's proved
 The proofs are about calls that return. They don't rule out a panic, or output that's held back too

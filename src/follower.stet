@@ -5,7 +5,7 @@ import io
 import system { FileTime }
 import ./archive { Archive, Place }
 import ./mark { Mark, creation_time, overlap }
-import ./rotation { Rotated }
+import ./rotation { Naming, Rotated }
 
 // The most that's read from one log before the others get a turn.
 const max_read = 4 << 20
@@ -21,6 +21,7 @@ type Next { file: io.File, modified: FileTime, may_be_copy: Bool }
 
 pub type Follower {
   name: Text,
+  pub readonly naming: Naming,
   // The file that the archive's place is in. It stays open, so it can be read after it's renamed.
   current: io.File? = none,
   // The log's new file, while `current` is given time to go quiet.
@@ -31,7 +32,10 @@ pub type Follower {
   is_closed: Bool = false,
 }
 
-pub fn Follower.new(name: Str) -> Follower { Follower { name, quiet_since: Clock.monotonic() } }
+// `logs` are the names of those that are already followed.
+pub fn Follower.new(name: Str, logs: [Text]) -> Follower {
+  Follower { name, naming: Naming.new(name, logs), quiet_since: Clock.monotonic() }
+}
 
 // Archives some of what's new in the log. Returns true if there may be more to do right away.
 // `names` is a recent listing of the folder, which all its logs share.
@@ -114,7 +118,7 @@ fn Follower.search(self, folder: io.Folder, archive: Archive) -> io.File? {
   if place.offset == 0 { return none }
 
   listing = folder.list()
-  rotated = rotation.rotated_files(@name, listing)
+  rotated = rotation.rotated_files(@naming, listing)
   same_file = listing.filter(entry => entry.stat.kind is :file and entry.stat.inode == place.inode)
   var copies = rotated.filter(file => file.age.modified >= place.modified)
 
@@ -134,7 +138,7 @@ fn Follower.search(self, folder: io.Folder, archive: Archive) -> io.File? {
 
 // A listing that's made in the middle of a rotation may leave a file out, or have its old name.
 fn Follower.fail_if_rotated(self, folder: io.Folder, before: [Rotated]) {
-  after = rotation.rotated_files(@name, folder.list())
+  after = rotation.rotated_files(@naming, folder.list())
   if after.map(file => (file.name, file.inode)) != before.map(file => (file.name, file.inode)) {
     fail folder.error(@name, :changed)
   }
@@ -190,16 +194,16 @@ fn Follower.is_quiet_for(self, time: Duration) -> Bool { Clock.monotonic() - @qu
 // This spares an idle log from listing the folder. What `names` lacks will be in the next round's.
 fn Follower.has_later_file(self, folder: io.Folder, names: [Text], place: Place) -> Bool {
   listing = names
-    .filter(name => name.starts_with(@name))
+    .filter(name => @naming.suffix_of(name) is not none)
     .filter_map(name => io.Entry { name, stat: try folder.stat(name) })
-  rotated = rotation.rotated_files(@name, listing)
+  rotated = rotation.rotated_files(@naming, listing)
   not rotation.files_after(rotated, @current?.stat().inode, place.modified).is_empty()
 }
 
 // Returns the oldest rotated file that came after the current one.
 fn Follower.missed_file(self, folder: io.Folder, archive: Archive, place: Place) -> io.File? {
   current = @current?.stat()
-  rotated = rotation.rotated_files(@name, folder.list())
+  rotated = rotation.rotated_files(@naming, folder.list())
   for missed in rotation.files_after(rotated, current?.inode, place.modified) {
     file = folder.open(missed.name)
     @fail_if_rotated(folder, rotated)
@@ -264,7 +268,7 @@ fn Follower.switch_to_next(
 
 // Returns the marks of the current file and of the earlier ones that are still there.
 fn Follower.finished_files(self, folder: io.Folder, place: Place) -> List<Mark> {
-  rotated = rotation.rotated_files(@name, folder.list())
+  rotated = rotation.rotated_files(@naming, folder.list())
   var marks = place.finished.filter(finished => rotated.any(file => file.inode == finished.inode))
   if @current is some(file) and Mark.at(file, place.offset) is some(last) {
     marks.retain(earlier => earlier.inode != last.inode)

@@ -9,7 +9,7 @@ type Running { follower: Follower, archive: Archive }
 
 fn start() -> Running {
   io.make_folders("logs")
-  Running { follower: Follower.new("app.log"), archive: Archive.open("state") }
+  Running { follower: Follower.new("app.log", []), archive: Archive.open("state") }
 }
 
 fn Running.collect(edit self) -> Bool {

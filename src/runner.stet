@@ -27,6 +27,8 @@ type Runner {
   logs: Map<Text, FollowedLog> = Map(),
   // The names that match, and that were reported as unfit to follow.
   left_out: Set<Text> = Set(),
+  // The names that match, and that were taken for rotated files. Those stay so for the whole run.
+  rotated: Set<Text> = Set(),
   listing: Trouble = Trouble.new(),
   pause: Trouble = Trouble.new(),
   remembering: Trouble = Trouble.new(),
@@ -42,7 +44,8 @@ fn Runner.new(paths: Paths, pattern: glob.Pattern, forgets_removed: Bool) -> Run
   var runner = Runner { paths, pattern, folders: opened, list }
 
   // A log that's gone still has a copy to look after.
-  for name in io.list_names(paths.archives()) { runner.follow(name) }
+  known = io.list_names(paths.archives())
+  for name in known { runner.follow(name, known) }
   runner
 }
 
@@ -68,10 +71,10 @@ fn Runner.warn_of_stray_copies(self) {
   }
 }
 
-fn Runner.follow(edit self, name: Str) {
+fn Runner.follow(edit self, name: Str, known: [Text]) {
   @logs[name] = FollowedLog {
     archive: Archive.open("{@paths.archives()}/{name}"),
-    follower: Follower.new(name),
+    follower: Follower.new(name, known),
     masked: MaskedCopy.new(name),
   }
 }
@@ -136,14 +139,21 @@ fn refusal(name: Str, stat: io.Stat) -> LogLine? {
 fn Runner.follow_new_logs(edit self) -> (io.Folder, List<Text>) {
   folder = io.Folder.open_to_read(@paths.logs)
   names = folder.list_names()
-  for name in names {
-    if @logs.has(name) or name.starts_with(".") or not @pattern.matches(name) { continue }
+  unknown = names.filter(name => {
+    not (@logs.has(name) or @rotated.has(name) or name.starts_with(".")) and @pattern.matches(name)
+  })
+
+  // A log's name is shorter than those of its rotated files, and it has to be followed first.
+  for name in unknown.sorted_by(name => name.size) {
     stat = folder.stat(name) else continue
     if refusal(name, stat) is some(reason) {
       if not @left_out.has(name) { Log.line("{name}: it's left out, since {reason}") }
       @left_out.add(name)
+    } else if @logs.any((_, log) => log.follower.naming.is_numbered_inside(name)) {
+      Log.line("{name}: it's taken for a rotated file, so it gets no copy of its own")
+      @rotated.add(name)
     } else {
-      @follow(name)
+      @follow(name, @logs.keys())
     }
   }
 

@@ -188,6 +188,26 @@ fn Runner.catch_up(edit self) {
   @settle()
 }
 
+test "a name that's already in the state stays a log, and its lines stay out of other copies" {
+  set_up("secret abc\n")
+  append("logs/worker.1.log", "a\n")
+  run_until_idle()
+  append("logs/worker.log", "one\n")
+  if each(false, true) { run_until_idle() }
+  var runner = start()
+  runner.catch_up()
+
+  append("logs/worker.1.log", "b\n")
+  io.rename("logs/worker.1.log", "logs/worker.1.2027-01-08.log")
+  io.rename("logs/worker.log", "logs/worker.2027-01-08.log")
+  append("logs/worker.1.log", "c\n")
+  append("logs/worker.log", "two\n")
+  runner.catch_up()
+  expect io.list_names("out") == [".logmask", "worker.1.log", "worker.log"]
+  expect io.read_text("out/worker.1.log") == "a\nb\nc\n"
+  expect io.read_text("out/worker.log") == "one\ntwo\n"
+}
+
 type RotationStep = write_line | rename | copy_and_truncate | round | catch_up | restart
 
 test "however its rotated files are named, a log has one copy, with each line once and in order" (
