@@ -412,6 +412,27 @@ test "a field is masked across a truncation even if its writer doesn't append" {
   })
 }
 
+test "a line whose start was lost is hidden, and stays so in a rebuild" {
+  with_machine(() => {
+    append("logs/app.log", "one\nsaid hunt")
+    stop(launch())
+    append("logs/app.log", "er2\ntwo acco")
+    on_machine(() => io.open_to_write("logs/app.log").resize(0))
+    append("logs/app.log", "unt=12345678\nthree\n")
+
+    process = launch()
+    expect process.stderr().count("truncated or removed") == 1
+    expect_copy("app.log", "one\nsaid «huntunt=12345678»\nthree\n")
+    if each(false, true) {
+      stop(process)
+      _ = launch()
+    }
+
+    on_machine(() => io.remove("out/app.log"))
+    expect_copy("app.log", "one\nsaid «huntunt=12345678»\nthree\n")
+  })
+}
+
 test "a rotation between any two of the program's file operations loses and repeats nothing" {
   set_time_limit(120s)
   style = each(Rotation.all)
