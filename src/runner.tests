@@ -243,6 +243,39 @@ test "however its rotated files are named, a log has one copy, with each line on
   expect io.read_text("out/my.app.log") == expected
 }
 
+type Fate = seen | truncated | truncated_while_stopped | removed_while_stopped
+
+test "whichever parts of a log are lost, no value shows, and a rebuild makes the same copy" (
+  writes: [(u8, Fate); 8],
+) {
+  set_up("field pin\nsecret ZZZZ\n")
+  log: Path = "logs/app.log"
+  text = "{"a pin=ZZ b ZZZZ c\n".repeat(20)}last\n"
+  var runner: Runner? = start(), at = 0
+  for (size, fate) in writes {
+    end = at + 1 + Int(size) % 16
+    append(log, text[at..end])
+    if edit runner is some(running) { running.settle() }
+    at = if fate is :seen { end } else { end + Int(size) % 7 }
+    if fate is :truncated_while_stopped | :removed_while_stopped { runner = none }
+    if fate is :truncated | :truncated_while_stopped { io.open_to_write(log).resize(0) }
+    if fate is :removed_while_stopped { io.remove(log) }
+    if runner is none { runner = start() }
+    if edit runner is some(running) { running.settle() }
+  }
+
+  append(log, text[at..])
+  if edit runner is some(running) { running.settle() }
+  shared = io.read_text("out/app.log")
+  expect not shared.contains("Z") and shared.ends_with(with_stand_ins("b «ZZZZ» c\nlast\n"))
+  expect not Log.lines.any(line => line.contains("withdrawn"))
+
+  runner = none
+  io.remove("out/app.log")
+  run_until_idle()
+  expect io.read_text("out/app.log") == shared
+}
+
 type Name = app | web
 type Word = ant | bee | cow
 
