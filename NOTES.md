@@ -4,9 +4,6 @@
 - **How long may the unmasked text be kept?** A copy can only be rebuilt exactly from the original
   text, and rotation deletes that. So the program keeps all that it has read in a private folder,
   and nothing expires, there or in the copies. A bank's retention rules may need a limit.
-- **Should a line whose start is missing be hidden?** If text is lost to a truncation, or a log is
-  first seen in the middle of a line, the rest of that line is shared, even if it's `unt=12345678`.
-  Hiding the first line at each such place would be safe, but would often hide a good one.
 - **Should a copy that can't be rebuilt be destroyed?** One whose log isn't in `--state` is left
   alone, with a warning, and new entries don't reach it. It may be all that's left of that log. And
   a withdrawn copy's second hard link keeps its text, since that link could be the log itself.
@@ -16,7 +13,7 @@
 ## Rules that must always hold
 1. No part of a listed secret or of a labeled field's value shows in a copy, even when secrets
    overlap or one is only partly written so far.
-2. A copy is the same however the log's writes were divided.
+2. A copy is the same however the log's writes were divided, and after a rebuild.
 3. The same value always gets the same stand-in, in every log and after every restart.
 4. When the list gains an entry, a copy that shows it is withdrawn and rebuilt. The others stay.
 5. Nothing is added to any copy while the list is unreadable or invalid.
@@ -57,6 +54,8 @@ Following
 - Any other file with such a name and a later date is taken for one too, unless it's been read. So a
   backup that's made between a log's last write and its rotation repeats its lines.
 - If the file that was being read is gone or truncated, and has no rotated copy, there's a warning.
+  What follows is held back until its newline, and its stand-in covers a carriage return too. If
+  there's nothing to replace, nothing is added.
 - A truncation is missed if the file has grown back by the next look, with the same last 4,096 bytes
   before the place that was reached, or the same text if there was less.
 - If a run is a rotation behind, and finds a log that's copied but not yet truncated, it knows the

@@ -25,6 +25,10 @@ While app.log is followed, a name with a number or a date just before its ending
 app-2027-01-08.log, is its rotated file. It gets no copy of its own, and that's said once. With no
 worker.log, worker.1.log is a log, and so is any name that's already in `--state`.
 
+If a file is truncated or removed and may have had unread text, there's a warning. What follows could
+be the rest of any value, so one stand-in replaces it up to the next newline, together with any ending
+that was held back. That's done even if the line may be whole.
+
 **`--state` is as sensitive as the logs.** It has the key for the stand-ins, every entry that's
 being masked, and all the unmasked text that's been read, which is what copies are rebuilt from. To
 drop a log's history, stop the program and remove both logs/NAME in `--state` and the copy.
@@ -72,6 +76,12 @@ Try the list on real logs before you share them.
   To have it followed, stop the program and make the folder logs/worker.1.log in `--state`. The other
   way around, a rotated app.1.log that's in `--state`, or that's seen before app.log ever is, keeps a
   copy of its own, which may begin in the middle of a value. Drop its history to end that.
+- A line's start can be missing with no warning, and then a value in the rest of it shows, as in
+  `unt=12345678`. That's so if a log is first seen in mid-line, if a loss goes unnoticed, or if the
+  loss was met by a version that didn't record it.
+- A truncated log that grows back with the same text looks unchanged, so those lines are missed.
+- A backup that has a rotated file's name, or a slow copy of a log of under 4,096 bytes, can repeat
+  lines.
 
 ## What's proved
 The proofs are about calls that return. They don't rule out a panic, or output that's held back too
@@ -83,6 +93,8 @@ long.
   fixed. That it's a keyed hash of the whole value is only tested.
 - It never shows a byte of a field's value that it finds, even one that it only finds in a later
   write. Which text is a field's value is only tested.
+- It never shows a byte between a loss that it's told of and the next newline. Noticing a loss,
+  telling the masker of it in every rebuild, and hiding the ending that was held back, are only tested.
 - Its output is the text in order, with stand-ins in place of the values that were found. Nothing
   else is dropped or repeated. That it finds no more than it should is only tested.
 - Once a list has been read, each of its secrets is looked for in all the text that's masked from

@@ -19,8 +19,12 @@ pub data Place {
   hole: Size = 0,
 }
 
-// Text beyond `size` is from an append that didn't finish, and will be read from the log again.
-data Checkpoint { size: Size = 0, place: Place? = none }
+data Checkpoint {
+  // Text beyond this is from an append that didn't finish, and will be read from the log again.
+  size: Size = 0,
+  place: Place? = none,
+  gaps: List<Size> = [],
+}
 
 Checkpoint is Bytes { is_saved = true }
 
@@ -35,6 +39,7 @@ pub fn Archive.open(folder: Path) -> Archive {
     fail io.error(path, :invalid)
   }
 
+  if not (checkpoint.gaps + [checkpoint.size]).is_sorted() { fail io.error(path, :invalid) }
   Archive { folder, checkpoint }
 }
 
@@ -42,6 +47,19 @@ pub fn Archive.size(self) -> Size { @checkpoint.size }
 
 // Returns none if the log has never been seen.
 pub fn Archive.place(self) -> Place? { @checkpoint.place }
+
+// Returns the positions in start..end that come just after text that may have been lost, in order.
+pub fn Archive.gaps_in(self, start: Size, end: Size) -> [Size] {
+  later = @checkpoint.gaps[@checkpoint.gaps.partition_point(gap => gap < start)..]
+  later[..later.partition_point(gap => gap < end)]
+}
+
+// Notes that text may have been lost before what's appended next. The two are saved together.
+pub fn Archive.add_gap(edit self) {
+  if @checkpoint.gaps.last() == @size() { return }
+  @checkpoint.gaps.push(@size())
+  @is_saved = false
+}
 
 pub fn Archive.read(self, start: Size, end: Size) -> List<u8> {
   require start <= end <= @size()
@@ -62,7 +80,8 @@ pub fn Archive.append(edit self, text: [u8], place: Place) {
   if size > @size() { file.resize(@size()) }
   file.write_at(@size(), text)
   file.sync()
-  @checkpoint = Checkpoint { size: @size() + text.size, place }
+  @checkpoint.size += text.size
+  @checkpoint.place = place
   @is_saved = false
 }
 

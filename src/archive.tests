@@ -28,12 +28,14 @@ test "whenever the power fails, the text and the place agree" {
   var archive = Archive.open("app")
   archive.add_and_save("one\n")
   Disk.power_loss_after = each(0..12)
+  archive.add_gap()
   archive.add_and_save("two\n") catch _ {}
   Disk.restart(each(0..8))
 
   archive = Archive.open("app")
   expect archive.text() is "one\n" | "one\ntwo\n"
   expect archive.place() == place_at(archive.size())
+  if archive.size() > 4 { expect archive.gaps_in(0, archive.size()) == [4] }
 }
 
 test "an append can be tried again after the disk was full" {
@@ -68,4 +70,12 @@ test "a checkpoint is accepted just if all that it has read can be read back" {
   io.save("app/checkpoint", bytes.encode(Checkpoint { size, place }))
   opened = Archive.open("app").place() catch io.Error { reason: :invalid, .. } { none }
   expect (opened == place) == (hole <= offset <= hole + size)
+}
+
+test "a checkpoint is accepted just if its gaps are in order and within its text" {
+  _ = Archive.open("app")
+  (first, second) = (each(0..4), each(0..4))
+  io.save("app/checkpoint", bytes.encode(Checkpoint { size: 2, gaps: [first, second] }))
+  size = some(Archive.open("app").size()) catch io.Error { reason: :invalid, .. } { none }
+  expect (size == 2) == (first <= second <= 2)
 }

@@ -46,7 +46,7 @@ pub fn Follower.collect(
   edit archive: Archive,
 ) -> Bool {
   if @must_search {
-    @current = @search(folder, archive)
+    @current = @search(folder, edit archive)
     @must_search = false
   }
 
@@ -113,7 +113,7 @@ fn open_if_there(folder: io.Folder, name: Str) -> io.File? {
 
 // Finds the file that the archive's place is in, after a restart or a truncation. That's the same
 // file under any name, or else the copy that was made of it before it was truncated.
-fn Follower.search(self, folder: io.Folder, archive: Archive) -> io.File? {
+fn Follower.search(self, folder: io.Folder, edit archive: Archive) -> io.File? {
   place = try archive.place()
   if place.offset == 0 { return none }
 
@@ -133,6 +133,7 @@ fn Follower.search(self, folder: io.Folder, archive: Archive) -> io.File? {
 
   @fail_if_rotated(folder, rotated)
   Log.line("{@name}: the file was truncated or removed, so any unread lines at its end are lost")
+  archive.add_gap()
   none
 }
 

@@ -326,6 +326,7 @@ type Word = a | b | ab | ba | bab
 type Step =
   | log(Word)
   | end_line
+  | gap
   | add_secret(Word)
   | add_field(Word)
   | equals
@@ -336,16 +337,20 @@ type Step =
   | remove_draft
   | remove_drafts
 
-test "whatever happens on the way, a copy ends up as its text masked in one go" (
+test "whatever happens on the way, a copy ends up as its text masked by one masker" (
   steps: [Step; 30],
 ) {
-  var list = "secret aa\n", text = ""
+  var list = "secret aa\n", text = "", gaps = Set<Int>()
   var running = start(list)
   for step in steps {
     match step {
       :log(word) => text.add(word.name)
       :equals => text.add("=")
       :end_line => text.add("\n")
+      :gap => {
+        running.archive.add_gap()
+        gaps.add(text.size)
+      }
       :add_secret(word) => list.add("secret {word.name}\n")
       :add_field(word) => list.add("field {word.name}\n")
       :check => _ = running.check()
@@ -363,6 +368,11 @@ test "whatever happens on the way, a copy ends up as its text masked in one go" 
     running.log(text[running.archive.size()..])
   }
 
-  var masker = Masker.new()
-  expect running.settle().bytes == masker.feed(rules_of(list), text)
+  var masker = Masker.new(), expected = List<u8>()
+  for at, byte in text.bytes {
+    if gaps.has(at) { masker.note_gap() }
+    expected.append(masker.feed(running.rules, [byte]))
+  }
+
+  expect running.settle().bytes == expected
 }

@@ -160,6 +160,35 @@ test "a value is held back until it ends" {
   check(labels, `token="a b`, `token="`)
 }
 
+// Checks a text in which | marks each gap, whole and a byte at a time.
+fn check_gaps(list: Str, text: Str, expected: Str) {
+  rules = rules_of(list)
+  for write_size in [1, text.size] {
+    var masker = Masker.new(), output = List<u8>()
+    for at, part in text.split('|').list() {
+      if at > 0 { masker.note_gap() }
+      for write in part.bytes.chunks(write_size) { output.append(masker.feed(rules, write)) }
+    }
+
+    expect output.utf8_lossy() == with_stand_ins(expected)
+  }
+}
+
+test "the rest of a line after a gap gets one stand-in, along with what was held back" {
+  (text, expected) = each(
+    ("one\n|two\nthree\n", "one\n«two»\nthree\n"),
+    ("x ab|y pin=1 abcd\r\nabcd\n", "x «aby pin=1 abcd\r»\n«abcd»\n"),
+    ("pin=\"1 2|3\" x\n", "pin=\"«1 23\" x»\n"),
+    ("x |y|z\n", "x «yz»\n"),
+    ("x abcde|y\n", "x «abcd»«cdey»\n"),
+    ("x ab|\n", "x «ab»\n"),
+    ("x |\ny\n|\n", "x \ny\n\n"),
+    ("x |y", "x "),
+  )
+
+  check_gaps("field pin\nsecret abcd\nsecret cdef\n", text, expected)
+}
+
 test "bytes that aren't text pass through" {
   var masker = Masker.new()
   expect masker.feed(rules_of("secret a\n"), [0, 0xff, '\r', '\n']) == [0, 0xff, '\r', '\n']

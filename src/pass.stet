@@ -42,11 +42,26 @@ pub fn Pass.advance(edit self, archive: Archive, rules: Rules, end: Size, max_sl
   text = archive.read(@masked, min(end, @masked + max_slice))
   lines_end = if text.find_last('\n') is some(newline) { newline + 1 } else { 0 }
   if lines_end > 0 {
-    @output = @masker.feed(rules, text[..lines_end])
-    @masked_line = LineStart { in_archive: @masked + lines_end, in_copy: @confirmed + @output.size }
+    @mask(archive, rules, text[..lines_end])
+    @masked_line = LineStart { in_archive: @masked, in_copy: @confirmed + @output.size }
   }
 
-  @output.append(@masker.feed(rules, text[lines_end..]))
+  @mask(archive, rules, text[lines_end..])
+}
+
+// `text` is what comes next in the archive.
+fn Pass.mask(edit self, archive: Archive, rules: Rules, text: [u8]) {
+  proved require @goes_with(rules)
+  claim @goes_with(rules)
+
+  var fed = 0
+  for gap in archive.gaps_in(@masked, @masked + text.size) {
+    @output.append(@masker.feed(rules, text[fed..gap - @masked]))
+    @masker.note_gap()
+    fed = gap - @masked
+  }
+
+  @output.append(@masker.feed(rules, text[fed..]))
   @masked += text.size
 }
 
