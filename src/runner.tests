@@ -109,6 +109,23 @@ test "a long rebuild holds up neither the other copies nor the collection of new
   expect io.read_text("out/app.log") == with_stand_ins("«xyz»\n") + long_text() + "last\n"
 }
 
+test "a withdrawn copy comes back while the list is still growing" {
+  set_up("secret abc\n")
+  append("logs/app.log", "leak-me\n" + long_text())
+  var runner = start()
+  runner.settle()
+
+  append("masks", "secret leak-me\n")
+  expect runner.round() and not io.exists("out/app.log")
+  for number in 0..3 {
+    append("masks", "secret nowhere{number}\n")
+    _ = runner.round()
+  }
+
+  expect io.exists("out/app.log")
+  expect io.read_text("out/app.log") == with_stand_ins("«leak-me»\n") + long_text()
+}
+
 test "a log that can't be read or copied doesn't stop the others" {
   set_up("secret abc\n")
   for name in ["a.log", "b.log"] { append("logs/{name}", "one\n") }
