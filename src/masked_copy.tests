@@ -202,6 +202,28 @@ test "whatever else happens, a copy that shows an entry is withdrawn within two 
   expect withdrawals() == 1
 }
 
+test "whatever else happens, a withdrawn copy is back within two passes over it, and stays" (
+  line_sizes: [u8; 4],
+  is_last_line_ended: Bool,
+  afterward: [Meanwhile; 4],
+) {
+  var list = "secret abc\n"
+  var running = start(list)
+  running.masked = MaskedCopy.new("app", max_slice: 4)
+  lines = line_sizes.map(size => "-".repeat(size % 20)).join("\n")
+  running.log("xyz\n{lines}{if is_last_line_ended { "\n" } else { "" }}")
+  _ = running.settle()
+
+  list.add("secret xyz\n")
+  running.change_list(list)
+  slices = running.archive.size().ceil_div(4)
+  for round in 0..2 * slices { running.take_round(afterward[round % 4], edit list) }
+  expect io.exists("out/app")
+  expect io.read_text("out/app").starts_with(with_stand_ins("«xyz»\n{lines}"))
+  _ = running.settle()
+  expect withdrawals() == 1
+}
+
 test "a draft isn't shared, and starts over if the list changes again" {
   var running = start("secret abc\n")
   running.log("xyz\n" + long_text())
