@@ -72,8 +72,10 @@ Copies
 - Output pauses while new entries can't be saved in `--state`. In any pause, a copy that shows a
   known entry is still withdrawn, even if that entry is only remembered from an earlier run.
 - A copy is withdrawn if a failed read stops its review, and is rebuilt once its text can be read.
-- A review carries on when the list gains another entry, but a rebuild starts over. So a withdrawn
-  copy only comes back once the list has stayed the same for as long as the rebuild takes.
+- A review or a rebuild carries on when the list gains another entry. A copy that comes back can show
+  such an entry in lines from before it was saved, until the review that follows withdraws it again.
+- A review takes up its current line afresh at each new entry. So a line of over 4 MB holds it up for
+  as long as entries come faster than that line can be masked.
 
 Failures
 - It exits with 2 for a bad command line, and with 1 if it can't start, as when another run has its

@@ -52,7 +52,8 @@ label and its value, and never ends a value.
 
 When the list gains an entry, each copy is reviewed while new lines go on being added to it. One that
 shows the entry is emptied and removed as soon as that's found, and comes back once it's rebuilt. The
-review and the rebuild each take about 8 seconds a gigabyte.
+review and the rebuild each take about 8 seconds a gigabyte. Entries that arrive during a rebuild
+don't hold it up, and the copy is reviewed for them once it's back.
 
 An entry that's removed from the list stays masked, even after a restart, since a half-saved list
 looks just the same. To unmask it, start with `--forget-removed`. That drops the entries that the
@@ -98,8 +99,10 @@ long.
 - Its output is the text in order, with stand-ins in place of the values that were found. Nothing
   else is dropped or repeated. That it finds no more than it should is only tested.
 - Once a list has been read, each of its secrets is looked for in all the text that's masked from
-  then on. No entry is forgotten during a run, except by its first valid list under
-  `--forget-removed`. Parsing the list, and putting labels to use, are only tested.
+  then on, except while a rebuild keeps its earlier rules, and then a review is owed. That it only
+  does so to finish a line of 4 MB or more, and that the review is made, are only tested.
+- No entry is forgotten during a run, except by its first valid list under `--forget-removed`. Parsing
+  the list, and putting labels to use, are only tested.
 - Nothing is added to a copy until a save of any new entries has succeeded. That the next run reads
   the same entries back, even after a crash, is only tested.
 - Nothing is added to a copy unless the list was read and parsed without a failure in the same round,

@@ -18,8 +18,16 @@ pub fn make_drafts_folder(copies: io.Folder) {
 
 type Stage =
   | shared
-  | condemned           // it has to be withdrawn before anything else is done
-  | draft(until: Size)  // it's shared once this much of the archive is in it
+  | condemned  // it has to be withdrawn before anything else is done
+  | draft(Draft)
+
+type Draft {
+  // It's shared once this much of the archive is in it.
+  until: Size,
+  // New rules take over from the start of a line, so a long line might never be finished. While
+  // it's in one, a draft keeps the rules that it began the line with.
+  long_line_rules: Rules? = none,
+}
 
 // Goes over the lines that were written by earlier rules, which come before `end` in the archive.
 type Review {
@@ -39,11 +47,17 @@ pub type MaskedCopy {
   // All of the copy has been made or compared during this run, and since the rules last changed.
   is_trusted: Bool = false,
 }
+  claim if @stage is :draft(Draft { long_line_rules: some(kept), .. }) { @writer.goes_with(kept) }
 
-// No pass that's still in use was begun by other rules.
+// No pass that's still in use was begun by other rules, except in a draft's long line, and then a
+// review is owed.
 pub spec fn MaskedCopy.goes_with(self, rules: Rules) -> Bool {
-  @stage is :condemned
-    or (@writer.goes_with(rules) and if @review is some(review) { review.pass.goes_with(rules) })
+  match @stage {
+    :condemned => true
+    :draft(Draft { long_line_rules: some(kept), .. }) =>
+      identical(kept, rules) or @review is not none
+    else => @writer.goes_with(rules) and if @review is some(review) { review.pass.goes_with(rules) }
+  }
 }
 
 pub fn MaskedCopy.new(name: Str, max_slice: Size = 4 << 20) -> MaskedCopy {
@@ -53,26 +67,24 @@ pub fn MaskedCopy.new(name: Str, max_slice: Size = 4 << 20) -> MaskedCopy {
 fn MaskedCopy.draft_name(self) -> Text { "{drafts}/{@name}" }
 
 // Call this when the rules change. New lines go on being added while the old ones are reviewed, so
-// a copy that the change doesn't affect is never interrupted.
+// a copy that the change doesn't affect is never interrupted. A draft carries on too, and is
+// reviewed once it's shared.
 pub fn MaskedCopy.begin_review(edit self) {
   claim every rules: Rules { @goes_with(rules) }
 
   @is_trusted = false
-  if @stage is not :shared {
-    @stage = :condemned
-    return
+  if @stage is not :draft(Draft { long_line_rules: some(_), .. }) {
+    @writer = @writer.from_current_line()
   }
-
-  @writer = @writer.from_current_line()
 
   // A review that started over for each entry might never get to the later lines.
   @review = match @review {
-    some(review) => Review {
+    some(review) if @stage is :shared => Review {
       pass: review.pass.from_current_line(),
       end: review.end,
       next_end: @writer.masked,
     }
-    none => Review { pass: Pass.new(), end: @writer.masked }
+    else => Review { pass: Pass.new(), end: @writer.masked }
   }
 }
 
@@ -111,7 +123,7 @@ pub fn MaskedCopy.check(edit self, folder: io.Folder, archive: Archive, rules: R
   if @stage is :condemned {
     @withdraw(folder)
     folder.remove(@draft_name(), durable: false)
-    @stage = :draft(archive.size())
+    @stage = :draft(Draft { until: archive.size() })
     @writer = Pass.new()
     @review = none
   }
@@ -161,7 +173,7 @@ fn MaskedCopy.withdraw(self, folder: io.Folder) {
 }
 
 // Adds some more of the archive to the copy or its draft, and shares a draft that's complete.
-// Returns true if there's more to add. Call it only after a `check` that succeeded.
+// Returns true if there's more to do. Call it only after a `check` that succeeded.
 pub fn MaskedCopy.write(edit self, folder: io.Folder, archive: Archive, rules: Rules) -> Bool {
   proved require @goes_with(rules)
   claim @goes_with(rules)
@@ -181,14 +193,38 @@ pub fn MaskedCopy.write(edit self, folder: io.Folder, archive: Archive, rules: R
   if size < @writer.confirmed { @stage = :condemned }
   if size != @writer.confirmed and @stage is not :draft(_) { return true }
 
-  @writer.advance(archive, rules, archive.size(), @max_slice)
-  @writer.write_to(file)
-  if @stage is :draft(until) and @writer.has_reached(until) {
-    folder.rename(@draft_name(), @name, durable: false)
-    @stage = :shared
-    @is_trusted = true
-    Log.line("{@name}: the copy is ready")
+  if size > @writer.confirmed { file.resize(@writer.confirmed) }  // A draft's line is being redone.
+
+  if @stage is :draft(Draft { until, long_line_rules: some(kept) }) {
+    // What's after `until` may have been logged after an entry that these rules lack.
+    @writer.advance(archive, kept, until, @max_slice)
+  } else {
+    @writer.advance(archive, rules, archive.size(), @max_slice)
   }
 
-  not @writer.has_reached(archive.size())
+  @writer.write_to(file)
+  @update_draft(folder, rules)
+  @review is not none or not @writer.has_reached(archive.size())
+}
+
+// Shares a draft that's complete, and notes when one enters or leaves a long line.
+fn MaskedCopy.update_draft(edit self, folder: io.Folder, rules: Rules) {
+  proved require @goes_with(rules)
+  claim @goes_with(rules)
+
+  :draft(Draft { until, long_line_rules }) = @stage else return
+  was_in_long_line = long_line_rules is not none
+  if @writer.has_reached(until) {
+    folder.rename(@draft_name(), @name, durable: false)
+    @stage = :shared
+    @is_trusted = @review is none
+    Log.line("{@name}: the copy is ready")
+  } else if @writer.current_line_size() < @max_slice {
+    @stage = :draft(Draft { until })
+  } else {
+    if not was_in_long_line { @stage = :draft(Draft { until, long_line_rules: rules }) }
+    return
+  }
+
+  if was_in_long_line and @review.take() is not none { @begin_review() }
 }

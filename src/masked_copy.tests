@@ -224,7 +224,7 @@ test "whatever else happens, a withdrawn copy is back within two passes over it,
   expect withdrawals() == 1
 }
 
-test "a draft isn't shared, and starts over if the list changes again" {
+test "a draft isn't shared, and an entry that arrives meanwhile ends up masked" {
   var running = start("secret abc\n")
   running.log("xyz\n" + long_text())
   _ = running.check()
@@ -232,6 +232,52 @@ test "a draft isn't shared, and starts over if the list changes again" {
   running.change_list("secret abc\nsecret xyz\n")
   running.log("last\n")
   expect running.settle() == with_stand_ins("«xyz»\n") + long_text() + "last\n"
+}
+
+test "whenever an entry arrives in a rebuild, later lines never show it, and earlier ones get reviewed" {
+  var running = start("secret abc\n")
+  running.masked = MaskedCopy.new("app", max_slice: each(3, 8))
+  text = each("-\nabc abc-\n-\n-\n-\n", "----- xyz -----\n-\n", "xyz\n-\n---------")
+  running.log(text)
+  for _ in 0..each(0..7) {
+    _ = running.check()
+    _ = running.write()
+  }
+
+  running.change_list("secret abc\nsecret xyz\nsecret abc abc-\n")
+  running.log("late xyz\n")
+  var has_more = true
+  while has_more {
+    has_more = running.check()
+    if running.write() { has_more = true }
+    expect not io.exists("out/app") or not io.read_text("out/app").contains("late x")
+  }
+
+  var masker = Masker.new()
+  expect io.read("out/app") == masker.feed(running.rules, "{text}late xyz\n")
+}
+
+test "a line that new rules make shorter leaves nothing behind in a draft" {
+  var running = start("secret a\n")
+  running.masked = MaskedCopy.new("app", max_slice: 8)
+  running.log("---\na-a-x\n")
+  _ = running.check()
+  _ = running.write()
+  running.change_list("secret a\nsecret a-a-x\n")
+  expect running.settle() == with_stand_ins("---\n«a-a-x»\n") and withdrawals() == 0
+}
+
+test "a copy that came back before its review is withdrawn if it can't be reviewed" {
+  var running = start("secret abc\n")
+  running.masked = MaskedCopy.new("app", max_slice: 4)
+  running.log("xyz\none\n")
+  _ = running.check()
+  _ = running.write()
+  running.change_list("secret abc\nsecret xyz\n")
+  expect running.write() and io.exists("out/app")
+  io.remove("state/text")
+  _ = running.check()
+  expect not io.exists("out/app")
 }
 
 test "nothing of an earlier run's draft gets into a copy" {
@@ -361,9 +407,11 @@ type Step =
 
 test "whatever happens on the way, a copy ends up as its text masked by one masker" (
   steps: [Step; 30],
+  slice: u8,
 ) {
   var list = "secret aa\n", text = "", gaps = Set<Int>()
   var running = start(list)
+  running.masked = MaskedCopy.new("app", max_slice: Int(slice) + 1)
   for step in steps {
     match step {
       :log(word) => text.add(word.name)

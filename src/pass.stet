@@ -30,6 +30,9 @@ pub fn Pass.from_current_line(self) -> Pass {
   Pass { masked: line.in_archive, confirmed: line.in_copy, masked_line: line, confirmed_line: line }
 }
 
+// Returns how much `from_current_line` would have to mask again.
+pub fn Pass.current_line_size(self) -> Int { @masked - @confirmed_line.in_archive }
+
 // Returns true once all the output for the archive's first `end` bytes is confirmed.
 pub fn Pass.has_reached(self, end: Size) -> Bool { @masked >= end and @output.is_empty() }
 

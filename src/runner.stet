@@ -33,7 +33,8 @@ type Runner {
   pause: Trouble = Trouble.new(),
   remembering: Trouble = Trouble.new(),
 }
-  // Every copy is being masked by the latest rules.
+  // Every copy is being masked by the latest rules, unless it's a draft that's finishing a long
+  // line.
   claim if @list.rules is some(rules) {
     every _, log in @logs { log.masked.goes_with(rules) }
   }
