@@ -433,6 +433,21 @@ test "a line whose start was lost is hidden, and stays so in a rebuild" {
   })
 }
 
+test "there's one warning of late writes to a file that's been left" {
+  with_machine(() => {
+    append("logs/app.log", "one\n")
+    process = launch()
+    rotate(:rename)
+    append("logs/app.log", "new\n")
+    wait(3s)
+    append("logs/app.log.1", "late\n")
+    wait(1s)
+    append("logs/app.log.1", "later\n")
+    expect_copy("app.log", "one\nnew\n")
+    expect process.stderr().count(`"app.log": lines were missed`) == 1
+  })
+}
+
 test "a rotation between any two of the program's file operations loses and repeats nothing" {
   set_time_limit(120s)
   style = each(Rotation.all)
