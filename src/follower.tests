@@ -408,7 +408,7 @@ test "every line is archived once and in order" (
     }
   }
 
-  expect running.settle() == expected
+  expect running.settle() == expected and late_warnings() == 0
 }
 
 type UntidyStep = tidy(Step) | late_write(Bool) | touch(Bool)
@@ -440,6 +440,34 @@ test "whichever old files are written to or touched, each of the log's own lines
   expect Set.of(archived).size == archived.size
 }
 
+fn late_warnings() -> Int { Log.lines.count(line => line.contains("lines were missed")) }
+
+type Departure = renamed | moved_away | removed
+type LateStep = rotate(Departure) | write_to(u8)
+
+test "each file whose lines are missed gets one warning, wherever it has gone" (
+  steps: [LateStep; 20],
+) {
+  var running = after_one_line(), missed = Set<Int>()
+  var files: List<io.File> = [io.open_to_write("logs/app.log")]
+  for number, step in steps {
+    if step is :rotate(departure) {
+      match departure {
+        :renamed => io.rename("logs/app.log", "logs/app.log-{20270101 + number}")
+        :moved_away => io.rename("logs/app.log", "./old{number}")
+        :removed => io.remove("logs/app.log")
+      }
+
+      files.push(io.open_to_write("logs/app.log"))
+    }
+
+    at = if step is :write_to(choice) { Int(choice) % files.size } else { files.size - 1 }
+    files[at].add("line {number}\n")
+    if not running.settle().contains("line {number}\n") { missed.add(at) }
+    expect late_warnings() == missed.size
+  }
+}
+
 test "every line is archived once and in order, however slowly a log is copied and truncated" (
   steps: [Step; 40],
 ) {
@@ -467,7 +495,7 @@ test "every line is archived once and in order, however slowly a log is copied a
     }
   }
 
-  expect running.settle() == expected
+  expect running.settle() == expected and late_warnings() == 0
 }
 
 type PowerStep = write_line | rotate | look | power_failure
