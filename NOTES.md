@@ -1,15 +1,5 @@
 # Notes
 
-## Open questions
-- **How long may the unmasked text be kept?** A copy can only be rebuilt exactly from the original
-  text, and rotation deletes that. So the program keeps all that it has read in a private folder,
-  and nothing expires, there or in the copies. A bank's retention rules may need a limit.
-- **Should a copy that can't be rebuilt be destroyed?** One whose log isn't in `--state` is left
-  alone, with a warning, and new entries don't reach it. It may be all that's left of that log. And
-  a withdrawn copy's second hard link keeps its text, since that link could be the log itself.
-- **Should late writes to a file that's been left be copied?** They're missed without a warning. They
-  could be added out of order, but only if every old file were watched.
-
 ## Rules that must always hold
 1. No part of a listed secret or of a labeled field's value shows in a copy, even when secrets
    overlap or one is only partly written so far.
@@ -46,6 +36,7 @@ Following
   the log is first seen.
 - After a rename, the old file is followed until the new one has text and the old one has been quiet
   for a second. What's written to the old one after that is missed.
+- A file that's been left stays open for a minute, and counts toward the limit on open files.
 - Files that were begun and rotated unseen are read if they have names such as app.log.1, app.1.log
   or app.log-20270108, in the order of their last writes. One that's already been compressed or
   deleted, or that's dated before the last write that was seen to the log, is missed without a warning.

@@ -83,6 +83,11 @@ Try the list on real logs before you share them.
 - A truncated log that grows back with the same text looks unchanged, so those lines are missed.
 - A backup that has a rotated file's name, or a slow copy of a log of under 4,096 bytes, can repeat
   lines.
+- Writes to a rotated file are missed once the program has left it for the next. There's one warning
+  for each file that grows within a minute of that, during the same run.
+- Nothing expires, in `--state` or in the copies.
+- A copy whose log isn't in `--state` is left alone, with a warning, and new entries don't reach it. A
+  withdrawn copy's second hard link keeps its text.
 
 ## What's proved
 The proofs are about calls that return. They don't rule out a panic, or output that's held back too

@@ -4,6 +4,7 @@ import file_details
 import io
 import system { FileTime }
 import ./archive { Archive, Place }
+import ./left_files { LeftFiles }
 import ./mark { Mark, creation_time, overlap }
 import ./rotation { Naming, Rotated }
 
@@ -26,6 +27,7 @@ pub type Follower {
   current: io.File? = none,
   // The log's new file, while `current` is given time to go quiet.
   next: Next? = none,
+  left: LeftFiles = LeftFiles.new(),
   quiet_since: MonotonicTime,
   must_search: Bool = true,
   // The log was deleted and has been read to its end.
@@ -45,6 +47,7 @@ pub fn Follower.collect(
   names: [Text],
   edit archive: Archive,
 ) -> Bool {
+  @left.warn_of_late_writes(@name)
   if @must_search {
     @current = @search(folder, edit archive)
     @must_search = false
@@ -262,9 +265,23 @@ fn Follower.switch_to_next(
   start = Place { inode: stat.inode, offset: from, modified, finished, may_be_copy, hole }
   folder.sync() catch _ {}  // This is for the file's name, as `add_text` does for its text.
   add_text(edit archive, file, start, text)
-  @current = @next.take()?.file
+  previous = replace(edit @current, @next.take()?.file)
   @quiet_since = Clock.monotonic()
   @is_closed = false
+
+  // Whatever is added to the live file's copy will be read from the live file.
+  if from > 0 { return }
+  left = (previous else @empty_first_file(folder, place, stat)) else return
+  @left.add(left, place.offset)
+}
+
+// Returns the file that the log began with, if that was rotated before it had any text.
+fn Follower.empty_first_file(self, folder: io.Folder, place: Place, next: io.Stat) -> io.File? {
+  if place.offset > 0 or place.inode == next.inode { return none }
+  rotated = folder.list().filter(entry => @naming.suffix_of(entry.name) is not none)
+  first = try rotated.first_where(entry => entry.stat.inode == place.inode)
+  if first.stat.kind is not :file or first.stat.size > 0 { return none }
+  open_if_there(folder, first.name)
 }
 
 // Returns the marks of the current file and of the earlier ones that are still there.

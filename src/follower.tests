@@ -153,6 +153,50 @@ test "a late write to a file that's been left doesn't get it read again" {
   expect running.settle() == "one\ntwo\nthree\n"
 }
 
+fn late_warnings() -> Int { Log.lines.count(line => line.contains("lines were missed")) }
+
+test "a file that's been left is watched for a minute, and then let go" {
+  var running = after_one_line()
+  rotate(each(Style.all))
+  write("two\n")
+  _ = running.settle()
+  (delay, expected) = each((57s, 1), (61s, 0))
+  _ = tasks.sleep(delay)
+  _ = running.look()
+  write("late\n", "app.log.1")
+  expect running.look() == "one\ntwo\n" and late_warnings() == expected
+  expect Disk.open_count() == 1
+}
+
+test "a first file that was left empty is watched too, unless it's still the log" {
+  var running = start()
+  truncate()
+  _ = running.look()
+  style = each(Style.all)
+  if style is :copy_and_truncate { write("one\n") }
+  rotate(style)
+  _ = running.settle()
+  write("two\n")
+  _ = running.settle()
+  expect late_warnings() == 0
+  write("late\n", "app.log.1")
+  _ = running.look()
+  expect late_warnings() == 1
+}
+
+test "a copy that's written over by a longer one hasn't had a late write" {
+  var running = after_one_line()
+  for line in ["a longer line\n", "three\n"] {
+    io.open_to_write("logs/app.log.1").resize(0)
+    write(io.read_text("logs/app.log"), "app.log.1")
+    truncate()
+    write(line)
+    _ = running.settle()
+  }
+
+  expect running.look() == "one\na longer line\nthree\n" and late_warnings() == 0
+}
+
 test "a late write to the current file doesn't hide the one that came after it" {
   var running = after_one_line()
   rotate(:rename)
@@ -439,8 +483,6 @@ test "whichever old files are written to or touched, each of the log's own lines
   expect written.filter(line => not archived.has(line)) == []
   expect Set.of(archived).size == archived.size
 }
-
-fn late_warnings() -> Int { Log.lines.count(line => line.contains("lines were missed")) }
 
 type Departure = renamed | moved_away | removed
 type LateStep = rotate(Departure) | write_to(u8)

@@ -451,7 +451,7 @@ test "there's one warning of late writes to a file that's been left" {
 test "a rotation between any two of the program's file operations loses and repeats nothing" {
   set_time_limit(120s)
   style = each(Rotation.all)
-  last_operation = 400
+  last_operation = 450
   with_machine(() => {
     append("logs/app.log", "one\n")
     stop(launch())
