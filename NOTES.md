@@ -36,7 +36,8 @@ Following
   the log is first seen.
 - After a rename, the old file is followed until the new one has text and the old one has been quiet
   for a second. What's written to the old one after that is missed.
-- A file that's been left stays open for a minute, and counts toward the limit on open files.
+- A file that's been left stays open for a minute. If a log can't be followed because too many files
+  are open, its old ones are closed early, with a warning, and late writes to them go unnoticed.
 - Files that were begun and rotated unseen are read if they have names such as app.log.1, app.1.log
   or app.log-20270108, in the order of their last writes. One that's already been compressed or
   deleted, or that's dated before the last write that was seen to the log, is missed without a warning.

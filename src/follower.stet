@@ -73,6 +73,8 @@ pub fn Follower.collect(
   @move_on(folder, names, edit archive)
 }
 
+pub fn Follower.close_left_files(edit self) { @left.close_all(@name) }
+
 // Returns a file's text from `offset` on, or none if what's before that isn't what was archived
 // from there. Both come from one read, so that a truncation can't slip in between them.
 fn read_on(

@@ -31,3 +31,10 @@ pub fn LeftFiles.warn_of_late_writes(edit self, log: Str) {
     not has_grown and Clock.monotonic() - left.since < watch_time
   })
 }
+
+// Call this when no more files can be opened, since new lines matter more than warnings.
+pub fn LeftFiles.close_all(edit self, log: Str) {
+  if @watched.is_empty() { return }
+  Log.line("{log}: too many files are open, so its old ones are no longer watched for late writes")
+  @watched.clear()
+}

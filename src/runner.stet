@@ -176,6 +176,7 @@ fn Runner.collect(edit self) -> Bool {
       log.reading.clear("{name}: following it again")
     } catch e {
       log.reading.report("{name}: can't follow it: {e}")
+      if e.reason is :too_many { log.follower.close_left_files() }
     }
   }
 

@@ -67,3 +67,11 @@ wait_for grep -q 'hunter$' state/logs/app.log/text
 kill -TERM $logmask
 wait $logmask || test $? = 143
 shows 'account=# # ok\nopen # #\npaused\ntruncated\n'
+
+# Watching the files that it has left doesn't stall a run that's more rotations behind than it may
+# have files open.
+mv logs/app.log logs/app.101.log
+for number in $(seq 100 -1 1); do printf '%s\n' "-$number" > "logs/app.$number.log"; done
+(ulimit -n 64 && exec "$PROGRAM" --list masks --logs logs --copies out --state state 2> messages) &
+logmask=$!
+wait_for shows "account=# # ok\nopen # #\npaused\ntruncated\nhunter$(seq -100 -1)\n"
