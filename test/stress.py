@@ -1,7 +1,7 @@
 #!/usr/bin/env python3
 # Runs the built program, $PROGRAM, against several applications that write and rotate at once, while
-# the list grows and the program is killed. Then it rebuilds a large log. The expected copies come
-# from Python's own regular expressions and HMAC.
+# the list grows and the program is killed. Then it rebuilds a large log, while the list goes on
+# growing. The expected copies come from Python's own regular expressions and HMAC.
 import hmac
 import os
 import random
@@ -39,11 +39,17 @@ def copy_of(name):
         return None
 
 
-def wait_for(what, condition):
+def wait_for(what, condition, meanwhile=lambda: None):
     deadline = time.monotonic() + 60
     while not condition():
         assert time.monotonic() < deadline, f"still not true: {what}"
+        meanwhile()
         time.sleep(0.05)
+
+
+def add_unused_secret():
+    with open("masks", "ab") as masks:
+        masks.write(b"secret nowhere%d\n" % time.monotonic_ns())
 
 
 def rotate(name, count):
@@ -106,7 +112,7 @@ try:
     for secret in [b"word8x", b"word9x"]:
         add_secret(secret)
         expected = masked(block) * 100
-        wait_for("large.log is exact", lambda: copy_of("large.log") == expected)
+        wait_for("large.log is exact", lambda: copy_of("large.log") == expected, add_unused_secret)
 finally:
     program.kill()
     program.wait()
