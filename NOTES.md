@@ -20,12 +20,13 @@ Masking
 - Values that overlap get a stand-in each, side by side. One that's wholly inside another gets none.
 - A label matches in any ASCII case and at the end of a longer word, so `field pin` masks `spin=3`.
 - A label can't have a quote or any of `=:,#` in it. Blanks around an entry aren't part of it.
-- Blanks, quotes, backslashes and `]` can come between a label and its `=` or `:`. After that, blanks
-  and any more of `=:>` come before the value, and show. A blank is a space or a tab.
+- Blanks, quotes, backslashes and `]` can come between a label and its `=` or `:`. After that,
+  blanks and any more of `=:>` come before the value, and show. A blank is a space or a tab.
 - Only a newline ends a line. A carriage return ends a `field` value that has no quotes or brackets.
-- Quotes, closing brackets, backslashes and periods at the end of an unquoted value aren't part of it.
-- Nor are color codes there. One in the middle of a value is part of it, and so changes its stand-in,
-  as does one inside quotes, or at the end of a value that runs to the end of its line.
+- Quotes, closing brackets, backslashes and periods at the end of an unquoted value aren't part of
+  it.
+- Nor are color codes there. One in the middle of a value is part of it, and so changes its
+  stand-in, as does one inside quotes, or at the end of a value that runs to the end of its line.
 - Two double quotes open a value that runs to the next two that no backslash escapes, or else to the
   line's end. A backslash escapes both. If a blank, one of `,;&)]}>` or the line's end follows the
   opening two, they're an empty value.
@@ -40,11 +41,12 @@ Following
   are open, its old ones are closed early, with a warning, and late writes to them go unnoticed.
 - Files that were begun and rotated unseen are read if they have names such as app.log.1, app.1.log
   or app.log-20270108, in the order of their last writes. One that's already been compressed or
-  deleted, or that's dated before the last write that was seen to the log, is missed without a warning.
-- A name's ending begins at its last dot. If worker.log and worker.1.log are both logs, then
-  worker.1.2.log is a rotated file of worker.1.log alone.
+  deleted, or that's dated before the last write that was seen to the log, is missed without a
+  warning.
 - Any other file with such a name and a later date is taken for one too, unless it's been read. So a
   backup that's made between a log's last write and its rotation repeats its lines.
+- A name's ending begins at its last dot. If worker.log and worker.1.log are both logs, then
+  worker.1.2.log is a rotated file of worker.1.log alone.
 - If the file that was being read is gone or truncated, and has no rotated copy, there's a warning.
   What follows is held back until its newline, and its stand-in covers a carriage return too. If
   there's nothing to replace, nothing is added.
@@ -64,10 +66,11 @@ Copies
 - Output pauses while new entries can't be saved in `--state`. In any pause, a copy that shows a
   known entry is still withdrawn, even if that entry is only remembered from an earlier run.
 - A copy is withdrawn if a failed read stops its review, and is rebuilt once its text can be read.
-- A review or a rebuild carries on when the list gains another entry. A copy that comes back can show
-  such an entry in lines from before it was saved, until the review that follows withdraws it again.
-- A review takes up its current line afresh at each new entry. So a line of over 4 MB holds it up for
-  as long as entries come faster than that line can be masked.
+- A review or a rebuild carries on when the list gains another entry. A copy that comes back can
+  show such an entry in lines from before it was saved, until the review that follows withdraws it
+  again.
+- A review takes up its current line afresh at each new entry. So a line of over 4 MB holds it up
+  for as long as entries come faster than that line can be masked.
 
 Failures
 - It exits with 2 for a bad command line, and with 1 if it can't start, as when another run has its

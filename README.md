@@ -21,13 +21,13 @@ It follows each `*.log` in `--logs`, including new ones. `--match GLOB` chooses 
 shouldn't match ones like app.log.1. Read a copy with `tail -F`, since a rebuilt one is a new file.
 It's safe to kill the program at any time, and the next run carries on where it left off.
 
-While app.log is followed, a name with a number or a date just before its ending, such as app.1.log or
-app-2027-01-08.log, is its rotated file. It gets no copy of its own, and that's said once. With no
-worker.log, worker.1.log is a log, and so is any name that's already in `--state`.
+While app.log is followed, a name with a number or a date just before its ending, such as app.1.log
+or app-2027-01-08.log, is its rotated file. It gets no copy of its own, and that's said once. With
+no worker.log, worker.1.log is a log, and so is any name that's already in `--state`.
 
-If a file is truncated or removed and may have had unread text, there's a warning. What follows could
-be the rest of any value, so one stand-in replaces it up to the next newline, together with any ending
-that was held back. That's done even if the line may be whole.
+If a file is truncated or removed and may have had unread text, there's a warning. What follows
+could be the rest of any value, so one stand-in replaces it up to the next newline, together with
+any ending that was held back. That's done even if the line may be whole.
 
 **`--state` is as sensitive as the logs.** It has the key for the stand-ins, every entry that's
 being masked, and all the unmasked text that's been read, which is what copies are rebuilt from. To
@@ -44,16 +44,16 @@ It has an entry on each line, and ends with a newline. A line that begins with `
 
 A field's value that has no quotes ends at a blank or one of `,;&`. **If values can have those in
 them, as `iban: GB29 NWBK 6016` does, use `line`.** After `Bearer`, `Basic`, `Token`, `Negotiate`,
-`NTLM`, `DPoP` or `ApiKey`, the next word is masked too. A value that begins with `[` or `{`, or whose
-quote isn't closed, is masked to the end of its line.
+`NTLM`, `DPoP` or `ApiKey`, the next word is masked too. A value that begins with `[` or `{`, or
+whose quote isn't closed, is masked to the end of its line.
 
 A color code (ESC, `[`, any digits and semicolons, and `m`) can come wherever a blank can between a
 label and its value, and never ends a value.
 
-When the list gains an entry, each copy is reviewed while new lines go on being added to it. One that
-shows the entry is emptied and removed as soon as that's found, and comes back once it's rebuilt. The
-review and the rebuild each take about 8 seconds a gigabyte. Entries that arrive during a rebuild
-don't hold it up, and the copy is reviewed for them once it's back.
+When the list gains an entry, each copy is reviewed while new lines go on being added to it. One
+that shows the entry is emptied and removed as soon as that's found, and comes back once it's
+rebuilt. The review and the rebuild each take about 8 seconds a gigabyte. Entries that arrive during
+a rebuild don't hold it up, and the copy is reviewed for them once it's back.
 
 An entry that's removed from the list stays masked, even after a restart, since a half-saved list
 looks just the same. To unmask it, start with `--forget-removed`. That drops the entries that the
@@ -66,17 +66,18 @@ logs are still collected, so the copies catch up afterward. The reason goes to s
 ## Limits
 Try the list on real logs before you share them.
 
-- `field account` doesn't cover `account_id=`, `account%3D` or XML tags. Nor does it cover a value on a
-  later line, or text in an encoding such as base64 or UTF-16.
-- A value in doubled quotes shows if it begins with a blank or one of `,;&)]}>`, since that's also how
-  an empty value looks.
+- `field account` doesn't cover `account_id=`, `account%3D` or XML tags. Nor does it cover a value
+  on a later line, or text in an encoding such as base64 or UTF-16.
+- A value in doubled quotes shows if it begins with a blank or one of `,;&)]}>`, since that's also
+  how an empty value looks.
 - A label or a secret with a color code inside it isn't recognized, and nor are other escape
   sequences.
 - Which names are rotated files is a guess. A real log named worker.1.log that appears along with
-  worker.log, or after it, gets no copy, and its lines may be added to worker.log's copy at a rotation.
-  To have it followed, stop the program and make the folder logs/worker.1.log in `--state`. The other
-  way around, a rotated app.1.log that's in `--state`, or that's seen before app.log ever is, keeps a
-  copy of its own, which may begin in the middle of a value. Drop its history to end that.
+  worker.log, or after it, gets no copy, and its lines may be added to worker.log's copy at a
+  rotation. To have it followed, stop the program and make the folder logs/worker.1.log in
+  `--state`. The other way around, a rotated app.1.log that's in `--state`, or that's seen before
+  app.log ever is, keeps a copy of its own, which may begin in the middle of a value. Drop its
+  history to end that.
 - A line's start can be missing with no warning, and then a value in the rest of it shows, as in
   `unt=12345678`. That's so if a log is first seen in mid-line, if a loss goes unnoticed, or if the
   loss was met by a version that didn't record it.
@@ -86,8 +87,8 @@ Try the list on real logs before you share them.
 - Writes to a rotated file are missed once the program has left it for the next. There's one warning
   for each file that grows within a minute of that, during the same run.
 - Nothing expires, in `--state` or in the copies.
-- A copy whose log isn't in `--state` is left alone, with a warning, and new entries don't reach it. A
-  withdrawn copy's second hard link keeps its text.
+- A copy whose log isn't in `--state` is left alone, with a warning, and new entries don't reach it.
+  A withdrawn copy's second hard link keeps its text.
 
 ## What's proved
 The proofs are about calls that return. They don't rule out a panic, or output that's held back too
@@ -100,18 +101,19 @@ long.
 - It never shows a byte of a field's value that it finds, even one that it only finds in a later
   write. Which text is a field's value is only tested.
 - It never shows a byte between a loss that it's told of and the next newline. Noticing a loss,
-  telling the masker of it in every rebuild, and hiding the ending that was held back, are only tested.
+  telling the masker of it in every rebuild, and hiding the ending that was held back, are only
+  tested.
 - Its output is the text in order, with stand-ins in place of the values that were found. Nothing
   else is dropped or repeated. That it finds no more than it should is only tested.
 - Once a list has been read, each of its secrets is looked for in all the text that's masked from
   then on, except while a rebuild keeps its earlier rules, and then a review is owed. That it only
   does so to finish a line of 4 MB or more, and that the review is made, are only tested.
-- No entry is forgotten during a run, except by its first valid list under `--forget-removed`. Parsing
-  the list, and putting labels to use, are only tested.
-- Nothing is added to a copy until a save of any new entries has succeeded. That the next run reads
-  the same entries back, even after a crash, is only tested.
-- Nothing is added to a copy unless the list was read and parsed without a failure in the same round,
-  and after the logs were. Which lists are invalid is only tested.
+- No entry is forgotten during a run, except by its first valid list under `--forget-removed`.
+  Parsing the list, and putting labels to use, are only tested.
+- Nothing is added to a copy until a save of any new entries has succeeded. That the save is
+  durable, and that the next run reads the same entries back, are only tested.
+- Nothing is added to a copy unless the list was read and parsed without a failure in the same
+  round, and after the logs were. Which lists are invalid is only tested.
 - Once a run has had a valid list, a pause doesn't stop the copies from being checked, and a check
   can only empty and remove files. That it withdraws the right copies, and how soon, is only tested.
 - A new key is 32 random bytes, and setting up the folders never removes or replaces one.
@@ -123,13 +125,15 @@ the list changes, are only tested.
 ## What's only tested
 - Secrets and fields are masked exactly as by a slow and obvious version, src/plain.tests, and the
   output is the same however the writes are divided. Fields are tried in each format above, amid
-  generated punctuation, and with every byte in each position.
+  generated punctuation and color codes, and with every byte in each position.
 - Stand-ins are the same in every log and run, and differ from those of another `--state`.
 - Other users can't read `--state` or an unfinished copy.
 - Rotation, withdrawal, rebuilding and pauses, with generated sequences of steps, with a rotation
   before each of a run's file operations, and with simulated kills, power failures and full disks.
-  That includes late writes to old files, slow copying, and writers that don't append.
+  That includes late writes to old files and their warnings, slow copying, writers that don't
+  append, each way of naming rotated files, lost text, and a list that never stops growing.
 - test/run.sh uses real files and signals. test/stress.py has several applications write and rotate
   while the list grows and the program is killed, and compares the copies with Python's own answer.
 
-The limits in package.stet are checked as it runs, and only let it write in `--copies` and `--state`.
+The limits in package.stet are checked as it runs, and only let it write in `--copies` and
+`--state`.

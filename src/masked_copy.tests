@@ -234,7 +234,7 @@ test "a draft isn't shared, and an entry that arrives meanwhile ends up masked" 
   expect running.settle() == with_stand_ins("«xyz»\n") + long_text() + "last\n"
 }
 
-test "whenever an entry arrives in a rebuild, later lines never show it, and earlier ones get reviewed" {
+test "an entry that arrives in a rebuild never shows in later lines, and reaches earlier ones" {
   var running = start("secret abc\n")
   running.masked = MaskedCopy.new("app", max_slice: each(3, 8))
   text = each("-\nabc abc-\n-\n-\n-\n", "----- xyz -----\n-\n", "xyz\n-\n---------")
