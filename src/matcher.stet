@@ -109,6 +109,7 @@ pub fn Matcher.new(take strings: List<Text>) -> Matcher {
   var branches = Deque<Branch>(), state = start
   branches.push_back(Branch { first: 0, end: strings.size, depth: 0 })
   while branches.pop_front() is some(branch) {
+    // The nodes before `state` are the finished ones.
     invariant matcher.strings == strings and matcher.is_finished_before(state)
 
     // Each node that isn't finished has its branch waiting, in the same order.
