@@ -208,6 +208,17 @@ test "a late write to the current file doesn't hide the one that came after it" 
   expect running.settle() == "one\nlate\ntwo\nthree\n"
 }
 
+test "a new file's copy comes first, even if that file is then renamed before it's been read" {
+  var running = after_one_line()
+  rotate(:rename)
+  write("two\n")
+  _ = running.look()
+  rotate(:copy_and_truncate)
+  write("three\n")
+  rotate(:rename)
+  expect running.settle() == "one\ntwo\nthree\n"
+}
+
 test "a time far in the future is forgotten once the log is written again" {
   var running = start()
   write("one\n")
