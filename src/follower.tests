@@ -466,6 +466,17 @@ test "every line is archived once and in order" (
   expect running.settle() == expected and late_warnings() == 0
 }
 
+test "lines stay in order through every short mix of the two kinds of rotation" {
+  var running = after_one_line()
+  for number in 0..4 {
+    rotate(each(Style.all))
+    write("{number}\n")
+    if each(false, true) { _ = running.look() }
+  }
+
+  expect running.settle() == "one\n0\n1\n2\n3\n"
+}
+
 type UntidyStep = tidy(Step) | late_write(Bool) | touch(Bool)
 
 test "whichever old files are written to or touched, each of the log's own lines is archived once" (
