@@ -18,7 +18,13 @@ const quiet_before_moving_on = 1s
 const quiet_before_closing = 1m
 
 // The file to read after the current one, and what its Place will say of it.
-type Next { file: io.File, modified: FileTime, may_be_copy: Bool }
+type Next {
+  file: io.File,
+  modified: FileTime,
+  may_be_copy: Bool,
+  // How it began when it was chosen, if it was the live file then.
+  beginning: List<u8>? = none,
+}
 
 pub type Follower {
   name: Text,
@@ -164,6 +170,8 @@ fn Follower.move_on(edit self, folder: io.Folder, names: [Text], edit archive: A
     return true
   }
 
+  if @may_next_have_a_copy(folder) { @next = none }
+
   // Once a later file has been rotated in its turn, there's no need to wait for the current one.
   var is_live = false
   if @next is none or (@next is some(next) and is_same_file(next.file, live)) {
@@ -177,7 +185,8 @@ fn Follower.move_on(edit self, folder: io.Folder, names: [Text], edit archive: A
       @next = Next { file, modified, may_be_copy: true }
     } else if has_text and take live is some(file) {
       if @next is none { @quiet_since = Clock.monotonic() }
-      @next = Next { file, modified: live_modified, may_be_copy: false }
+      beginning = file.read_exact(0, min(file.size(), overlap))
+      @next = Next { file, modified: live_modified, may_be_copy: false, beginning }
       is_live = true
       if @current is not none and not @is_quiet_for(quiet_before_moving_on) { return false }
     } else {
@@ -193,6 +202,14 @@ fn Follower.move_on(edit self, folder: io.Folder, names: [Text], edit archive: A
 
 fn is_same_file(file: io.File, live: io.File?) -> Bool {
   live is some(other) and file.stat().is_same_file(other.stat())
+}
+
+// If the next file has been truncated and then rotated, its copy has to be read first.
+fn Follower.may_next_have_a_copy(self, folder: io.Folder) -> Bool {
+  some(Next { file, beginning: some(text), .. }) = @next else return false
+  if file.read_exact(0, text.size) == text { return false }
+  inode = file.stat().inode
+  rotation.rotated_files(@naming, folder.list()).any(rotated => rotated.inode == inode)
 }
 
 fn Follower.is_quiet_for(self, time: Duration) -> Bool { Clock.monotonic() - @quiet_since >= time }
@@ -248,7 +265,7 @@ fn Follower.switch_to_next(
   place: Place,
   is_live: Bool,
 ) {
-  some(Next { file, modified, may_be_copy }) = @next else panic("the caller chose a next file")
+  some(Next { file, modified, may_be_copy, .. }) = @next else panic("the caller chose a next file")
   stat = file.stat()
   if @current is some(current) and current.size() > place.offset { return }
 
