@@ -1,10 +1,12 @@
 # Notes
 
 ## Rules that must always hold
-1. No part of a listed secret or of a labeled field's value shows in a copy, even when secrets
-   overlap or one is only partly written so far.
+1. No part of a listed secret, of a labeled field's value or of a shape's match shows in a copy,
+   even when they overlap or one is only partly written so far. The shapes are `digits`, `card`,
+   `iban` and `prefix`.
 2. A copy is the same however the log's writes were divided, and after a rebuild.
-3. The same value always gets the same stand-in, in every log and after every restart.
+3. The same value always gets the same stand-in, in every log and after every restart. A card or an
+   IBAN that's matched has one stand-in, however it's grouped.
 4. When the list gains an entry, a copy that shows it is withdrawn and rebuilt. The others stay.
 5. Nothing is added to any copy while the list is unreadable or invalid.
 6. No line is lost or repeated, through rotations, pauses, rebuilds and crashes.
@@ -12,12 +14,22 @@
 8. Once an entry has been used on any copy, it stays masked through every restart and crash, until
    a start with `--forget-removed`.
 9. Color codes around a label, its separator or its value never make the value show.
+10. Adding a shape to the list never shows anything that was hidden.
+11. The time that masking takes stays in proportion to a log's size, whatever it holds.
 
 ## Other rules
 Masking
 - A stand-in is the first 64 bits of the value's HMAC-SHA-256, in hex. It isn't masked in its turn,
   so a short secret can turn up in one by chance.
 - Values that overlap get a stand-in each, side by side. One that's wholly inside another gets none.
+  Two with the same start and end get one.
+- A card's or an IBAN's stand-in is that of its unbroken form. It wins over any value with the same
+  start and end, even a `prefix` match or the line after a loss. A secret that's a grouped card
+  keeps its own stand-in where it isn't matched as a card, as when it touches another digit.
+- One card can have both spaces and hyphens at its joins.
+- `digits 8`, `digits 8-8` and `digits 08` are the same entry. A sign or a blank in it is a mistake.
+- An ending is held back for as long as it's laid out like the start of a match, whatever its
+  checksum. So under `iban`, even a last capital is.
 - A label matches in any ASCII case and at the end of a longer word, so `field pin` masks `spin=3`.
 - A label can't have a quote or any of `=:,#` in it. Blanks around an entry aren't part of it.
 - Blanks, quotes, backslashes and `]` can come between a label and its `=` or `:`. After that,
