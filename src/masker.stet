@@ -1,9 +1,10 @@
-// Masks a text as it arrives. It looks for values a byte at a time, so it can't tell how the text
-// was divided.
+// Masks a text as it arrives. It looks for values a position at a time, so it can't tell how the
+// text was divided.
 import ./cover { Cover, Piece, Span }
 import ./fields { Fields }
 import ./masking_list { Entry, Kind }
 import ./matcher { Matcher }
+import ./shapes { Shapes }
 import ./stand_ins { StandIns }
 
 // A masking list, ready for use.
@@ -11,6 +12,7 @@ pub type Rules {
   secrets: Matcher,
   field_labels: Matcher,
   line_labels: Matcher,
+  shapes: Shapes,
   stand_ins: StandIns,
 }
   claim @secrets.is_built() and @field_labels.is_built() and @line_labels.is_built()
@@ -24,6 +26,7 @@ pub fn Rules.new(entries: Set<Entry>, key: stand_ins.Key) -> Rules {
     secrets: matcher_for(entries, :secret),
     field_labels: matcher_for(entries, :field),
     line_labels: matcher_for(entries, :line),
+    shapes: Shapes.new(entries),
     stand_ins: StandIns.new(key),
   }
 }
@@ -44,6 +47,7 @@ pub type Masker {
   field_state: matcher.State = matcher.start,
   line_state: matcher.State = matcher.start,
   fields: Fields = Fields.new(),
+  shape_scan: shapes.Scan = shapes.Scan.new(),
   cover: Cover = Cover.new(),
   // The ending that's held back, and the position where it begins.
   held: List<u8> = [],
@@ -176,6 +180,8 @@ pub fn Masker.feed(edit self, rules: Rules, bytes: [u8]) -> List<u8> {
     @scan_for_fields(rules, at)
   }
 
+  @shape_scan.read(rules.shapes, @held[@shape_scan.position - @held_from..], edit @cover)
+
   if @is_line_broken {
     size = scanned + (bytes.find('\n') else return [])
     if size > 0 {
@@ -185,11 +191,15 @@ pub fn Masker.feed(edit self, rules: Rules, bytes: [u8]) -> List<u8> {
     @is_line_broken = false
   }
 
+  @release(rules, @unfinished_from(rules))
+}
+
+// Returns the first position at which a value that hasn't been found yet could begin.
+fn Masker.unfinished_from(self, rules: Rules) -> Size {
   end = @held_from + @held.size
-  @release(
-    rules,
-    min(end - rules.secrets.unfinished(@secret_state), @fields.unfinished_from() else end),
-  )
+  secret = end - rules.secrets.unfinished(@secret_state)
+  field = @fields.unfinished_from() else end
+  min(min(secret, field), @shape_scan.position)
 }
 
 inline fn Masker.scan_for_secrets(edit self, rules: Rules, at: Size) {
@@ -220,7 +230,7 @@ inline fn Masker.scan_for_fields(edit self, rules: Rules, at: Size) {
   if rules.line_labels.matched(@line_state) > 0 { @fields.begin(:whole_line, position + 1) }
 }
 
-// `frontier` is the first position at which a value that hasn't been found yet could begin.
+// Every value that begins before `frontier` has been found.
 fn Masker.release(edit self, rules: Rules, frontier: Size) -> List<u8> {
   proved require @held_from <= frontier <= @text.size and not @is_line_broken
   claim @held_from == frontier and @cover.found == old @cover.found

@@ -3,21 +3,27 @@
 //     secret hunter2
 //     field account
 //     line Cookie
+//     digits 10-11
 
 pub type Kind =
-  | secret  // this exact text, wherever it appears
-  | field   // the value after this label
-  | line    // the rest of the line after this label
+  | secret           // this exact text, wherever it appears
+  | field            // the value after this label
+  | line             // the rest of the line after this label
+  | digits(Lengths)  // a run of this many digits
 
+pub data Lengths { least: Int, most: Int } where 4 <= least <= most <= 64
+
+// The text is empty if the kind says all that there is to say.
 pub data Entry { kind: Kind, text: Text }
 
 pub table Problem | message: LogLine {
   not_utf8        | "it isn't UTF-8"
   unfinished      | "it has no newline, so it may be half written"
   no_entries      | "the list has no entries, so it may be half written"
-  unknown_kind    | "it has to begin with secret, field, line or #"
+  unknown_kind    | "it has to begin with secret, field, line, digits or #"
   no_text         | "there's nothing after its first word"
   bad_label       | "a label can't have a quote or any of = : , # in it"
+  bad_lengths     | "it needs a length N or a range N-M, where 4 <= N <= M <= 64"
   control_byte    | "it has a control character in it"
 }
 
@@ -34,16 +40,36 @@ const not_in_labels = ascii_set("=:,#\"'")
 
 const blank = ascii_set(" \t")
 
-fn parse_entry(line: Str) -> Entry {
-  word_end = line.find_in(blank) else line.size
-  kind = Kind.from_name(line[..word_end]) else fail Problem.unknown_kind
-  text = line[word_end..].trim()
+fn parse_text(text: Str) -> Text {
   if text.is_empty() { fail Problem.no_text }
   if text.bytes.any(byte => byte < ' ' and byte != '\t') { fail Problem.control_byte }
-  if kind is :secret { return Entry { kind, text } }
+  text
+}
 
-  if text.find_in(not_in_labels) is not none { fail Problem.bad_label }
-  Entry { kind, text: text.lower_ascii() }
+fn parse_label(text: Str) -> Text {
+  label = parse_text(text)
+  if label.find_in(not_in_labels) is not none { fail Problem.bad_label }
+  label.lower_ascii()
+}
+
+fn parse_lengths(text: Str) -> Lengths {
+  (first, second) = text.cut('-')
+  least = first.parse_digits(10) else fail Problem.bad_lengths
+  most = (second else first).parse_digits(10) else fail Problem.bad_lengths
+  if not 4 <= least <= most <= 64 { fail Problem.bad_lengths }
+  Lengths { least, most }
+}
+
+fn parse_entry(line: Str) -> Entry {
+  word_end = line.find_in(blank) else line.size
+  rest = line[word_end..].trim()
+  match line[..word_end] {
+    "secret" => Entry { kind: :secret, text: parse_text(rest) }
+    "field" => Entry { kind: :field, text: parse_label(rest) }
+    "line" => Entry { kind: :line, text: parse_label(rest) }
+    "digits" => Entry { kind: :digits(parse_lengths(rest)), text: "" }
+    else => fail Problem.unknown_kind
+  }
 }
 
 // One bad line makes the whole list invalid, since skipping it would show what it was meant to

@@ -32,7 +32,36 @@ test "a list that may be half written is invalid" {
   expect parse("field a\nsecret hun") fails Invalid { line_number: 2, problem: :unfinished }
 }
 
-test "no list gives an entry that's empty or spans lines" (text: Text, kind: Kind) {
-  entries = parse("{kind.name} {text}\n") catch _ { return }
+test "no list gives an entry that's empty or spans lines" (text: Text) {
+  entries = parse("{each("secret", "field", "line")} {text}\n") catch _ { return }
   expect entries.all(entry => not entry.text.is_empty() and not entry.text.contains("\n"))
+}
+
+test "digits takes a length or a range, from 4 to 64" {
+  (text, least, most) =
+    each(("4", 4, 4), ("8-8", 8, 8), ("08", 8, 8), ("4-64", 4, 64), ("64", 64, 64))
+  expect parse("digits {text}\n").keys()
+    == [Entry { kind: :digits(Lengths { least, most }), text: "" }]
+}
+
+test "any other form of digits is a mistake" {
+  text = each(
+    "",
+    "3",
+    "9-8",
+    "8-65",
+    "8-",
+    "eight",
+    "65",
+    "3-8",
+    "-8",
+    "+8",
+    "8-+9",
+    "8 - 9",
+    "8 9",
+    "4-5-6",
+    "8 # why",
+    "18446744073709551624",
+  )
+  expect parse("field a\ndigits {text}\n") fails Invalid { line_number: 2, problem: :bad_lengths }
 }

@@ -32,23 +32,35 @@ fn values_in(entries: Set<Entry>, line: [u8]) -> List<Value> {
   for entry in entries {
     for start in 0..=line.size - entry.text.size {
       end = start + entry.text.size
-      if entry.kind is :secret {
-        if line[start..end] == entry.text.bytes { values.push(Value { start, end }) }
-      } else if line[start..end].equals_no_case_ascii(entry.text) {
-        separator = skip_all(line, end, " \t\"'\\]")
-        if line.get(separator) is not some('=' | ':') { continue }
-        values.append(
-          if entry.kind is :line {
-            [rest_of_line(line, skip_all(line, separator + 1, "=:>{white_space}"))]
-          } else {
-            field_values(line, separator + 1)
+      match entry.kind {
+        :secret => if line[start..end] == entry.text.bytes { values.push(Value { start, end }) }
+        :field | :line => if line[start..end].equals_no_case_ascii(entry.text) {
+          values.append(labeled_values(entry, line, end))
+        }
+        :digits(lengths) => for size in lengths.least..=min(lengths.most, line.size - start) {
+          value = Value { start, end: start + size }
+          if are_digits(line[start..value.end]) and not touches_digit(line, value) {
+            values.push(value)
           }
-        )
+        }
       }
     }
   }
 
   values
+}
+
+fn are_digits(text: [u8]) -> Bool { text.all(byte => byte is '0'..='9') }
+
+fn touches_digit(line: [u8], value: Value) -> Bool {
+  line.get(value.start - 1) is some('0'..='9') or line.get(value.end) is some('0'..='9')
+}
+
+fn labeled_values(entry: Entry, line: [u8], label_end: Int) -> List<Value> {
+  separator = skip_all(line, label_end, " \t\"'\\]")
+  if line.get(separator) is not some('=' | ':') { return [] }
+  if entry.kind is :field { return field_values(line, separator + 1) }
+  [rest_of_line(line, skip_all(line, separator + 1, "=:>{white_space}"))]
 }
 
 const white_space = " \t\r\u{c}"
