@@ -3,18 +3,21 @@
 
 pub data Span { start: Size, end: Size } where start < end
 
+// A value that can be written in groups, as a card can, gets the stand-in of its unbroken form.
+pub data Value { start: Size, end: Size, has_groups: Bool = false } where start < end
+
 pub type Piece =
-  | shown(Span)   // these bytes go in the copy as they are
-  | hidden(Span)  // the stand-in for these bytes goes in the copy
+  | shown(Span)    // these bytes go in the copy as they are
+  | hidden(Value)  // the stand-in for these bytes goes in the copy
 
 pub type Cover {
   // The values that have been found and not yet released, in any order.
-  pub readonly values: List<Span> = [],
+  pub readonly values: List<Value> = [],
   // Every byte before this position has been shown or hidden.
   pub readonly done: Size = 0,
   // For proofs: every value that was ever added, every piece that was ever released, and the latest
   // frontier.
-  pub readonly found: ProofOnly<List<Span>> = proof_only([]),
+  pub readonly found: ProofOnly<List<Value>> = proof_only([]),
   pub readonly released: ProofOnly<List<Piece>> = proof_only([]),
   pub readonly frontier: ProofOnly<Size> = proof_only(0),
 }
@@ -29,14 +32,14 @@ pub type Cover {
   claim @frontier <= @done == reach(@released, @released.size, 0)
   claim every at, piece in @released { continues(piece, reach(@released, at, 0)) }
   claim every piece in @released {
-    if piece is :hidden(span) { @found.has(span) }
+    if piece is :hidden(value) { @found.has(value) }
   }
 
   claim every value in @found { value.end <= @done or @values.has(value) }
   claim every value in @values { @frontier <= value.start and @found.has(value) }
 
-pub spec fn are_apart(one: Span, other: Span) -> Bool {
-  one.end <= other.start or other.end <= one.start
+pub spec fn are_apart(span: Span, value: Value) -> Bool {
+  span.end <= value.start or value.end <= span.start
 }
 
 // All that's changed since `before` is that values were added, which end by `end`.
@@ -49,7 +52,7 @@ pub spec fn Cover.extends(self, before: Cover, end: Int) -> Bool {
 
 pub fn Cover.new() -> Cover { Cover {} }
 
-pub fn Cover.add(edit self, value: Span) {
+pub fn Cover.add(edit self, value: Value) {
   proved require value.start >= @frontier
   claim @values == old @values + [value] and @done == old @done
   claim @found == old @found + [value] and @released == old @released and @frontier == old @frontier
@@ -61,7 +64,8 @@ pub fn Cover.add(edit self, value: Span) {
 // Where the first `count` pieces end, if they began at `from`.
 spec fn reach(pieces: [Piece], count: Int, from: Int) -> Int {
   match pieces.get(count - 1) {
-    some(:shown(span)) | some(:hidden(span)) => span.end
+    some(:shown(span)) => span.end
+    some(:hidden(value)) => value.end
     none => from
   }
 }
@@ -69,7 +73,7 @@ spec fn reach(pieces: [Piece], count: Int, from: Int) -> Int {
 spec fn continues(piece: Piece, from: Int) -> Bool {
   match piece {
     :shown(span) => span.start == from < span.end
-    :hidden(span) => span.start <= from < span.end
+    :hidden(value) => value.start <= from < value.end
   }
 }
 
@@ -77,7 +81,8 @@ spec fn continues(piece: Piece, from: Int) -> Bool {
 // begins there.
 //
 // Values that overlap each get their own stand-in, so that a value's stand-in never depends on its
-// neighbors. One that's wholly inside another needs none.
+// neighbors. One that's wholly inside another needs none. Of two with the same start and end, one
+// that has groups is chosen.
 pub fn Cover.release(edit self, frontier: Size) -> List<Piece> {
   proved require frontier >= @frontier
   claim @released == old @released + result and @frontier == frontier and @found == old @found
@@ -100,14 +105,14 @@ pub fn Cover.release(edit self, frontier: Size) -> List<Piece> {
 
   // Only values are hidden.
   claim every piece in result {
-    if piece is :hidden(span) { (old @values).has(span) }
+    if piece is :hidden(value) { (old @values).has(value) }
   }
 
   // The pieces leave no gap, and go forward, so nothing else is dropped or shown twice.
   claim @done == reach(result, result.size, old @done)
   claim every at, piece in result { continues(piece, reach(result, at, old @done)) }
 
-  @values.sort_by(value => (value.start, -value.end))
+  @values.sort_by(value => (value.start, -value.end, not value.has_groups))
   var pieces = List<Piece>(), released = 0
   while released < @values.size and @values[released].start < frontier {
     invariant 0 <= released <= @values.size and @done >= old @done

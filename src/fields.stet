@@ -2,7 +2,7 @@
 //
 // Every label gets its own reader, even one inside another field's value. Otherwise a stray quote
 // earlier in the line could put a value out of reach.
-import ./cover { Cover, Span }
+import ./cover { Cover, Value }
 
 pub type Extent = one_value | whole_line
 
@@ -157,7 +157,7 @@ fn Reader.read(self, position: Size, byte: u8) -> Reader? {
 }
 
 // Returns the value of a field that this byte has ended, or none if it's empty.
-fn Reader.value(self, position: Size, byte: u8) -> Span? {
+fn Reader.value(self, position: Size, byte: u8) -> Value? {
   end = match @step {
     :quoted(quote) if quote.is_closed_by(byte) => if quote.is_escaped {
       position - 1
@@ -168,7 +168,7 @@ fn Reader.value(self, position: Size, byte: u8) -> Span? {
     else => @end
   }
 
-  if @start < end { Span { start: @start, end } } else { none }
+  if @start < end { Value { start: @start, end } } else { none }
 }
 
 fn strip_last_code(text: [u8]) -> [u8]? {

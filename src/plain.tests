@@ -4,7 +4,8 @@ import ./examples { test_key }
 import ./masking_list { Entry }
 import ./stand_ins { StandIns }
 
-data Value { start: Int, end: Int }
+// `unbroken` is the form that a card or an IBAN takes its stand-in from.
+data Value { start: Int, end: Int, unbroken: List<u8>? = none }
 
 pub fn mask(entries: Set<Entry>, text: [u8]) -> List<u8> {
   text.split('\n').map(line => mask_line(entries, line)).join("\n")
@@ -18,7 +19,12 @@ fn mask_line(entries: Set<Entry>, line: [u8]) -> List<u8> {
     end = values.filter(value => value.start == at).map(value => value.end).max() else at + 1
     if values.any(other => other.start < at and end <= other.end) { continue }
     if values.any(value => value.start == at) {
-      output.extend(StandIns.new(test_key).of(line[at..end]))
+      unbroken = values
+        .filter(value => value.start == at and value.end == end)
+        .filter_map(value => value.unbroken)
+      output.extend(
+        StandIns.new(test_key).of(if unbroken is [text, ..] { text[..] } else { line[at..end] })
+      )
     } else {
       output.push(byte)
     }
@@ -37,6 +43,12 @@ fn values_in(entries: Set<Entry>, line: [u8]) -> List<Value> {
         :field | :line => if line[start..end].equals_no_case_ascii(entry.text) {
           values.append(labeled_values(entry, line, end))
         }
+        :card => for last in start..line.size {
+          value = Value { start, end: last + 1 }
+          if not touches_digit(line, value) and as_card(line[start..=last]) is some(unbroken) {
+            values.push(Value { ..value, unbroken })
+          }
+        }
         :digits(lengths) => for size in lengths.least..=min(lengths.most, line.size - start) {
           value = Value { start, end: start + size }
           if are_digits(line[start..value.end]) and not touches_digit(line, value) {
@@ -54,6 +66,24 @@ fn are_digits(text: [u8]) -> Bool { text.all(byte => byte is '0'..='9') }
 
 fn touches_digit(line: [u8], value: Value) -> Bool {
   line.get(value.start - 1) is some('0'..='9') or line.get(value.end) is some('0'..='9')
+}
+
+// Returns the card's digits, if this text is one.
+fn as_card(text: [u8]) -> List<u8>? {
+  if not text.all(byte => byte is '0'..='9' | ' ' | '-') { return none }
+  groups = text.replace("-", " ").split(' ').map(group => copy group)
+  number = groups.join("")
+  is_grouped_well = groups[0].size == 4 and groups.all(group => 1 <= group.size <= 6)
+  if not (groups.size == 1 or is_grouped_well) or not 13 <= number.size <= 19 { return none }
+  if number[..2].parse_digits(10) is not some(22..=69) { return none }
+
+  var sum = 0
+  for place, byte in number.reversed() {
+    digit = Int(byte - '0')
+    sum += if place % 2 == 0 { digit } else { [0, 2, 4, 6, 8, 1, 3, 5, 7, 9][digit] }
+  }
+
+  if sum % 10 == 0 { number } else { none }
 }
 
 fn labeled_values(entry: Entry, line: [u8], label_end: Int) -> List<Value> {

@@ -1,10 +1,11 @@
 // Finds the values that are known by their shape alone. Each position is tried in turn as the start
 // of one, and the scan waits at the first position that the text so far doesn't settle.
-import ./cover { Cover, Span }
+import ./cards
+import ./cover { Cover, Value }
 import ./masking_list { Entry, Lengths }
 
 // The shapes that a masking list has.
-pub type Shapes { lengths: List<Lengths> }
+pub type Shapes { lengths: List<Lengths>, has_cards: Bool }
 
 pub fn Shapes.new(entries: Set<Entry>) -> Shapes {
   Shapes {
@@ -13,28 +14,43 @@ pub fn Shapes.new(entries: Set<Entry>) -> Shapes {
     } else {
       none
     }),
+    has_cards: entries.any(entry => entry.kind is :card),
   }
 }
 
-fn Shapes.is_empty(self) -> Bool { @lengths.is_empty() }
+fn Shapes.is_empty(self) -> Bool { @lengths.is_empty() and not @has_cards }
 
-// What a text begins with.
+// What a text begins with. Only its longest match counts, since the others are inside that one.
 type Finding =
   | nothing
   | unsettled  // all of the text looks like the start of a match
-  | value(size: Size)
+  | value(size: Size, has_groups: Bool)
 
 const digits = ascii_set("0123456789")
 
 fn find_digits(text: [u8], listed: [Lengths]) -> Finding {
   size = text.skip(0, digits)
   if size == text.size and listed.any(lengths => size <= lengths.most) { return :unsettled }
-  if listed.any(lengths => lengths.least <= size <= lengths.most) { :value(size) } else { :nothing }
+  if listed.any(lengths => lengths.least <= size <= lengths.most) { return :value(size, false) }
+  :nothing
+}
+
+fn find_card(text: [u8]) -> Finding {
+  extent = cards.extent(text)
+  if extent == text.size { return :unsettled }
+  for end in reverse 1..extent + 1 {
+    if cards.ends_at(text, end) { return :value(end, true) }
+  }
+
+  :nothing
 }
 
 fn Shapes.find(self, text: [u8], follows_digit: Bool) -> Finding {
   if follows_digit or not text[0].is_digit() { return :nothing }
-  find_digits(text, @lengths)
+
+  // A card takes in all of its first run of digits, so no match of `digits` is longer.
+  card = if @has_cards { find_card(text) } else { Finding.nothing }
+  if card is :nothing { find_digits(text, @lengths) } else { card }
 }
 
 pub type Scan {
@@ -56,7 +72,8 @@ pub fn Scan.read(edit self, shapes: Shapes, rest: [u8], edit cover: Cover) {
     match shapes.find(rest[at..], @follows_digit) {
       :nothing => {}
       :unsettled => return
-      :value(size) => cover.add(Span { start: @position, end: @position + size })
+      :value(size, has_groups) =>
+        cover.add(Value { start: @position, end: @position + size, has_groups })
     }
 
     @position += 1
