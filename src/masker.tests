@@ -359,6 +359,7 @@ const shape_list = """
   digits 8
   digits 10-11
   card
+  iban
 
   """
 
@@ -437,4 +438,42 @@ test "the start of a card is held back, and no more than that" {
   )
   check("card\n", "{shown},{held}", "{shown},")
   check("card\n", shown, shown)
+}
+
+test "an IBAN is masked, and has one stand-in however it's grouped" {
+  (text, expected) = each(
+    (
+      "to GB29NWBK60161331926819, iban: GB29 NWBK 6016 1331 9268 19 EUR",
+      "to «GB29NWBK60161331926819», iban: «GB29NWBK60161331926819» EUR",
+    ),
+    (`{"iban":"GB29 NWBK 6016 1331 9268 19"}`, `{"iban":"«GB29NWBK60161331926819»"}`),
+    ("IBAN7GB29NWBK60161331926819x", "IBAN7«GB29NWBK60161331926819»x"),
+    ("BE68 5390 0754 7034 EUR", "«BE68539007547034» EUR"),
+    ("NO73ABC9876ABC9 NO73 ABC9 876A BC9", "«NO73ABC9876ABC9» «NO73ABC9876ABC9»"),
+    ("NO33 ABC9 876A BC98 76AB C987 6ABC 9876 AB 1", "«NO33ABC9876ABC9876ABC9876ABC9876AB» 1"),
+    ("NO33ABC9876ABC9876ABC9876ABC9876AB", "«NO33ABC9876ABC9876ABC9876ABC9876AB»"),
+  )
+
+  check(shape_list, "{text}\n", "{expected}\n")
+}
+
+test "what's nearly an IBAN is left alone" {
+  check_line(
+    shape_list,
+    each(
+      "GB28NWBK60161331926819, GB29NWBK60161331926819Z, gb29nwbk60161331926819",
+      "GB29 NWBK60161331926819, GB29NWBK 6016 1331 9268 19, GB29 NWBK 6016 1331 926819",
+      "GB29-NWBK-6016-1331-9268-19, GB29  NWBK 6016 1331 9268 19, GB29 NWBK 6016 1331 926 819",
+      // These pass the check, but have 14 and 35 characters.
+      "NO53ABC9876ABC, NO53 ABC9 876A BC, NO40ABC9876ABC9876ABC9876ABC9876ABC",
+      "NO40 ABC9 876A BC98 76AB C987 6ABC 9876 ABC",
+    ),
+  )
+}
+
+test "the start of an IBAN is held back, and no more than that" {
+  held = each("", "G", "GB2", "GB29 ", "GB29 NWBK 6", "GB29NWBK60161331926819")
+  shown = each("G2", "GB ", "GB2 ", "GB29  ", "GB29 NW ", "GB29NWBK ", "GB29{"0".repeat(31)}")
+  check("iban\n", "{shown},{held}", "{shown},")
+  check("iban\n", shown, shown)
 }

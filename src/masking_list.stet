@@ -5,6 +5,7 @@
 //     line Cookie
 //     digits 10-11
 //     card
+//     iban
 
 pub type Kind =
   | secret           // this exact text, wherever it appears
@@ -12,6 +13,7 @@ pub type Kind =
   | line             // the rest of the line after this label
   | digits(Lengths)  // a run of this many digits
   | card             // a payment card's number
+  | iban             // an international bank account number
 
 pub data Lengths { least: Int, most: Int } where 4 <= least <= most <= 64
 
@@ -22,7 +24,7 @@ pub table Problem | message: LogLine {
   not_utf8        | "it isn't UTF-8"
   unfinished      | "it has no newline, so it may be half written"
   no_entries      | "the list has no entries, so it may be half written"
-  unknown_kind    | "it has to begin with secret, field, line, digits, card or #"
+  unknown_kind    | "it has to begin with secret, field, line, digits, card, iban or #"
   no_text         | "there's nothing after its first word"
   extra_text      | "nothing can come after its first word"
   bad_label       | "a label can't have a quote or any of = : , # in it"
@@ -77,6 +79,7 @@ fn parse_entry(line: Str) -> Entry {
     "line" => Entry { kind: :line, text: parse_label(rest) }
     "digits" => Entry { kind: :digits(parse_lengths(rest)), text: "" }
     "card" => without_text(:card, rest)
+    "iban" => without_text(:iban, rest)
     else => fail Problem.unknown_kind
   }
 }

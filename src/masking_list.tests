@@ -66,7 +66,11 @@ test "any other form of digits is a mistake" {
   expect parse("field a\ndigits {text}\n") fails Invalid { line_number: 2, problem: :bad_lengths }
 }
 
-test "card takes nothing after it, and can be the only entry" {
+test "card and iban take nothing after them, and can be the only entry" {
+  expect parse("iban\n").keys() == [Entry { kind: :iban, text: "" }]
   expect parse("card \n").keys() == [Entry { kind: :card, text: "" }]
-  expect parse(each("card 16\n", "card # why\n")) fails Invalid { problem: :extra_text, .. }
+  expect parse(each("card 16\n", "card # why\n", "iban GB\n")) fails Invalid {
+    problem: :extra_text,
+    ..,
+  }
 }

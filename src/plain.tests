@@ -49,6 +49,12 @@ fn values_in(entries: Set<Entry>, line: [u8]) -> List<Value> {
             values.push(Value { ..value, unbroken })
           }
         }
+        :iban => for last in start..line.size {
+          if line.get(last + 1) is some('A'..='Z' | '0'..='9') { continue }
+          if as_iban(line[start..=last]) is some(unbroken) {
+            values.push(Value { start, end: last + 1, unbroken })
+          }
+        }
         :digits(lengths) => for size in lengths.least..=min(lengths.most, line.size - start) {
           value = Value { start, end: start + size }
           if are_digits(line[start..value.end]) and not touches_digit(line, value) {
@@ -84,6 +90,22 @@ fn as_card(text: [u8]) -> List<u8>? {
   }
 
   if sum % 10 == 0 { number } else { none }
+}
+
+// Returns the IBAN without its spaces, if this text is one.
+fn as_iban(text: [u8]) -> List<u8>? {
+  if not text.all(byte => byte is 'A'..='Z' | '0'..='9' | ' ') { return none }
+  iban = text.replace(" ", "")
+  if not 11 <= iban.size - 4 <= 30 { return none }
+  if iban[..2].any(byte => byte.is_digit()) or not are_digits(iban[2..4]) { return none }
+  if text != iban and text != iban.chunks(4).map(group => copy group).join(" ") { return none }
+
+  number = concat([iban[4..], iban[..4]])
+    .map(byte => if byte.is_digit() { "{byte - '0'}" } else { "{byte - 'A' + 10}" })
+    .join("")
+  var remainder = 0
+  for digit in number.bytes { remainder = (remainder * 10 + Int(digit - '0')) % 97 }
+  if remainder == 1 { iban } else { none }
 }
 
 fn labeled_values(entry: Entry, line: [u8], label_end: Int) -> List<Value> {

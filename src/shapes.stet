@@ -2,10 +2,11 @@
 // of one, and the scan waits at the first position that the text so far doesn't settle.
 import ./cards
 import ./cover { Cover, Value }
+import ./ibans
 import ./masking_list { Entry, Lengths }
 
 // The shapes that a masking list has.
-pub type Shapes { lengths: List<Lengths>, has_cards: Bool }
+pub type Shapes { lengths: List<Lengths>, has_cards: Bool, has_ibans: Bool }
 
 pub fn Shapes.new(entries: Set<Entry>) -> Shapes {
   Shapes {
@@ -15,10 +16,11 @@ pub fn Shapes.new(entries: Set<Entry>) -> Shapes {
       none
     }),
     has_cards: entries.any(entry => entry.kind is :card),
+    has_ibans: entries.any(entry => entry.kind is :iban),
   }
 }
 
-fn Shapes.is_empty(self) -> Bool { @lengths.is_empty() and not @has_cards }
+fn Shapes.is_empty(self) -> Bool { @lengths.is_empty() and not @has_cards and not @has_ibans }
 
 // What a text begins with. Only its longest match counts, since the others are inside that one.
 type Finding =
@@ -45,7 +47,18 @@ fn find_card(text: [u8]) -> Finding {
   :nothing
 }
 
+fn find_iban(text: [u8]) -> Finding {
+  extent = ibans.extent(text)
+  if extent == text.size { return :unsettled }
+  for end in reverse 1..extent + 1 {
+    if ibans.ends_at(text, end) { return :value(end, true) }
+  }
+
+  :nothing
+}
+
 fn Shapes.find(self, text: [u8], follows_digit: Bool) -> Finding {
+  if @has_ibans and text[0] is 'A'..='Z' { return find_iban(text) }
   if follows_digit or not text[0].is_digit() { return :nothing }
 
   // A card takes in all of its first run of digits, so no match of `digits` is longer.
