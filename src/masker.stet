@@ -6,6 +6,7 @@ import ./masking_list { Entry, Kind }
 import ./matcher { Matcher }
 import ./shapes { Shapes }
 import ./stand_ins { StandIns }
+import ./tokens { Tokens }
 
 // A masking list, ready for use.
 pub type Rules {
@@ -13,20 +14,25 @@ pub type Rules {
   field_labels: Matcher,
   line_labels: Matcher,
   shapes: Shapes,
+  // This is none if there are no prefixes, so that other lists don't pay for the search.
+  prefixes: Matcher?,
   stand_ins: StandIns,
 }
   claim @secrets.is_built() and @field_labels.is_built() and @line_labels.is_built()
+  claim if @prefixes is some(prefixes) { prefixes.is_built() }
 
 pub fn Rules.new(entries: Set<Entry>, key: stand_ins.Key) -> Rules {
   claim every entry in entries {
     if entry.kind is :secret { result.secrets.strings.has(entry.text) }
   }
 
+  has_prefixes = entries.any(entry => entry.kind is :prefix)
   Rules {
     secrets: matcher_for(entries, :secret),
     field_labels: matcher_for(entries, :field),
     line_labels: matcher_for(entries, :line),
     shapes: Shapes.new(entries),
+    prefixes: if has_prefixes { matcher_for(entries, :prefix) } else { none },
     stand_ins: StandIns.new(key),
   }
 }
@@ -48,6 +54,7 @@ pub type Masker {
   line_state: matcher.State = matcher.start,
   fields: Fields = Fields.new(),
   shape_scan: shapes.Scan = shapes.Scan.new(),
+  tokens: Tokens = Tokens.new(),
   cover: Cover = Cover.new(),
   // The ending that's held back, and the position where it begins.
   held: List<u8> = [],
@@ -181,6 +188,11 @@ pub fn Masker.feed(edit self, rules: Rules, bytes: [u8]) -> List<u8> {
   }
 
   @shape_scan.read(rules.shapes, @held[@shape_scan.position - @held_from..], edit @cover)
+  if rules.prefixes is some(prefixes) {
+    for at in scanned..@held.size {
+      @tokens.read(prefixes, @held_from + at, @held[at], edit @cover)
+    }
+  }
 
   if @is_line_broken {
     size = scanned + (bytes.find('\n') else return [])
@@ -199,7 +211,13 @@ fn Masker.unfinished_from(self, rules: Rules) -> Size {
   end = @held_from + @held.size
   secret = end - rules.secrets.unfinished(@secret_state)
   field = @fields.unfinished_from() else end
-  min(min(secret, field), @shape_scan.position)
+  token = if rules.prefixes is some(prefixes) {
+    @tokens.unfinished_from(prefixes, end)
+  } else {
+    end
+  }
+
+  min(min(secret, field), min(@shape_scan.position, token))
 }
 
 inline fn Masker.scan_for_secrets(edit self, rules: Rules, at: Size) {

@@ -33,7 +33,7 @@ test "a list that may be half written is invalid" {
 }
 
 test "no list gives an entry that's empty or spans lines" (text: Text) {
-  entries = parse("{each("secret", "field", "line")} {text}\n") catch _ { return }
+  entries = parse("{each("secret", "field", "line", "prefix")} {text}\n") catch _ { return }
   expect entries.all(entry => not entry.text.is_empty() and not entry.text.contains("\n"))
 }
 
@@ -73,4 +73,10 @@ test "card and iban take nothing after them, and can be the only entry" {
     problem: :extra_text,
     ..,
   }
+}
+
+test "a prefix is written as a secret is" {
+  expect parse("prefix  Key: #a= \r\n").keys() == [Entry { kind: :prefix, text: "Key: #a=" }]
+  expect parse("prefix\n") fails Invalid { problem: :no_text, .. }
+  expect parse("prefix a\rb\n") fails Invalid { problem: :control_byte, .. }
 }

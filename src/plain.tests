@@ -55,6 +55,10 @@ fn values_in(entries: Set<Entry>, line: [u8]) -> List<Value> {
             values.push(Value { start, end: last + 1, unbroken })
           }
         }
+        :prefix => if line[start..end] == entry.text.bytes {
+          run = trimmed(line, end, run_end(line, end), ".")
+          if run.end - run.start >= 8 { values.push(Value { start, end: run.end }) }
+        }
         :digits(lengths) => for size in lengths.least..=min(lengths.most, line.size - start) {
           value = Value { start, end: start + size }
           if are_digits(line[start..value.end]) and not touches_digit(line, value) {
@@ -106,6 +110,13 @@ fn as_iban(text: [u8]) -> List<u8>? {
   var remainder = 0
   for digit in number.bytes { remainder = (remainder * 10 + Int(digit - '0')) % 97 }
   if remainder == 1 { iban } else { none }
+}
+
+fn run_end(line: [u8], start: Int) -> Int {
+  size = line[start..].find_where(
+    byte => not (byte.is_letter() or byte.is_digit() or "-._~+/=".has(byte))
+  )
+  start + (size else line.size - start)
 }
 
 fn labeled_values(entry: Entry, line: [u8], label_end: Int) -> List<Value> {
