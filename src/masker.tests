@@ -501,3 +501,167 @@ test "a token is held back from the start of its prefix until its run ends" {
   check("prefix eyJ\n", "a {each("e", "eyJ", "eyJ1", "eyJ12345678", "eyJ12345678...")}", "a ")
   check("prefix eyJ\n", "a eyj eyJ1 eyJ12345678 ", "a eyj eyJ1 «eyJ12345678» ")
 }
+
+// The parts that matches are made of. Many of the ways to join them pass a check.
+table Fragment | text: Str {
+  card_start   | "4111 1111 "
+  card_end     | "1111 1111"
+  card         | "378282246310005"
+  group        | "4242 "
+  hyphenated   | "2200-"
+  iban_start   | "GB29 NWBK 6016 "
+  iban_end     | "1331 9268 19"
+  iban         | "NO9386011117947"
+  country      | "BE68"
+  capital      | "X"
+  digit        | "0"
+  digits       | "5678"
+  space        | " "
+  hyphen       | "-"
+  period       | "."
+  prefix       | "eyJ"
+  long_prefix  | "x:eyJa"
+  letters      | "abc"
+  field        | "pin="
+  quote        | "\""
+  newline      | "\n"
+}
+
+fn joined(fragments: [Fragment]) -> Text { fragments.map(fragment => fragment.text).join("") }
+
+const old_entries = "field pin\nsecret 11 11\nsecret 4111 1111 1111 1111\nsecret c5\n"
+
+const shape_entries: List<Text> = [
+  "digits 4\n", "digits 8-21\n", "card\n", "iban\n", "prefix eyJ\n", "prefix x:eyJa\n",
+  "prefix 2200\n",
+]
+
+fn list_with(choices: [Bool]) -> Text {
+  var list = copy old_entries
+  for at, is_chosen in choices {
+    if is_chosen { list.add(shape_entries[at]) }
+  }
+
+  list
+}
+
+test "shapes are masked as the plain version does, however the writes are divided" (
+  choices: [Bool; 7],
+  fragments: [Fragment; 16],
+  size: u8,
+) {
+  list = each(list_with(choices), list_with([true; 7]))
+  expect_as_plain(
+    rules_of(list),
+    masking_list.parse(list),
+    "{joined(fragments)}\n",
+    Int(size) % 9 + 1,
+  )
+}
+
+test "cards of any size and grouping are masked as the plain version does" (
+  first: u8,
+  digits: [u8; 18],
+  joins: [u8; 20],
+) {
+  (rules, entries) = (rules_of("card\n"), masking_list.parse("card\n"))
+  number = (Int(first) % 60 + 15).zero_pad(2) + digits.map(digit => "{digit % 10}").join("")
+  var grouped = ""
+  for at, digit in number.bytes {
+    if at == 4 or (at > 4 and joins[at] % 4 == 1) {
+      grouped.add(if joins[at] < 128 { " " } else { "-" })
+    }
+
+    grouped.push(digit)
+  }
+
+  // One of the ten last digits passes the check.
+  for text in [number, grouped] {
+    for size in 11..=text.size {
+      for last in 0..10 { expect_as_plain(rules, entries, "{text[..size]}{last}\n", 1) }
+    }
+  }
+}
+
+test "IBANs of any size and grouping are masked as the plain version does" {
+  (rules, entries) = (rules_of("iban\n"), masking_list.parse("iban\n"))
+  account = "0123456789ABCDEFGHIJKLMNOPQRSTUVWXYZ".last_bytes(each(10, 11, 12, 13, 28, 29, 30, 31))
+  for check_digits in 0..100 {
+    iban = "AZ{check_digits.zero_pad(2)}{account}"
+    grouped = iban.bytes.chunks(4).map(group => copy group).join(" ")
+    expect_as_plain(rules, entries, concat([iban, ",", grouped, "\n"]), 1)
+  }
+}
+
+test "every byte has the effect that the plain version says, in each part of a match" {
+  (line, text) = each(
+    ("digits 4-5\n", "1234"),
+    ("card\n", "4222222222222"),
+    ("card\n", "3782 822463-10005"),
+    ("iban\n", "NO9386011117947"),
+    ("iban\n", "NO93 8601 1117 947"),
+    ("prefix ey\n", "ey1234567"),
+  )
+
+  (rules, entries) = (rules_of(line), masking_list.parse(line))
+  for at in 0..=text.size {
+    for byte in 0..256 {
+      for rest in [text[at..], text[min(at + 1, text.size)..]] {
+        expect_as_plain(rules, entries, concat([text[..at], [u8(byte)], rest, "\n"]), 1)
+      }
+    }
+  }
+}
+
+test "with shapes, the output so far doesn't depend on the writes, and a newline settles it" (
+  choices: [Bool; 7],
+  first: [Fragment; 6],
+  second: [Fragment; 6],
+) {
+  rules = rules_of(list_with(choices))
+  (line, rest) = (joined(first) + "\n", joined(second))
+  expect mask(rules, (line + rest).bytes.chunks(1).list())
+    == mask(rules, [line.bytes]) + mask(rules, [rest.bytes])
+}
+
+test "the start of a match is hidden along with the rest of its line after a gap" {
+  (text, expected) = each(
+    ("pay 4111 1111 |x y\nz\n", "pay «4111 1111 x y»\nz\n"),
+    ("ref 1234|5 GB29NWBK60161331926819\n", "ref «12345 GB29NWBK60161331926819»\n"),
+    ("to GB29 NW|,\n", "to «GB29 NW,»\n"),
+    ("jwt eyJab| x\n", "jwt «eyJab x»\n"),
+    ("ref 12345678|\n", "ref «12345678»\n"),
+    ("pay 4111 1111 |1111 1111\n", "pay «4111111111111111»\n"),
+  )
+
+  check_gaps(shape_list, text, expected)
+}
+
+// Returns the bytes that show of these parts, which have gaps between them.
+fn shown_of(list: Str, parts: [Text]) -> Text {
+  var masker = Masker.new(), output = List<u8>()
+  for part in parts {
+    output.append(masker.feed(rules_of(list), part))
+    masker.note_gap()
+  }
+
+  output.utf8_lossy().split('[').map(text => text.cut_last(']').1 else text).join("")
+}
+
+test "adding a shape never shows anything that was hidden or held back" (
+  choices: [Bool; 7],
+  parts: [[Fragment; 6]; 2],
+) {
+  texts = parts.map(part => joined(part[..]))
+  list = list_with(choices)
+  for count in 1..=2 {
+    before = shown_of(list, texts[..count])
+    for entry in shape_entries {
+      var rest = before.bytes
+      for byte in shown_of(list + entry, texts[..count]).bytes {
+        expect rest.has(byte)
+        rest = rest[rest.find_or_end(byte) + 1..]
+      }
+    }
+  }
+}
