@@ -384,6 +384,95 @@ test "app.1.log is read if it was rotated unseen, but with no worker.log, worker
   })
 }
 
+test "a match that's split across a restart and a rotation never shows" {
+  with_machine(() => {
+    append("masks", "digits 8\ndigits 10-11\ncard\niban\nprefix eyJ\nprefix sk_live_\n")
+    process = launch()
+    append("logs/app.log", "pay 4111 1111 ")
+    expect_copy("app.log", "pay ")
+
+    stop(process)
+    _ = launch()
+    on_machine(() => io.rename("logs/app.log", "logs/app.log.1"))
+    append("logs/app.log", "1111 1111 ok\nref 12345678")
+    expect_copy("app.log", "pay «4111111111111111» ok\nref ")
+    append("logs/app.log", "9\n")
+    expect_copy("app.log", "pay «4111111111111111» ok\nref 123456789\n")
+  })
+}
+
+test "a new shape rebuilds just the copies that it changes, and stays until it's forgotten" {
+  (entry, value) = each(
+    ("digits 8", "12345678"),
+    ("card", "4111111111111111"),
+    ("iban", "GB29NWBK60161331926819"),
+    ("prefix eyJ", "eyJ12345678"),
+  )
+
+  with_machine(() => {
+    write_file("masks", "field account\n")
+    append("logs/a.log", "GET /accounts/{value}\n")
+    append("logs/b.log", "account={value}\n")
+    var process = launch()
+    expect_copy("a.log", "GET /accounts/{value}\n")
+    unaffected = inode_of("out/b.log")
+
+    append("masks", "{entry}\n")
+    expect_copy("a.log", "GET /accounts/«{value}»\n")
+    expect process.stderr().count("withdrawn") == 1
+    expect process.stderr().contains(`"a.log": the copy is withdrawn`)
+
+    write_file("masks", "field account\n")
+    stop(process)
+    process = launch()
+    expect_copy("a.log", "GET /accounts/«{value}»\n")
+    expect not process.stderr().contains("withdrawn")
+
+    stop(process)
+    process = launch("--forget-removed")
+    expect_copy("a.log", "GET /accounts/{value}\n")
+    expect_copy("b.log", "account=«{value}»\n")
+    expect inode_of("out/b.log") == unaffected and not process.stderr().contains("b.log")
+  })
+}
+
+test "a new shape withdraws a copy whose unfinished line may be the start of a match" {
+  with_machine(() => {
+    append("logs/app.log", "one\npay 4111 1111 ")
+    _ = launch()
+    expect_copy("app.log", "one\npay 4111 1111 ")
+    append("masks", "card\n")
+    expect_copy("app.log", "one\npay ")
+    append("logs/app.log", "1111 1111\n")
+    expect_copy("app.log", "one\npay «4111111111111111»\n")
+  })
+}
+
+test "a shape that's written wrongly pauses output, and is reported by its line's number alone" {
+  line = each(
+    "digits",
+    "digits 3",
+    "digits 9-8",
+    "digits 8-65",
+    "digits 8-",
+    "digits eight",
+    "card 16",
+    "iban GB",
+    "prefix",
+  )
+  with_machine(() => {
+    process = launch()
+    append("masks", "{line}\n")
+    append("logs/app.log", "one\n")
+    expect_copy("app.log", "")
+    expect process.stderr().contains("output is paused") and process.stderr().contains("line 3:")
+    expect not line.words().any(word => word.size > 1 and process.stderr().contains(word))
+
+    write_file("masks", "card\n")
+    expect_copy("app.log", "one\n")
+  })
+}
+
 type Rotation = rename | copy_and_truncate
 
 fn rotate(style: Rotation) {
