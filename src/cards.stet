@@ -1,6 +1,6 @@
 // What a payment card's number looks like.
 
-const min_digits = 13
+pub const min_digits = 13
 const max_digits = 19
 const first_group = 4
 const max_group = 6

@@ -1,6 +1,6 @@
 // What an international bank account number looks like.
 
-const min_characters = 15
+pub const min_characters = 15
 const max_characters = 34
 const group_size = 4
 

@@ -40,7 +40,7 @@ fn find_digits(text: [u8], listed: [Lengths]) -> Finding {
 fn find_card(text: [u8]) -> Finding {
   extent = cards.extent(text)
   if extent == text.size { return :unsettled }
-  for end in reverse 1..extent + 1 {
+  for end in reverse cards.min_digits..extent + 1 {
     if cards.ends_at(text, end) { return :value(end, true) }
   }
 
@@ -50,14 +50,14 @@ fn find_card(text: [u8]) -> Finding {
 fn find_iban(text: [u8]) -> Finding {
   extent = ibans.extent(text)
   if extent == text.size { return :unsettled }
-  for end in reverse 1..extent + 1 {
+  for end in reverse ibans.min_characters..extent + 1 {
     if ibans.ends_at(text, end) { return :value(end, true) }
   }
 
   :nothing
 }
 
-fn Shapes.find(self, text: [u8], follows_digit: Bool) -> Finding {
+inline fn Shapes.find(self, text: [u8], follows_digit: Bool) -> Finding {
   if @has_ibans and text[0] is 'A'..='Z' { return find_iban(text) }
   if follows_digit or not text[0].is_digit() { return :nothing }
 
