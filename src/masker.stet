@@ -26,6 +26,16 @@ pub fn Rules.new(entries: Set<Entry>, key: stand_ins.Key) -> Rules {
     if entry.kind is :secret { result.secrets.strings.has(entry.text) }
   }
 
+  claim every entry in entries {
+    if entry.kind is :digits(_) | :card | :iban { result.shapes.has(entry.kind) }
+  }
+
+  claim every entry in entries {
+    if entry.kind is :prefix {
+      result.prefixes is some(prefixes) and prefixes.strings.has(entry.text)
+    }
+  }
+
   has_prefixes = entries.any(entry => entry.kind is :prefix)
   Rules {
     secrets: matcher_for(entries, :secret),
@@ -115,15 +125,45 @@ spec fn Masker.has_scanned_fields(self, rules: Rules, end: Int) -> Bool {
     and @fields.is_within(@held_from, end)
 }
 
+spec fn Masker.has_scanned_shapes(self, rules: Rules) -> Bool {
+  @held_from <= @shape_scan.position and @shape_scan.has_found(rules.shapes, @text, @cover.found)
+}
+
+spec fn Masker.has_scanned_tokens(self, rules: Rules, end: Int) -> Bool {
+  if rules.prefixes is some(prefixes) {
+    0 <= end <= @text.size
+      and @tokens.has_read(prefixes, @text[..end], @cover.found)
+      and @tokens.is_within(prefixes, @held_from, end)
+  }
+}
+
 // That's true of a new masker and any rules, and after that, of the rules that it's been fed by.
-pub spec fn Masker.goes_with(self, rules: Rules) -> Bool { @has_scanned(rules, @text.size) }
+pub spec fn Masker.goes_with(self, rules: Rules) -> Bool {
+  @has_scanned(rules, @text.size)
+    and @has_scanned_shapes(rules)
+    and @has_scanned_tokens(rules, @text.size)
+}
+
+spec fn Masker.shows_none_of(self, start: Int, end: Int) -> Bool {
+  every piece in @cover.released {
+    if piece is :shown(span) { span.end <= start or end <= span.start }
+  }
+}
 
 // What these pieces of a text look like in a copy.
 spec fn spelled(pieces: [Piece], text: [u8], stand_ins: StandIns) -> [u8] {
   pieces.flat_map(piece => match piece {
     :shown(span) => part_of(text, span.start, span.end)
-    :hidden(value) => stand_in(stand_ins, part_of(text, value.start, value.end), value).bytes
+    :hidden(value) if value.has_groups =>
+      stand_ins.of(unbroken(part_of(text, value.start, value.end))).bytes
+    :hidden(value) => stand_ins.of(part_of(text, value.start, value.end)).bytes
   })
+}
+
+spec fn unbroken(text: [u8]) -> [u8] {
+  claim result.size <= text.size
+
+  text.filter(byte => byte is not ' ' | '-')
 }
 
 spec fn part_of(text: [u8], start: Size, end: Size) -> [u8] {
@@ -162,6 +202,21 @@ pub fn Masker.feed(edit self, rules: Rules, bytes: [u8]) -> List<u8> {
     }
   }
 
+  // Nor has any byte of a match, or of an ending that may still become one.
+  claim every word: [u8] {
+    every at: Int {
+      if rules.shapes.may_match(@text, word, at) { @shows_none_of(at, at + word.size) }
+    }
+  }
+
+  claim if rules.prefixes is some(prefixes) {
+    every prefix in prefixes.strings {
+      every start: Int, end: Int {
+        if tokens.is_token(@text, prefix.bytes, start, end) { @shows_none_of(start, end) }
+      }
+    }
+  }
+
   // Nor has any byte between a gap and the next newline.
   claim every gap in @gaps {
     every at in gap..@text.size {
@@ -178,32 +233,105 @@ pub fn Masker.feed(edit self, rules: Rules, bytes: [u8]) -> List<u8> {
   claim result == spelled(@cover.released[old @cover.released.size..], @text, rules.stand_ins)
 
   scanned = @held.size
-  @held.extend(bytes)
-  @text = proof_only(@text + bytes)
-  for at in scanned..@held.size {
-    invariant @has_scanned(rules, @held_from + at) and @cover.released == old @cover.released
-
-    @scan_for_secrets(rules, at)
-    @scan_for_fields(rules, at)
-  }
-
-  @shape_scan.read(rules.shapes, @held[@shape_scan.position - @held_from..], edit @cover)
-  if rules.prefixes is some(prefixes) {
-    for at in scanned..@held.size {
-      @tokens.read(prefixes, @held_from + at, @held[at], edit @cover)
-    }
-  }
-
+  @scan(rules, bytes)
+  proof shows_no_token(self, rules)
   if @is_line_broken {
     size = scanned + (bytes.find('\n') else return [])
     if size > 0 {
+      spec before = self
       @cover.add(Value { start: @held_from, end: @held_from + size })
+      proof keeps_scanned(before, self, rules, @text.size)
     }
 
     @is_line_broken = false
   }
 
-  @release(rules, @unfinished_from(rules))
+  prove @goes_with(rules)
+  prove @cover.released == old @cover.released
+  output = @release(rules, @unfinished_from(rules))
+  prove @goes_with(rules)
+  proof shows_no_token(self, rules)
+  output
+}
+
+// Holds these bytes, and covers each value that they settle.
+fn Masker.scan(edit self, rules: Rules, bytes: [u8]) {
+  proved require @goes_with(rules)
+  claim @goes_with(rules) and @text == old @text + bytes and @cover.extends(old @cover, @text.size)
+
+  scanned = @held.size
+  @held.extend(bytes)
+  @text = proof_only(@text + bytes)
+  for at in scanned..@held.size {
+    invariant @has_scanned(rules, @held_from + at) and @cover.extends(old @cover, @text.size)
+
+    @scan_for_secrets(rules, at)
+    @scan_for_fields(rules, at)
+  }
+
+  proof keeps_scanned(old self, self, rules, @held_from + scanned)
+  spec before_shapes = self
+  @scan_for_shapes(rules)
+  proof keeps_scanned(before_shapes, self, rules, @held_from + scanned)
+  spec before_tokens = self
+  @scan_for_tokens(rules, scanned)
+  proof keeps_scanned(before_tokens, self, rules, @held_from + scanned)
+}
+
+// More text and more values take nothing away from a search that's left as it was.
+proof fn keeps_scanned(before: Masker, after: Masker, rules: Rules, end: Int) {
+  require before.text.is_prefix_of(after.text), before.held_from == after.held_from
+  require every value in before.cover.found { after.cover.found.has(value) }
+  claim if before.secret_state == after.secret_state
+      and before.has_scanned_secrets(rules, after.text.size) {
+    after.has_scanned_secrets(rules, after.text.size)
+  }
+
+  claim if identical(before.shape_scan, after.shape_scan) and before.has_scanned_shapes(rules) {
+    after.has_scanned_shapes(rules)
+  }
+
+  claim if identical(before.tokens, after.tokens) and before.has_scanned_tokens(rules, end) {
+    after.has_scanned_tokens(rules, end)
+  }
+
+  if before.has_scanned_shapes(rules) {
+    shapes.keeps_found(
+      before.shape_scan, rules.shapes, before.text, before.cover.found, after.text,
+      after.cover.found,
+    )
+  }
+
+  if rules.prefixes is some(prefixes) and before.has_scanned_tokens(rules, end) {
+    prove before.text[..end] == after.text[..end]
+    tokens.keeps_read(
+      before.tokens,
+      prefixes,
+      before.text[..end],
+      before.cover.found,
+      after.cover.found,
+    )
+  }
+}
+
+proof fn shows_no_token(masker: Masker, rules: Rules) {
+  require masker.has_scanned_tokens(rules, masker.text.size)
+  claim if rules.prefixes is some(prefixes) {
+    every prefix in prefixes.strings {
+      every start: Int, end: Int {
+        if tokens.is_token(masker.text, prefix.bytes, start, end) {
+          masker.shows_none_of(start, end)
+        }
+      }
+    }
+  }
+
+  if rules.prefixes is some(prefixes) {
+    prove masker.text[..masker.text.size] == masker.text
+    tokens.misses_nothing(
+      masker.tokens, prefixes, masker.text, masker.cover.found, masker.held_from,
+    )
+  }
 }
 
 // Returns the first position at which a value that hasn't been found yet could begin.
@@ -248,11 +376,36 @@ inline fn Masker.scan_for_fields(edit self, rules: Rules, at: Size) {
   if rules.line_labels.matched(@line_state) > 0 { @fields.begin(:whole_line, position + 1) }
 }
 
+fn Masker.scan_for_shapes(edit self, rules: Rules) {
+  proved require @has_scanned_shapes(rules)
+  claim @has_scanned_shapes(rules) and @cover.extends(old @cover, @text.size)
+
+  @shape_scan.read(rules.shapes, @held[@shape_scan.position - @held_from..], edit @cover, @text)
+}
+
+fn Masker.scan_for_tokens(edit self, rules: Rules, from: Size) {
+  proved require from <= @held.size and @has_scanned_tokens(rules, @held_from + from)
+  claim @has_scanned_tokens(rules, @text.size) and @cover.extends(old @cover, @text.size)
+
+  some(prefixes) = rules.prefixes else return
+  for at in from..@held.size {
+    invariant @has_scanned_tokens(rules, @held_from + at) and @cover.extends(old @cover, @text.size)
+
+    position = @held_from + at
+    prove @text[..position + 1] == @text[..position] + [@held[at]]
+    @tokens.read(prefixes, position, @held[at], edit @cover, proof_only(@text[..position]))
+  }
+}
+
 // Every value that begins before `frontier` has been found.
 fn Masker.release(edit self, rules: Rules, frontier: Size) -> List<u8> {
   proved require @held_from <= frontier <= @text.size and not @is_line_broken
   claim @held_from == frontier and @cover.found == old @cover.found
   claim (old @cover.released).is_prefix_of(@cover.released)
+  claim every piece in @cover.released[old @cover.released.size..] {
+    if piece is :hidden(value) { value.end - value.start <= Size.max_items() }
+  }
+
   claim result == spelled(@cover.released[old @cover.released.size..], @text, rules.stand_ins)
 
   var output = List<u8>()

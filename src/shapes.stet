@@ -3,12 +3,48 @@
 import ./cards
 import ./cover { Cover, Value }
 import ./ibans
-import ./masking_list { Entry, Lengths }
+import ./masking_list { Entry, Kind, Lengths }
 
 // The shapes that a masking list has.
 pub type Shapes { lengths: List<Lengths>, has_cards: Bool, has_ibans: Bool }
 
+pub spec fn Shapes.has(self, kind: Kind) -> Bool {
+  match kind {
+    :digits(lengths) => @lengths.has(lengths)
+    :card => @has_cards
+    :iban => @has_ibans
+    else => false
+  }
+}
+
+// The text has this word at `at`, or has a start of it there and then ends.
+pub spec fn may_have(text: [u8], word: [u8], at: Int) -> Bool {
+  0 <= at
+    and every offset in 0..min(word.size, text.size - at) { text[at + offset] == word[offset] }
+}
+
+// The word is a match at `at`, or more text could make it one.
+pub spec fn Shapes.may_match(self, text: [u8], word: [u8], at: Int) -> Bool {
+  may_have(text, word, at)
+    and @is_match(word, text.get(at - 1) is some('0'..='9'), text.get(at + word.size))
+}
+
+spec fn Shapes.is_match(self, word: [u8], follows_digit: Bool, next: u8?) -> Bool {
+  is_number = is_digit_run(word, @lengths) or (@has_cards and cards.is_card(word))
+  (is_number and not follows_digit and next is not some('0'..='9'))
+    or (@has_ibans and ibans.is_iban(word) and next is not some('A'..='Z' | '0'..='9'))
+}
+
+spec fn is_digit_run(word: [u8], listed: [Lengths]) -> Bool {
+  (every byte in word { byte.is_digit() })
+    and any lengths in listed { lengths.least <= word.size <= lengths.most }
+}
+
 pub fn Shapes.new(entries: Set<Entry>) -> Shapes {
+  claim every entry in entries {
+    if entry.kind is :digits(_) | :card | :iban { result.has(entry.kind) }
+  }
+
   Shapes {
     lengths: entries.filter_map(entry => if entry.kind is :digits(lengths) {
       lengths
@@ -28,9 +64,27 @@ type Finding =
   | unsettled  // all of the text looks like the start of a match
   | value(size: Size, has_groups: Bool)
 
+// Nothing is shown of a match of this size.
+spec fn Finding.covers(self, word_size: Int) -> Bool {
+  self is :unsettled or (self is :value(size, _) and size >= word_size)
+}
+
+spec fn Finding.is_within(self, text: [u8]) -> Bool {
+  if self is :value(size, _) { 0 < size <= text.size }
+}
+
 const digits = ascii_set("0123456789")
 
 fn find_digits(text: [u8], listed: [Lengths]) -> Finding {
+  claim result.is_within(text)
+  claim every word: [u8] {
+    if is_digit_run(word, listed)
+        and may_have(text, word, 0)
+        and text.get(word.size) is not some('0'..='9') {
+      result.covers(word.size)
+    }
+  }
+
   size = text.skip(0, digits)
   if size == text.size and listed.any(lengths => size <= lengths.most) { return :unsettled }
   if listed.any(lengths => lengths.least <= size <= lengths.most) { return :value(size, false) }
@@ -38,9 +92,23 @@ fn find_digits(text: [u8], listed: [Lengths]) -> Finding {
 }
 
 fn find_card(text: [u8]) -> Finding {
+  claim result.is_within(text)
+  claim if result is :value(size, _) { size < text.size and not text[size].is_digit() }
+  claim every word: [u8] {
+    if cards.is_card(word)
+        and may_have(text, word, 0)
+        and text.get(word.size) is not some('0'..='9') {
+      result.covers(word.size)
+    }
+  }
+
   extent = cards.extent(text)
   if extent == text.size { return :unsettled }
   for end in reverse cards.min_digits..extent + 1 {
+    invariant every later in end..=extent {
+      not cards.is_card(text[..later]) or text[later].is_digit()
+    }
+
     if cards.ends_at(text, end) { return :value(end, true) }
   }
 
@@ -48,9 +116,22 @@ fn find_card(text: [u8]) -> Finding {
 }
 
 fn find_iban(text: [u8]) -> Finding {
+  claim result.is_within(text)
+  claim every word: [u8] {
+    if ibans.is_iban(word)
+        and may_have(text, word, 0)
+        and text.get(word.size) is not some('A'..='Z' | '0'..='9') {
+      result.covers(word.size)
+    }
+  }
+
   extent = ibans.extent(text)
   if extent == text.size { return :unsettled }
   for end in reverse ibans.min_characters..extent + 1 {
+    invariant every later in end..=extent {
+      not ibans.is_iban(text[..later]) or text[later] is 'A'..='Z' | '0'..='9'
+    }
+
     if ibans.ends_at(text, end) { return :value(end, true) }
   }
 
@@ -58,6 +139,13 @@ fn find_iban(text: [u8]) -> Finding {
 }
 
 inline fn Shapes.find(self, text: [u8], follows_digit: Bool) -> Finding {
+  claim result.is_within(text)
+  claim every word: [u8] {
+    if may_have(text, word, 0) and @is_match(word, follows_digit, text.get(word.size)) {
+      result.covers(word.size)
+    }
+  }
+
   if @has_ibans and text[0] is 'A'..='Z' { return find_iban(text) }
   if follows_digit or not text[0].is_digit() { return :nothing }
 
@@ -72,16 +160,67 @@ pub type Scan {
   follows_digit: Bool = false,
 }
 
+// Every match that begins before `position` is inside one of these values, whatever comes next.
+pub spec fn Scan.has_found(self, shapes: Shapes, text: [u8], values: [Value]) -> Bool {
+  opaque
+
+  claim if result { @position <= text.size }
+
+  @position <= text.size
+    and (shapes.is_empty() or @follows_digit == (text.get(@position - 1) is some('0'..='9')))
+    and every at in 0..@position {
+      every word: [u8] {
+        if shapes.may_match(text, word, at) {
+          any value in values { value.start <= at and at + word.size <= value.end }
+        }
+      }
+    }
+}
+
+// Neither more text nor more values take anything away.
+pub proof fn keeps_found(
+  scan: Scan,
+  shapes: Shapes,
+  text: [u8],
+  values: [Value],
+  longer: [u8],
+  more: [Value],
+) {
+  require scan.has_found(shapes, text, values)
+  require text.is_prefix_of(longer), every value in values { more.has(value) }
+  claim scan.has_found(shapes, longer, more)
+
+  prove every at in 0..scan.position {
+    every word: [u8] {
+      if shapes.may_match(longer, word, at) { shapes.may_match(text, word, at) }
+    }
+  }
+}
+
 pub fn Scan.new() -> Scan { Scan {} }
 
 // Goes as far as it can, and covers each match on the way. `rest` is the text from `position` on.
-pub fn Scan.read(edit self, shapes: Shapes, rest: [u8], edit cover: Cover) {
+pub fn Scan.read(
+  edit self,
+  shapes: Shapes,
+  rest: [u8],
+  edit cover: Cover,
+  text: ProofOnly<List<u8>>,
+) {
+  proved require cover.frontier <= @position and @has_found(shapes, text, cover.found)
+  proved require rest == text[@position..]
+  claim @position >= old @position and @has_found(shapes, text, cover.found)
+  claim cover.extends(old cover, text.size)
+
   if shapes.is_empty() {
     @position += rest.size
     return
   }
 
   for at, byte in rest {
+    invariant @position == old @position + at and @has_found(shapes, text, cover.found)
+    invariant cover.extends(old cover, text.size)
+
     match shapes.find(rest[at..], @follows_digit) {
       :nothing => {}
       :unsettled => return

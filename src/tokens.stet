@@ -17,17 +17,149 @@ pub type Tokens {
   // Where the latest run ends so far, without its trailing periods.
   run_end: Size = 0,
 }
+  claim every at, span in @open {
+    every later in at..@open.size { @open[later].start <= span.start }
+  }
+
+spec fn is_run_character(byte: u8) -> Bool {
+  byte is 'a'..='z' | 'A'..='Z' | '0'..='9' | '-' | '.' | '_' | '~' | '+' | '/' | '='
+}
+
+spec fn is_run(text: [u8], start: Int, end: Int) -> Bool {
+  every at in start..end { 0 <= at < text.size and is_run_character(text[at]) }
+}
+
+// The text at start..end is this prefix and a run that's long enough. The run may go on.
+pub spec fn is_token(text: [u8], prefix: [u8], start: Int, end: Int) -> Bool {
+  prefix.size > 0
+    and appears_at(text, prefix, start)
+    and start + prefix.size + 8 <= end <= text.size
+    and is_run(text, start + prefix.size, end)
+    and text[end - 1] != '.'
+}
+
+// It has read just this text. Each token in it is inside one of these values, or else its run is
+// still going.
+pub spec fn Tokens.has_read(self, prefixes: Matcher, text: [u8], values: [Value]) -> Bool {
+  opaque
+
+  prefixes.is_after(@state, text)
+    and @has_run_end(text)
+    and are_open(@open, prefixes.strings, text, text.size)
+    and are_found(values, prefixes.strings, text)
+}
+
+spec fn Tokens.has_run_end(self, text: [u8]) -> Bool {
+  @run_end <= text.size
+    and every at in @run_end..text.size { text[at] == '.' or not is_run_character(text[at]) }
+}
+
+// Of the prefixes that end by `end`, each one whose run is still going has an open one that stands
+// for it.
+spec fn are_open(open: [Span], prefixes: [Text], text: [u8], end: Int) -> Bool {
+  every prefix in prefixes {
+    every start: Int {
+      if prefix.size > 0
+          and appears_at(text, prefix.bytes, start)
+          and start + prefix.size <= end
+          and is_run(text, start + prefix.size, text.size) {
+        any span in open { span.start <= start and span.end <= start + prefix.size }
+      }
+    }
+  }
+}
+
+// Each token whose run has ended is inside one of these values.
+spec fn are_found(values: [Value], prefixes: [Text], text: [u8]) -> Bool {
+  every prefix in prefixes {
+    every start: Int, end: Int {
+      if is_token(text, prefix.bytes, start, end)
+          and not is_run(text, start + prefix.size, text.size) {
+        any value in values { value.start <= start and end <= value.end }
+      }
+    }
+  }
+}
+
+// Adding values takes nothing away.
+pub proof fn keeps_read(
+  tokens: Tokens,
+  prefixes: Matcher,
+  text: [u8],
+  values: [Value],
+  more: [Value],
+) {
+  require tokens.has_read(prefixes, text, values), every value in values { more.has(value) }
+  claim tokens.has_read(prefixes, text, more)
+}
+
+pub proof fn misses_nothing(
+  tokens: Tokens,
+  prefixes: Matcher,
+  text: [u8],
+  values: [Value],
+  from: Int,
+) {
+  require tokens.has_read(prefixes, text, values), tokens.is_within(prefixes, from, text.size)
+  claim every prefix in prefixes.strings {
+    every start: Int, end: Int {
+      if is_token(text, prefix.bytes, start, end) {
+        from <= start or any value in values { value.start <= start and end <= value.end }
+      }
+    }
+  }
+}
+
+proof fn one_more_byte(text: [u8], byte: u8) {
+  claim every prefix: [u8], start: Int {
+    if start + prefix.size <= text.size {
+      appears_at(text + [byte], prefix, start) == appears_at(text, prefix, start)
+    }
+  }
+
+  claim every start: Int, end: Int {
+    if end <= text.size {
+      is_run(text + [byte], start, end) == is_run(text, start, end)
+    }
+  }
+
+  claim every start in 0..=text.size {
+    is_run(text + [byte], start, text.size + 1)
+      == (is_run(text, start, text.size) and is_run_character(byte))
+  }
+}
+
+// No token that hasn't ended by `end` begins before `from`.
+pub spec fn Tokens.is_within(self, prefixes: Matcher, from: Int, end: Int) -> Bool {
+  prefixes.has_state(@state)
+    and from + prefixes.unfinished(@state) <= end
+    and every span in @open { from <= span.start and span.end <= end }
+}
 
 pub fn Tokens.new() -> Tokens { Tokens {} }
 
-// Reads the byte at `position`, and covers the longest token that it ends.
+// Reads the byte at `position`, and covers the longest token that it ends. `before` is the text up
+// to that byte.
 pub inline fn Tokens.read(
   edit self,
   prefixes: Matcher,
   position: Size,
   byte: u8,
   edit cover: Cover,
+  before: ProofOnly<List<u8>>,
 ) {
+  proved require prefixes.is_built() and position == before.size
+  proved require @has_read(prefixes, before, cover.found)
+    and @is_within(prefixes, cover.frontier, position)
+  claim @has_read(prefixes, before + [byte], cover.found)
+    and @is_within(prefixes, cover.frontier, position + 1)
+  claim cover.extends(old cover, position)
+
+  spec text = before + [byte]
+  proof matcher.misses_nothing(prefixes, @state, before, byte)
+  proof one_more_byte(before, byte)
+  prove run_characters.has(byte) == is_run_character(byte)
+
   if run_characters.has(byte) {
     if byte != '.' { @run_end = position + 1 }
   } else if not @open.is_empty() {
@@ -38,12 +170,22 @@ pub inline fn Tokens.read(
     @open.clear()
   }
 
+  prove @has_run_end(text)
+  prove are_found(cover.found, prefixes.strings, text)
+  prove are_open(@open, prefixes.strings, text, position)
+
   @state = prefixes.next(@state, byte)
   size = prefixes.matched(@state)
   start = position + 1 - size
   if size > 0 and start < (@open.last()?.start else position + 1) {
     @open.push(Span { start, end: position + 1 })
   }
+
+  prove if size > 0 {
+    any span in @open { span.start <= start and span.end <= position + 1 }
+  }
+
+  prove are_open(@open, prefixes.strings, text, position + 1)
 }
 
 // Returns the first position at which a token may begin that hasn't ended by `end`.
