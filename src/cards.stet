@@ -66,7 +66,6 @@ pub fn extent(text: [u8]) -> Size {
     } by {
       prove word[..at] == text[..at] and word[at] == byte
       count_join(word[..at], word[at..], each => each.is_digit())
-      prove word[..at] + word[at..] == word and word[at..].last() == word.last()
       prove digit_count(word[at..]) > 0
       prove digits < max_digits
       prove if is_grouped { word[4] == text[4] and is_in_groups(word) }

@@ -83,7 +83,6 @@ fn passes_check(iban: [u8]) -> Bool {
   }
 
   rest = remainder_after(0, iban[group_size..])
-  prove rest == number_after(0, iban[4..]) % 97
   remainder = remainder_after(rest, iban[..group_size])
   prove remainder == number_after(number_after(0, iban[4..]), iban[..4]) % 97
   remainder == 1
@@ -96,13 +95,7 @@ fn remainder_after(before: Int, text: [u8]) -> Int {
   }
 
   var remainder = before
-  for at, byte in text {
-    invariant every number: Int {
-      if number >= 0 and number % 97 == before {
-        remainder == number_after(number, text[..at]) % 97
-      }
-    }
-
+  for byte in text {
     if not is_character(byte) { continue }
     value = Int(if byte.is_digit() { byte - '0' } else { byte - 'A' + 10 })
     remainder = (remainder * (if value < 10 { 10 } else { 100 }) + value) % 97

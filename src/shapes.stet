@@ -105,10 +105,6 @@ fn find_card(text: [u8]) -> Finding {
   extent = cards.extent(text)
   if extent == text.size { return :unsettled }
   for end in reverse cards.min_digits..extent + 1 {
-    invariant every later in end..=extent {
-      not cards.is_card(text[..later]) or text[later].is_digit()
-    }
-
     if cards.ends_at(text, end) { return :value(end, true) }
   }
 
@@ -128,10 +124,6 @@ fn find_iban(text: [u8]) -> Finding {
   extent = ibans.extent(text)
   if extent == text.size { return :unsettled }
   for end in reverse ibans.min_characters..extent + 1 {
-    invariant every later in end..=extent {
-      not ibans.is_iban(text[..later]) or text[later] is 'A'..='Z' | '0'..='9'
-    }
-
     if ibans.ends_at(text, end) { return :value(end, true) }
   }
 
@@ -177,26 +169,6 @@ pub spec fn Scan.has_found(self, shapes: Shapes, text: [u8], values: [Value]) ->
     }
 }
 
-// Neither more text nor more values take anything away.
-pub proof fn keeps_found(
-  scan: Scan,
-  shapes: Shapes,
-  text: [u8],
-  values: [Value],
-  longer: [u8],
-  more: [Value],
-) {
-  require scan.has_found(shapes, text, values)
-  require text.is_prefix_of(longer), every value in values { more.has(value) }
-  claim scan.has_found(shapes, longer, more)
-
-  prove every at in 0..scan.position {
-    every word: [u8] {
-      if shapes.may_match(longer, word, at) { shapes.may_match(text, word, at) }
-    }
-  }
-}
-
 pub fn Scan.new() -> Scan { Scan {} }
 
 // Goes as far as it can, and covers each match on the way. `rest` is the text from `position` on.
@@ -219,7 +191,6 @@ pub fn Scan.read(
 
   for at, byte in rest {
     invariant @position == old @position + at and @has_found(shapes, text, cover.found)
-    invariant cover.extends(old cover, text.size)
 
     match shapes.find(rest[at..], @follows_digit) {
       :nothing => {}

@@ -1,5 +1,8 @@
 // Finds the tokens that `prefix` entries match, a byte at a time. A token is a listed prefix and
 // the run of characters after it.
+
+part proofs/tokens
+
 import ./cover { Cover, Span, Value }
 import ./matcher { Matcher }
 
@@ -36,104 +39,6 @@ pub spec fn is_token(text: [u8], prefix: [u8], start: Int, end: Int) -> Bool {
     and start + prefix.size + 8 <= end <= text.size
     and is_run(text, start + prefix.size, end)
     and text[end - 1] != '.'
-}
-
-// It has read just this text. Each token in it is inside one of these values, or else its run is
-// still going.
-pub spec fn Tokens.has_read(self, prefixes: Matcher, text: [u8], values: [Value]) -> Bool {
-  opaque
-
-  prefixes.is_after(@state, text)
-    and @has_run_end(text)
-    and are_open(@open, prefixes.strings, text, text.size)
-    and are_found(values, prefixes.strings, text)
-}
-
-spec fn Tokens.has_run_end(self, text: [u8]) -> Bool {
-  @run_end <= text.size
-    and every at in @run_end..text.size { text[at] == '.' or not is_run_character(text[at]) }
-}
-
-// Of the prefixes that end by `end`, each one whose run is still going has an open one that stands
-// for it.
-spec fn are_open(open: [Span], prefixes: [Text], text: [u8], end: Int) -> Bool {
-  every prefix in prefixes {
-    every start: Int {
-      if prefix.size > 0
-          and appears_at(text, prefix.bytes, start)
-          and start + prefix.size <= end
-          and is_run(text, start + prefix.size, text.size) {
-        any span in open { span.start <= start and span.end <= start + prefix.size }
-      }
-    }
-  }
-}
-
-// Each token whose run has ended is inside one of these values.
-spec fn are_found(values: [Value], prefixes: [Text], text: [u8]) -> Bool {
-  every prefix in prefixes {
-    every start: Int, end: Int {
-      if is_token(text, prefix.bytes, start, end)
-          and not is_run(text, start + prefix.size, text.size) {
-        any value in values { value.start <= start and end <= value.end }
-      }
-    }
-  }
-}
-
-// Adding values takes nothing away.
-pub proof fn keeps_read(
-  tokens: Tokens,
-  prefixes: Matcher,
-  text: [u8],
-  values: [Value],
-  more: [Value],
-) {
-  require tokens.has_read(prefixes, text, values), every value in values { more.has(value) }
-  claim tokens.has_read(prefixes, text, more)
-}
-
-pub proof fn misses_nothing(
-  tokens: Tokens,
-  prefixes: Matcher,
-  text: [u8],
-  values: [Value],
-  from: Int,
-) {
-  require tokens.has_read(prefixes, text, values), tokens.is_within(prefixes, from, text.size)
-  claim every prefix in prefixes.strings {
-    every start: Int, end: Int {
-      if is_token(text, prefix.bytes, start, end) {
-        from <= start or any value in values { value.start <= start and end <= value.end }
-      }
-    }
-  }
-}
-
-proof fn one_more_byte(text: [u8], byte: u8) {
-  claim every prefix: [u8], start: Int {
-    if start + prefix.size <= text.size {
-      appears_at(text + [byte], prefix, start) == appears_at(text, prefix, start)
-    }
-  }
-
-  claim every start: Int, end: Int {
-    if end <= text.size {
-      is_run(text + [byte], start, end) == is_run(text, start, end)
-    }
-  }
-
-  claim every start in 0..=text.size {
-    is_run(text + [byte], start, text.size + 1)
-      == (is_run(text, start, text.size) and is_run_character(byte))
-  }
-}
-
-// No token that hasn't ended by `end` begins before `from`.
-pub spec fn Tokens.is_within(self, prefixes: Matcher, from: Int, end: Int) -> Bool {
-  prefixes.has_state(@state)
-    and from + prefixes.unfinished(@state) <= end
-    and every span in @open { from <= span.start and span.end <= end }
 }
 
 pub fn Tokens.new() -> Tokens { Tokens {} }
