@@ -1,0 +1,77 @@
+#!/usr/bin/env python3
+# Runs the built program, $PROGRAM, on a large log that's full of matches, and on single lines that
+# are made to be slow. If the time grew faster than a line's size, they'd take hours.
+import hmac
+import os
+import random
+import subprocess
+import time
+from pathlib import Path
+
+key = b"k" * 32
+chance = random.Random(1)
+
+
+def stand_in(value):
+    return f"[masked:{hmac.digest(key, value.encode(), 'sha256')[:8].hex()}]"
+
+
+def digits(count):
+    return "".join(chance.choices("0123456789", k=count))
+
+
+def new_card():
+    start = f"{chance.randint(22, 69)}{digits(13)}"
+    doubled = "".join(str(int(digit) * (2 - at % 2)) for at, digit in enumerate(start))
+    return f"{start}{-sum(map(int, doubled)) % 10}"
+
+
+def new_iban():
+    account = f"NWBK{digits(14)}"
+    number = int("".join(str(int(character, 36)) for character in f"{account}GB00"))
+    return f"GB{98 - number % 97:02}{account}"
+
+
+def grouped(value):
+    return " ".join(value[at : at + 4] for at in range(0, len(value), 4))
+
+
+def new_line():
+    """Returns a line and its copy."""
+    line = "GET /accounts/{}/tx account={} card {}, or {}, to {}, or {}, jwt {}.\n"
+    account, card, iban, token = digits(8), new_card(), new_iban(), f"eyJa.b{digits(20)}"
+    written = [account, account, card, grouped(card), iban, grouped(iban), token]
+    values = [account, account, card, card, iban, iban, token]
+    return line.format(*written), line.format(*map(stand_in, values))
+
+
+text, masked = map("".join, zip(*(new_line() for _ in range(2000))))
+logs = {"large": (text * 100, masked * 100)}  # About 40 MB.
+
+# Each of these lines is longer than the slice that's masked at once.
+size = 6_000_000
+for name, part in {"digits": "7", "card": "2200 ", "iban": "AA00 ", "capitals": "AA00"}.items():
+    line = part * (size // len(part)) + "\n"
+    logs[name] = (line, line)
+for name, token in {"prefixes": "eyJ" * (size // 3), "periods": f"eyJ{'.' * size}a"}.items():
+    logs[name] = (f"{token}.\n", f"{stand_in(token)}.\n")
+
+os.mkdir("logs")
+os.mkdir("state", 0o700)
+Path("state/key").write_bytes(key)
+Path("masks").write_text("field account\ndigits 8\ndigits 10-64\ncard\niban\nprefix eyJ\n")
+for name, (text, _) in logs.items():
+    Path(f"logs/{name}.log").write_text(text)
+
+options = "--list masks --logs logs --copies out --state state".split()
+program = subprocess.Popen([os.environ["PROGRAM"], *options])
+try:
+    deadline = time.monotonic() + 60
+    for name, (_, expected) in logs.items():
+        copy = Path(f"out/{name}.log")
+        while not (copy.exists() and copy.read_text() == expected):
+            assert time.monotonic() < deadline, f"{name}.log still isn't exact"
+            time.sleep(0.2)
+finally:
+    program.kill()
+    program.wait()
