@@ -1,7 +1,7 @@
 # logmask
 Follows a folder of logs through rotation on Linux, and keeps a copy of each that's fit to share.
-Labeled fields and listed secrets are replaced by stand-ins, and the same value always gets the same
-one, so a developer can still follow one account from log to log.
+Labeled fields, listed secrets and values of a listed shape are replaced by stand-ins. The same
+value always gets the same one, so a developer can still follow one account from log to log.
 
 `stet build` builds it as tmp/main. Then:
 
@@ -41,6 +41,10 @@ It has an entry on each line, and ends with a newline. A line that begins with `
 | `secret hunter2` | That exact text, anywhere: `x«hunter2»x` |
 | `field account` | The value after the label and `=` or `:`, as in `Account: «123».`, `to_account=«123»&n=1`, `"account": "«1 23»"`, `\"account\":\"«123»\"` and CSV's `""account"":""«123»""` |
 | `line cookie` | The rest of the line after the label and `=` or `:`, as in `Cookie: «a=1; b=2»` |
+| `digits 8`, `digits 10-11` | A run of that many digits, from 4 to 64, with no digit just before or after: `/accounts/«12345678»/tx` |
+| `card` | A card's number: `«4111111111111111»`, `«4111-1111-1111-1111»`, `«3782 822463 10005»` |
+| `iban` | An IBAN: `«GB29NWBK60161331926819»`, `«GB29 NWBK 6016 1331 9268 19»` |
+| `prefix eyJ` | That exact text and the token that it begins: `expired: «eyJhbGci.eyJzdWIi.c2ln».` |
 
 A field's value that has no quotes ends at a blank or one of `,;&`. **If values can have those in
 them, as `iban: GB29 NWBK 6016` does, use `line`.** After `Bearer`, `Basic`, `Token`, `Negotiate`,
@@ -50,10 +54,25 @@ whose quote isn't closed, is masked to the end of its line.
 A color code (ESC, `[`, any digits and semicolons, and `m`) can come wherever a blank can between a
 label and its value, and never ends a value.
 
+The last four kinds are *shapes*. They need no label, and match anywhere in a line.
+- A card has 13 to 19 digits that begin with 22 to 69 and pass the Luhn check, with no digit just
+  before or after. They're unbroken, or in groups with one space or hyphen at each join. The first
+  group has four digits, and none has over six.
+- An IBAN has two capitals, two digits, and 11 to 30 more capitals or digits, with no capital or
+  digit just after, and passes the IBAN check. It's unbroken, or in groups of four joined by single
+  spaces, where the last may be shorter.
+- A token takes in the whole run of letters, digits and `-._~+/=` after its prefix, except for
+  periods at the end. Without those, the run has to have at least eight characters.
+
+A match gets the stand-in that its text gets as a field's value or a secret, and a card or an IBAN
+gets that of its unbroken form. An ending that looks like the start of a match is held back until
+later text settles it, as a newline always does.
+
 When the list gains an entry, each copy is reviewed while new lines go on being added to it. One
 that shows the entry is emptied and removed as soon as that's found, and comes back once it's
-rebuilt. The review and the rebuild each take about 8 seconds a gigabyte. Entries that arrive during
-a rebuild don't hold it up, and the copy is reviewed for them once it's back.
+rebuilt. The review and the rebuild each take about 8 seconds a gigabyte. Shapes add about 10 more,
+or up to 4 minutes for text that's nothing but near misses. Entries that arrive during a rebuild
+don't hold it up, and the copy is reviewed for them once it's back.
 
 An entry that's removed from the list stays masked, even after a restart, since a half-saved list
 looks just the same. To unmask it, start with `--forget-removed`. That drops the entries that the
@@ -68,6 +87,12 @@ Try the list on real logs before you share them.
 
 - `field account` doesn't cover `account_id=`, `account%3D` or XML tags. Nor does it cover a value
   on a later line, or text in an encoding such as base64 or UTF-16.
+- A shape is a guess. Dates and parts of ids can match by chance, as `20270108` does under
+  `digits 8`. A number that follows a grouped card or IBAN can be taken for its last group, which
+  changes its stand-in, as in `«4111 1111 1111 1111 003»`.
+- A mistyped card, a lowercase IBAN, a number that touches other digits, as after `%20`, and a value
+  with a color code inside it aren't matched.
+- Once `--state` remembers a shape, a version from before shapes refuses to start on it.
 - A value in doubled quotes shows if it begins with a blank or one of `,;&)]}>`, since that's also
   how an empty value looks.
 - A label or a secret with a color code inside it isn't recognized, and nor are other escape
@@ -98,6 +123,9 @@ long.
   is divided, even when it has only had the start of one. This covers finding the secrets, and goes
   as far as the bytes that the masker returns. Of a stand-in, all that's proved is that its size is
   fixed. That it's a keyed hash of the whole value is only tested.
+- **Nor does it show a byte of a shape's match,** whatever that overlaps and however the text is
+  divided, even when it has only had the start of one. This covers finding the matches, with both
+  checksums. That a card or an IBAN gets the same stand-in however it's grouped is only tested.
 - It never shows a byte of a field's value that it finds, even one that it only finds in a later
   write. Which text is a field's value is only tested.
 - It never shows a byte between a loss that it's told of and the next newline. Noticing a loss,
@@ -105,9 +133,10 @@ long.
   tested.
 - Its output is the text in order, with stand-ins in place of the values that were found. Nothing
   else is dropped or repeated. That it finds no more than it should is only tested.
-- Once a list has been read, each of its secrets is looked for in all the text that's masked from
-  then on, except while a rebuild keeps its earlier rules, and then a review is owed. That it only
-  does so to finish a line of 4 MB or more, and that the review is made, are only tested.
+- Once a list has been read, each of its secrets and shapes is looked for in all the text that's
+  masked from then on, except while a rebuild keeps its earlier rules, and then a review is owed.
+  That it only does so to finish a line of 4 MB or more, and that the review is made, are only
+  tested.
 - No entry is forgotten during a run, except by its first valid list under `--forget-removed`.
   Parsing the list, and putting labels to use, are only tested.
 - Nothing is added to a copy until a save of any new entries has succeeded. That the save is
@@ -126,6 +155,8 @@ the list changes, are only tested.
 - Secrets and fields are masked exactly as by a slow and obvious version, src/plain.tests, and the
   output is the same however the writes are divided. Fields are tried in each format above, amid
   generated punctuation and color codes, and with every byte in each position.
+- So are shapes, in generated mixes, sizes and groupings, and with every byte in each position.
+  Adding one shows nothing that was hidden or held back, even after a loss.
 - Stand-ins are the same in every log and run, and differ from those of another `--state`.
 - Other users can't read `--state` or an unfinished copy.
 - Rotation, withdrawal, rebuilding and pauses, with generated sequences of steps, with a rotation
@@ -134,6 +165,8 @@ the list changes, are only tested.
   append, each way of naming rotated files, lost text, and a list that never stops growing.
 - test/run.sh uses real files and signals. test/stress.py has several applications write and rotate
   while the list grows and the program is killed, and compares the copies with Python's own answer.
+  test/shapes.py checks a large log that's full of matches, and gives a deadline to long lines that
+  are made to be slow.
 
 The limits in package.stet are checked as it runs, and only let it write in `--copies` and
 `--state`.
