@@ -1,9 +1,22 @@
 # Notes
 
+## Open questions
+- **Should a card get its tag when another entry hides those digits too?** `--last-four` asks for a
+  tag on every card, but rules 1 and 10 forbid showing them, so for now there's none. That's so for
+  `account=4012888888881881` under `field account`, and for any unbroken card of 16 digits under
+  `digits 16`.
+- **May a tag come later than its stand-in?** Say the list has `secret 1881 pin`, and a log ends with
+  `4012888888881881 p`. Rule 13 needs the stand-in now, and rule 1 forbids the tag. So for now the
+  tag waits for the write that settles it.
+- **Should a card that's hidden by another entry in one place go untagged everywhere?** It has one
+  stand-in, so a tag elsewhere tells its last four digits. For now each place is judged by its own
+  text, so under `secret 4012888888881881`, `4012 8888 8888 1881` gets a tag.
+
 ## Rules that must always hold
 1. No part of a listed secret, of a labeled field's value or of a shape's match shows in a copy,
    even when they overlap or one is only partly written so far. The shapes are `digits`, `card`,
-   `iban` and `prefix`.
+   `iban` and `prefix`. The one exception is that under `--last-four`, a tag shows a card's last
+   four digits, if nothing but `card` hides them.
 2. A copy is the same however the log's writes were divided, and after a rebuild.
 3. The same value always gets the same stand-in, in every log and after every restart. A card or an
    IBAN that's matched has one stand-in, however it's grouped.
@@ -16,6 +29,8 @@
 9. Color codes around a label, its separator or its value never make the value show.
 10. Adding a shape to the list never shows anything that was hidden.
 11. The time that masking takes stays in proportion to a log's size, whatever it holds.
+12. Without `--last-four`, no copy gets a tag, and the option has no other effect on a copy.
+13. Taking the tags out of a copy leaves exactly the copy that's made without the option.
 
 ## Other rules
 Masking
@@ -43,6 +58,15 @@ Masking
   line's end. A backslash escapes both. If a blank, one of `,;&)]}>` or the line's end follows the
   opening two, they're an empty value.
 - An ending that's held back stays so until the log's next write settles it, even at exit.
+
+Tags
+- A card gets no tag if any other value reaches into its last four digits, or a join between them.
+  Another card only counts if it ends later, since otherwise those are among its own last four.
+- A card that's wholly inside another value has no stand-in, and so no tag.
+- A tag is left out if its digits would spell a listed secret, even one that a join breaks up in the
+  log. The rest of a tag isn't masked in its turn.
+- A start that adds or drops the option withdraws the copies that change even in a pause, and they
+  come back after it. A tag that belongs at the very end of a copy is just added.
 
 Following
 - A log's files make one text, with nothing between them. It begins with the file that's there when
