@@ -4,17 +4,32 @@
 pub data Span { start: Size, end: Size } where start < end
 
 // A value that can be written in groups, as a card can, gets the stand-in of its unbroken form.
-pub data Value { start: Size, end: Size, has_groups: Bool = false } where start < end
+pub data Value {
+  start: Size,
+  end: Size,
+  has_groups: Bool = false,
+  // How many of its last bytes a tag may show. That's 0 for all but a card.
+  tail_size: u8 = 0,
+} where start < end and start + tail_size <= end
+
+fn Value.tail(self) -> Span? {
+  if @tail_size > 0 { Span { start: @end - @tail_size, end: @end } } else { none }
+}
 
 pub type Piece =
   | shown(Span)    // these bytes go in the copy as they are
   | hidden(Value)  // the stand-in for these bytes goes in the copy
+  | tail(Span)     // a tag may show these bytes, which end the value that's just been hidden
 
 pub type Cover {
   // The values that have been found and not yet released, in any order.
   pub readonly values: List<Value> = [],
   // Every byte before this position has been shown or hidden.
   pub readonly done: Size = 0,
+  // The tail of the last value that was hidden, until every value that could overlap it is known.
+  pub readonly waiting: Span? = none,
+  // Of the released values that have no tail, none ends after this position.
+  secret_until: Size = 0,
   // For proofs: every value that was ever added, every piece that was ever released, and the latest
   // frontier.
   pub readonly found: ProofOnly<List<Value>> = proof_only([]),
@@ -64,7 +79,7 @@ pub fn Cover.add(edit self, value: Value) {
 // Where the first `count` pieces end, if they began at `from`.
 spec fn reach(pieces: [Piece], count: Int, from: Int) -> Int {
   match pieces.get(count - 1) {
-    some(:shown(span)) => span.end
+    some(:shown(span) | :tail(span)) => span.end
     some(:hidden(value)) => value.end
     none => from
   }
@@ -74,6 +89,7 @@ spec fn continues(piece: Piece, from: Int) -> Bool {
   match piece {
     :shown(span) => span.start == from < span.end
     :hidden(value) => value.start <= from < value.end
+    :tail(span) => span.end == from
   }
 }
 
@@ -83,6 +99,9 @@ spec fn continues(piece: Piece, from: Int) -> Bool {
 // Values that overlap each get their own stand-in, so that a value's stand-in never depends on its
 // neighbors. One that's wholly inside another needs none. Of two with the same start and end, one
 // that has groups is chosen.
+//
+// A value's tail comes straight after it, but not until `frontier` has passed its end. It's left
+// out if it overlaps a value that has no tail, or one that ends later.
 pub fn Cover.release(edit self, frontier: Size) -> List<Piece> {
   proved require frontier >= @frontier
   claim @released == old @released + result and @frontier == frontier and @found == old @found
@@ -128,13 +147,20 @@ pub fn Cover.release(edit self, frontier: Size) -> List<Piece> {
 
     value = @values[released]
     released += 1
+    if take_tail(edit @waiting, value.start, @secret_until) is some(tail) {
+      pieces.push(:tail(tail))
+    }
+
+    if value.tail_size == 0 { @secret_until = max(@secret_until, value.end) }
     if value.end <= @done { continue }
     if @done < value.start { pieces.push(:shown(Span { start: @done, end: value.start })) }
     pieces.push(:hidden(value))
     @done = value.end
+    @waiting = value.tail()
   }
 
   @values = copy @values[released..]
+  if take_tail(edit @waiting, frontier, @secret_until) is some(tail) { pieces.push(:tail(tail)) }
   if @done < frontier {
     pieces.push(:shown(Span { start: @done, end: frontier }))
     @done = frontier
@@ -143,4 +169,13 @@ pub fn Cover.release(edit self, frontier: Size) -> List<Piece> {
   @released = proof_only(@released + pieces)
   @frontier = proof_only(frontier)
   pieces
+}
+
+// Every value that begins before `position` has been released. If that settles the waiting tail,
+// this takes it, and returns it if it may be shown.
+fn take_tail(edit waiting: Span?, position: Size, secret_until: Size) -> Span? {
+  tail = try waiting
+  if position < tail.end { return none }
+  waiting = none
+  if secret_until <= tail.start { tail } else { none }
 }

@@ -32,3 +32,44 @@ test "of values with the same start and end, the one that has groups is hidden" 
   var cover = cover_of(each([card, value(0, 5)], [value(0, 5), card]))
   expect cover.release(5) == [:hidden(card)]
 }
+
+fn with_tail(start: Size, end: Size) -> Value {
+  Value { start, end, has_groups: true, tail_size: 4 }
+}
+
+fn tails_of(values: [Value]) -> List<Span> {
+  var cover = cover_of(values)
+  cover.release(99).filter_map(piece => if piece is :tail(tail) { tail } else { none })
+}
+
+test "a tail comes straight after its value" {
+  var cover = cover_of([with_tail(1, 9), value(9, 10)])
+  expect cover.release(10)
+    == [:shown(span(0, 1)), :hidden(with_tail(1, 9)), :tail(span(5, 9)), :hidden(value(9, 10))]
+}
+
+test "a tail is left out just when a value that has none overlaps it, or covers its value" {
+  start = each(0..14)
+  end = each(start + 1..=14)
+  is_apart = end <= 6 or 10 <= start
+  expect tails_of([with_tail(2, 10), value(start, end)])
+    == if is_apart { [span(6, 10)] } else { [] }
+}
+
+test "of two values that overlap, only the one that ends later keeps its tail" {
+  expect tails_of([with_tail(0, 10), with_tail(each(0, 1, 9), 15)]) == [span(11, 15)]
+  expect tails_of([with_tail(0, 10), with_tail(2, each(9, 10, 11))]).size == 1
+}
+
+test "a tail waits until no other value can begin in it" {
+  var cover = cover_of([with_tail(0, 10)])
+  expect cover.release(1) == [:hidden(with_tail(0, 10))]
+  expect cover.release(9).is_empty()
+  if each(false, true) {
+    expect cover.release(10) == [:tail(span(6, 10))]
+  } else {
+    cover.add(value(9, 10))
+  }
+
+  expect cover.release(11) == [:shown(span(10, 11))]
+}

@@ -160,6 +160,7 @@ spec fn spelled(pieces: [Piece], text: [u8], stand_ins: StandIns) -> [u8] {
     :hidden(value) if value.has_groups =>
       stand_ins.of(unbroken(part_of(text, value.start, value.end))).bytes
     :hidden(value) => stand_ins.of(part_of(text, value.start, value.end)).bytes
+    :tail(_) => []
   })
 }
 
@@ -364,6 +365,7 @@ fn Masker.release(edit self, rules: Rules, frontier: Size) -> List<u8> {
         text = @held[value.start - @held_from..value.end - @held_from]
         output.extend(stand_in(rules.stand_ins, text, value))
       }
+      :tail(_) => {}
     }
   }
 
