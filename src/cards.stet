@@ -5,6 +5,7 @@ pub const min_digits = 13
 const max_digits = 19
 const first_group = 4
 const max_group = 6
+pub const tag_digits = 4
 
 // The rule as it's written in README.md. Only claims use this.
 pub spec fn is_card(word: [u8]) -> Bool {
@@ -90,6 +91,17 @@ pub fn ends_at(text: [u8], end: Size) -> Bool {
     and not text[end].is_digit()
     and text[..end].count(byte => byte.is_digit()) >= min_digits
     and passes_luhn(text[..end])
+}
+
+// Returns how many of a card's last bytes its last four digits take up, with any joins.
+pub fn tail_size(card: [u8]) -> Size {
+  var digits = 0
+  for at, byte in reverse card {
+    if byte.is_digit() { digits += 1 }
+    if digits == tag_digits { return card.size - at }
+  }
+
+  panic("a card has at least 13 digits")
 }
 
 fn passes_luhn(card: [u8]) -> Bool {

@@ -3,7 +3,7 @@
 
 part proofs/masker
 
-import ./cover { Cover, Piece, Value }
+import ./cover { Cover, Piece, Span, Value }
 import ./fields { Fields }
 import ./masking_list { Entry, Kind }
 import ./matcher { Matcher }
@@ -20,11 +20,12 @@ pub type Rules {
   // This is none if there are no prefixes, so that other lists don't pay for the search.
   prefixes: Matcher?,
   stand_ins: StandIns,
+  shows_last_four: Bool,
 }
   claim @secrets.is_built() and @field_labels.is_built() and @line_labels.is_built()
   claim if @prefixes is some(prefixes) { prefixes.is_built() }
 
-pub fn Rules.new(entries: Set<Entry>, key: stand_ins.Key) -> Rules {
+pub fn Rules.new(entries: Set<Entry>, key: stand_ins.Key, shows_last_four: Bool = false) -> Rules {
   claim every entry in entries {
     if entry.kind is :secret { result.secrets.strings.has(entry.text) }
   }
@@ -47,6 +48,7 @@ pub fn Rules.new(entries: Set<Entry>, key: stand_ins.Key) -> Rules {
     shapes: Shapes.new(entries),
     prefixes: if has_prefixes { matcher_for(entries, :prefix) } else { none },
     stand_ins: StandIns.new(key),
+    shows_last_four,
   }
 }
 
@@ -72,6 +74,8 @@ pub type Masker {
   // The ending that's held back, and the position where it begins.
   held: List<u8> = [],
   held_from: Size = 0,
+  // The bytes of the tail that's waiting in the cover, which may no longer be held.
+  waiting_tail: List<u8> = [],
   // Text was lost in this line, so all that's held will be one value.
   is_line_broken: Bool = false,
   // For proofs: all that it has been fed, and where text was lost.
@@ -154,13 +158,13 @@ spec fn Masker.shows_none_of(self, start: Int, end: Int) -> Bool {
 }
 
 // What these pieces of a text look like in a copy.
-spec fn spelled(pieces: [Piece], text: [u8], stand_ins: StandIns) -> [u8] {
+spec fn spelled(pieces: [Piece], text: [u8], rules: Rules) -> [u8] {
   pieces.flat_map(piece => match piece {
     :shown(span) => part_of(text, span.start, span.end)
     :hidden(value) if value.has_groups =>
-      stand_ins.of(unbroken(part_of(text, value.start, value.end))).bytes
-    :hidden(value) => stand_ins.of(part_of(text, value.start, value.end)).bytes
-    :tail(_) => []
+      rules.stand_ins.of(unbroken(part_of(text, value.start, value.end))).bytes
+    :hidden(value) => rules.stand_ins.of(part_of(text, value.start, value.end)).bytes
+    :tail(span) => rules.tag(part_of(text, span.start, span.end))
   })
 }
 
@@ -234,7 +238,7 @@ pub fn Masker.feed(edit self, rules: Rules, bytes: [u8]) -> List<u8> {
 
   // The output is exactly the pieces that the cover has just released.
   claim (old @cover.released).is_prefix_of(@cover.released)
-  claim result == spelled(@cover.released[old @cover.released.size..], @text, rules.stand_ins)
+  claim result == spelled(@cover.released[old @cover.released.size..], @text, rules)
 
   scanned = @held.size
   @scan(rules, bytes)
@@ -350,14 +354,14 @@ fn Masker.release(edit self, rules: Rules, frontier: Size) -> List<u8> {
     if piece is :hidden(value) { value.end - value.start <= Size.max_items() }
   }
 
-  claim result == spelled(@cover.released[old @cover.released.size..], @text, rules.stand_ins)
+  claim result == spelled(@cover.released[old @cover.released.size..], @text, rules)
 
   var output = List<u8>()
   if frontier == @held_from { return output }
 
   pieces = @cover.release(frontier)
   for at, piece in pieces {
-    invariant output == spelled(pieces[..at], @text, rules.stand_ins)
+    invariant output == spelled(pieces[..at], @text, rules)
 
     match piece {
       :shown(span) => output.extend(@held[span.start - @held_from..span.end - @held_from])
@@ -365,14 +369,31 @@ fn Masker.release(edit self, rules: Rules, frontier: Size) -> List<u8> {
         text = @held[value.start - @held_from..value.end - @held_from]
         output.extend(stand_in(rules.stand_ins, text, value))
       }
-      :tail(_) => {}
+      :tail(span) => output.append(rules.tag(@text_of_tail(span)))
     }
   }
+
+  if @cover.waiting is some(tail) { @waiting_tail = copy @text_of_tail(tail) }
 
   // A new list gives back the memory, which would otherwise add up over many logs.
   @held = copy @held[frontier - @held_from..]
   @held_from = frontier
   output
+}
+
+fn Masker.text_of_tail(self, tail: Span) -> [u8] {
+  if tail.start < @held_from { return @waiting_tail }
+  @held[tail.start - @held_from..tail.end - @held_from]
+}
+
+// Returns what follows the stand-in of a card that has this tail.
+fn Rules.tag(self, tail: [u8]) -> List<u8> {
+  if not @shows_last_four { return [] }
+  digits = tail.filter(byte => byte.is_digit())
+
+  // Without their joins, the digits may spell a secret that the log doesn't have.
+  if @secrets.finds_any_in(digits) { return [] }
+  concat(["[ends:", digits, "]"])
 }
 
 fn stand_in(stand_ins: StandIns, text: [u8], value: Value) -> Text {

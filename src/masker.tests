@@ -1,7 +1,9 @@
 import ./examples { test_key, with_stand_ins }
 import ./plain
 
-fn rules_of(list: Str) -> Rules { Rules.new(masking_list.parse(list), test_key) }
+fn rules_of(list: Str, shows_last_four: Bool = false) -> Rules {
+  Rules.new(masking_list.parse(list), test_key, shows_last_four)
+}
 
 fn mask(rules: Rules, writes: [[u8]]) -> Text {
   var masker = Masker.new(), output = List<u8>()
@@ -10,8 +12,8 @@ fn mask(rules: Rules, writes: [[u8]]) -> Text {
 }
 
 // Checks the output for the whole text, for a byte at a time, and for every division into two.
-fn check(list: Str, text: Str, expected: Str) {
-  rules = rules_of(list)
+fn check(list: Str, text: Str, expected: Str, shows_last_four: Bool = false) {
+  rules = rules_of(list, shows_last_four)
   output = with_stand_ins(expected)
   expect mask(rules, text.bytes.chunks(1).list()) == output
   for at in 0..=text.size {
@@ -161,8 +163,8 @@ test "a value is held back until it ends" {
 }
 
 // Checks a text in which | marks each gap, whole and a byte at a time.
-fn check_gaps(list: Str, text: Str, expected: Str) {
-  rules = rules_of(list)
+fn check_gaps(list: Str, text: Str, expected: Str, shows_last_four: Bool = false) {
+  rules = rules_of(list, shows_last_four)
   for write_size in [1, text.size] {
     var masker = Masker.new(), output = List<u8>()
     for at, part in text.split('|').list() {
@@ -664,4 +666,111 @@ test "adding a shape never shows anything that was hidden or held back" (
       }
     }
   }
+}
+
+const tag_list = "field account\ndigits 8\ncard\niban\n"
+
+fn without_tags(text: Str) -> Text {
+  parts = text.split_text("[ends:").list()
+  parts[0] + parts[1..].map(part => part["1881]".size..]).join("")
+}
+
+// Checks a text with --last-four and without it.
+fn check_tags(list: Str, text: Str, expected: Str) {
+  check(list, text, expected, shows_last_four: true)
+  check(list, text, without_tags(expected))
+}
+
+test "a card's stand-in is followed by its last four digits, however it's grouped" {
+  (text, expected) = each(
+    ("card 4012888888881881 declined", "card «4012888888881881»[ends:1881] declined"),
+    (
+      "4012 8888 8888 1881, 4012-8888-8888-1881, 3782 822463 10005.",
+      "«4012888888881881»[ends:1881], «4012888888881881»[ends:1881], «378282246310005»[ends:0005].",
+    ),
+    ("4000 1234 5678 8 ok", "«4000123456788»[ends:6788] ok"),
+    ("4000 12345 6-7 8-8 ok", "«4000123456788»[ends:6788] ok"),
+    ("4111 1111 1111 1111 003", "«4111111111111111003»[ends:1003]"),
+  )
+
+  check_tags(tag_list, "{text}\n", "{expected}\n")
+}
+
+test "only what the card entry finds gets a tag" {
+  check_tags(
+    tag_list,
+    "account=12345678 /accounts/87654321 GB29 NWBK 6016 1331 9268 19, 4012888888881882\n",
+    "account=«12345678» /accounts/«87654321» «GB29NWBK60161331926819», 4012888888881882\n",
+  )
+
+  check_tags("digits 16\n", "card 4012888888881881\n", "card «4012888888881881»\n")
+}
+
+test "a card gets no tag if another entry hides any of its last four digits" {
+  (entry, text, expected) = each(
+    ("field pan", "pan=4012888888881881", "pan=«4012888888881881»"),
+    ("field pan", `pan="4012 8888 8888 1881"`, `pan="«4012888888881881»"`),
+    ("line pan", "pan: 4012888888881881 x", "pan: «4012888888881881 x»"),
+    ("secret 4012888888881881", "4012888888881881", "«4012888888881881»"),
+    ("secret 8 1", "4012 8888 8888 1881", "«4012888888881881»"),
+    ("secret 1 pin", "4012888888881881 pin", "«4012888888881881»«1 pin»"),
+    ("secret x4012888888881", "x4012888888881881", "«x4012888888881»«4012888888881881»"),
+    ("digits 16", "4012888888881881", "«4012888888881881»"),
+    ("digits 4", "4000 1234 5678 8", "«4000123456788»"),
+    ("prefix 4012", "4012-8888-8888-1881", "«4012888888881881»"),
+    ("iban", "GB91 4000 1234 5678 8", "«GB914000123456788»"),
+  )
+
+  check_tags("card\n{entry}\n", "{text}\n", "{expected}\n")
+}
+
+test "a card keeps its tag if other entries only hide its earlier digits, or what's next to it" {
+  (entry, text, expected) = each(
+    ("field pan", "pan=4012 8888 8888 1881", "pan=«4012888888881881»[ends:1881]"),
+    ("secret x401288888888", "x4012888888881881", "«x401288888888»«4012888888881881»[ends:1881]"),
+    ("secret 8888", "4012 8888 8888 1881", "«4012888888881881»[ends:1881]"),
+    ("secret ,x", "4012888888881881,x", "«4012888888881881»[ends:1881]«,x»"),
+    ("digits 4", "3782 822463 10005", "«378282246310005»[ends:0005]"),
+    ("digits 16", "4012 8888 8888 1881", "«4012888888881881»[ends:1881]"),
+  )
+
+  check_tags("card\n{entry}\n", "{text}\n", "{expected}\n")
+}
+
+test "a tag never shows the earlier digits of a card that overlaps its own" {
+  check_tags(
+    "card\n",
+    "4000 0000 0000 4244 1111 1111 1111\n",
+    "«4000000000004244»«4244111111111111»[ends:1111]\n",
+  )
+}
+
+test "a tag never spells a secret" {
+  check_tags("card\nsecret {each("6788", "88")}\n", "4000 1234 5678 8\n", "«4000123456788»\n")
+}
+
+test "a tag waits for as long as its digits may be the start of another value" {
+  (text, expected) = each(
+    ("pay 4012888888881881", "pay "),
+    ("pay 4012888888881881,", "pay «4012888888881881»[ends:1881],"),
+    ("pay 4012888888881881 p", "pay «4012888888881881»"),
+    ("pay 4012888888881881 pi", "pay «4012888888881881»"),
+    ("pay 4012888888881881 pin", "pay «4012888888881881»«81 pin»"),
+    ("pay 4012888888881881 paid", "pay «4012888888881881»[ends:1881] paid"),
+  )
+
+  check_tags("card\nsecret 81 pin\n", text, expected)
+}
+
+test "a card that's hidden because of a gap gets no tag" {
+  (text, expected) = each(
+    ("pay |4012888888881881\n", "pay «4012888888881881»\n"),
+    ("pay 4012 8888 |8888 1881\n", "pay «4012888888881881»\n"),
+    ("pay 4012888888881881|\n", "pay «4012888888881881»\n"),
+    ("pay 4012888888881881 p|aid\n", "pay «4012888888881881»«81 paid»\n"),
+    ("pay 4012888888881881,|x\n", "pay «4012888888881881»[ends:1881],«x»\n"),
+    ("|x\n4012888888881881\n", "«x»\n«4012888888881881»[ends:1881]\n"),
+  )
+
+  check_gaps("card\nsecret 81 pin\n", text, expected, shows_last_four: true)
 }

@@ -232,6 +232,18 @@ pub inline fn Matcher.next(self, state: State, byte: u8) -> State {
   @after_start[byte]
 }
 
+pub fn Matcher.finds_any_in(self, text: [u8]) -> Bool {
+  proved require @is_built()
+
+  var state = start
+  for byte in text {
+    state = @next(state, byte)
+    if @matched(state) > 0 { return true }
+  }
+
+  false
+}
+
 // Returns the size of the longest string that the text ends with, or 0 if there's none.
 pub inline fn Matcher.matched(self, state: State) -> Size { @nodes[state].matched }
 

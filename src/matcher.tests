@@ -5,6 +5,9 @@ fn spell(letters: [Letter]) -> Text { letters.map(letter => letter.name).join(""
 
 fn check_every_position(strings: [Text], text: Str) {
   matcher = Matcher.new(copy strings)
+  expect matcher.finds_any_in(text)
+    == strings.any(string => string.size > 0 and text.contains(string))
+
   var state = start
   for at, byte in text.bytes {
     state = matcher.next(state, byte)

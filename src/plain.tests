@@ -5,13 +5,13 @@ import ./masking_list { Entry }
 import ./stand_ins { StandIns }
 
 // `unbroken` is the form that a card or an IBAN takes its stand-in from.
-data Value { start: Int, end: Int, unbroken: List<u8>? = none }
+data Value { start: Int, end: Int, unbroken: List<u8>? = none, is_card: Bool = false }
 
-pub fn mask(entries: Set<Entry>, text: [u8]) -> List<u8> {
-  text.split('\n').map(line => mask_line(entries, line)).join("\n")
+pub fn mask(entries: Set<Entry>, text: [u8], shows_last_four: Bool = false) -> List<u8> {
+  text.split('\n').map(line => mask_line(entries, line, shows_last_four)).join("\n")
 }
 
-fn mask_line(entries: Set<Entry>, line: [u8]) -> List<u8> {
+fn mask_line(entries: Set<Entry>, line: [u8], shows_last_four: Bool) -> List<u8> {
   values = values_in(entries, line).filter(value => value.start < value.end)
   var output = List<u8>()
   for at, byte in line {
@@ -25,12 +25,29 @@ fn mask_line(entries: Set<Entry>, line: [u8]) -> List<u8> {
       output.extend(
         StandIns.new(test_key).of(if unbroken is [text, ..] { text[..] } else { line[at..end] })
       )
+      card = values.first_where(value => value.is_card and value.start == at and value.end == end)
+      if shows_last_four and card is some(found) {
+        output.extend(tag(entries, line, values, found))
+      }
     } else {
       output.push(byte)
     }
   }
 
   output
+}
+
+fn tag(entries: Set<Entry>, line: [u8], values: [Value], card: Value) -> Text {
+  places = List.filled_by(card.end, at => at).filter(at => line[at].is_digit())
+  last_four = places.last_items(4)
+  for other in values {
+    if other.is_card and other.end <= card.end { continue }
+    if other.start < card.end and last_four[0] < other.end { return "" }
+  }
+
+  digits = last_four.map(at => line[at]).utf8_lossy()
+  if entries.any(entry => entry.kind is :secret and digits.contains(entry.text)) { return "" }
+  "[ends:{digits}]"
 }
 
 fn values_in(entries: Set<Entry>, line: [u8]) -> List<Value> {
@@ -46,7 +63,7 @@ fn values_in(entries: Set<Entry>, line: [u8]) -> List<Value> {
         :card => for last in start..line.size {
           value = Value { start, end: last + 1 }
           if not touches_digit(line, value) and as_card(line[start..=last]) is some(unbroken) {
-            values.push(Value { ..value, unbroken })
+            values.push(Value { ..value, unbroken, is_card: true })
           }
         }
         :iban => for last in start..line.size {

@@ -63,14 +63,15 @@ type Finding =
   | nothing
   | unsettled  // all of the text looks like the start of a match
   | value(size: Size, has_groups: Bool)
+  | card(size: Size)
 
 // Nothing is shown of a match of this size.
 spec fn Finding.covers(self, word_size: Int) -> Bool {
-  self is :unsettled or (self is :value(size, _) and size >= word_size)
+  self is :unsettled or (self is :value(size, _) | :card(size) and size >= word_size)
 }
 
 spec fn Finding.is_within(self, text: [u8]) -> Bool {
-  if self is :value(size, _) { 0 < size <= text.size }
+  if self is :value(size, _) | :card(size) { 0 < size <= text.size }
 }
 
 const digits = ascii_set("0123456789")
@@ -93,7 +94,10 @@ fn find_digits(text: [u8], listed: [Lengths]) -> Finding {
 
 fn find_card(text: [u8]) -> Finding {
   claim result.is_within(text)
-  claim if result is :value(size, _) { size < text.size and not text[size].is_digit() }
+  claim if result is :value(size, _) | :card(size) {
+    size < text.size and not text[size].is_digit()
+  }
+
   claim every word: [u8] {
     if cards.is_card(word)
         and may_have(text, word, 0)
@@ -105,7 +109,7 @@ fn find_card(text: [u8]) -> Finding {
   extent = cards.extent(text)
   if extent == text.size { return :unsettled }
   for end in reverse cards.min_digits..extent + 1 {
-    if cards.ends_at(text, end) { return :value(end, true) }
+    if cards.ends_at(text, end) { return :card(end) }
   }
 
   :nothing
@@ -197,9 +201,23 @@ pub fn Scan.read(
       :unsettled => return
       :value(size, has_groups) =>
         cover.add(Value { start: @position, end: @position + size, has_groups })
+      :card(size) => cover_card(shapes, rest[at..], @position, size, edit cover)
     }
 
     @position += 1
     @follows_digit = byte.is_digit()
+  }
+}
+
+// `text` begins at `start` with a card of this size.
+fn cover_card(shapes: Shapes, text: [u8], start: Size, size: Size, edit cover: Cover) {
+  proved require cover.frontier <= start
+
+  tail_size = u8(cards.tail_size(text[..size]))
+  cover.add(Value { start, end: start + size, has_groups: true, tail_size })
+
+  // A match of `digits` is inside the card, but it has to keep a tag from showing it.
+  if find_digits(text, shapes.lengths) is :value(run, _) {
+    cover.add(Value { start, end: start + run })
   }
 }
