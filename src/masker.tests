@@ -774,3 +774,123 @@ test "a card that's hidden because of a gap gets no tag" {
 
   check_gaps("card\nsecret 81 pin\n", text, expected, shows_last_four: true)
 }
+
+// The parts of cards, and of the values that can overlap their last digits.
+table CardPart | text: Str {
+  unbroken     | "4012888888881881"
+  grouped      | "4000 1234 5678 8"
+  overlapped   | "4000 0000 0000 4244"
+  overlapping  | " 1111 1111 1111"
+  longer       | " 003"
+  group        | "4242 "
+  country      | "GB91 "
+  field        | "pin="
+  quote        | "\""
+  letter       | "x"
+  space        | " "
+  comma        | ","
+  newline      | "\n"
+}
+
+const neighbors: List<Text> = [
+  "field pin\n",
+  "secret 1881,x\n",
+  "secret x40128888888818\n",
+  "secret 0000\n",
+  "secret 6788\n",
+  "digits 16\n",
+  "digits 4\n",
+  "iban\n",
+  "prefix 4012\n",
+  "prefix 8 x\n",
+]
+
+// Each neighbor is in about a quarter of the lists, so that most cards keep their tags.
+fn list_of_neighbors(choices: [u8]) -> Text {
+  var list = "secret other\n"
+  for at, choice in choices {
+    if choice % 4 == 1 { list.add(neighbors[at]) }
+  }
+
+  list
+}
+
+fn card_text(parts: [CardPart]) -> Text { parts.map(part => part.text).join("") }
+
+test "cards are tagged as the plain version does, however the writes are divided" (
+  choices: [u8; 10],
+  parts: [CardPart; 12],
+) {
+  list = list_of_neighbors(choices) + "card\n"
+  text = "{card_text(parts)}\n"
+  expect mask(rules_of(list, true), text.bytes.chunks(each(1, 7, text.size)).list()).bytes
+    == plain.mask(masking_list.parse(list), text, shows_last_four: true)
+}
+
+test "a secret that's any part of a card's line takes its tag just when the plain version says" {
+  text = "x{each("4012888888881881", "4000 1234 5678 8", "4000-0000-0000-4244 1111 1111 1111")},y\n"
+  for start in 0..text.size - 1 {
+    for end in start + 1..text.size {
+      entries =
+        Set.of([Entry { kind: :card, text: "" }, Entry { kind: :secret, text: text[start..end] }])
+      expect mask(Rules.new(entries, test_key, true), text.bytes.chunks(1).list()).bytes
+        == plain.mask(entries, text, shows_last_four: true)
+    }
+  }
+}
+
+test "after every byte and gap, the output without its tags is the output without the option" (
+  choices: [u8; 10],
+  texts: [[CardPart; 5]; 3],
+) {
+  list = list_of_neighbors(choices) + each("card\n", "")
+  (tagging, rules) = (rules_of(list, true), rules_of(list))
+  var tagger = Masker.new(), masker = Masker.new(), at_once = Masker.new()
+  for parts in texts {
+    text = card_text(parts)
+    var tagged = List<u8>()
+    for byte in text.bytes {
+      output = tagger.feed(tagging, [byte])
+      expect without_tags(output.utf8_lossy()).bytes == masker.feed(rules, [byte])
+      expect list.contains("card") or not output.contains("[ends:")
+      tagged.extend(output)
+    }
+
+    expect at_once.feed(tagging, text) == tagged
+    tagger.note_gap()
+    masker.note_gap()
+    at_once.note_gap()
+  }
+}
+
+// Returns the digits that show of these parts, in tags or not. The parts have gaps between them.
+fn digits_shown(list: Str, parts: [Text]) -> List<u8> {
+  rules = rules_of(list, true)
+  var masker = Masker.new(), output = List<u8>()
+  for part in parts {
+    output.append(masker.feed(rules, part))
+    masker.note_gap()
+  }
+
+  text = "[masked:]{output.utf8_lossy()}"
+  text.split_text("[masked:")
+    .flat_map(rest => (rest.cut(']').1 else "").bytes.filter(byte => byte.is_digit()))
+}
+
+test "with tags too, adding a shape never shows a digit that was hidden or held back" (
+  choices: [u8; 10],
+  parts: [[CardPart; 6]; 2],
+) {
+  texts = parts.map(part => card_text(part[..]))
+  list = list_of_neighbors(choices) + each("card\n", "")
+  for count in 1..=2 {
+    before = digits_shown(list, texts[..count])
+    for entry in ["card\n", "iban\n", "digits 4-16\n", "prefix 4012\n"] {
+      var rest = before[..]
+      for digit in digits_shown(list + entry, texts[..count]) {
+        expect rest.has(digit)
+        rest = rest[rest.find_or_end(digit) + 1..]
+      }
+    }
+  }
+}
