@@ -1,5 +1,5 @@
 // logmask --list FILE --logs FOLDER --copies FOLDER --state FOLDER [--match GLOB]
-//         [--forget-removed]
+//         [--forget-removed] [--last-four]
 //
 // There's nothing to do at exit, so a signal simply ends the program. An ending that's held back
 // stays so, since the log's next write may still make a secret of it.
@@ -37,6 +37,7 @@ data Options {
   state: cli.File,          // a private folder, for the key and the unmasked text
   pattern: Text = "*.log",  // which names are logs
   forgets_removed: Bool,    // unmask the entries that are no longer in the list
+  shows_last_four: Bool,    // follow a card's stand-in with its last four digits, as in [ends:1881]
 }
 
 Options is cli.Cli {
@@ -46,6 +47,7 @@ Options is cli.Cli {
   state as "--state FOLDER"
   pattern as "--match GLOB"
   forgets_removed as "--forget-removed"
+  shows_last_four as "--last-four"
 }
 
 fn main() -> u8 {
@@ -61,7 +63,7 @@ fn main() -> u8 {
     state: options.state.path(),
   }
 
-  runner.run(paths, pattern, options.forgets_removed) catch e {
+  runner.run(paths, pattern, options.forgets_removed, options.shows_last_four) catch e {
     return io.report(1, "logmask: {e}")
   }
 

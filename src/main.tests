@@ -473,6 +473,107 @@ test "a shape that's written wrongly pauses output, and is reported by its line'
   })
 }
 
+const card_list = "field account\ndigits 8\ncard\niban\n"
+
+test "a card that's split across a restart gets its tag along with its stand-in" {
+  with_machine(() => {
+    write_file("masks", card_list)
+    process = launch("--last-four")
+    append("logs/app.log", "pay 4012 8888 8888 1881")
+    expect_copy("app.log", "pay ")
+
+    stop(process)
+    _ = launch("--last-four")
+    append("logs/app.log", " 12/29\n")
+    expect_copy("app.log", "pay «4012888888881881»[ends:1881] 12/29\n")
+  })
+}
+
+test "--last-four lasts for one run, and only rebuilds the copies that it changes" {
+  with_machine(() => {
+    write_file("masks", card_list)
+    append("logs/a.log", "card 4012888888881881\n")
+    append("logs/b.log", "account=12345678\n")
+    stop(launch())
+    unaffected = inode_of("out/b.log")
+
+    for (options, tag, withdrawals) in [
+      ("--last-four", "[ends:1881]", 1),
+      ("--last-four", "[ends:1881]", 0),
+      ("", "", 1),
+    ] {
+      process = launch(options)
+      expect_copy("a.log", "card «4012888888881881»{tag}\n")
+      expect_copy("b.log", "account=«12345678»\n")
+      expect inode_of("out/b.log") == unaffected and not process.stderr().contains("b.log")
+      expect process.stderr().count("withdrawn") == withdrawals
+      stop(process)
+    }
+  })
+}
+
+test "--last-four changes nothing unless cards are being masked, even by a remembered entry" {
+  with_machine(() => {
+    write_file("masks", "digits 16\n")
+    append("logs/app.log", "card 4012888888881881\n")
+    _ = launch("--last-four")
+    expect_copy("app.log", "card «4012888888881881»\n")
+
+    append("masks", "card\n")
+    settle()
+    write_file("masks", "digits 16\n")
+    append("logs/app.log", "4012 8888 8888 1881\n")
+    expect_copy("app.log", "card «4012888888881881»\n«4012888888881881»[ends:1881]\n")
+  })
+}
+
+test "a new entry withdraws a copy whose tag shows a part of it" {
+  with_machine(() => {
+    write_file("masks", card_list)
+    append("logs/app.log", "pan=4012888888881881\n")
+    _ = launch("--last-four")
+    expect_copy("app.log", "pan=«4012888888881881»[ends:1881]\n")
+    append("masks", each("field pan\n", "secret 4012888888881881\n", "digits 16\n"))
+    expect_copy("app.log", "pan=«4012888888881881»\n")
+  })
+}
+
+test "a tag that's waiting outlasts a restart and a new entry, and nothing is withdrawn" {
+  (rest, expected) = each(("aid\n", "[ends:1881] paid\n"), ("in\n", "«81 pin»\n"))
+  with_machine(() => {
+    write_file("masks", "card\nsecret 81 pin\n")
+    append("logs/app.log", "4012888888881881 p")
+    stop(launch("--last-four"))
+    process = launch("--last-four")
+    append("masks", "secret other\n")
+    expect_copy("app.log", "«4012888888881881»")
+    append("logs/app.log", rest)
+    expect_copy("app.log", "«4012888888881881»{expected}")
+    expect not process.stderr().contains("withdrawn")
+  })
+}
+
+test "a start without --last-four takes the tags away even while the list is broken" {
+  with_machine(() => {
+    write_file("masks", card_list)
+    append("logs/app.log", "4012888888881881\n")
+    stop(launch("--last-four"))
+    break_list(:removed)
+    _ = launch()
+    expect read_file("out/app.log") is none
+    write_file("masks", card_list)
+    expect_copy("app.log", "«4012888888881881»\n")
+  })
+}
+
+test "--last-four is in the help, and takes no value" {
+  with_machine(() => {
+    help = run_command("--help").stdout
+    expect help.contains("--last-four") and help.contains("last four digits")
+    expect run_command("{arguments} --last-four{each("=4", " 4")}").exit_code == 2
+  })
+}
+
 type Rotation = rename | copy_and_truncate
 
 fn rotate(style: Rotation) {

@@ -39,9 +39,15 @@ type Runner {
     every _, log in @logs { log.masked.goes_with(rules) }
   }
 
-fn Runner.new(paths: Paths, pattern: glob.Pattern, forgets_removed: Bool) -> Runner {
+fn Runner.new(
+  paths: Paths,
+  pattern: glob.Pattern,
+  forgets_removed: Bool,
+  shows_last_four: Bool,
+) -> Runner {
   opened = Folders.open(paths)
-  list = WatchedList.open(paths.list, paths.remembered(), opened.key, forgets_removed)
+  list =
+    WatchedList.open(paths.list, paths.remembered(), opened.key, forgets_removed, shows_last_four)
   var runner = Runner { paths, pattern, folders: opened, list }
 
   // A log that's gone still has a copy to look after.
@@ -50,8 +56,8 @@ fn Runner.new(paths: Paths, pattern: glob.Pattern, forgets_removed: Bool) -> Run
   runner
 }
 
-pub fn run(paths: Paths, pattern: glob.Pattern, forgets_removed: Bool) {
-  var runner = Runner.new(paths, pattern, forgets_removed)
+pub fn run(paths: Paths, pattern: glob.Pattern, forgets_removed: Bool, shows_last_four: Bool) {
+  var runner = Runner.new(paths, pattern, forgets_removed, shows_last_four)
   _ = runner.collect()  // This finds the logs that are new.
   runner.warn_of_stray_copies()
 

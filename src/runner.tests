@@ -15,7 +15,12 @@ fn set_up(list: Str) {
 
 fn start(forgets_removed: Bool = false) -> Runner {
   paths = Paths { list: "masks", logs: "logs", copies: "out", state: "state" }
-  Runner.new(paths, glob.Pattern.read("*.log", glob.Options {}), forgets_removed)
+  Runner.new(
+    paths,
+    glob.Pattern.read("*.log", glob.Options {}),
+    forgets_removed,
+    shows_last_four: false,
+  )
 }
 
 fn Runner.settle(edit self) {

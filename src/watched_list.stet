@@ -19,6 +19,7 @@ pub type WatchedList {
   pub readonly is_remembered: Bool = true,
   // The entries that this run's first valid list lacks are dropped.
   forgets_removed: Bool,
+  shows_last_four: Bool,
   // This is none until there's an entry.
   pub readonly rules: Rules?,
 }
@@ -27,7 +28,7 @@ pub type WatchedList {
     masking_list.parse(contents) returns listed and @entries.has_all(listed)
   }
   claim if @rules is some(rules) {
-    identical(rules, Rules.new(@entries, @key))
+    identical(rules, Rules.new(@entries, @key, @shows_last_four))
   } else {
     @entries.is_empty()
   }
@@ -37,14 +38,15 @@ pub fn WatchedList.open(
   remembered_at: Path,
   key: stand_ins.Key,
   forgets_removed: Bool,
+  shows_last_four: Bool,
 ) -> WatchedList {
   claim if succeeds {
     last remembered.load returned loaded and identical(result.entries, loaded)
   }
 
   entries = remembered.load(remembered_at)
-  rules = if entries.is_empty() { none } else { some(Rules.new(entries, key)) }
-  WatchedList { path, remembered_at, key, entries, forgets_removed, rules }
+  rules = if entries.is_empty() { none } else { some(Rules.new(entries, key, shows_last_four)) }
+  WatchedList { path, remembered_at, key, entries, forgets_removed, shows_last_four, rules }
 }
 
 // Reads the list again, and returns true if the rules have changed. It fails if the list is
@@ -76,7 +78,7 @@ pub fn WatchedList.refresh(edit self) -> Bool {
   has_changed = entries != @entries
   if has_changed {
     @entries = entries
-    @rules = Rules.new(@entries, @key)
+    @rules = Rules.new(@entries, @key, @shows_last_four)
     @is_remembered = false
   }
 
