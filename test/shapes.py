@@ -1,9 +1,11 @@
 #!/usr/bin/env python3
 # Runs the built program, $PROGRAM, on a large log that's full of matches, and on single lines that
-# are made to be slow. If the time grew faster than a line's size, they'd take hours.
+# are made to be slow. If the time grew faster than a line's size, they'd take hours. Then it
+# starts again with --last-four, which adds the tags to those copies.
 import hmac
 import os
 import random
+import re
 import subprocess
 import time
 from pathlib import Path
@@ -37,12 +39,14 @@ def grouped(value):
 
 
 def new_line():
-    """Returns a line and its copy."""
+    """Returns a line and its copy, with tags."""
     line = "GET /accounts/{}/tx account={} card {}, or {}, to {}, or {}, jwt {}.\n"
     account, card, iban, token = digits(8), new_card(), new_iban(), f"eyJa.b{digits(20)}"
     written = [account, account, card, grouped(card), iban, grouped(iban), token]
     values = [account, account, card, card, iban, iban, token]
-    return line.format(*written), line.format(*map(stand_in, values))
+    masked = [stand_in(value) for value in values]
+    masked[3] += f"[ends:{card[-4:]}]"  # The unbroken card gets none, since `digits` hides it too.
+    return line.format(*written), line.format(*masked)
 
 
 text, masked = map("".join, zip(*(new_line() for _ in range(2000))))
@@ -56,6 +60,10 @@ for name, part in {"digits": "7", "card": "2200 ", "iban": "AA00 ", "capitals": 
 for name, token in {"prefixes": "eyJ" * (size // 3), "periods": f"eyJ{'.' * size}a"}.items():
     logs[name] = (f"{token}.\n", f"{stand_in(token)}.\n")
 
+# Each group begins a card that overlaps the one before, so only the last card gets a tag.
+groups = 300_000
+logs["overlaps"] = ("4242 " * groups + "\n", stand_in("4242" * 4) * (groups - 3) + "[ends:4242] \n")
+
 os.mkdir("logs")
 os.mkdir("state", 0o700)
 Path("state/key").write_bytes(key)
@@ -63,15 +71,28 @@ Path("masks").write_text("field account\ndigits 8\ndigits 10-64\ncard\niban\npre
 for name, (text, _) in logs.items():
     Path(f"logs/{name}.log").write_text(text)
 
-options = "--list masks --logs logs --copies out --state state".split()
-program = subprocess.Popen([os.environ["PROGRAM"], *options])
-try:
-    deadline = time.monotonic() + 60
-    for name, (_, expected) in logs.items():
-        copy = Path(f"out/{name}.log")
-        while not (copy.exists() and copy.read_text() == expected):
-            assert time.monotonic() < deadline, f"{name}.log still isn't exact"
-            time.sleep(0.2)
-finally:
-    program.kill()
-    program.wait()
+
+def check_copies(option, copies):
+    options = f"--list masks --logs logs --copies out --state state {option}".split()
+    program = subprocess.Popen([os.environ["PROGRAM"], *options])
+    try:
+        deadline = time.monotonic() + 60
+        for name, expected in copies.items():
+            while copy_of(name) != expected:
+                assert time.monotonic() < deadline, f"{name}.log still isn't exact"
+                time.sleep(0.2)
+    finally:
+        program.kill()
+        program.wait()
+
+
+def copy_of(name):
+    try:
+        return Path(f"out/{name}.log").read_text()
+    except FileNotFoundError:
+        return None
+
+
+tagged = {name: copy for name, (_, copy) in logs.items()}
+check_copies("", {name: re.sub(r"\[ends:\d{4}\]", "", copy) for name, copy in tagged.items()})
+check_copies("--last-four", tagged)
