@@ -95,8 +95,12 @@ pub fn ends_at(text: [u8], end: Size) -> Bool {
 
 // Returns how many of a card's last bytes its last four digits take up, with any joins.
 pub fn tail_size(card: [u8]) -> Size {
+  claim 0 < result <= card.size and digit_count(card[card.size - result..]) == 4
+
   var digits = 0
   for at, byte in reverse card {
+    invariant digits == digit_count(card[at..])
+
     if byte.is_digit() { digits += 1 }
     if digits == tag_digits { return card.size - at }
   }

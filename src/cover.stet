@@ -43,6 +43,19 @@ pub type Cover {
     }
   }
 
+  // Nor did a tail ever show one, unless that value has a tail too, and ends no later.
+  claim every piece in @released {
+    if piece is :tail(span) {
+      span.end <= @frontier and every value in @found { allows_tail(span, value) }
+    }
+  }
+
+  // A tail comes straight after the value that it ends.
+  claim every at, piece in @released {
+    if piece is :tail(span) { is_tail_of(span, @released.get(at - 1)) }
+  }
+  claim if @waiting is some(span) { is_tail_of(span, @released.last()) }
+
   // The pieces make up the whole text as far as `done`, and only values are hidden.
   claim @frontier <= @done == reach(@released, @released.size, 0)
   claim every at, piece in @released { continues(piece, reach(@released, at, 0)) }
@@ -50,17 +63,30 @@ pub type Cover {
     if piece is :hidden(value) { @found.has(value) }
   }
 
-  claim every value in @found { value.end <= @done or @values.has(value) }
+  claim every value in @found { is_behind(value, @done, @secret_until) or @values.has(value) }
   claim every value in @values { @frontier <= value.start and @found.has(value) }
 
 pub spec fn are_apart(span: Span, value: Value) -> Bool {
   span.end <= value.start or value.end <= span.start
 }
 
+pub spec fn allows_tail(span: Span, value: Value) -> Bool {
+  are_apart(span, value) or (value.tail_size > 0 and value.end <= span.end)
+}
+
+spec fn is_tail_of(span: Span, piece: Piece?) -> Bool {
+  piece is some(:hidden(value)) and span.start + value.tail_size == span.end == value.end
+}
+
+spec fn is_behind(value: Value, done: Int, secret_until: Int) -> Bool {
+  value.end <= done and (value.tail_size > 0 or value.end <= secret_until)
+}
+
 // All that's changed since `before` is that values were added, which end by `end`.
 pub spec fn Cover.extends(self, before: Cover, end: Int) -> Bool {
   @released == before.released
     and @frontier == before.frontier
+    and @waiting == before.waiting
     and (every value in before.found { @found.has(value) })
     and every value in @found { before.found.has(value) or value.end <= end }
 }
@@ -69,7 +95,7 @@ pub fn Cover.new() -> Cover { Cover {} }
 
 pub fn Cover.add(edit self, value: Value) {
   proved require value.start >= @frontier
-  claim @values == old @values + [value] and @done == old @done
+  claim @values == old @values + [value] and @done == old @done and @waiting == old @waiting
   claim @found == old @found + [value] and @released == old @released and @frontier == old @frontier
 
   @values.push(value)
@@ -127,6 +153,18 @@ pub fn Cover.release(edit self, frontier: Size) -> List<Piece> {
     if piece is :hidden(value) { (old @values).has(value) }
   }
 
+  // A tail that wasn't already waiting is in the text that this call deals with.
+  claim every piece in result {
+    if piece is :tail(span) {
+      span == old @waiting or (old @frontier <= span.start and span.end <= frontier)
+    }
+  }
+
+  claim if @waiting is some(span) {
+    span == old @waiting
+      or any value in old @values { value.start <= span.start and span.end == value.end }
+  }
+
   // The pieces leave no gap, and go forward, so nothing else is dropped or shown twice.
   claim @done == reach(result, result.size, old @done)
   claim every at, piece in result { continues(piece, reach(result, at, old @done)) }
@@ -136,12 +174,24 @@ pub fn Cover.release(edit self, frontier: Size) -> List<Piece> {
   while released < @values.size and @values[released].start < frontier {
     invariant 0 <= released <= @values.size and @done >= old @done
     invariant @done == reach(pieces, pieces.size, old @done)
-    invariant every at in 0..released { @values[at].end <= @done }
+    invariant every at in 0..released { is_behind(@values[at], @done, @secret_until) }
+    invariant @secret_until >= old @secret_until
+    invariant if @waiting is some(span) {
+      span.end == @done and is_tail_of(span, (@released + pieces).last())
+    }
 
     invariant every piece in pieces {
       if piece is :shown(span) {
         old @done <= span.start < span.end <= frontier
           and every value in @values { are_apart(span, value) }
+      }
+    }
+
+    invariant every at, piece in pieces {
+      if piece is :tail(span) {
+        span.end <= frontier
+          and is_tail_of(span, (@released + pieces).get(@released.size + at - 1))
+          and every value in @found { allows_tail(span, value) }
       }
     }
 

@@ -207,6 +207,9 @@ pub fn Fields.read(edit self, before: [u8], position: Size, byte: u8, edit cover
   proved require cover.frontier <= position and @is_within(cover.frontier, position)
   claim @is_within(cover.frontier, position + 1) and cover.extends(old cover, position)
 
+  // A field's value has no tail, so no tag can show a part of it.
+  claim every value in cover.found { (old cover.found).has(value) or value.tail_size == 0 }
+
   var kept = 0
   for at in 0..@readers.size {
     invariant 0 <= kept <= at

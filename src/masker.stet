@@ -40,6 +40,8 @@ pub fn Rules.new(entries: Set<Entry>, key: stand_ins.Key, shows_last_four: Bool 
     }
   }
 
+  claim result.shows_last_four == shows_last_four
+
   has_prefixes = entries.any(entry => entry.kind is :prefix)
   Rules {
     secrets: matcher_for(entries, :secret),
@@ -84,6 +86,9 @@ pub type Masker {
 }
   claim @held_from == @cover.frontier <= @text.size and @held == @text[@held_from..]
   claim every value in @cover.found { value.end <= @text.size }
+  claim if @cover.waiting is some(tail) {
+    tail.end <= @text.size and @waiting_tail == @text[tail.start..tail.end]
+  }
 
   // Each byte between a gap and the next newline is in a value, or else is still held back.
   claim every gap in @gaps { 0 <= gap <= @text.size }
@@ -91,7 +96,7 @@ pub type Masker {
     every at in gap..@text.size {
       if has_no_newline(@text, gap, at + 1) {
         (@is_line_broken and @held_from <= at)
-          or any value in @cover.found { value.start <= at < value.end }
+          or any value in @cover.found { value.tail_size == 0 and value.start <= at < value.end }
       }
     }
   }
@@ -115,12 +120,14 @@ spec fn Masker.has_scanned_secrets(self, rules: Rules, end: Int) -> Bool {
     and are_found(rules.secrets.strings, @text[..end], @cover.found)
 }
 
-// Wherever one of these secrets is in the text, it's inside one of these values.
+// Wherever one of these secrets is in the text, it's inside one of these values that has no tail.
 spec fn are_found(secrets: [Text], text: [u8], values: [Value]) -> Bool {
   every secret in secrets {
     every at: Int {
       if secret.size > 0 and appears_at(text, secret.bytes, at) {
-        any value in values { value.start <= at and at + secret.size <= value.end }
+        any value in values {
+          value.tail_size == 0 and value.start <= at and at + secret.size <= value.end
+        }
       }
     }
   }
@@ -153,7 +160,18 @@ pub spec fn Masker.goes_with(self, rules: Rules) -> Bool {
 
 spec fn Masker.shows_none_of(self, start: Int, end: Int) -> Bool {
   every piece in @cover.released {
-    if piece is :shown(span) { span.end <= start or end <= span.start }
+    if piece is :shown(span) | :tail(span) { span.end <= start or end <= span.start }
+  }
+}
+
+// Only a tag shows any of this, and it's the tag of a card that ends no sooner.
+spec fn Masker.shows_only_end_of(self, start: Int, end: Int) -> Bool {
+  every piece in @cover.released {
+    match piece {
+      :shown(span) => span.end <= start or end <= span.start
+      :tail(span) => span.end <= start or end <= span.end
+      :hidden(_) => true
+    }
   }
 }
 
@@ -204,16 +222,24 @@ pub fn Masker.feed(edit self, rules: Rules, bytes: [u8]) -> List<u8> {
     every at: Int {
       if secret.size > 0 and appears_at(@text, secret.bytes, at) {
         every piece in @cover.released {
-          if piece is :shown(span) { span.end <= at or at + secret.size <= span.start }
+          if piece is :shown(span) | :tail(span) {
+            span.end <= at or at + secret.size <= span.start
+          }
         }
       }
     }
   }
 
-  // Nor has any byte of a match, or of an ending that may still become one.
+  // Nor has any byte of a match, or of an ending that may still become one, but for a card's tag.
   claim every word: [u8] {
     every at: Int {
-      if rules.shapes.may_match(@text, word, at) { @shows_none_of(at, at + word.size) }
+      if rules.shapes.may_match(@text, word, at) {
+        if rules.shapes.is_only_card(word) {
+          @shows_only_end_of(at, at + word.size)
+        } else {
+          @shows_none_of(at, at + word.size)
+        }
+      }
     }
   }
 
@@ -230,7 +256,7 @@ pub fn Masker.feed(edit self, rules: Rules, bytes: [u8]) -> List<u8> {
     every at in gap..@text.size {
       if has_no_newline(@text, gap, at + 1) {
         every piece in @cover.released {
-          if piece is :shown(span) { span.end <= at or at < span.start }
+          if piece is :shown(span) | :tail(span) { span.end <= at or at < span.start }
         }
       }
     }
@@ -351,7 +377,11 @@ fn Masker.release(edit self, rules: Rules, frontier: Size) -> List<u8> {
   claim @held_from == frontier and @cover.found == old @cover.found
   claim (old @cover.released).is_prefix_of(@cover.released)
   claim every piece in @cover.released[old @cover.released.size..] {
-    if piece is :hidden(value) { value.end - value.start <= Size.max_items() }
+    match piece {
+      :hidden(value) => value.end - value.start <= Size.max_items()
+      :tail(span) => span.end - span.start <= Size.max_items()
+      :shown(_) => true
+    }
   }
 
   claim result == spelled(@cover.released[old @cover.released.size..], @text, rules)
@@ -369,11 +399,13 @@ fn Masker.release(edit self, rules: Rules, frontier: Size) -> List<u8> {
         text = @held[value.start - @held_from..value.end - @held_from]
         output.extend(stand_in(rules.stand_ins, text, value))
       }
-      :tail(span) => output.append(rules.tag(@text_of_tail(span)))
+      :tail(span) => output.append(rules.tag(text_of_tail(span, @held, @held_from, @waiting_tail)))
     }
   }
 
-  if @cover.waiting is some(tail) { @waiting_tail = copy @text_of_tail(tail) }
+  if @cover.waiting is some(tail) {
+    @waiting_tail = copy text_of_tail(tail, @held, @held_from, @waiting_tail)
+  }
 
   // A new list gives back the memory, which would otherwise add up over many logs.
   @held = copy @held[frontier - @held_from..]
@@ -381,13 +413,17 @@ fn Masker.release(edit self, rules: Rules, frontier: Size) -> List<u8> {
   output
 }
 
-fn Masker.text_of_tail(self, tail: Span) -> [u8] {
-  if tail.start < @held_from { return @waiting_tail }
-  @held[tail.start - @held_from..tail.end - @held_from]
+// A tail that begins before what's held is the one that was waiting.
+fn text_of_tail(tail: Span, held: [u8], held_from: Size, waiting: [u8]) -> [u8] {
+  if tail.start < held_from { waiting } else { held[tail.start - held_from..tail.end - held_from] }
 }
 
 // Returns what follows the stand-in of a card that has this tail.
 fn Rules.tag(self, tail: [u8]) -> List<u8> {
+  claim if not @shows_last_four { result.is_empty() }
+  claim result.is_empty()
+    or result == "[ends:".bytes + tail.filter(byte => byte is '0'..='9') + "]".bytes
+
   if not @shows_last_four { return [] }
   digits = tail.filter(byte => byte.is_digit())
 

@@ -35,6 +35,11 @@ spec fn Shapes.is_match(self, word: [u8], follows_digit: Bool, next: u8?) -> Boo
     or (@has_ibans and ibans.is_iban(word) and next is not some('A'..='Z' | '0'..='9'))
 }
 
+// Of the shapes, only `card` matches this word.
+pub spec fn Shapes.is_only_card(self, word: [u8]) -> Bool {
+  cards.is_card(word) and not is_digit_run(word, @lengths)
+}
+
 spec fn is_digit_run(word: [u8], listed: [Lengths]) -> Bool {
   (every byte in word { byte.is_digit() })
     and any lengths in listed { lengths.least <= word.size <= lengths.most }
@@ -77,7 +82,7 @@ spec fn Finding.is_within(self, text: [u8]) -> Bool {
 const digits = ascii_set("0123456789")
 
 fn find_digits(text: [u8], listed: [Lengths]) -> Finding {
-  claim result.is_within(text)
+  claim result.is_within(text) and result is not :card(_)
   claim every word: [u8] {
     if is_digit_run(word, listed)
         and may_have(text, word, 0)
@@ -116,7 +121,7 @@ fn find_card(text: [u8]) -> Finding {
 }
 
 fn find_iban(text: [u8]) -> Finding {
-  claim result.is_within(text)
+  claim result.is_within(text) and result is not :card(_)
   claim every word: [u8] {
     if ibans.is_iban(word)
         and may_have(text, word, 0)
@@ -136,6 +141,10 @@ fn find_iban(text: [u8]) -> Finding {
 
 inline fn Shapes.find(self, text: [u8], follows_digit: Bool) -> Finding {
   claim result.is_within(text)
+  claim if result is :card(size) {
+    text[0].is_digit() and size < text.size and not text[size].is_digit()
+  }
+
   claim every word: [u8] {
     if may_have(text, word, 0) and @is_match(word, follows_digit, text.get(word.size)) {
       result.covers(word.size)
@@ -157,6 +166,7 @@ pub type Scan {
 }
 
 // Every match that begins before `position` is inside one of these values, whatever comes next.
+// That value has no tail, unless the match is only a card.
 pub spec fn Scan.has_found(self, shapes: Shapes, text: [u8], values: [Value]) -> Bool {
   opaque
 
@@ -167,7 +177,11 @@ pub spec fn Scan.has_found(self, shapes: Shapes, text: [u8], values: [Value]) ->
     and every at in 0..@position {
       every word: [u8] {
         if shapes.may_match(text, word, at) {
-          any value in values { value.start <= at and at + word.size <= value.end }
+          any value in values {
+            value.start <= at
+              and at + word.size <= value.end
+              and (value.tail_size == 0 or shapes.is_only_card(word))
+          }
         }
       }
     }
@@ -211,7 +225,18 @@ pub fn Scan.read(
 
 // `text` begins at `start` with a card of this size.
 fn cover_card(shapes: Shapes, text: [u8], start: Size, size: Size, edit cover: Cover) {
-  proved require cover.frontier <= start
+  proved require cover.frontier <= start and size < text.size and not text[size].is_digit()
+  claim cover.extends(old cover, start + text.size)
+  claim any value in cover.found { value.start == start and value.end == start + size }
+  claim every word: [u8] {
+    if is_digit_run(word, shapes.lengths)
+        and may_have(text, word, 0)
+        and text.get(word.size) is not some('0'..='9') {
+      any value in cover.found {
+        value.tail_size == 0 and value.start == start and start + word.size <= value.end
+      }
+    }
+  }
 
   tail_size = u8(cards.tail_size(text[..size]))
   cover.add(Value { start, end: start + size, has_groups: true, tail_size })

@@ -38,7 +38,9 @@ spec fn are_found(values: [Value], prefixes: [Text], text: [u8]) -> Bool {
     every start: Int, end: Int {
       if is_token(text, prefix.bytes, start, end)
           and not is_run(text, start + prefix.size, text.size) {
-        any value in values { value.start <= start and end <= value.end }
+        any value in values {
+          value.tail_size == 0 and value.start <= start and end <= value.end
+        }
       }
     }
   }
