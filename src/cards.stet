@@ -67,7 +67,6 @@ pub fn extent(text: [u8]) -> Size {
     } by {
       prove word[..at] == text[..at] and word[at] == byte
       count_join(word[..at], word[at..], each => each.is_digit())
-      prove digit_count(word[at..]) > 0
       prove digits < max_digits
       prove if is_grouped { word[4] == text[4] and is_in_groups(word) }
       prove if group >= 6 and byte.is_digit() {
@@ -99,8 +98,6 @@ pub fn tail_size(card: [u8]) -> Size {
 
   var digits = 0
   for at, byte in reverse card {
-    invariant digits == digit_count(card[at..])
-
     if byte.is_digit() { digits += 1 }
     if digits == tag_digits { return card.size - at }
   }
