@@ -5,9 +5,9 @@
   tag on every card, but rules 1 and 10 forbid showing them, so for now there's none. That's so for
   `account=4012888888881881` under `field account`, and for any unbroken card of 16 digits under
   `digits 16`.
-- **May a tag come later than its stand-in?** Say the list has `secret 1881 pin`, and a log ends with
-  `4012888888881881 p`. Rule 13 needs the stand-in now, and rule 1 forbids the tag. So for now the
-  tag waits for the write that settles it.
+- **May a tag come later than its stand-in?** Say the list has `secret 1881 pin`, and a log ends
+  with `4012888888881881 p`. Rule 13 needs the stand-in now, and rule 1 forbids the tag. So for now
+  the tag waits for the write that settles it.
 - **Should a card that's hidden by another entry in one place go untagged everywhere?** It has one
   stand-in, so a tag elsewhere tells its last four digits. For now each place is judged by its own
   text, so under `secret 4012888888881881`, `4012 8888 8888 1881` gets a tag.
@@ -29,7 +29,7 @@
 9. Color codes around a label, its separator or its value never make the value show.
 10. Adding a shape to the list never shows anything that was hidden.
 11. The time that masking takes stays in proportion to a log's size, whatever it holds.
-12. Without `--last-four`, no copy gets a tag, and the option has no other effect on a copy.
+12. Without `--last-four`, no copy gets a tag.
 13. Taking the tags out of a copy leaves exactly the copy that's made without the option.
 
 ## Other rules
@@ -60,11 +60,9 @@ Masking
 - An ending that's held back stays so until the log's next write settles it, even at exit.
 
 Tags
-- A card gets no tag if any other value reaches into its last four digits, or a join between them.
-  Another card only counts if it ends later, since otherwise those are among its own last four.
+- A value that hides only a join between a card's last four digits takes its tag away too.
 - A card that's wholly inside another value has no stand-in, and so no tag.
-- A tag is left out if its digits would spell a listed secret, even one that a join breaks up in the
-  log. The rest of a tag isn't masked in its turn.
+- The `[ends:` and `]` of a tag aren't masked in their turn, so a short secret can turn up there.
 - A start that adds or drops the option withdraws the copies that change even in a pause, and they
   come back after it. A tag that belongs at the very end of a copy is just added.
 

@@ -82,6 +82,22 @@ are kept or dropped.
 While the list is missing, unreadable, empty or has a bad line, nothing is added to any copy. The
 logs are still collected, so the copies catch up afterward. The reason goes to standard error.
 
+## A card's last four digits
+With `--last-four`, the stand-in of a card that `card` finds is followed by a *tag* with its last
+four digits, so `4012 8888 8888 1881` gives `[masked:…][ends:1881]`. The stand-in itself is the
+same, and nothing else gets a tag. If cards aren't being masked, the option does nothing.
+
+The option lasts for one run. A start with it adds the tags to the existing copies, and a start
+without it takes them out. Only the copies that change are withdrawn and rebuilt.
+
+**A card gets no tag if anything else hides one of those four digits:** a secret, a field's value,
+another shape's match, a card that overlaps it and ends later, or the line after a loss. So there's
+none for `account=4012888888881881` under `field account`, or for an unbroken card of 16 digits
+under `digits 16`. Nor is there a tag whose digits would spell a listed secret.
+
+A tag is written along with its stand-in, unless its digits may still be the start of another value.
+Then it follows as soon as later text rules that out.
+
 ## Limits
 Try the list on real logs before you share them.
 
@@ -92,6 +108,8 @@ Try the list on real logs before you share them.
   changes its stand-in, as in `«4111 1111 1111 1111 003»`.
 - A mistyped card, a lowercase IBAN, a number that touches other digits, as after `%20`, and a value
   with a color code inside it aren't matched.
+- A card has one stand-in, so its tag in one place also tells its last four digits wherever it has
+  none.
 - Once `--state` remembers a shape, a version from before shapes refuses to start on it.
 - A value in doubled quotes shows if it begins with a blank or one of `,;&)]}>`, since that's also
   how an empty value looks.
@@ -126,13 +144,21 @@ long.
 - **Nor does it show a byte of a shape's match,** whatever that overlaps and however the text is
   divided, even when it has only had the start of one. This covers finding the matches, with both
   checksums. That a card or an IBAN gets the same stand-in however it's grouped is only tested.
+  The one exception is a match of `card` alone, which can show in its own tag, or in that of an
+  overlapping card that ends no sooner. That a tag has just its card's last four digits is only
+  tested.
 - It never shows a byte of a field's value that it finds, even one that it only finds in a later
   write. Which text is a field's value is only tested.
 - It never shows a byte between a loss that it's told of and the next newline. Noticing a loss,
   telling the masker of it in every rebuild, and hiding the ending that was held back, are only
   tested.
+- **Tags count as showing in all of those,** so none takes a byte from a secret, a field's value,
+  another shape's match or the line after a loss. That a tag never spells a secret which the log
+  doesn't have there is only tested.
 - Its output is the text in order, with stand-ins in place of the values that were found. Nothing
-  else is dropped or repeated. That it finds no more than it should is only tested.
+  else is dropped or repeated, and all that's added is tags, each straight after the stand-in whose
+  digits it shows. That it finds no more than it should is only tested.
+- It adds no tag unless it's asked to. Passing `--last-four` on to it is only tested.
 - Once a list has been read, each of its secrets and shapes is looked for in all the text that's
   masked from then on, except while a rebuild keeps its earlier rules, and then a review is owed.
   That it only does so to finish a line of 4 MB or more, and that the review is made, are only
@@ -157,6 +183,8 @@ the list changes, are only tested.
   generated punctuation and color codes, and with every byte in each position.
 - So are shapes, in generated mixes, sizes and groupings, and with every byte in each position.
   Adding one shows nothing that was hidden or held back, even after a loss.
+- So is which cards get a tag, amid generated values that overlap them. After every byte, the output
+  without its tags is the output without `--last-four`, and adding a shape shows no hidden digit.
 - Stand-ins are the same in every log and run, and differ from those of another `--state`.
 - Other users can't read `--state` or an unfinished copy.
 - Rotation, withdrawal, rebuilding and pauses, with generated sequences of steps, with a rotation
@@ -166,7 +194,7 @@ the list changes, are only tested.
 - test/run.sh uses real files and signals. test/stress.py has several applications write and rotate
   while the list grows and the program is killed, and compares the copies with Python's own answer.
   test/shapes.py checks a large log that's full of matches, and gives a deadline to long lines that
-  are made to be slow.
+  are made to be slow, with `--last-four` and without it.
 
 The limits in package.stet are checked as it runs, and only let it write in `--copies` and
 `--state`.
