@@ -134,48 +134,44 @@ Try the list on real logs before you share them.
   A withdrawn copy's second hard link keeps its text.
 
 ## What's proved
-The proofs are about calls that return. They don't rule out a panic, or output that's held back too
-long.
+The proofs don't rule out a panic, a hang, or output that's held back too long.
 
-- **The masker never shows a byte of a listed secret,** however secrets overlap and however the text
-  is divided, even when it has only had the start of one. This covers finding the secrets, and goes
-  as far as the bytes that the masker returns. Of a stand-in, all that's proved is that its size is
-  fixed. That it's a keyed hash of the whole value is only tested.
-- **Nor does it show a byte of a shape's match,** whatever that overlaps and however the text is
-  divided, even when it has only had the start of one. This covers finding the matches, with both
-  checksums. That a card or an IBAN gets the same stand-in however it's grouped is only tested.
-  The one exception is a match of `card` alone, which can show in its own tag, or in that of an
-  overlapping card that ends no sooner. That a tag has just its card's last four digits is only
-  tested.
-- It never shows a byte of a field's value that it finds, even one that it only finds in a later
-  write. Which text is a field's value is only tested.
-- It never shows a byte between a loss that it's told of and the next newline. Noticing a loss,
-  telling the masker of it in every rebuild, and hiding the ending that was held back, are only
-  tested.
-- **Tags count as showing in all of those,** so none takes a byte from a secret, a field's value,
-  another shape's match or the line after a loss. That a tag never spells a secret which the log
-  doesn't have there is only tested.
-- Its output is the text in order, with stand-ins in place of the values that were found. Nothing
-  else is dropped or repeated, and all that's added is tags, each straight after the stand-in whose
-  digits it shows. That it finds no more than it should is only tested.
-- It adds no tag unless it's asked to. Passing `--last-four` on to it is only tested.
-- Once a list has been read, each of its secrets and shapes is looked for in all the text that's
-  masked from then on, except while a rebuild keeps its earlier rules, and then a review is owed.
-  That it only does so to finish a line of 4 MB or more, and that the review is made, are only
-  tested.
-- No entry is forgotten during a run, except by its first valid list under `--forget-removed`.
-  Parsing the list, and putting labels to use, are only tested.
-- Nothing is added to a copy until a save of any new entries has succeeded. That the save is
-  durable, and that the next run reads the same entries back, are only tested.
-- Nothing is added to a copy unless the list was read and parsed without a failure in the same
-  round, and after the logs were. Which lists are invalid is only tested.
-- Once a run has had a valid list, a pause doesn't stop the copies from being checked, and a check
-  can only empty and remove files. That it withdraws the right copies, and how soon, is only tested.
+These are about the *masker*, the part that turns a log's text into masked text. They hold however
+values overlap and however the writes are divided, even while only the start of a value has come.
+Getting the text from the logs, writing the result to the copy, and changing over when the list
+changes, are only tested.
+
+- **No byte of a listed secret shows,** even in a tag. That includes finding the secrets. That a
+  tag's digits never happen to spell one is only tested.
+- **No byte of a shape's match shows,** except in a card's tag. That includes finding the matches,
+  with both checksums. A tag takes nothing from an IBAN, a token or a match of `digits`.
+- No byte of a field's value shows once it's found, even in a tag. **Finding a field's value, and
+  where it ends, is only tested.**
+- After a loss, nothing shows up to the next newline, even in a tag. Noticing the loss, telling the
+  masker of it in every rebuild, and hiding the ending that was held back, are only tested.
+- The output is the text in order, with stand-ins for the values that were found. Nothing else is
+  dropped or repeated, and only tags are added. That no more is masked than should be is only tested.
+- A tag comes straight after the stand-in whose digits it shows, and there's none unless the masker
+  is asked for tags. **That a tag shows just the last four digits, and not more of the card, is only
+  tested.** So is which cards get one, and that only `--last-four` asks for them.
+- All stand-ins are the same size. **That a stand-in gives nothing else away is only tested,** as is
+  that a value always gets the same one, however a card or an IBAN is grouped.
+
+These are about the list and the folders. Which entries a list's text gives, which lists are invalid,
+and putting labels to use, are only tested.
+
+- Once a valid list has been read, its secrets and shapes are looked for in all the text that's
+  masked from then on. The exception is a rebuild, which may go on with the earlier entries, and is
+  then marked for review. That it only does so to finish a line of 4 MB or more is only tested.
+- Reading the list never drops an entry, unless the program is set to forget removed ones. That only
+  `--forget-removed` sets that, and for just the run's first valid list, is only tested.
+- Nothing is added to a copy until any new entries have been saved. That the save outlasts a crash,
+  and that the next run reads the same entries back, are only tested.
+- Nothing is added to a copy unless the list has just been read, after the logs were, and is valid.
+- Once there are entries, copies go on being checked during a pause, and a check can only empty and
+  remove files. **That a copy which shows a new entry is found and withdrawn, and how soon, is only
+  tested,** with or without a pause.
 - A new key is 32 random bytes, and setting up the folders never removes or replaces one.
-
-The proofs about masking stop at one masker and the text that it's given. Getting that text from the
-logs, writing the output to the copy, and handing over to a new masker at the start of a line when
-the list changes, are only tested.
 
 ## What's only tested
 - Secrets and fields are masked exactly as by a slow and obvious version, src/plain.tests, and the
