@@ -92,3 +92,92 @@ Lines that are missed, late or repeated
   a truncated log that grew back with the same text.
 - A backup named app.log.20270108 repeats its lines. A real worker.1.log gets no copy, and its lines
   turned up in worker.log's.
+
+## 2027-01-08, second review, at 7f0ae35
+Four more bugs were seen, all in the built program. The code is the same as in the review above,
+whose bugs weren't tried again.
+
+### What was tried
+- Empty logs, rotation to other names and folders, a log that's a hard link to its dated file, logs
+  with the same header, logs that are removed or become links, and a 100 GB hole.
+- Failing calls. `strace` made 11 kinds of file call fail now and then, with disk errors, full disks
+  and refusals, amid split writes, rotations of both kinds and a growing list. In all 22 runs, the
+  copy ended up the same as Python's own answer.
+- Names that aren't UTF-8 or are 255 bytes long, archives among the logs, folders reached by links,
+  a damaged or mistyped `--state`, a copy's permissions, and its own standard error as a log.
+- Fields as Docker, Gson and syslog escape them. A restart on 2 GB, and one after 2,880 rotations.
+- Not tried: power failures, a disk that's really full, network disks and other users' files.
+
+### Bugs, worst first
+**1. What's written to an empty log can be lost at a rotation, with no warning, and then a value
+shows.** The list has `field account` and `secret hunter2`. In each case app.log is empty when the
+program first sees it.
+
+| Then | The copy has |
+|-|-|
+| While it runs, rename app.log to app.log.old and make a new one. The application writes `one⏎` to the old file, and a second later `two⏎` to the new. | `two⏎` |
+| Stop it. Write `one⏎typed hun`, rename app.log to app.log.old, write `ter2⏎two⏎` to a new app.log, and start it. | `ter2⏎two⏎` |
+| Stop it. Write `one⏎acco`, rename app.log to app.log.1 and gzip that, write `unt=12345678⏎` to a new app.log, and start it. | `unt=12345678⏎` |
+
+- Right: `one⏎two⏎` for the first, and `one⏎typed «hunter2»⏎two⏎` for the second (rules 1 and 6).
+  That's what follows if app.log begins with one line. The third's file is gone, so README.md
+  promises a warning, and a stand-in up to the next newline.
+- The first two go the same way with old/app.log.1, as under logrotate's `olddir`. So does the first
+  for a log that has had text, but has been idle since its last rotation.
+
+**2. A log's copy can get the lines of another file, even one that isn't to be shared.** a.log and
+b.log each have just the header `time,level,message⏎`, and so do their copies. Stop the program, and
+rotate them: `for n in a b; do mv $n.log $n.log.1; : > $n.log; gzip $n.log.1; done`. Write the header
+and `1,info,from a⏎` to a.log, and the header and `2,info,from b⏎` to b.log. Start it.
+- Right: a.log's copy has only a.log's lines (rule 6), and there's a warning that its file is gone.
+- Seen, four times in four, with no warning: a.log's copy is
+  `time,level,message⏎2,info,from b⏎time,level,message⏎1,info,from a⏎`. The disk had given the new
+  b.log the old a.log's inode number.
+- In place of that rotation, run `gzip a.log`, then write the header and `2,audit,not for sharing⏎`
+  to audit.csv, and then make a new a.log. That line is put in a.log's copy, though audit.csv
+  doesn't match `*.log`.
+
+**3. Some compressed files are shared with their secrets intact.** pay.log has
+`account=12345678 typed hunter2⏎`, and beside it is pay-2026.tgz, made by `tar czf` from the same
+text. Run with the list from bug 1, and `--match 'pay*'`.
+- Right: it's left out with a warning, as pay.gz is. NOTES.md says that compressed files are never
+  followed.
+- Seen: "the copy is ready", and `tar xzOf shared/pay-2026.tgz` prints the line unmasked. pay.GZ and
+  pay.lzma get copies too.
+
+**4. One line can take minutes to arrive after a copy and truncation.** The writer doesn't append, as
+with `app > app.log`, and has written 100 GB since it began, over many rotations. To stand in for
+that, write `one⏎`, copy app.log to app.log.1 and truncate it, then seek to 100 GB and write `two⏎`.
+- Right: `two⏎` arrives in about a second. It's all the text in the file, and README.md lists such
+  writers as tested.
+- Seen: it took 162 s, with nothing on standard error. With 50 GB it took 82 s.
+
+### For the owner to decide
+Each of these was seen, could hurt a user, and isn't in the list above.
+
+Values that show, or change their stand-ins
+- In Docker's JSON logs, a value at the end of a line has a different stand-in, so a search for the
+  usual one misses it. `{"log":"account=12345678\n"}` masks `12345678\n`, even under `digits 8`. A
+  token's stand-in also differs between `Authorization: Bearer x` and `"Authorization":"Bearer x"`.
+- Escaped color codes and separators defeat `field`. The value shows in
+  `password=\u001b[0;32mhunter3`, `\u001b[36mpassword\u001b[0m=hunter3`, syslog's
+  `password#033[0m=hunter3`, Gson's `password\u003dhunter3` and `\"password\"\t: \"hunter3\"`. So it
+  does in `password[0]=hunter3` and `password=&quot;hunter3&quot;`.
+- `secret s3cr3t # db` is accepted, comment and all, so `s3cr3t` shows.
+- If remembered-entries is missing from `--state`, removed entries are unmasked with no warning.
+
+Who can read the copies
+- A rebuild undoes `chmod` and `chgrp` on a copy. One with mode 640 came back as 644. New copies
+  also ignore a group that's given to `--copies`, with `chmod g+s`, after the first start.
+- A lock on the `--copies` folder, which only takes opening it to read, keeps the program from
+  starting. Then no copy is withdrawn for a new entry.
+
+Lines that are lost, missed or late
+- A start with a mistyped `--state` makes a new key, and replaces the copy of each log that's still
+  there by one of just its current file, with new stand-ins.
+- If a log's checkpoint is missing from `--state`, its saved text is written over, and its copy
+  loses that history. If the saved text is cut short, the copy is removed and doesn't come back.
+- Writes to a removed log that has been quiet for a minute are missed with no warning.
+- A writer that leaves app.log in place and goes on in app.log.1 is missed with no warning.
+- After a restart, a copy gets no new lines until all of it has been reviewed, which took 24 s for
+  2 GB. Catching up on 2,880 one-line rotations, or two days of one a minute, took 69 s.
