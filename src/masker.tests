@@ -107,6 +107,31 @@ test "a field's value is masked in CSV, where quotes are doubled" {
   )
 }
 
+const quoting_list = "field password\nfield account\nsecret hunter2\ncard\n"
+
+test "a field's value is masked in SQL, where quotes are doubled" {
+  check_line(
+    quoting_list,
+    each(
+      "EXEC('UPDATE u SET password=''«s3cret»'' WHERE account=''«12345678»''')",
+      `password='«it''s»' password="«ab""cd»" password=''«it''''s»'' ok`,
+      `{'password': '', 'n': 'x'}`,
+      `7,"account=""«12 345678»"""`,
+    ),
+  )
+}
+
+test "a field's value is masked in JSON that's nested more than once" {
+  check_line(
+    quoting_list,
+    each(
+      `{\\\"password\\\":\\\"«a\\\\\\\"b c»\\\",\\\"account\\\":\\\"«12345678»\\\"}`,
+      `\\"password\\":\\"«two words»\\" ok`,
+      `{"m":"account=\"«12345678»\""}`,
+    ),
+  )
+}
+
 test "the word after Token is masked too" {
   check_line(labels, "Authorization: «Token» «abc123» ok")
 }
