@@ -265,6 +265,9 @@ table Part   | text: Str {
   code_end   | "m"
   two_quotes | `""`
   semicolon  | ";"
+  two_single | "''"
+  nested     | `\\"`
+  deeper     | `\\\"`
 }
 
 fn join(parts: [Part]) -> Text { parts.map(part => part.text).join("") }
@@ -293,6 +296,9 @@ table Field | text: Str {
   quoted    | `"pin": "Z, Z"`
   nested    | `\"pin\":\"Z Z\"`
   in_csv    | `""pin"":""Z, \""Z\"" Z""`
+  in_sql    | "pin='Z'' Z'"
+  in_exec   | "pin=''Z'''' Z''"
+  deeper    | `\\\"pin\\\":\\\"Z\\\\\\\" Z\\\"`
   scheme    | "PIN: Bearer ZZ"
   line      | "Cookie: Z; Z"
 }
@@ -304,6 +310,32 @@ test "nothing around a field makes its value show" (
 ) {
   text = "{join(before)}{field.text}{join(after)}\n"
   expect not mask(rules_of(mixed_list), [text.bytes]).contains("Z")
+}
+
+// How a text is written between quotes: with its own doubled, as in SQL, or escaped, as in JSON.
+type Escaping = doubling | backslashes
+
+fn Escaping.of(self, text: Str, quote: Str) -> Text {
+  match self {
+    :doubling => text.replace(quote, quote.repeat(2))
+    :backslashes => text.replace(`\`, `\\`).replace(quote, "\\{quote}")
+  }
+}
+
+// This takes its answer from the encoders, and not from any rule about where a value ends.
+test "any quoted value is masked whole, in a string that's inside others" (parts: [Part; 6]) {
+  quote = each(`"`, "'")
+  (escaping, depth) = each((Escaping.doubling, each(0..=1)), (Escaping.backslashes, each(0..=5)))
+  value = "Z{join(parts).replace("\n", "")}Z"
+
+  // A backslash is an escape between any quotes, so it's written twice.
+  written = escaping.of(if escaping is :doubling { value.replace(`\`, `\\`) } else { value }, quote)
+  var marked = "{quote}account{quote}: {quote}«{written}»{quote} ok"
+  for _ in 0..depth { marked = "log({quote}{escaping.of(marked, quote)}{quote})" }
+
+  text = "{marked.replace("«", "").replace("»", "")}\n"
+  expect mask(rules_of("field account\n"), text.bytes.chunks(each(1, text.size)).list())
+    == with_stand_ins("{marked}\n")
 }
 
 table Color | code: Str {
@@ -321,6 +353,8 @@ test "color codes around a label, its separator or its value never make the valu
     `|"|pin|"|:| |"|Z, Z|"|`,
     `|\"|pin|\"|:|\"|Z Z|\"|`,
     `|""|pin|""|:|""|Z, Z|""|`,
+    "|pin|=|''|Z, Z|''|",
+    `|\\\"|pin|\\\"|:|\\\"|Z Z|\\\"|`,
     "[|pin|]| |=|>| |[|Z, Z|]|",
     "|PIN|:| |Bearer| |ZZ|",
     "|pin|:|NTLM| |ZZ|",
@@ -355,6 +389,31 @@ test "every short value ends where the plain version says" {
   for value in values { expect_as_plain(rules, entries, "{opening}{value} y\n", 1) }
 }
 
+test "every short run of quotes and backslashes has the effect that the plain version says" {
+  (rules, entries) = (rules_of(mixed_list), masking_list.parse(mixed_list))
+  quote = each(`"`, "'")
+  opening = each("", "{quote}x", "{quote}{quote}x", "\\\\{quote}")
+  var values: List<Text> = [""]
+  for _ in 0..7 {
+    values = values.flat_map(value => [`\`, quote, "x"].map(last => value + last))
+  }
+
+  for value in values { expect_as_plain(rules, entries, "pin={opening}{value}\n", 1) }
+}
+
+test "values at several depths can overlap, and each ends where the plain version says" (
+  quotes: [(Bool, Bool, u8); 10],
+) {
+  var text = ""
+  for (has_label, is_single, count) in quotes {
+    quote = `\`.repeat(count % 5) + if is_single { "'" } else { `"` }
+    text.add(if has_label { "pin={quote}a " } else { "b{quote}" })
+  }
+
+  ending = each("\n", "\r\r\npin=1 b\\\\\"\n")
+  expect_as_plain(rules_of(mixed_list), masking_list.parse(mixed_list), text + ending, 1)
+}
+
 test "every byte has the effect that the plain version says, in each part of a field" {
   (rules, entries) = (rules_of(mixed_list), masking_list.parse(mixed_list))
   field = each(
@@ -364,6 +423,9 @@ test "every byte has the effect that the plain version says, in each part of a f
     `pin=\"a\" b`,
     `pin=""a\""b"" c`,
     "pin='a",
+    "pin='a''b' c",
+    "pin=''a''''b'' c",
+    `pin=\\"a\\\"b\\" c`,
     "pin=[a b",
     "cookie: a b",
     "pin\u{1b}[1;2m=\u{1b}[1;2ma\u{1b}[1;2m b",

@@ -171,8 +171,15 @@ fn field_values(line: [u8], from: Int) -> List<Value> {
   start = skip_all(line, from, " \t=:>")
   rest = line[start..]
   if rest.starts_with("[") or rest.starts_with("\{") { return [rest_of_line(line, start)] }
-  if rest.starts_with(`""`) and rest.get(2) is some(next) and not " \t,;&)]}>".has(next) {
-    return [doubly_quoted_value(line, start + 2)]
+  for quotes in [`""`, "''"] {
+    if rest.starts_with(quotes) and rest.get(2) is some(next) and not " \t,;&)]}>".has(next) {
+      return [doubly_quoted_value(line, start + 2, quotes)]
+    }
+  }
+
+  backslashes = rest.skip(0, "\\")
+  if backslashes >= 2 and rest.get(backslashes) is some('"' | '\'') {
+    return [nested_value(line, start + backslashes + 1, rest[..=backslashes])]
   }
 
   for quote in [`"`, `'`, `\"`, `\'`] {
@@ -199,6 +206,11 @@ fn field_values(line: [u8], from: Int) -> List<Value> {
 fn quoted_value(line: [u8], start: Int, quote: Str) -> Value {
   var at = start
   while at < line.size {
+    if quote.size == 1 and line[at..].starts_with(quote.repeat(2)) {
+      at += 2
+      continue
+    }
+
     if line[at..].starts_with(quote) { return Value { start, end: at } }
 
     // In a string that's inside another, a backslash is written twice, and escapes what follows.
@@ -209,11 +221,25 @@ fn quoted_value(line: [u8], start: Int, quote: Str) -> Value {
   trimmed(line, start, line.size, "\r")
 }
 
-fn doubly_quoted_value(line: [u8], start: Int) -> Value {
+fn doubly_quoted_value(line: [u8], start: Int, quotes: Str) -> Value {
   var at = start
   while at < line.size {
-    if line[at..].starts_with(`""`) { return Value { start, end: at } }
-    at += if line[at..].starts_with(`\""`) { 3 } else if line[at] == '\\' { 2 } else { 1 }
+    if line[at..].starts_with(quotes.repeat(2)) {
+      at += 4
+      continue
+    }
+
+    if line[at..].starts_with(quotes) { return Value { start, end: at } }
+    at += if line[at..].starts_with("\\{quotes}") { 3 } else if line[at] == '\\' { 2 } else { 1 }
+  }
+
+  trimmed(line, start, line.size, "\r")
+}
+
+// `opening` is a quote and the backslashes before it.
+fn nested_value(line: [u8], start: Int, opening: [u8]) -> Value {
+  for at in start..line.size {
+    if line[at..].starts_with(opening) and line[at - 1] != '\\' { return Value { start, end: at } }
   }
 
   trimmed(line, start, line.size, "\r")
