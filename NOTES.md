@@ -54,9 +54,11 @@ Masking
   it.
 - Nor are color codes there. One in the middle of a value is part of it, and so changes its
   stand-in, as does one inside quotes, or at the end of a value that runs to the end of its line.
-- Two double quotes open a value that runs to the next two that no backslash escapes, or else to the
-  line's end. A backslash escapes both. If a blank, one of `,;&)]}>` or the line's end follows the
-  opening two, they're an empty value.
+- Two quotes of a kind open a value that runs to the next two that no backslash escapes and that
+  aren't written twice, or else to the line's end. A backslash escapes both. If a blank, one of
+  `,;&)]}>` or the line's end follows the opening two, they're an empty value.
+- Only the kind of quote that opened a value closes it, however many backslashes it has.
+- A value whose closing could be written twice is held back until the byte after that closing.
 - An ending that's held back stays so until the log's next write settles it, even at exit.
 
 Tags

@@ -51,6 +51,13 @@ them, as `iban: GB29 NWBK 6016` does, use `line`.** After `Bearer`, `Basic`, `To
 `NTLM`, `DPoP` or `ApiKey`, the next word is masked too. A value that begins with `[` or `{`, or
 whose quote isn't closed, is masked to the end of its line.
 
+A value's quotes can be single or double. They show, and the stand-in is that of the value as it's
+written between them.
+- They can be doubled, as in SQL's `password=''«s3cret»''`. If the opening has no backslash before
+  it, a closing that's written twice in a row is part of the value: `'«it''s»'`, `''«it''''s»''`.
+- They can be escaped, as in nested JSON. A quote with two or more backslashes before it runs to the
+  next such quote with exactly as many: `\\\"password\\\":\\\"«two words»\\\"`.
+
 A color code (ESC, `[`, any digits and semicolons, and `m`) can come wherever a blank can between a
 label and its value, and never ends a value.
 
@@ -113,6 +120,10 @@ Try the list on real logs before you share them.
 - Once `--state` remembers a shape, a version from before shapes refuses to start on it.
 - A value in doubled quotes shows if it begins with a blank or one of `,;&)]}>`, since that's also
   how an empty value looks.
+- Other ways of escaping quotes aren't understood, so all or part of a value can show. That's so for
+  `&quot;`, `%22` and `\u0022`, for quotes that are doubled twice, and for ones that are both
+  doubled and escaped, as in `\"\"`. A backslash is always taken for an escape, so the `b` of
+  standard SQL's `'a\''b'` shows.
 - A label or a secret with a color code inside it isn't recognized, and nor are other escape
   sequences.
 - Which names are rotated files is a guess. A real log named worker.1.log that appears along with
@@ -177,6 +188,7 @@ and putting labels to use, are only tested.
 - Secrets and fields are masked exactly as by a slow and obvious version, src/plain.tests, and the
   output is the same however the writes are divided. Fields are tried in each format above, amid
   generated punctuation and color codes, and with every byte in each position.
+- A generated value is masked whole when it's quoted as SQL or JSON would, inside other strings.
 - So are shapes, in generated mixes, sizes and groupings, and with every byte in each position.
   Adding one shows nothing that was hidden or held back, even after a loss.
 - So is which cards get a tag, amid generated values that overlap them. After every byte, the output

@@ -187,6 +187,19 @@ test "a value is held back until it ends" {
   check(labels, `token="a b`, `token="`)
 }
 
+test "a closing quote is held back until it's clear that it isn't written twice" {
+  (text, expected) = each(
+    (`token="a"`, `token="`),
+    (`token="a",`, `token="«a»",`),
+    ("token=''a'''", "token=''"),
+    ("token=''a''')", "token=''«a»''')"),
+    (`token=\"a\"`, `token=\"«a»\"`),
+    (`token=\\"a\\"`, `token=\\"«a»\\"`),
+  )
+
+  check(labels, text, expected)
+}
+
 // Checks a text in which | marks each gap, whole and a byte at a time.
 fn check_gaps(list: Str, text: Str, expected: Str, shows_last_four: Bool = false) {
   rules = rules_of(list, shows_last_four)

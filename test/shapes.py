@@ -60,6 +60,11 @@ for name, part in {"digits": "7", "card": "2200 ", "iban": "AA00 ", "capitals": 
 for name, token in {"prefixes": "eyJ" * (size // 3), "periods": f"eyJ{'.' * size}a"}.items():
     logs[name] = (f"{token}.\n", f"{stand_in(token)}.\n")
 
+# Each label opens a value at a depth of its own, and none is closed.
+opening, *deeper = ["account=" + "\\" * count + '"' for count in range(2, 3000)]
+value = "".join(deeper) + r'a\"' * (size // 3)
+logs["depths"] = (f"{opening}{value}\n", f"{opening}{stand_in(value)}\n")
+
 # Each group begins a card that overlaps the one before, so only the last card gets a tag.
 groups = 300_000
 logs["overlaps"] = ("4242 " * groups + "\n", stand_in("4242" * 4) * (groups - 3) + "[ends:4242] \n")
