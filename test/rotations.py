@@ -1,0 +1,110 @@
+#!/usr/bin/env python3
+# Rotates logs under the built program, $PROGRAM, where it matters that the disk is a real one, which
+# reuses inodes and knows when each file was created. Each case has a folder of its own.
+import hmac
+import os
+import re
+import subprocess
+import tempfile
+import time
+from pathlib import Path
+
+key = b"k" * 32
+header = "time,level,message\n"
+
+
+def with_stand_ins(pattern):
+    digest = lambda found: hmac.digest(key, found[1].encode(), "sha256")[:8].hex()
+    return re.sub("«(.*?)»", lambda found: f"[masked:{digest(found)}]", pattern)
+
+
+class Case:
+    def __init__(self, logs):
+        self.folder = Path(tempfile.mkdtemp(dir="."))
+        self.logs = self.folder / "logs"
+        self.logs.mkdir()
+        (self.folder / "state").mkdir(0o700)
+        (self.folder / "state/key").write_bytes(key)
+        (self.folder / "masks").write_text("field account\nsecret hunter2\n")
+        self.first_texts = logs
+
+    def __enter__(self):
+        for name, text in self.first_texts.items():
+            self.write(name, text)
+        self.start()
+        try:
+            for name, text in self.first_texts.items():
+                self.expect_copy(name, text)
+        except BaseException:
+            self.stop()
+            raise
+        return self
+
+    def __exit__(self, *_):
+        self.stop()
+
+    def start(self):
+        options = "--list masks --logs logs --copies out --state state".split()
+        with open(self.folder / "messages", "w") as messages:
+            command = [os.environ["PROGRAM"], *options]
+            self.program = subprocess.Popen(command, cwd=self.folder, stderr=messages)
+
+    def stop(self):
+        self.program.kill()
+        self.program.wait()
+
+    def shell(self, command):
+        subprocess.run(command, shell=True, check=True, cwd=self.logs)
+
+    def write(self, name, text):
+        with open(self.logs / name, "a") as log:
+            log.write(text)
+
+    def inode(self, name):
+        return (self.logs / name).stat().st_ino
+
+    def create_with_inode(self, name, inode):
+        """Makes an empty file, with this inode if the disk will give it out again."""
+        spares = []
+        while len(spares) < 200 and (not spares or self.inode(spares[-1]) != inode):
+            spares.append(f".spare{len(spares)}")
+            self.write(spares[-1], "")
+        (self.logs / spares.pop()).rename(self.logs / name)
+        for spare in spares:
+            (self.logs / spare).unlink()
+
+    def expect_copy(self, name, pattern):
+        copy, deadline = self.folder / "out" / name, time.monotonic() + 20
+        while (text := copy.read_text() if copy.exists() else None) != with_stand_ins(pattern):
+            assert time.monotonic() < deadline, f"{name} has {text!r}, and not {pattern!r}"
+            time.sleep(0.05)
+
+    def expect_losses(self, count):
+        messages = (self.folder / "messages").read_text()
+        assert messages.count("truncated or removed") == count, messages
+
+
+# One log gets the inode of another that has the same header.
+with Case({"a.log": header, "b.log": header}) as case:
+    case.stop()
+    inode = case.inode("a.log")
+    case.shell("mv a.log a.log.1; : > a.log; gzip a.log.1; mv b.log b.log.1")
+    case.create_with_inode("b.log", inode)
+    case.shell("gzip b.log.1")
+    case.write("a.log", header + "1,info,from a\n")
+    case.write("b.log", header + "2,info,from b\n")
+    case.start()
+    case.expect_copy("a.log", header + "1,info,from a\n")
+    case.expect_copy("b.log", header + "2,info,from b\n")
+
+# So does a file that isn't to be shared.
+with Case({"a.log": header}) as case:
+    case.stop()
+    inode = case.inode("a.log")
+    case.shell("gzip a.log")
+    case.create_with_inode("audit.csv", inode)
+    case.write("audit.csv", header + "2,audit,not for sharing\n")
+    case.write("a.log", "x\ny\n")
+    case.start()
+    case.expect_copy("a.log", header + "«x»\ny\n")
+    case.expect_losses(1)
