@@ -1,7 +1,26 @@
 import file_details
 import system { FakeDisk, FakeLog, FileTime }
 import tasks
-import unix { FileIdentity }
+import unix { FileIdentity, FileInfo }
+
+// Adds creation times to the fake disk, which has none.
+shared type CreationTimes { are_kept: Bool = true, by_inode: Map<Int, Int?> = Map() }
+
+fn CreationTimes.note_new(edit self, file: io.Stat) {
+  @by_inode[file.inode] = file.modified.to_nanos()
+}
+
+CreationTimes is FileInfo {
+  fn id_of(self, file: system.OpenFile) -> FileInfo.id_of {
+    :ok(found) = FileInfo.stat_of(file) else return :unsupported
+    created = if @by_inode.get(found.inode) is some(time) { time } else { some(0) }
+    :ok(FileIdentity { mount: 1, created: if @are_kept { created } else { none } })
+  }
+
+  forward stat, stat_of, open_parent, read_folder, read_names, read_link_in, disk_space
+  forward get_attribute, read_attributes, check_access, has_writer_in, real_path_of
+  forward take_cause, forget_causes, are_new_files_private
+}
 
 with Fs, Disk, FileInfo, FileControl = FakeDisk.new(), Log = FakeLog.new()
 
@@ -299,6 +318,47 @@ test "a file is found under any name after a restart" {
   write("three\n")
   running = start()
   expect running.settle() == "one\ntwo\nthree\n"
+}
+
+// Removes a file and makes another, which gets its inode as it may on a real disk.
+fn reuse_inode(removed: Str, name: Str, text: Str) -> io.Stat {
+  io.rename("logs/{removed}", "logs/{name}")
+  file = io.open_to_write("logs/{name}")
+  file.resize(0)
+  file.add(text)
+  file.stat()
+}
+
+fn Running.gaps(self) -> List<Size> { copy @archive.gaps_in(0, @archive.size() + 1) }
+
+type Stranger = absent | alike | longer | unreadable
+
+test "whatever another file holds, the archive is what it is when that file isn't there" (
+  lines: [u8; 3],
+) with FileInfo = CreationTimes {} {
+  FileInfo.are_kept = each(false, true)
+  text = lines.map(size => "{"-".repeat(Int(size) * 16)}\n").join("")
+  var running = start()
+  write(text)
+  _ = running.look()
+
+  // An older version's state has no creation time, even if the disk does.
+  FileInfo.are_kept = each(false, true)
+  name = each("web.log", "web.log.1", "app.log.old", "app.log.1.gz", "audit.csv", ".hidden")
+  stranger = each(Stranger.all)
+  FileInfo.note_new(
+    reuse_inode("app.log", name, if stranger is :longer { "{text}private\n" } else { text })
+  )
+  if stranger is :absent { io.remove("logs/{name}") }
+  if stranger is :unreadable { file_details.chmod("logs/{name}", 0) }
+
+  // A new file under the log's own name that begins alike is a longer version of it.
+  is_longer_version = each(false, true)
+  write(if is_longer_version { "{text}new\n" } else { "new\n" })
+  running = start()
+  expect running.settle() == "{text}new\n"
+  expect running.gaps() == if is_longer_version { [] } else { [text.size] }
+  expect warnings() == running.gaps().size
 }
 
 test "files that are deleted are still read to their ends, and then let go" {
