@@ -31,6 +31,7 @@
 11. The time that masking takes stays in proportion to a log's size, whatever it holds.
 12. Without `--last-four`, no copy gets a tag.
 13. Taking the tags out of a copy leaves exactly the copy that's made without the option.
+14. A copy has only its own log's lines.
 
 ## Other rules
 Masking
@@ -83,6 +84,11 @@ Following
   backup that's made between a log's last write and its rotation repeats its lines.
 - A name's ending begins at its last dot. If worker.log and worker.1.log are both logs, then
   worker.1.2.log is a rotated file of worker.1.log alone.
+- A start looks for the file that was being read under any name in `--logs`. Failing that, a rotated
+  file or the log itself is taken for it, if it has the same text before the place that was reached.
+- If `--state` has no creation time for that file, one with its inode counts unless it was created
+  after the last write that was seen. One that can't be read doesn't, under any other name than the
+  log's or a rotated file's.
 - If the file that was being read is gone or truncated, and has no rotated copy, there's a warning.
   What follows is held back until its newline, and its stand-in covers a carriage return too. If
   there's nothing to replace, nothing is added.

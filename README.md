@@ -117,7 +117,7 @@ Try the list on real logs before you share them.
   with a color code inside it aren't matched.
 - A card has one stand-in, so its tag in one place also tells its last four digits wherever it has
   none.
-- Once `--state` remembers a shape, a version from before shapes refuses to start on it.
+- An older version may refuse to start on a `--state` that this one has used.
 - A value in doubled quotes shows if it begins with a blank or one of `,;&)]}>`, since that's also
   how an empty value looks.
 - Other ways of escaping quotes aren't understood, so all or part of a value can show. That's so for
@@ -135,6 +135,9 @@ Try the list on real logs before you share them.
 - A line's start can be missing with no warning, and then a value in the rest of it shows, as in
   `unt=12345678`. That's so if a log is first seen in mid-line, if a loss goes unnoticed, or if the
   loss was met by a version that didn't record it.
+- A file is known by its inode and its creation time. **On a disk that keeps no creation times,** a
+  start only looks for a log's file under the log's own name and its rotated files' names. So one
+  that's been renamed to app.log.old counts as lost.
 - A truncated log that grows back with the same text looks unchanged, so those lines are missed.
 - A backup that has a rotated file's name, or a slow copy of a log of under 4,096 bytes, can repeat
   lines.
@@ -199,6 +202,8 @@ and putting labels to use, are only tested.
   before each of a run's file operations, and with simulated kills, power failures and full disks.
   That includes late writes to old files and their warnings, slow copying, writers that don't
   append, each way of naming rotated files, lost text, and a list that never stops growing.
+- A file that gets a log's inode changes nothing in its copy, whatever its text, unless it has the
+  log's name or a rotated file's. test/rotations.py tries that on a real disk.
 - test/run.sh uses real files and signals. test/stress.py has several applications write and rotate
   while the list grows and the program is killed, and compares the copies with Python's own answer.
   test/shapes.py checks a large log that's full of matches, and gives a deadline to long lines that

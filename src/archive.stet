@@ -3,6 +3,7 @@
 import bytes { Bytes }
 import io
 import system { FileTime }
+import ./file_id { FileId }
 import ./mark { Mark }
 
 // Where in the log's files the archive's text ends.
@@ -17,7 +18,11 @@ pub data Place {
   may_be_copy: Bool = false,
   // How many zeros the file begins with. They aren't in the archive.
   hole: Size = 0,
+  // With the inode, this makes the file's id.
+  created: Int? = none,
 }
+
+pub fn Place.file(self) -> FileId { FileId { inode: @inode, created: @created } }
 
 data Checkpoint {
   // Text beyond this is from an append that didn't finish, and will be read from the log again.

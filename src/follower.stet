@@ -4,6 +4,7 @@ import file_details
 import io
 import system { FileTime }
 import ./archive { Archive, Place }
+import ./file_id { FileId }
 import ./left_files { LeftFiles }
 import ./mark { Mark, creation_time, overlap }
 import ./rotation { Naming, Rotated }
@@ -70,7 +71,7 @@ pub fn Follower.collect(
     if not text.is_empty() {
       is_live = folder.stat(@name) is some(live) and live.is_same_file(stat)
       modified = if is_live { stat.modified } else { place.modified }
-      add_text(edit archive, file, Place { ..place, inode: stat.inode, modified }, text)
+      add_text(edit archive, file, Place { ..place, modified }, text)
       @quiet_since = Clock.monotonic()
       if text.size == max_read { return true }
     }
@@ -114,7 +115,8 @@ fn add_text(edit archive: Archive, file: io.File, from: Place, text: [u8]) {
     text.find_where(byte => byte != 0) else text.size
   }
 
-  end = Place { ..from, offset: from.offset + text.size, hole: from.hole + zeros }
+  FileId { inode, created } = FileId.of(file)
+  end = Place { ..from, inode, created, offset: from.offset + text.size, hole: from.hole + zeros }
   archive.append(text[zeros..], end)
 }
 
@@ -123,21 +125,25 @@ fn open_if_there(folder: io.Folder, name: Str) -> io.File? {
 }
 
 // Finds the file that the archive's place is in, after a restart or a truncation. That's the same
-// file under any name, or else the copy that was made of it before it was truncated.
+// file under any name, or else the copy that was made of it before it was truncated, or else a
+// longer version of it under the log's own name.
 fn Follower.search(self, folder: io.Folder, edit archive: Archive) -> io.File? {
   place = try archive.place()
   if place.offset == 0 { return none }
 
-  listing = folder.list()
-  rotated = rotation.rotated_files(@naming, listing)
-  same_file = listing.filter(entry => entry.stat.kind is :file and entry.stat.inode == place.inode)
+  if place.file().find(folder, @naming, place.modified) is some(file)
+      and read_on(file, archive, place, place.offset, 0) is not none {
+    return file
+  }
+
+  rotated = rotation.rotated_files(@naming, folder.list())
   var copies = rotated.filter(file => file.age.modified >= place.modified)
 
   // A long file's copy can have unread text even though a later write to the file has been seen.
   earlier = rotated.last_where(file => file.age.modified < place.modified)
   if place.offset >= max_read and earlier is some(file) { copies.push(file) }
 
-  for name in same_file.map(entry => entry.name) + copies.map(file => file.name) + [@name] {
+  for name in copies.map(file => file.name) + [@name] {
     file = open_if_there(folder, name) else continue
     if read_on(file, archive, place, place.offset, 0) is not none { return file }
   }

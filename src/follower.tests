@@ -311,13 +311,25 @@ test "a compressed file, a link or a folder isn't taken for a rotated file" {
   expect running.settle() == "one\ntwo\n"
 }
 
-test "a file is found under any name after a restart" {
+test "a file is found under any name after a restart" with FileInfo = CreationTimes {} {
+  FileInfo.are_kept = each(false, true)  // An older version's state has no creation time.
   var running = after_one_line()
+  FileInfo.are_kept = true
   write("two\n")
   io.rename("logs/app.log", "logs/old")
   write("three\n")
   running = start()
   expect running.settle() == "one\ntwo\nthree\n"
+}
+
+test "without creation times, a file is only found under the log's names after a restart" {
+  var running = after_one_line()
+  write("two\n")
+  (name, expected, losses) = each(("old", "one\nthree\n", 1), ("app.log.1", "one\ntwo\nthree\n", 0))
+  io.rename("logs/app.log", "logs/{name}")
+  write("three\n")
+  running = start()
+  expect running.settle() == expected and warnings() == losses
 }
 
 // Removes a file and makes another, which gets its inode as it may on a real disk.

@@ -29,6 +29,8 @@ pub fn Naming.new(log: Str, logs: [Text] = []) -> Naming {
   Naming { ..naming, lookalikes: logs.filter(other => naming.is_numbered_inside(other)) }
 }
 
+pub fn Naming.log(self) -> Text { @stem + @ending }
+
 fn number_or_date(suffix: Str) -> Str? {
   if not suffix_start.has(try suffix.get(0)) or not suffix[suffix.size - 1].is_digit() {
     return none
