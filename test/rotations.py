@@ -79,10 +79,20 @@ class Case:
             assert time.monotonic() < deadline, f"{name} has {text!r}, and not {pattern!r}"
             time.sleep(0.05)
 
+    def wait_for_a_round(self):
+        """Returns once the program has looked at every log again."""
+        name = f"round{time.monotonic_ns()}.log"
+        self.write(name, "")
+        self.expect_copy(name, "")
+
     def expect_losses(self, count):
         messages = (self.folder / "messages").read_text()
         assert messages.count("truncated or removed") == count, messages
 
+
+if subprocess.check_output(["stat", "-c", "%W", "."]).strip() == b"0":
+    Path(os.environ["SKIP_FILE"]).write_text("this disk keeps no creation times")
+    raise SystemExit
 
 # One log gets the inode of another that has the same header.
 with Case({"a.log": header, "b.log": header}) as case:
@@ -108,3 +118,37 @@ with Case({"a.log": header}) as case:
     case.start()
     case.expect_copy("a.log", header + "«x»\ny\n")
     case.expect_losses(1)
+
+# An empty log is rotated, and only then written to. It was first seen empty, or has been since its
+# last rotation.
+for old_name in ["app.log.old", "old/app.log.1"]:
+    for earlier in ["", "zero\n"]:
+        with Case({"app.log": earlier}) as case:
+            if earlier:
+                case.shell("mv app.log app.log.1; : > app.log")
+                case.wait_for_a_round()
+            case.shell(f"mkdir old; mv app.log {old_name}; : > app.log")
+            case.write(old_name, "one\n")
+            time.sleep(1)
+            case.write("app.log", "two\n")
+            case.expect_copy("app.log", earlier + "one\ntwo\n")
+            case.expect_losses(0)
+
+# An empty log is written to and rotated while the program is stopped.
+for first, rotation, second, expected, losses in [
+    ("one\ntyped hun", "mv app.log app.log.old", "ter2\ntwo\n", "one\ntyped «hunter2»\ntwo\n", 0),
+    ("one\ntyped hun", "mkdir old; mv app.log old/app.log.1", "ter2\ntwo\n", "«ter2»\ntwo\n", 1),
+    ("one\nacco", "mv app.log app.log.1; gzip app.log.1", "unt=12345678\ntwo\n", "«unt=12345678»\ntwo\n", 1),
+    ("one\n", None, None, "one\n", 0),
+]:
+    with Case({"app.log": ""}) as case:
+        case.stop()
+        inode = case.inode("app.log")
+        case.write("app.log", first)
+        if rotation:
+            case.shell(rotation)
+            case.create_with_inode("app.log", inode)
+            case.write("app.log", second)
+        case.start()
+        case.expect_copy("app.log", expected)
+        case.expect_losses(losses)
