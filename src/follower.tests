@@ -604,6 +604,94 @@ test "each file whose lines are missed gets one warning, wherever it has gone" (
   }
 }
 
+type Destination = numbered | other_name | other_folder | nowhere
+
+type IdleStep = write_line | write_to_old_file | rotate(Destination) | stop | look
+
+// One of the log's files, and its lines that haven't been looked at yet.
+type ModelFile {
+  handle: io.File,
+  unread: Text = "",
+  has_left_folder: Bool = false,
+  // It had left the folder by the time of a start.
+  is_lost: Bool = false,
+}
+
+// What the archive should hold. It makes no difference to this whether a file is empty.
+type Model {
+  // The files that are still followed. The first is the latest that was read, and the last is live.
+  files: List<ModelFile>,
+  text: Text = "",
+  gaps: List<Size> = [],
+  is_stopped: Bool = false,
+  // Nothing says where a file went if it was begun and rotated unseen.
+  is_live_seen: Bool = true,
+}
+
+fn Model.write(edit self, at: Size, line: Str) {
+  @files[at].handle.add(line)
+  @files[at].unread.add(line)
+}
+
+fn Model.look(edit self) {
+  var is_after_loss = false, latest = 0
+  for at, edit file in @files {
+    if @is_stopped and file.has_left_folder { file.is_lost = true }
+    if file.is_lost {
+      is_after_loss = true
+    } else if not file.unread.is_empty() {
+      if is_after_loss { @gaps.push_unique(@text.size) }
+      is_after_loss = false
+      @text.add(file.unread)
+      latest = at
+    }
+
+    file.unread = ""
+  }
+
+  @files.remove_range(0, latest)
+  @is_stopped = false
+  @is_live_seen = true
+}
+
+test "wherever a log's files go, empty or not, a line is archived or there's a gap in its place" (
+  steps: [IdleStep; 16],
+) with FileInfo = CreationTimes {} {
+  var running = start()
+  var model = Model { files: [ModelFile { handle: io.open_to_write("logs/app.log") }] }
+  if each(false, true) { model.write(0, "first\n") }
+  (look, write_line): (List<IdleStep>, List<IdleStep>) = ([:look], [:write_line])
+  for number, step in look + steps[..] + write_line + look {
+    last = model.files.size - 1
+    match step {
+      :write_line => model.write(last, "line {number}\n")
+      :write_to_old_file => model.write(number % model.files.size, "late {number}\n")
+      :rotate(destination) => if model.is_live_seen {
+        match destination {
+          :numbered => io.rename("logs/app.log", "logs/app.log.{99 - number}")
+          :other_name => io.rename("logs/app.log", "logs/app.log.old{number}")
+          :other_folder => io.rename("logs/app.log", "./old{number}")
+          :nowhere => io.remove("logs/app.log")
+        }
+
+        model.files[last].has_left_folder = destination is :other_folder | :nowhere
+        model.files.push(ModelFile { handle: io.open_to_write("logs/app.log") })
+        model.is_live_seen = false
+      }
+      :stop => model.is_stopped = true
+      :look => {
+        if model.is_stopped { running = start() }
+        model.look()
+        expect running.settle() == model.text
+        expect running.gaps().filter(gap => gap < model.text.size) == model.gaps
+      }
+    }
+  }
+
+  expect warnings() >= model.gaps.size and (warnings() == 0) == model.gaps.is_empty()
+  expect late_warnings() == 0
+}
+
 test "every line is archived once and in order, however slowly a log is copied and truncated" (
   steps: [Step; 40],
 ) {
