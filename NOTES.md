@@ -31,7 +31,7 @@
 11. The time that masking takes stays in proportion to a log's size, whatever it holds.
 12. Without `--last-four`, no copy gets a tag.
 13. Taking the tags out of a copy leaves exactly the copy that's made without the option.
-14. A copy has only its own log's lines.
+14. A copy has only its own log's lines, whether or not that log began empty.
 
 ## Other rules
 Masking
@@ -74,18 +74,25 @@ Following
   the log is first seen.
 - After a rename, the old file is followed until the new one has text and the old one has been quiet
   for a second. What's written to the old one after that is missed.
+- Each empty file that's been seen under a log's name is followed until a later one has text. One
+  that's been removed and replaced is let go once it's been known for a minute.
 - A file that's been left stays open for a minute. If a log can't be followed because too many files
   are open, its old ones are closed early, with a warning, and late writes to them go unnoticed.
+  Then no log keeps an empty file open until it has begun its next, so one that leaves `--logs`
+  meanwhile is a loss.
 - Files that were begun and rotated unseen are read if they have names such as app.log.1, app.1.log
   or app.log-20270108, in the order of their last writes. One that's already been compressed or
   deleted, or that's dated before the last write that was seen to the log, is missed without a
   warning.
+- A file that was last seen empty takes its place among those by its last write too. If that ties,
+  and it has no such name, it comes first.
 - Any other file with such a name and a later date is taken for one too, unless it's been read. So a
   backup that's made between a log's last write and its rotation repeats its lines.
 - A name's ending begins at its last dot. If worker.log and worker.1.log are both logs, then
   worker.1.2.log is a rotated file of worker.1.log alone.
 - A start looks for the file that was being read under any name in `--logs`. Failing that, a rotated
   file or the log itself is taken for it, if it has the same text before the place that was reached.
+  The log isn't if yet another file has been seen under its name.
 - If `--state` has no creation time for that file, one with its inode counts unless it was created
   after the last write that was seen. One that can't be read doesn't, under any other name than the
   log's or a rotated file's.

@@ -27,7 +27,8 @@ no worker.log, worker.1.log is a log, and so is any name that's already in `--st
 
 If a file is truncated or removed and may have had unread text, there's a warning. What follows
 could be the rest of any value, so one stand-in replaces it up to the next newline, together with
-any ending that was held back. That's done even if the line may be whole.
+any ending that was held back. That's done even if the line may be whole. An empty log is followed
+just as one with text is, so it's a loss too if a start finds its file gone.
 
 **`--state` is as sensitive as the logs.** It has the key for the stand-ins, every entry that's
 being masked, and all the unmasked text that's been read, which is what copies are rebuilt from. To
@@ -137,8 +138,10 @@ Try the list on real logs before you share them.
   loss was met by a version that didn't record it.
 - A file is known by its inode and its creation time. **On a disk that keeps no creation times,** a
   start only looks for a log's file under the log's own name and its rotated files' names. So one
-  that's been renamed to app.log.old counts as lost.
-- A truncated log that grows back with the same text looks unchanged, so those lines are missed.
+  that's been renamed to app.log.old counts as lost. And if an empty log is replaced by a file with
+  the same inode, that loss goes unnoticed.
+- A truncated log that grows back with the same text looks unchanged, so those lines are missed. So
+  does an empty log that's written to and truncated unseen, if its rotated copy is gone.
 - A backup that has a rotated file's name, or a slow copy of a log of under 4,096 bytes, can repeat
   lines.
 - Writes to a rotated file are missed once the program has left it for the next. There's one warning
@@ -203,7 +206,8 @@ and putting labels to use, are only tested.
   That includes late writes to old files and their warnings, slow copying, writers that don't
   append, each way of naming rotated files, lost text, and a list that never stops growing.
 - A file that gets a log's inode changes nothing in its copy, whatever its text, unless it has the
-  log's name or a rotated file's. test/rotations.py tries that on a real disk.
+  log's name or a rotated file's. Wherever a log's files go, empty or not, each line is kept or has
+  a loss in its place. test/rotations.py tries both on a real disk.
 - test/run.sh uses real files and signals. test/stress.py has several applications write and rotate
   while the list grows and the program is killed, and compares the copies with Python's own answer.
   test/shapes.py checks a large log that's full of matches, and gives a deadline to long lines that

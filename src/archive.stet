@@ -5,6 +5,7 @@ import io
 import system { FileTime }
 import ./file_id { FileId }
 import ./mark { Mark }
+import ./unread_files { SeenFile }
 
 // Where in the log's files the archive's text ends.
 pub data Place {
@@ -29,6 +30,7 @@ data Checkpoint {
   size: Size = 0,
   place: Place? = none,
   gaps: List<Size> = [],
+  unread_files: List<SeenFile> = [],
 }
 
 Checkpoint is Bytes { is_saved = true }
@@ -52,6 +54,22 @@ pub fn Archive.size(self) -> Size { @checkpoint.size }
 
 // Returns none if the log has never been seen.
 pub fn Archive.place(self) -> Place? { @checkpoint.place }
+
+// Returns the files that have been seen under the log's name and not begun yet, oldest first.
+pub fn Archive.unread_files(self) -> List<SeenFile> {
+  // A log's first file is one of them until it has text, even if it was never noted as one.
+  if @checkpoint.unread_files.is_empty() and @place() is some(place) and place.offset == 0 {
+    return [SeenFile { id: place.file(), modified: place.modified }]
+  }
+
+  @checkpoint.unread_files
+}
+
+pub fn Archive.note_unread_files(edit self, take files: List<SeenFile>) {
+  if files == @checkpoint.unread_files { return }
+  @checkpoint.unread_files = files
+  @is_saved = false
+}
 
 // Returns the positions in start..end that come just after text that may have been lost, in order.
 pub fn Archive.gaps_in(self, start: Size, end: Size) -> [Size] {

@@ -8,6 +8,7 @@ import ./file_id { FileId }
 import ./left_files { LeftFiles }
 import ./mark { Mark, creation_time, overlap }
 import ./rotation { Naming, Rotated }
+import ./unread_files { UnreadFiles }
 
 // The most that's read from one log before the others get a turn.
 const max_read = 4 << 20
@@ -20,9 +21,10 @@ const quiet_before_closing = 1m
 
 // The file to read after the current one, and what its Place will say of it.
 type Next {
-  file: io.File,
+  stat: io.Stat,
+  // The file, if it was never seen under the log's name. Otherwise it's one of the unread files.
+  missed: io.File? = none,
   modified: FileTime,
-  may_be_copy: Bool,
   // How it began when it was chosen, if it was the live file then.
   beginning: List<u8>? = none,
 }
@@ -32,6 +34,7 @@ pub type Follower {
   pub readonly naming: Naming,
   // The file that the archive's place is in. It stays open, so it can be read after it's renamed.
   current: io.File? = none,
+  unread: UnreadFiles,
   // The log's new file, while `current` is given time to go quiet.
   next: Next? = none,
   left: LeftFiles = LeftFiles.new(),
@@ -39,11 +42,19 @@ pub type Follower {
   must_search: Bool = true,
   // The log was deleted and has been read to its end.
   is_closed: Bool = false,
+  // These two last until the next file is begun.
+  has_warned_of_loss: Bool = false,
+  is_short_of_files: Bool = false,
 }
 
 // `logs` are the names of those that are already followed.
-pub fn Follower.new(name: Str, logs: [Text]) -> Follower {
-  Follower { name, naming: Naming.new(name, logs), quiet_since: Clock.monotonic() }
+pub fn Follower.new(name: Str, logs: [Text], archive: Archive) -> Follower {
+  Follower {
+    name,
+    naming: Naming.new(name, logs),
+    unread: UnreadFiles.new(archive.unread_files()),
+    quiet_since: Clock.monotonic(),
+  }
 }
 
 // Archives some of what's new in the log. Returns true if there may be more to do right away.
@@ -77,10 +88,18 @@ pub fn Follower.collect(
     }
   }
 
-  @move_on(folder, names, edit archive)
+  has_more = @move_on(folder, names, edit archive)
+  if @is_short_of_files { @unread.close_all() }
+  has_more
 }
 
 pub fn Follower.close_left_files(edit self) { @left.close_all(@name) }
+
+// Call this when no more files can be opened, so that logs that are empty don't stop the others.
+pub fn Follower.stop_keeping_unread_files(edit self) {
+  @is_short_of_files = true
+  @unread.close_all()
+}
 
 // Returns a file's text from `offset` on, or none if what's before that isn't what was archived
 // from there. Both come from one read, so that a truncation can't slip in between them.
@@ -127,7 +146,7 @@ fn open_if_there(folder: io.Folder, name: Str) -> io.File? {
 // Finds the file that the archive's place is in, after a restart or a truncation. That's the same
 // file under any name, or else the copy that was made of it before it was truncated, or else a
 // longer version of it under the log's own name.
-fn Follower.search(self, folder: io.Folder, edit archive: Archive) -> io.File? {
+fn Follower.search(edit self, folder: io.Folder, edit archive: Archive) -> io.File? {
   place = try archive.place()
   if place.offset == 0 { return none }
 
@@ -145,13 +164,21 @@ fn Follower.search(self, folder: io.Folder, edit archive: Archive) -> io.File? {
 
   for name in copies.map(file => file.name) + [@name] {
     file = open_if_there(folder, name) else continue
+
+    // It isn't a longer version if some other file has been seen in its place meanwhile.
+    if name == @name and archive.unread_files().any(seen => seen.id != FileId.of(file)) { continue }
     if read_on(file, archive, place, place.offset, 0) is not none { return file }
   }
 
   @fail_if_rotated(folder, rotated)
-  Log.line("{@name}: the file was truncated or removed, so any unread lines at its end are lost")
+  @warn_of_loss()
   archive.add_gap()
   none
+}
+
+fn Follower.warn_of_loss(edit self) {
+  if replace(edit @has_warned_of_loss, true) { return }
+  Log.line("{@name}: the file was truncated or removed, so any unread lines at its end are lost")
 }
 
 // A listing that's made in the middle of a rotation may leave a file out, or have its old name.
@@ -164,14 +191,21 @@ fn Follower.fail_if_rotated(self, folder: io.Folder, before: [Rotated]) {
 
 // Starts on the log's next file, if it has one and the current one is finished.
 fn Follower.move_on(edit self, folder: io.Folder, names: [Text], edit archive: Archive) -> Bool {
-  live = open_if_there(folder, @name)
-  if (@current is some(current) and is_same_file(current, live)) or (live is none and @is_closed) {
+  live_file = open_if_there(folder, @name)
+  live = live_file?.stat()
+  if @current is some(current) and is_same_file(current.stat(), live) {
+    @unread = UnreadFiles.new([])
+    archive.note_unread_files([])
     return false
   }
 
+  @update_unread_files(folder, live_file, edit archive)
+  written = @unread.first_with_text()
+  if live is none and @is_closed and written is none { return false }
+
   place = archive.place() else {
     // The log begins here. Files that were rotated before it was first seen are left out.
-    stat = live?.stat() else return false
+    stat = live else return false
     archive.append([], Place { inode: stat.inode, offset: 0, modified: stat.modified })
     return true
   }
@@ -180,21 +214,25 @@ fn Follower.move_on(edit self, folder: io.Folder, names: [Text], edit archive: A
 
   // Once a later file has been rotated in its turn, there's no need to wait for the current one.
   var is_live = false
-  if @next is none or (@next is some(next) and is_same_file(next.file, live)) {
-    live_modified = live?.stat().modified else place.modified
-    has_text = (live?.size() else 0) > 0
-    may_move_on = has_text or @has_later_file(folder, names, place)
-    if may_move_on and @missed_file(folder, archive, place) is some(file) {
+  was_live = @next is some(next) and is_same_file(next.stat, live)
+  if was_live or @next_file() is none {
+    live_modified = live?.modified else place.modified
+    renamed = if written is some(first) and is_same_file(first.stat, live) { none } else { written }
+    may_move_on = written is not none or @has_later_file(folder, names, place)
+    if may_move_on and @missed_file(folder, archive, place, renamed?.stat) is some(file) {
       // A time after the live file's is from a late write, and says nothing about later files.
-      time = file.stat().modified
-      modified = if time <= live_modified { time } else { place.modified }
-      @next = Next { file, modified, may_be_copy: true }
-    } else if has_text and take live is some(file) {
-      if @next is none { @quiet_since = Clock.monotonic() }
+      stat = file.stat()
+      modified = if stat.modified <= live_modified { stat.modified } else { place.modified }
+      @next = Next { stat, missed: file, modified }
+    } else if renamed is some(first) {
+      @next = Next { stat: first.stat, modified: first.seen.modified }
+    } else if written is some(first) and @unread.file(first.stat) is some(file) {
       beginning = file.read_exact(0, min(file.size(), overlap))
-      @next = Next { file, modified: live_modified, may_be_copy: false, beginning }
+      if not was_live { @quiet_since = Clock.monotonic() }
+      @next = Next { stat: first.stat, modified: live_modified, beginning }
       is_live = true
-      if @current is not none and not @is_quiet_for(quiet_before_moving_on) { return false }
+      has_old_file = @current is not none or @unread.is_empty_file_next()
+      if has_old_file and not @is_quiet_for(quiet_before_moving_on) { return false }
     } else {
       // An empty file may only mean that the application hasn't reopened its log yet.
       @close_if_deleted()
@@ -206,16 +244,44 @@ fn Follower.move_on(edit self, folder: io.Folder, names: [Text], edit archive: A
   true
 }
 
-fn is_same_file(file: io.File, live: io.File?) -> Bool {
-  live is some(other) and file.stat().is_same_file(other.stat())
+fn Follower.update_unread_files(
+  edit self,
+  folder: io.Folder,
+  take live: io.File?,
+  edit archive: Archive,
+) {
+  @unread.refresh(folder, @naming)
+  if take live is some(file) { @unread.add(file) }
+  if @current is some(file) { _ = @unread.remove(file.stat()) }
+  if @unread.is_loss_next() { @warn_of_loss() }
+
+  // If a power failure took a file's name, the next run would report it lost.
+  files = @unread.to_save()
+  if files != archive.unread_files() {
+    folder.sync() catch _ {}
+  }
+
+  archive.note_unread_files(files)
+}
+
+fn is_same_file(file: io.Stat, live: io.Stat?) -> Bool {
+  live is some(other) and file.is_same_file(other)
+}
+
+// Returns none if an unread file was chosen, and it's no longer the first that has text.
+fn Follower.next_file(self) -> read io.File? {
+  some(next) = @next else return none
+  if next.missed is some(file) { return file }
+  if not is_same_file(next.stat, @unread.first_with_text()?.stat) { return none }
+  @unread.file(next.stat)
 }
 
 // If the next file has been truncated and then rotated, its copy has to be read first.
 fn Follower.may_next_have_a_copy(self, folder: io.Folder) -> Bool {
-  some(Next { file, beginning: some(text), .. }) = @next else return false
+  some(Next { stat, beginning: some(text), .. }) = @next else return false
+  file = @next_file() else return false
   if file.read_exact(0, text.size) == text { return false }
-  inode = file.stat().inode
-  rotation.rotated_files(@naming, folder.list()).any(rotated => rotated.inode == inode)
+  rotation.rotated_files(@naming, folder.list()).any(rotated => rotated.inode == stat.inode)
 }
 
 fn Follower.is_quiet_for(self, time: Duration) -> Bool { Clock.monotonic() - @quiet_since >= time }
@@ -229,12 +295,27 @@ fn Follower.has_later_file(self, folder: io.Folder, names: [Text], place: Place)
   not rotation.files_after(rotated, @current?.stat().inode, place.modified).is_empty()
 }
 
-// Returns the oldest rotated file that came after the current one.
-fn Follower.missed_file(self, folder: io.Folder, archive: Archive, place: Place) -> io.File? {
+// Returns the oldest rotated file that wasn't seen, and that came after the current one and before
+// the first unread file with text. `renamed` is that unread file, unless it's still the live one.
+fn Follower.missed_file(
+  self,
+  folder: io.Folder,
+  archive: Archive,
+  place: Place,
+  renamed: io.Stat? = none,
+) -> io.File? {
   current = @current?.stat()
   rotated = rotation.rotated_files(@naming, folder.list())
   for missed in rotation.files_after(rotated, current?.inode, place.modified) {
+    // If `renamed` isn't one of these, only its last write says where it belongs among them.
+    if renamed is some(stat)
+        and not rotated.any(file => file.inode == stat.inode)
+        and missed.age.modified >= stat.modified {
+      break
+    }
+
     file = folder.open(missed.name)
+    if @unread.has(file.stat()) { break }
     @fail_if_rotated(folder, rotated)
     if place.finished.any(finished => finished.is_of(file)) { continue }
     is_newer = current is some(stat) and missed.age.modified >= stat.modified
@@ -271,8 +352,9 @@ fn Follower.switch_to_next(
   place: Place,
   is_live: Bool,
 ) {
-  some(Next { file, modified, may_be_copy, .. }) = @next else panic("the caller chose a next file")
-  stat = file.stat()
+  some(Next { stat, modified, missed, .. }) = @next else panic("the caller chose a next file")
+  may_be_copy = missed is not none
+  file = @next_file() else return
   if @current is some(current) and current.size() > place.offset { return }
 
   from = if is_live and @is_reading_copy_of(file, archive, place) { place.offset } else { 0 }
@@ -289,24 +371,22 @@ fn Follower.switch_to_next(
   hole = min(place.hole, from)
   start = Place { inode: stat.inode, offset: from, modified, finished, may_be_copy, hole }
   folder.sync() catch _ {}  // This is for the file's name, as `add_text` does for its text.
+  has_loss = @unread.has_loss_before(stat)
+  if has_loss { archive.add_gap() }
   add_text(edit archive, file, start, text)
-  previous = replace(edit @current, @next.take()?.file)
+  if has_loss { @warn_of_loss() }
+
+  skipped = @unread.remove_before(stat)
+  previous = replace(edit @current, @next.take()?.missed else @unread.remove(stat))
+  archive.note_unread_files(@unread.to_save())
   @quiet_since = Clock.monotonic()
   @is_closed = false
+  @has_warned_of_loss = false
+  @is_short_of_files = false
 
   // Whatever is added to the live file's copy will be read from the live file.
-  if from > 0 { return }
-  left = (previous else @empty_first_file(folder, place, stat)) else return
-  @left.add(left, place.offset)
-}
-
-// Returns the file that the log began with, if that was rotated before it had any text.
-fn Follower.empty_first_file(self, folder: io.Folder, place: Place, next: io.Stat) -> io.File? {
-  if place.offset > 0 or place.inode == next.inode { return none }
-  rotated = folder.list().filter(entry => @naming.suffix_of(entry.name) is not none)
-  first = try rotated.first_where(entry => entry.stat.inode == place.inode)
-  if first.stat.kind is not :file or first.stat.size > 0 { return none }
-  open_if_there(folder, first.name)
+  if from == 0 and take previous is some(left) { @left.add(left, place.offset) }
+  for empty in take skipped { @left.add(empty, 0) }
 }
 
 // Returns the marks of the current file and of the earlier ones that are still there.

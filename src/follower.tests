@@ -28,7 +28,8 @@ type Running { follower: Follower, archive: Archive }
 
 fn start() -> Running {
   io.make_folders("logs")
-  Running { follower: Follower.new("app.log", []), archive: Archive.open("state") }
+  archive = Archive.open("state")
+  Running { follower: Follower.new("app.log", [], archive), archive }
 }
 
 fn Running.collect(edit self) -> Bool {
@@ -203,6 +204,110 @@ test "a first file that was left empty is watched too, unless it's still the log
   expect late_warnings() == 1
 }
 
+// The log's file is empty and has been seen, either from the first or since a rotation.
+fn with_empty_log() -> (Running, Text) {
+  style = each(none, some(Style.rename), some(Style.copy_and_truncate))
+  var running = if style is none { start() } else { after_one_line() }
+  if style is some(rotation) { rotate(rotation) } else { truncate() }
+  before = running.settle()
+  (running, before)
+}
+
+test "an empty file is given time to go quiet, as one with text is" {
+  var (running, before) = with_empty_log()
+  io.rename("logs/app.log", "./old")
+  write("new\n")
+  _ = running.look()
+  _ = tasks.sleep(900ms)
+  file_details.append("./old", "late\n", 0o644)
+  expect running.settle() == "{before}late\nnew\n" and warnings() == 0
+}
+
+test "a file that was empty takes its place among those that weren't seen"
+    with FileInfo = CreationTimes {} {
+  var (running, before) = with_empty_log()
+  write("copied\n")
+  rotate(:copy_and_truncate)
+  _ = tasks.sleep(1s)  // If their times tie, a copy looks just like a later file.
+  write("renamed\n")
+  io.rename("logs/app.log", "logs/old")
+  if each(false, true) { _ = tasks.sleep(1s) }
+  write("unseen\n")
+  rotate(:rename)
+  write("last\n")
+  if each(false, true) { running = start() }
+  expect running.settle() == "{before}copied\nrenamed\nunseen\nlast\n" and warnings() == 0
+}
+
+test "an empty file that's gone is a loss, even if a new one has its inode"
+    with FileInfo = CreationTimes {} {
+  var (running, before) = with_empty_log()
+  FileInfo.note_new(reuse_inode("app.log", each("app.log", "app.log.0", "private"), ""))
+  if io.exists("logs/private") { write("private\n", "private") }
+  running = start()
+  expect running.settle() == before and warnings() == 1
+
+  if each(false, true) { running = start() }
+  write("new\n", if io.exists("logs/app.log.0") { "app.log.0" } else { "app.log" })
+  expect running.settle() == "{before}new\n" and running.gaps() == [before.size]
+}
+
+test "an older version's state of an empty log says which file it was"
+    with FileInfo = CreationTimes {} {
+  _ = start()
+  truncate()
+  stat = io.open("logs/app.log").stat()
+  var archive = Archive.open("state")
+  archive.append([], Place { inode: stat.inode, offset: 0, modified: stat.modified })
+  archive.save()
+
+  write("one\n")
+  is_replaced = each(false, true)
+  if is_replaced {
+    FileInfo.note_new(reuse_inode("app.log", "app.log", ""))
+  } else {
+    io.rename("logs/app.log", "logs/old")
+  }
+
+  write("two\n")
+  var running = start()
+  expect (running.settle(), running.gaps())
+    == if is_replaced { ("two\n", [0]) } else { ("one\ntwo\n", []) }
+}
+
+test "empty files that are removed don't pile up, and aren't a loss later" {
+  var running = start()
+  for _ in 0..5 {
+    io.remove("logs/app.log")
+    truncate()
+    _ = tasks.sleep(2m)
+    _ = running.look()
+    _ = running.look()
+    expect Disk.open_count() == 1
+  }
+
+  write("one\n")
+  running = start()
+  expect running.settle() == "one\n" and warnings() == 0
+}
+
+test "an empty file that can't be kept open is found by its id, or else is a loss"
+    with FileInfo = CreationTimes {} {
+  var running = start()
+  truncate()
+  _ = running.look()
+  running.follower.stop_keeping_unread_files()
+  _ = running.look()
+  expect Disk.open_count() == 0
+
+  write("one\n")
+  is_moved_away = each(false, true)
+  io.rename("logs/app.log", if is_moved_away { "./old" } else { "logs/old" })
+  write("two\n")
+  expect (running.settle(), running.gaps())
+    == if is_moved_away { ("two\n", [0]) } else { ("one\ntwo\n", []) }
+}
+
 test "a copy that's written over by a longer one hasn't had a late write" {
   var running = after_one_line()
   for line in ["a longer line\n", "three\n"] {
@@ -347,17 +452,19 @@ type Stranger = absent | alike | longer | unreadable
 
 test "whatever another file holds, the archive is what it is when that file isn't there" (
   lines: [u8; 3],
+  are_times_kept: [Bool; 2],
+  stranger: Stranger,
+  is_longer_version: Bool,
 ) with FileInfo = CreationTimes {} {
-  FileInfo.are_kept = each(false, true)
+  FileInfo.are_kept = are_times_kept[0]
   text = lines.map(size => "{"-".repeat(Int(size) * 16)}\n").join("")
   var running = start()
   write(text)
   _ = running.look()
 
   // An older version's state has no creation time, even if the disk does.
-  FileInfo.are_kept = each(false, true)
+  FileInfo.are_kept = are_times_kept[1]
   name = each("web.log", "web.log.1", "app.log.old", "app.log.1.gz", "audit.csv", ".hidden")
-  stranger = each(Stranger.all)
   FileInfo.note_new(
     reuse_inode("app.log", name, if stranger is :longer { "{text}private\n" } else { text })
   )
@@ -365,7 +472,6 @@ test "whatever another file holds, the archive is what it is when that file isn'
   if stranger is :unreadable { file_details.chmod("logs/{name}", 0) }
 
   // A new file under the log's own name that begins alike is a longer version of it.
-  is_longer_version = each(false, true)
   write(if is_longer_version { "{text}new\n" } else { "new\n" })
   running = start()
   expect running.settle() == "{text}new\n"

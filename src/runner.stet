@@ -79,11 +79,9 @@ fn Runner.warn_of_stray_copies(self) {
 }
 
 fn Runner.follow(edit self, name: Str, known: [Text]) {
-  @logs[name] = FollowedLog {
-    archive: Archive.open("{@paths.archives()}/{name}"),
-    follower: Follower.new(name, known),
-    masked: MaskedCopy.new(name),
-  }
+  archive = Archive.open("{@paths.archives()}/{name}")
+  follower = Follower.new(name, known, archive)
+  @logs[name] = FollowedLog { archive, follower, masked: MaskedCopy.new(name) }
 }
 
 // Returns true if there's more to do right away.
@@ -174,7 +172,7 @@ fn Runner.collect(edit self) -> Bool {
   }
 
   @listing.clear("looking for logs again")
-  var has_more = false
+  var has_more = false, is_short_of_files = false
   for name, edit log in @logs {
     {
       if log.follower.collect(folder, names, edit log.archive) { has_more = true }
@@ -182,8 +180,15 @@ fn Runner.collect(edit self) -> Bool {
       log.reading.clear("{name}: following it again")
     } catch e {
       log.reading.report("{name}: can't follow it: {e}")
-      if e.reason is :too_many { log.follower.close_left_files() }
+      if e.reason is :too_many {
+        log.follower.close_left_files()
+        is_short_of_files = true
+      }
     }
+  }
+
+  if is_short_of_files {
+    for _, edit log in @logs { log.follower.stop_keeping_unread_files() }
   }
 
   has_more

@@ -75,3 +75,14 @@ for number in $(seq 100 -1 1); do printf '%s\n' "-$number" > "logs/app.$number.l
 (ulimit -n 64 && exec "$PROGRAM" --list masks --logs logs --copies out --state state 2> messages) &
 logmask=$!
 wait_for shows "account=# # ok\nopen # #\npaused\ntruncated\nhunter$(seq -100 -1)\n"
+
+# Nor does keeping empty logs open, if there are more of them than that.
+kill $logmask
+wait $logmask || true
+rm logs/*
+for number in $(seq 100); do : > "logs/empty$number.log"; done
+(ulimit -n 64 && exec "$PROGRAM" --list masks --logs logs --copies out --state state 2> messages) &
+logmask=$!
+wait_for test -e out/empty100.log
+printf 'one\n' >> logs/empty100.log
+wait_for grep -q one out/empty100.log
