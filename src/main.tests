@@ -111,6 +111,35 @@ test "no kind of compressed file is copied, and nor is a name that begins with a
   })
 }
 
+// Leaves a log and its copy as an older version would have, which followed that name.
+fn follow_as_older_version(names: [Str]) {
+  for name in names { append("logs/{name}.log", "packed\n") }
+  stop(launch())
+  on_machine(
+    () => for name in names {
+      io.rename("logs/{name}.log", "logs/{name}")
+      io.rename("state/logs/{name}.log", "state/logs/{name}")
+      io.rename("out/{name}.log", "out/{name}")
+    }
+  )
+}
+
+test "a .tgz, .GZ or .lzma file is left out, and an older version's copy of it is withdrawn" {
+  with_machine(() => {
+    names = ["pay-2026.tgz", "pay.GZ", "pay.lzma"]
+    if each(false, true) { follow_as_older_version(names) }
+    for name in names { append("logs/{name}", "packed\n") }
+    append("logs/pay.log", "account=12345678 typed hunter2\n")
+
+    process = launch("--match pay*")
+    expect_copy("pay.log", "account=«12345678» typed «hunter2»\n")
+    for name in names {
+      expect read_file("out/{name}") is none
+      expect process.stderr().count("\"{name}\": it's left out, since it's compressed") == 1
+    }
+  })
+}
+
 test "the key is made once, and a value has one stand-in in every log and run" {
   with_machine(() => {
     on_machine(() => io.remove("state/key"))
