@@ -13,11 +13,11 @@ fn set_up(list: Str) {
   io.save("masks", list)
 }
 
-fn start(forgets_removed: Bool = false) -> Runner {
+fn start(forgets_removed: Bool = false, pattern: Str = "*.log") -> Runner {
   paths = Paths { list: "masks", logs: "logs", copies: "out", state: "state" }
   Runner.new(
     paths,
-    glob.Pattern.read("*.log", glob.Options {}),
+    glob.Pattern.read(pattern, glob.Options {}),
     forgets_removed,
     shows_last_four: false,
   )
@@ -148,6 +148,68 @@ test "a log that can't be read or copied doesn't stop the others" {
   file_details.chmod(blocked, 0o644)
   runner.settle()
   expect io.read_text("out/a.log") == "one\ntwo\n"
+}
+
+// Leaves what an older version would have, if it had followed this name.
+fn follow_as_older_version(name: Str) {
+  append("logs/old.log", "packed\n")
+  run_until_idle()
+  io.rename("logs/old.log", "logs/{name}")
+  io.rename("state/logs/old.log", "state/logs/{name}")
+  io.rename("out/old.log", "out/{name}")
+  io.save("out/.logmask/{name}", "pack")
+}
+
+type History = new | followed | followed_and_removed | followed_and_unmatched
+
+test "no name with a compressed file's ending has a copy, in any case and whatever came before" (
+  capitals: [Bool; 5],
+  history: History,
+  is_list_broken: Bool,
+) {
+  endings =
+    ".gz .bz2 .xz .zst .lz4 .zip .z .tgz .taz .tbz .tbz2 .txz .tzst .lzma .lz .lzo .br .7z .rar"
+  ending = endings.words().list()[each(0..19)]
+  var name = "pay"
+  for at, byte in ending.bytes {
+    name.push(if capitals[at] { byte.upper_ascii() } else { byte })
+  }
+
+  set_up("secret abc\n")
+  if history is :new { append("logs/{name}", "packed\n") } else { follow_as_older_version(name) }
+  if history is :followed_and_removed { io.remove("logs/{name}") }
+  if is_list_broken { io.remove("masks") }
+
+  // These only look like one.
+  others = ["{name}.log", name.replace(".", "")]
+  for other in others { append("logs/{other}", "one\n") }
+  pattern = if history is :followed_and_unmatched { "*.log" } else { "pay*" }
+  for run in 1..=2 {
+    var runner = start(pattern: pattern)
+    runner.warn_of_stray_copies()
+    runner.catch_up()
+    expect not io.exists("out/{name}") and not io.exists("out/.logmask/{name}")
+    expect Log.lines.count(line => line == "\"{name}\": it's left out, since it's compressed")
+      == run
+    expect not Log.lines.any(line => line.contains("rebuilt") or line.contains("won't reach"))
+    for other in others {
+      expect io.exists("out/{other}") == (not is_list_broken and runner.pattern.matches(other))
+    }
+  }
+}
+
+test "a compressed file's copy is emptied for its readers, and a failed withdrawal is tried again" {
+  set_up("secret abc\n")
+  follow_as_older_version("pay.tgz")
+  reader = io.open("out/pay.tgz")
+  var runner = start()
+  file_details.chmod("out", 0o500)
+  runner.catch_up()
+  expect reader.size() == 0 and Log.lines.count(line => line.contains("can't withdraw")) == 1
+
+  file_details.chmod("out", 0o755)
+  runner.settle()
+  expect not io.exists("out/pay.tgz")
 }
 
 fn listings() -> Int {
