@@ -107,6 +107,8 @@ Following
 - A log is synced to its disk whenever new text is read from it.
 - Links, compressed files and names that begin with a dot are never followed.
 - A log stays followed for as long as it's in `--state`, even if it's gone or no longer matches.
+- A compressed name in `--state` gets its warning at every start, and its copy is withdrawn even in
+  a pause. Its text stays in `--state`.
 
 Copies
 - `--copies` has to be empty the first time, and can't hold the list, the logs or the state. A later

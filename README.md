@@ -25,6 +25,11 @@ While app.log is followed, a name with a number or a date just before its ending
 or app-2027-01-08.log, is its rotated file. It gets no copy of its own, and that's said once. With
 no worker.log, worker.1.log is a log, and so is any name that's already in `--state`.
 
+A compressed file is left out with a warning, since its secrets would pass through intact. That's
+any name that ends with .gz, .bz2, .xz, .zst, .lz4, .zip, .z, .tgz, .taz, .tbz, .tbz2, .txz, .tzst,
+.lzma, .lz, .lzo, .br, .7z or .rar, in any ASCII case. If such a name is already in `--state`, its
+copy is withdrawn and stays away.
+
 If a file is truncated or removed and may have had unread text, there's a warning. What follows
 could be the rest of any value, so one stand-in replaces it up to the next newline, together with
 any ending that was held back. That's done even if the line may be whole. An empty log is followed
@@ -111,6 +116,8 @@ Try the list on real logs before you share them.
 
 - `field account` doesn't cover `account_id=`, `account%3D` or XML tags. Nor does it cover a value
   on a later line, or text in an encoding such as base64 or UTF-16.
+- **Compressed files are known only by name.** One that `--match` takes in under any other ending
+  is shared with its secrets intact.
 - A shape is a guess. Dates and parts of ids can match by chance, as `20270108` does under
   `digits 8`. A number that follows a grouped card or IBAN can be taken for its last group, which
   changes its stand-in, as in `«4111 1111 1111 1111 003»`.
@@ -188,6 +195,8 @@ and putting labels to use, are only tested.
 - Once there are entries, copies go on being checked during a pause, and a check can only empty and
   remove files. **That a copy which shows a new entry is found and withdrawn, and how soon, is only
   tested,** with or without a pause.
+- A name that's taken for a compressed file's is never followed, even if it's in `--state`. Which
+  names those are, and withdrawing their old copies, are only tested.
 - A new key is 32 random bytes, and setting up the folders never removes or replaces one.
 
 ## What's only tested

@@ -27,6 +27,7 @@ claim never uses files except [
   Archive.save,
   MaskedCopy.check,
   MaskedCopy.write,
+  masked_copy.withdraw,
 ]
 
 // Keeps masked copies of growing logs.

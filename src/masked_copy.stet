@@ -64,7 +64,7 @@ pub fn MaskedCopy.new(name: Str, max_slice: Size = 4 << 20) -> MaskedCopy {
   MaskedCopy { name, max_slice }
 }
 
-fn MaskedCopy.draft_name(self) -> Text { "{drafts}/{@name}" }
+fn draft_of(name: Str) -> Text { "{drafts}/{name}" }
 
 // Call this when the rules change. New lines go on being added while the old ones are reviewed, so
 // a copy that the change doesn't affect is never interrupted. A draft carries on too, and is
@@ -121,8 +121,7 @@ pub fn MaskedCopy.check(edit self, folder: io.Folder, archive: Archive, rules: R
   }
 
   if @stage is :condemned {
-    @withdraw(folder)
-    folder.remove(@draft_name(), durable: false)
+    withdraw(folder, @name, "will be rebuilt")
     @stage = :draft(Draft { until: archive.size() })
     @writer = Pass.new()
     @review = none
@@ -158,18 +157,29 @@ fn MaskedCopy.compare(edit self, folder: io.Folder, archive: Archive, rules: Rul
   if @writer.compare_with(file) { :right_so_far } else { :wrong }
 }
 
-// The file is emptied as well as removed, so that it's also taken from those who have it open. One
-// with a second name isn't, since that could be the log itself.
-fn MaskedCopy.withdraw(self, folder: io.Folder) {
-  found = file_details.metadata_in(folder, @name) else return
-  if found.kind is :file and found.links == 1 {
-    folder.open_to_write(@name, create: false).resize(0) catch e {
-      Log.line("{@name}: readers who have the copy open can still see it: {e}")
+// Removes a copy and its draft. The copy is emptied first, so that it's also taken from those who
+// have it open. One with a second name isn't, since that could be the log itself.
+pub fn withdraw(folder: io.Folder, name: Str, outlook: LogLine) {
+  claim never uses files except [
+    files.read,
+    io.Folder.open_to_write,
+    io.File.resize,
+    io.Folder.remove,
+  ]
+  claim before io.File.resize(_, size) { size == 0 }
+
+  if file_details.metadata_in(folder, name) is some(found) {
+    if found.kind is :file and found.links == 1 {
+      folder.open_to_write(name, create: false).resize(0) catch e {
+        Log.line("{name}: readers who have the copy open can still see it: {e}")
+      }
     }
+
+    folder.remove(name)
+    Log.line("{name}: the copy is withdrawn, and {outlook}")
   }
 
-  folder.remove(@name)
-  Log.line("{@name}: the copy is withdrawn, and will be rebuilt")
+  folder.remove(draft_of(name), durable: false)
 }
 
 // Adds some more of the archive to the copy or its draft, and shares a draft that's complete.
@@ -183,7 +193,7 @@ pub fn MaskedCopy.write(edit self, folder: io.Folder, archive: Archive, rules: R
     :shared => folder.open_to_write(@name, create: false)
     :draft(_) => {
       make_drafts_folder(folder)
-      folder.open_to_write(@draft_name(), durable: false)
+      folder.open_to_write(draft_of(@name), durable: false)
     }
     :condemned => return false
   }
@@ -215,7 +225,7 @@ fn MaskedCopy.update_draft(edit self, folder: io.Folder, rules: Rules) {
   :draft(Draft { until, long_line_rules }) = @stage else return
   was_in_long_line = long_line_rules is not none
   if @writer.has_reached(until) {
-    folder.rename(@draft_name(), @name, durable: false)
+    folder.rename(draft_of(@name), @name, durable: false)
     @stage = :shared
     @is_trusted = @review is none
     Log.line("{@name}: the copy is ready")

@@ -25,8 +25,10 @@ type Runner {
   folders: Folders,
   list: WatchedList,
   logs: Map<Text, FollowedLog> = Map(),
-  // The names that match, and that were reported as unfit to follow.
+  // The names that were reported as unfit to follow.
   left_out: Set<Text> = Set(),
+  // Those of them that an older version followed, until their copies have been withdrawn.
+  to_withdraw: Map<Text, Trouble> = Map(),
   // The names that match, and that were taken for rotated files. Those stay so for the whole run.
   rotated: Set<Text> = Set(),
   listing: Trouble = Trouble.new(),
@@ -52,7 +54,15 @@ fn Runner.new(
 
   // A log that's gone still has a copy to look after.
   known = io.list_names(paths.archives())
-  for name in known { runner.follow(name, known) }
+  for name in known {
+    if is_compressed(name) {
+      runner.leave_out(name, compressed)
+      runner.to_withdraw[name] = Trouble.new()
+    } else {
+      runner.follow(name, known)
+    }
+  }
+
   runner
 }
 
@@ -72,7 +82,7 @@ pub fn run(paths: Paths, pattern: glob.Pattern, forgets_removed: Bool, shows_las
 // These aren't withdrawn, since one can't be rebuilt and may be all that's left of its log.
 fn Runner.warn_of_stray_copies(self) {
   for name in @folders.copies.list_names() {
-    if name != masked_copy.drafts and not @logs.has(name) {
+    if name != masked_copy.drafts and not @logs.has(name) and not @to_withdraw.has(name) {
       Log.line("{name}: it's in --copies but not in --state, so new entries won't reach it")
     }
   }
@@ -84,6 +94,11 @@ fn Runner.follow(edit self, name: Str, known: [Text]) {
   archive = Archive.open("{@paths.archives()}/{name}")
   follower = Follower.new(name, known, archive)
   @logs[name] = FollowedLog { archive, follower, masked: MaskedCopy.new(name) }
+}
+
+fn Runner.leave_out(edit self, name: Str, reason: LogLine) {
+  if not @left_out.has(name) { Log.line("{name}: it's left out, since {reason}") }
+  @left_out.add(name)
 }
 
 // Returns true if there's more to do right away.
@@ -102,11 +117,26 @@ fn Runner.round(edit self) -> Bool {
   // A pause doesn't stop a review: once there are entries, each round checks every copy.
   claim if @list.rules is not none { MaskedCopy.check.calls.size == @logs.size }
 
+  @withdraw_left_out()
   more_to_collect = @collect()
   is_list_valid = @refresh_list()
   is_remembered = @remember_entries()
   more_to_copy = @update_copies(is_paused: not (is_list_valid and is_remembered))
   more_to_collect or more_to_copy
+}
+
+fn Runner.withdraw_left_out(edit self) {
+  for name in @to_withdraw.keys() {
+    masked_copy.withdraw(@folders.copies, name, "won't come back") catch e {
+      if edit @to_withdraw.get(name) is some(trouble) {
+        trouble.report("{name}: can't withdraw its copy: {e}")
+      }
+
+      continue
+    }
+
+    _ = @to_withdraw.swap_remove(name)
+  }
 }
 
 fn Runner.refresh_list(edit self) -> Bool {
@@ -134,13 +164,20 @@ fn Runner.remember_entries(edit self) -> Bool {
 }
 
 // A compressed file would pass through the masker with its secrets intact.
-const compressed_endings: List<Text> = [".gz", ".bz2", ".xz", ".zst", ".lz4", ".zip", ".Z"]
+const compressed_endings: List<Text> = [
+  ".gz", ".bz2", ".xz", ".zst", ".lz4", ".zip", ".z", ".tgz", ".taz", ".tbz", ".tbz2", ".txz",
+  ".tzst", ".lzma", ".lz", ".lzo", ".br", ".7z", ".rar",
+]
 
-fn is_compressed(name: Str) -> Bool { compressed_endings.any(ending => name.ends_with(ending)) }
+const compressed: LogLine = "it's compressed"
+
+fn is_compressed(name: Str) -> Bool {
+  compressed_endings.any(ending => name.bytes.last_items(ending.size).equals_no_case_ascii(ending))
+}
 
 fn refusal(name: Str, stat: io.Stat) -> LogLine? {
   if stat.kind is not :file { return "it isn't a regular file" }
-  if is_compressed(name) { return "it's compressed" }
+  if is_compressed(name) { return compressed }
   none
 }
 
@@ -156,8 +193,7 @@ fn Runner.follow_new_logs(edit self) -> (io.Folder, List<Text>) {
   for name in unknown.sorted_by(name => name.size) {
     stat = folder.stat(name) else continue
     if refusal(name, stat) is some(reason) {
-      if not @left_out.has(name) { Log.line("{name}: it's left out, since {reason}") }
-      @left_out.add(name)
+      @leave_out(name, reason)
     } else if @logs.any((_, log) => log.follower.naming.is_numbered_inside(name)) {
       Log.line("{name}: it's taken for a rotated file, so it gets no copy of its own")
       @rotated.add(name)
