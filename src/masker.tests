@@ -845,6 +845,18 @@ test "a tag never shows the earlier digits of a card that overlaps its own" {
   )
 }
 
+test "a card gets no tag if the number after it may be a part of it" {
+  (text, expected) = each(
+    ("4012 8888 8888 1881 18.50", "«401288888888188118».50"),
+    ("4111 1111 1111 1111 003", "«4111111111111111003»"),
+    ("5555 5555 5555 4444 02/29", "«5555555555554444»«55555555444402»/29"),
+    ("4012 8888 8888 1881 12/29", "«4012888888881881»[ends:1881] 12/29"),
+    ("4012888888881881 18.50", "«4012888888881881»[ends:1881] 18.50"),
+  )
+
+  check_tags(quoting_list, "{text}\n", "{expected}\n")
+}
+
 test "a tag never spells a secret" {
   check_tags("card\nsecret {each("6788", "88")}\n", "4000 1234 5678 8\n", "«4000123456788»\n")
 }
