@@ -175,6 +175,15 @@ spec fn Masker.shows_only_end_of(self, start: Int, end: Int) -> Bool {
   }
 }
 
+// If a stand-in that hides any of this has a tag, the tag ends just where this does.
+spec fn Masker.tags_only_with_end_of(self, start: Int, end: Int) -> Bool {
+  every at, piece in @cover.released {
+    if piece is :tail(span) and @cover.released.get(at - 1) is some(:hidden(value)) {
+      value.end <= start or end <= value.start or span.end == end
+    }
+  }
+}
+
 // What these pieces of a text look like in a copy.
 spec fn spelled(pieces: [Piece], text: [u8], rules: Rules) -> [u8] {
   pieces.flat_map(piece => match piece {
@@ -240,6 +249,13 @@ pub fn Masker.feed(edit self, rules: Rules, bytes: [u8]) -> List<u8> {
           @shows_none_of(at, at + word.size)
         }
       }
+    }
+  }
+
+  // Whichever stretch of the text is the real card, it's never tagged with some other ending.
+  claim every word: [u8] {
+    every at: Int {
+      if rules.shapes.may_be_card(@text, word, at) { @tags_only_with_end_of(at, at + word.size) }
     }
   }
 

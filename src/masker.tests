@@ -939,6 +939,30 @@ test "cards are tagged as the plain version does, however the writes are divided
     == plain.mask(masking_list.parse(list), text, shows_last_four: true)
 }
 
+// This knows which digits are the card, as neither the masker nor the plain version can.
+test "whatever numbers are next to a card, it has no tag but its own" (digits: [u8; 26]) {
+  (rules, entries) = (rules_of("card\n", true), masking_list.parse("card\n"))
+  pool = digits.map(digit => "{digit % 10}").join("")
+  start = "4{pool[..each(11, 14, 17)]}"
+  card = List
+      .filled_by(10, last => "{start}{last}")
+      .first_where(number => mask(rules, ["{number}\n".bytes]).contains("["))
+    else panic("one passes")
+  grouped = card.bytes.chunks(4).map(group => copy group).join(" ").utf8_lossy()
+
+  // One of the ten digits makes a neighbor and some of the card's groups pass the check.
+  for digit in 0..10 {
+    for text in [
+      "{grouped} {pool[18..18 + digits[25] % 6]}{digit}\n",
+      "5{pool[20..22]}{digit} {grouped}\n",
+    ] {
+      output = mask(rules, text.bytes.chunks(1).list())
+      expect output.count("[ends:") == output.count("[ends:{card.last_bytes(4)}]")
+      expect output.bytes == plain.mask(entries, text, shows_last_four: true)
+    }
+  }
+}
+
 test "a secret that's any part of a card's line takes its tag just when the plain version says" {
   text = "x{each("4012888888881881", "4000 1234 5678 8", "4000-0000-0000-4244 1111 1111 1111")},y\n"
   for start in 0..text.size - 1 {

@@ -41,8 +41,9 @@ fn tag(entries: Set<Entry>, line: [u8], values: [Value], card: Value) -> Text {
   places = List.filled_by(card.end, at => at).filter(at => line[at].is_digit())
   last_four = places.last_items(4)
   for other in values {
-    if other.is_card and other.end <= card.end { continue }
-    if other.start < card.end and last_four[0] < other.end { return "" }
+    if other.is_card and other.end == card.end { continue }
+    from = if other.is_card { card.start } else { last_four[0] }
+    if other.start < card.end and from < other.end { return "" }
   }
 
   digits = last_four.map(at => line[at]).utf8_lossy()

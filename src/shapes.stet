@@ -29,6 +29,15 @@ pub spec fn Shapes.may_match(self, text: [u8], word: [u8], at: Int) -> Bool {
     and @is_match(word, text.get(at - 1) is some('0'..='9'), text.get(at + word.size))
 }
 
+// The word is a match of `card` at `at`, or more text could make it one.
+pub spec fn Shapes.may_be_card(self, text: [u8], word: [u8], at: Int) -> Bool {
+  @has_cards
+    and cards.is_card(word)
+    and may_have(text, word, at)
+    and text.get(at - 1) is not some('0'..='9')
+    and text.get(at + word.size) is not some('0'..='9')
+}
+
 spec fn Shapes.is_match(self, word: [u8], follows_digit: Bool, next: u8?) -> Bool {
   is_number = is_digit_run(word, @lengths) or (@has_cards and cards.is_card(word))
   (is_number and not follows_digit and next is not some('0'..='9'))
