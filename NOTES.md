@@ -32,6 +32,7 @@
 12. Without `--last-four`, no copy gets a tag.
 13. Taking the tags out of a copy leaves exactly the copy that's made without the option.
 14. A copy has only its own log's lines, whether or not that log began empty.
+15. A card is never tagged with digits other than its own last four.
 
 ## Other rules
 Masking

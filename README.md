@@ -104,9 +104,13 @@ The option lasts for one run. A start with it adds the tags to the existing copi
 without it takes them out. Only the copies that change are withdrawn and rebuilt.
 
 **A card gets no tag if anything else hides one of those four digits:** a secret, a field's value,
-another shape's match, a card that overlaps it and ends later, or the line after a loss. So there's
-none for `account=4012888888881881` under `field account`, or for an unbroken card of 16 digits
-under `digits 16`. Nor is there a tag whose digits would spell a listed secret.
+another shape's match, or the line after a loss. So there's none for `account=4012888888881881`
+under `field account`, or for an unbroken card of 16 digits under `digits 16`. Nor is there a tag
+whose digits would spell a listed secret.
+
+**When two stretches that pass as cards overlap and end at different places, neither gets a tag,**
+even if one is wholly inside the other. The text can't settle which is the card, and a wrong tag is
+worse than none. So `4111 1111 1111 1111 003` has a stand-in alone.
 
 A tag is written along with its stand-in, unless its digits may still be the start of another value.
 Then it follows as soon as later text rules that out.
@@ -175,6 +179,8 @@ changes, are only tested.
   masker of it in every rebuild, and hiding the ending that was held back, are only tested.
 - The output is the text in order, with stand-ins for the values that were found. Nothing else is
   dropped or repeated, and only tags are added. That no more is masked than should be is only tested.
+- **A card is never tagged with some other ending.** If a stand-in hides any of a stretch that
+  passes as a card, and has a tag, the digits in the tag end just where that stretch does.
 - A tag comes straight after the stand-in whose digits it shows, and there's none unless the masker
   is asked for tags. **That a tag shows just the last four digits, and not more of the card, is only
   tested.** So is which cards get one, and that only `--last-four` asks for them.
@@ -206,8 +212,9 @@ and putting labels to use, are only tested.
 - A generated value is masked whole when it's quoted as SQL or JSON would, inside other strings.
 - So are shapes, in generated mixes, sizes and groupings, and with every byte in each position.
   Adding one shows nothing that was hidden or held back, even after a loss.
-- So is which cards get a tag, amid generated values that overlap them. After every byte, the output
-  without its tags is the output without `--last-four`, and adding a shape shows no hidden digit.
+- So is which cards get a tag, amid generated values and numbers that overlap them. After every
+  byte, the output without its tags is the output without `--last-four`, and adding a shape shows no
+  hidden digit.
 - Stand-ins are the same in every log and run, and differ from those of another `--state`.
 - Other users can't read `--state` or an unfinished copy.
 - Rotation, withdrawal, rebuilding and pauses, with generated sequences of steps, with a rotation

@@ -30,6 +30,8 @@ pub type Cover {
   pub readonly waiting: Span? = none,
   // Of the released values that have no tail, none ends after this position.
   secret_until: Size = 0,
+  // Nor does one that has a tail end after this.
+  tailed_until: Size = 0,
   // For proofs: every value that was ever added, every piece that was ever released, and the latest
   // frontier.
   pub readonly found: ProofOnly<List<Value>> = proof_only([]),
@@ -50,6 +52,16 @@ pub type Cover {
     }
   }
 
+  // A value only gets its tail if all those with tails that overlap it end where it does.
+  claim every at, piece in @released {
+    if piece is :tail(_) {
+      every value in @found { agrees_with(value, @released.get(at - 1)) }
+    }
+  }
+  claim if @waiting is not none {
+    every value in @found { @values.has(value) or agrees_with(value, @released.last()) }
+  }
+
   // A tail comes straight after the value that it ends.
   claim every at, piece in @released {
     if piece is :tail(span) { is_tail_of(span, @released.get(at - 1)) }
@@ -63,7 +75,9 @@ pub type Cover {
     if piece is :hidden(value) { @found.has(value) }
   }
 
-  claim every value in @found { is_behind(value, @done, @secret_until) or @values.has(value) }
+  claim every value in @found {
+    is_behind(value, @done, @secret_until, @tailed_until) or @values.has(value)
+  }
   claim every value in @values { @frontier <= value.start and @found.has(value) }
 
 pub spec fn are_apart(span: Span, value: Value) -> Bool {
@@ -78,8 +92,14 @@ spec fn is_tail_of(span: Span, piece: Piece?) -> Bool {
   piece is some(:hidden(value)) and span.start + value.tail_size == span.end == value.end
 }
 
-spec fn is_behind(value: Value, done: Int, secret_until: Int) -> Bool {
-  value.end <= done and (value.tail_size > 0 or value.end <= secret_until)
+spec fn agrees_with(value: Value, piece: Piece?) -> Bool {
+  if piece is some(:hidden(other)) and value.tail_size > 0 {
+    value.end <= other.start or other.end <= value.start or value.end == other.end
+  }
+}
+
+spec fn is_behind(value: Value, done: Int, secret_until: Int, tailed_until: Int) -> Bool {
+  value.end <= done and value.end <= if value.tail_size > 0 { tailed_until } else { secret_until }
 }
 
 // All that's changed since `before` is that values were added, which end by `end`.
@@ -127,7 +147,8 @@ spec fn continues(piece: Piece, from: Int) -> Bool {
 // that has groups is chosen.
 //
 // A value's tail comes straight after it, but not until `frontier` has passed its end. It's left
-// out if it overlaps a value that has no tail, or one that ends later.
+// out if it overlaps a value that has no tail, or if any of its value overlaps one with another end
+// that has a tail too.
 pub fn Cover.release(edit self, frontier: Size) -> List<Piece> {
   proved require frontier >= @frontier
   claim @released == old @released + result and @frontier == frontier and @found == old @found
@@ -174,10 +195,27 @@ pub fn Cover.release(edit self, frontier: Size) -> List<Piece> {
   while released < @values.size and @values[released].start < frontier {
     invariant 0 <= released <= @values.size and @done >= old @done
     invariant @done == reach(pieces, pieces.size, old @done)
-    invariant every at in 0..released { is_behind(@values[at], @done, @secret_until) }
-    invariant @secret_until >= old @secret_until
+    invariant every at in 0..released {
+      is_behind(@values[at], @done, @secret_until, @tailed_until)
+    }
+
+    invariant @secret_until >= old @secret_until and @tailed_until >= old @tailed_until
     invariant if @waiting is some(span) {
       span.end == @done and is_tail_of(span, (@released + pieces).last())
+    }
+
+    invariant if @waiting is not none {
+      spec last = (@released + pieces).last()
+      (every value in @found { @values.has(value) or agrees_with(value, last) })
+        and every at in 0..released { agrees_with(@values[at], last) }
+    }
+
+    invariant every at, piece in pieces {
+      if piece is :tail(_) {
+        every value in @found {
+          agrees_with(value, (@released + pieces).get(@released.size + at - 1))
+        }
+      }
     }
 
     invariant every piece in pieces {
@@ -201,12 +239,19 @@ pub fn Cover.release(edit self, frontier: Size) -> List<Piece> {
       pieces.push(:tail(tail))
     }
 
-    if value.tail_size == 0 { @secret_until = max(@secret_until, value.end) }
+    is_disputed = value.start < @tailed_until
+    if value.tail_size == 0 {
+      @secret_until = max(@secret_until, value.end)
+    } else {
+      @tailed_until = max(@tailed_until, value.end)
+      if value.end < @done { @waiting = none }
+    }
+
     if value.end <= @done { continue }
     if @done < value.start { pieces.push(:shown(Span { start: @done, end: value.start })) }
     pieces.push(:hidden(value))
     @done = value.end
-    @waiting = value.tail()
+    @waiting = if is_disputed { none } else { value.tail() }
   }
 
   @values = copy @values[released..]

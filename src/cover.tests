@@ -56,9 +56,12 @@ test "a tail is left out just when a value that has none overlaps it, or covers 
     == if is_apart { [span(6, 10)] } else { [] }
 }
 
-test "of two values that overlap, only the one that ends later keeps its tail" {
-  expect tails_of([with_tail(0, 10), with_tail(each(0, 1, 9), 15)]) == [span(11, 15)]
-  expect tails_of([with_tail(0, 10), with_tail(2, each(9, 10, 11))]).size == 1
+test "two values that overlap only keep a tail if they end at the same place" {
+  start = each(0..14)
+  end = each(start + 4..=18)
+  is_apart = end <= 4 or 12 <= start
+  expect tails_of([with_tail(4, 12), with_tail(start, end)]).size
+    == if is_apart { 2 } else if end == 12 { 1 } else { 0 }
 }
 
 test "a tail waits until no other value can begin in it" {

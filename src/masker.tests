@@ -790,7 +790,7 @@ test "a card's stand-in is followed by its last four digits, however it's groupe
     ),
     ("4000 1234 5678 8 ok", "«4000123456788»[ends:6788] ok"),
     ("4000 12345 6-7 8-8 ok", "«4000123456788»[ends:6788] ok"),
-    ("4111 1111 1111 1111 003", "«4111111111111111003»[ends:1003]"),
+    ("4000 0000 0000 0000 006", "«4000000000000000006»[ends:0006]"),
   )
 
   check_tags(tag_list, "{text}\n", "{expected}\n")
@@ -837,11 +837,11 @@ test "a card keeps its tag if other entries only hide its earlier digits, or wha
   check_tags("card\n{entry}\n", "{text}\n", "{expected}\n")
 }
 
-test "a tag never shows the earlier digits of a card that overlaps its own" {
+test "cards that overlap and end at different places get no tags" {
   check_tags(
     "card\n",
     "4000 0000 0000 4244 1111 1111 1111\n",
-    "«4000000000004244»«4244111111111111»[ends:1111]\n",
+    "«4000000000004244»«4244111111111111»\n",
   )
 }
 

@@ -107,7 +107,7 @@ fn find_digits(text: [u8], listed: [Lengths]) -> Finding {
 }
 
 fn find_card(text: [u8]) -> Finding {
-  claim result.is_within(text)
+  claim result.is_within(text) and result is not :value(_, _)
   claim if result is :value(size, _) | :card(size) {
     size < text.size and not text[size].is_digit()
   }
@@ -160,6 +160,10 @@ inline fn Shapes.find(self, text: [u8], follows_digit: Bool) -> Finding {
     }
   }
 
+  claim every word: [u8] {
+    if not follows_digit and @may_be_card(text, word, 0) { result is :unsettled | :card(_) }
+  }
+
   if @has_ibans and text[0] is 'A'..='Z' { return find_iban(text) }
   if follows_digit or not text[0].is_digit() { return :nothing }
 
@@ -175,7 +179,7 @@ pub type Scan {
 }
 
 // Every match that begins before `position` is inside one of these values, whatever comes next.
-// That value has no tail, unless the match is only a card.
+// That value has no tail, unless the match is only a card. A card also ends one that has a tail.
 pub spec fn Scan.has_found(self, shapes: Shapes, text: [u8], values: [Value]) -> Bool {
   opaque
 
@@ -194,6 +198,17 @@ pub spec fn Scan.has_found(self, shapes: Shapes, text: [u8], values: [Value]) ->
         }
       }
     }
+    and every at in 0..@position {
+      every word: [u8] {
+        if shapes.may_be_card(text, word, at) { has_card(values, at, at + word.size) }
+      }
+    }
+}
+
+spec fn has_card(values: [Value], start: Int, end: Int) -> Bool {
+  any value in values {
+    value.tail_size > 0 and value.start == start and value.end == end
+  }
 }
 
 pub fn Scan.new() -> Scan { Scan {} }
@@ -237,6 +252,12 @@ fn cover_card(shapes: Shapes, text: [u8], start: Size, size: Size, edit cover: C
   proved require cover.frontier <= start and size < text.size and not text[size].is_digit()
   claim cover.extends(old cover, start + text.size)
   claim any value in cover.found { value.start == start and value.end == start + size }
+  claim every end in 0..=size {
+    if cards.is_card(text[..end]) and not text[end].is_digit() {
+      has_card(cover.found, start, start + end)
+    }
+  }
+
   claim every word: [u8] {
     if is_digit_run(word, shapes.lengths)
         and may_have(text, word, 0)
@@ -247,11 +268,22 @@ fn cover_card(shapes: Shapes, text: [u8], start: Size, size: Size, edit cover: C
     }
   }
 
-  tail_size = u8(cards.tail_size(text[..size]))
-  cover.add(Value { start, end: start + size, has_groups: true, tail_size })
+  cover.add(card_value(start, text[..size]))
 
-  // A match of `digits` is inside the card, but it has to keep a tag from showing it.
+  // A shorter card is inside this one, but it has to keep a tag from showing the wrong ending.
+  for end in cards.min_digits..size {
+    invariant cover.extends(old cover, start + text.size)
+      and has_card(cover.found, start, start + size)
+
+    if cards.ends_at(text, end) { cover.add(card_value(start, text[..end])) }
+  }
+
+  // So is a match of `digits`, which has to keep a tag from showing it.
   if find_digits(text, shapes.lengths) is :value(run, _) {
     cover.add(Value { start, end: start + run })
   }
+}
+
+fn card_value(start: Size, card: [u8]) -> Value {
+  Value { start, end: start + card.size, has_groups: true, tail_size: u8(cards.tail_size(card)) }
 }

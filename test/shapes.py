@@ -65,9 +65,9 @@ opening, *deeper = ["account=" + "\\" * count + '"' for count in range(2, 3000)]
 value = "".join(deeper) + r'a\"' * (size // 3)
 logs["depths"] = (f"{opening}{value}\n", f"{opening}{stand_in(value)}\n")
 
-# Each group begins a card that overlaps the one before, so only the last card gets a tag.
+# Each group begins a card that overlaps the one before, so none gets a tag.
 groups = 300_000
-logs["overlaps"] = ("4242 " * groups + "\n", stand_in("4242" * 4) * (groups - 3) + "[ends:4242] \n")
+logs["overlaps"] = ("4242 " * groups + "\n", stand_in("4242" * 4) * (groups - 3) + " \n")
 
 os.mkdir("logs")
 os.mkdir("state", 0o700)
