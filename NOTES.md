@@ -1,17 +1,5 @@
 # Notes
 
-## Open questions
-- **Should a card get its tag when another entry hides those digits too?** `--last-four` asks for a
-  tag on every card, but rules 1 and 10 forbid showing them, so for now there's none. That's so for
-  `account=4012888888881881` under `field account`, and for any unbroken card of 16 digits under
-  `digits 16`.
-- **May a tag come later than its stand-in?** Say the list has `secret 1881 pin`, and a log ends
-  with `4012888888881881 p`. Rule 13 needs the stand-in now, and rule 1 forbids the tag. So for now
-  the tag waits for the write that settles it.
-- **Should a card that's hidden by another entry in one place go untagged everywhere?** It has one
-  stand-in, so a tag elsewhere tells its last four digits. For now each place is judged by its own
-  text, so under `secret 4012888888881881`, `4012 8888 8888 1881` gets a tag.
-
 ## Rules that must always hold
 1. No part of a listed secret, of a labeled field's value or of a shape's match shows in a copy,
    even when they overlap or one is only partly written so far. The shapes are `digits`, `card`,
@@ -65,6 +53,8 @@ Masking
 
 Tags
 - A value that hides only a join between a card's last four digits takes its tag away too.
+- Each place is judged by its own text, so under `secret 4012888888881881`, `4012 8888 8888 1881`
+  gets a tag.
 - A card that's wholly inside another value has no stand-in, and so no tag.
 - The `[ends:` and `]` of a tag aren't masked in their turn, so a short secret can turn up there.
 - A start that adds or drops the option withdraws the copies that change even in a pause, and they
