@@ -261,6 +261,12 @@ pub fn Cover.release(edit self, frontier: Size) -> List<Piece> {
     @done = frontier
   }
 
+  prove every piece in pieces {
+    if piece is :tail(span) {
+      span.end <= frontier and every value in @found { allows_tail(span, value) }
+    }
+  }
+
   @released = proof_only(@released + pieces)
   @frontier = proof_only(frontier)
   pieces
