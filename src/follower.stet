@@ -255,9 +255,9 @@ fn Follower.update_unread_files(
   if @current is some(file) { _ = @unread.remove(file.stat()) }
   if @unread.is_loss_next() { @warn_of_loss() }
 
-  // If a power failure took a file's name, the next run would report it lost.
+  // If a power failure took an empty file's name, the next run would report a loss.
   files = @unread.to_save()
-  if files != archive.unread_files() {
+  if files != archive.unread_files() and @unread.is_empty_file_next() {
     folder.sync() catch _ {}
   }
 
