@@ -697,6 +697,30 @@ test "a rotation between any two of the program's file operations loses and repe
   })
 }
 
+test "a log that was last seen empty can be rotated between any two file operations too" {
+  set_time_limit(120s)
+  style = each(Rotation.all)
+  last_operation = 300
+  with_machine(() => {
+    stop(launch())
+    append("logs/app.log", "one hun")
+    operation = each(1..=last_operation)
+    (_, rotated) = sim.pause_at_file_operation(
+      operation,
+      1m,
+      () => launch(),
+      _ => {
+        rotate(style)
+        append("logs/app.log", "ter2\n")
+      },
+    )
+
+    if operation == last_operation { expect rotated is none }  // So none was left out.
+    if rotated is none { return }
+    expect_copy("app.log", "one «hunter2»\n")
+  })
+}
+
 fn expect_refusal(command: Str, message: Str) {
   expect run_command(command) == CommandResult { exit_code: 1, stderr: "logmask: {message}\n" }
 }
