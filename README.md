@@ -131,7 +131,8 @@ Try the list on real logs before you share them.
   none.
 - An older version may refuse to start on a `--state` that this one has used.
 - A value in doubled quotes shows if it begins with a blank or one of `,;&)]}>`, since that's also
-  how an empty value looks.
+  how an empty value looks. One that begins with a quote of its own, as `'''a''b'` does, looks as
+  if two quotes opened it, so its `b` shows.
 - Other ways of escaping quotes aren't understood, so all or part of a value can show. That's so for
   `&quot;`, `%22` and `\u0022`, for quotes that are doubled twice, and for ones that are both
   doubled and escaped, as in `\"\"`. A backslash is always taken for an escape, so the `b` of
