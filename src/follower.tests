@@ -275,6 +275,38 @@ test "an older version's state of an empty log says which file it was"
     == if is_replaced { ("two\n", [0]) } else { ("one\ntwo\n", []) }
 }
 
+test "each empty file that was seen is found after a restart, and they're read in order"
+    with FileInfo = CreationTimes {} {
+  var running = start()
+  truncate()
+  _ = running.look()
+  io.rename("logs/app.log", "logs/app.log.old")
+  truncate()
+  _ = running.look()
+
+  write("one hun", "app.log.old")
+  write("ter2\n")
+  io.rename("logs/app.log", "logs/app.log.older")
+  write("three\n")
+  running = start()
+  expect running.settle() == "one hunter2\nthree\n" and warnings() == 0
+}
+
+test "an empty file that's been removed and replaced is still followed for a while" {
+  var running = start()
+  removed = io.open_to_write("logs/app.log")
+  _ = running.look()
+  io.remove("logs/app.log")
+  truncate()
+  _ = running.settle()
+
+  removed.add("one hun")
+  _ = running.look()
+  _ = tasks.sleep(1s)
+  write("ter2\n")
+  expect running.settle() == "one hunter2\n" and warnings() == 0
+}
+
 test "empty files that are removed don't pile up, and aren't a loss later" {
   var running = start()
   for _ in 0..5 {

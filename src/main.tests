@@ -97,6 +97,23 @@ test "a compressed file or a link is never copied, and that's said once" {
   })
 }
 
+test "a link that's left out is followed once a regular file takes its name" {
+  with_machine(() => {
+    on_machine(() => {
+      io.remove("logs/app.log")
+      file_details.make_symlink("../masks", "logs/app.log")
+    })
+
+    process = launch()
+    expect read_file("out/app.log") is none
+
+    on_machine(() => io.remove("logs/app.log"))
+    append("logs/app.log", "hunter2\n")
+    expect_copy("app.log", "«hunter2»\n")
+    expect process.stderr().count(`"app.log": it's left out`) == 1
+  })
+}
+
 test "no kind of compressed file is copied, and nor is a name that begins with a dot" {
   with_machine(() => {
     for name in ["a.gz", "a.bz2", "a.xz", "a.zst", "a.lz4", "a.zip", "a.Z", ".hidden"] {
@@ -592,6 +609,25 @@ test "a start without --last-four takes the tags away even while the list is bro
     expect read_file("out/app.log") is none
     write_file("masks", card_list)
     expect_copy("app.log", "«4012888888881881»\n")
+  })
+}
+
+test "--last-four and --forget-removed each do their own job, alone or together" {
+  (options, expected) = each(
+    ("--last-four", "«hunter2» «4012888888881881»[ends:1881]\n"),
+    ("--forget-removed", "hunter2 «4012888888881881»\n"),
+    ("--last-four --forget-removed", "hunter2 «4012888888881881»[ends:1881]\n"),
+  )
+
+  with_machine(() => {
+    write_file("masks", "field password\nfield account\nsecret hunter2\ncard\n")
+    append("logs/app.log", "hunter2 4012888888881881\n")
+    stop(launch())
+    expect_copy("app.log", "«hunter2» «4012888888881881»\n")
+
+    write_file("masks", "card\n")
+    _ = launch(options)
+    expect_copy("app.log", expected)
   })
 }
 

@@ -132,6 +132,18 @@ test "a field's value is masked in JSON that's nested more than once" {
   )
 }
 
+test "a quoted value runs to a closing like its opening, or else to the end of its line" {
+  check_line(
+    quoting_list,
+    each(
+      `password=\\"«a\\' b»\\" ok`,
+      "password=''«two words»\r",
+      `password=\\"«two words»` + "\r",
+      `password=\\"«a account=\\\"1 2\\\" b»\\" ok`,
+    ),
+  )
+}
+
 test "the word after Token is masked too" {
   check_line(labels, "Authorization: «Token» «abc123» ok")
 }
@@ -855,6 +867,18 @@ test "a card gets no tag if the number after it may be a part of it" {
   )
 
   check_tags(quoting_list, "{text}\n", "{expected}\n")
+}
+
+test "cards that overlap and end at the same place keep their tag" {
+  check_tags(quoting_list, "4003 4222 2222 2222 2 ok\n", "«40034222222222222»[ends:2222] ok\n")
+}
+
+test "a card keeps its tag after one that has lost its own" {
+  check_tags(
+    quoting_list,
+    "4111 1111 1111 1111 003, 4012 8888 8888 1881\n",
+    "«4111111111111111003», «4012888888881881»[ends:1881]\n",
+  )
 }
 
 test "a tag never spells a secret" {

@@ -152,3 +152,43 @@ for first, rotation, second, expected, losses in [
         case.start()
         case.expect_copy("app.log", expected)
         case.expect_losses(losses)
+
+# Two empty files are seen under one name, and both are written to while the program is stopped.
+with Case({"app.log": ""}) as case:
+    case.shell("mv app.log app.log.old; : > app.log")
+    case.wait_for_a_round()
+    case.stop()
+    case.write("app.log.old", "one hun")
+    case.write("app.log", "ter2\n")
+    case.shell("mv app.log app.log.older")
+    case.write("app.log", "three\n")
+    case.start()
+    case.expect_copy("app.log", "one «hunter2»\nthree\n")
+    case.expect_losses(0)
+
+# An empty log is removed while its application has it open.
+with Case({"app.log": ""}) as case:
+    with open(case.logs / "app.log", "a") as removed:
+        case.shell("rm app.log; : > app.log")
+        time.sleep(2)
+        removed.write("one hun")
+    time.sleep(1)
+    case.write("app.log", "ter2\n")
+    case.expect_copy("app.log", "one «hunter2»\n")
+    case.expect_losses(0)
+
+# A start takes up one log that has been rotated, and one that was empty.
+with Case({"a.log": "one\n", "b.log": ""}) as case:
+    case.shell("mv a.log a.log.1")
+    case.write("a.log", "two hun")
+    case.expect_copy("a.log", "one\ntwo ")
+    case.stop()
+    case.write("a.log", "ter2\n")
+    case.write("b.log", "one\n")
+    case.shell("mv b.log b.log.old")
+    case.write("b.log", "two\n")
+    case.start()
+    case.expect_copy("a.log", "one\ntwo «hunter2»\n")
+    case.expect_copy("b.log", "one\ntwo\n")
+    case.expect_losses(0)
+    assert "withdrawn" not in (case.folder / "messages").read_text()

@@ -86,3 +86,23 @@ logmask=$!
 wait_for test -e out/empty100.log
 printf 'one\n' >> logs/empty100.log
 wait_for grep -q one out/empty100.log
+
+# Nor does rotating many logs at once, so that their old and new files can't all be open.
+all_show() {
+  printf "$1" > expected
+  for number in $(seq 40); do cmp -s expected "out/$number.log" || return 1; done
+}
+
+kill $logmask
+wait $logmask || true
+rm -r logs/* out state
+for number in $(seq 40); do printf 'one\n' > "logs/$number.log"; done
+(ulimit -n 64 && exec "$PROGRAM" --list masks --logs logs --copies out --state state 2> messages) &
+logmask=$!
+wait_for all_show 'one\n'
+for number in $(seq 40); do
+  mv "logs/$number.log" "logs/$number.log.1"
+  printf 'two\n' > "logs/$number.log"
+done
+wait_for all_show 'one\ntwo\n'
+test "$(grep -c 'truncated or removed' messages)" = 0
