@@ -1,5 +1,8 @@
 // All of one log's unmasked text, across its rotations, in a private folder. Copies are made from
 // this and not from the log's files, which may be gone by the time that a copy has to be rebuilt.
+
+part checkpoint_v1
+
 import bytes { Bytes }
 import io
 import system { FileTime }
@@ -9,8 +12,9 @@ import ./unread_files { SeenFile }
 
 // Where in the log's files the archive's text ends.
 pub data Place {
-  inode: Int,
-  offset: Size,
+  // This is none until the log has had text. Its first file is one of the unread ones till then.
+  file_id: FileId? = none,
+  offset: Size = 0,
   // No file that comes after this one had its last write before this time.
   modified: FileTime,
   // The files that were read before this one. A late write can make one of them look new.
@@ -19,11 +23,7 @@ pub data Place {
   may_be_copy: Bool = false,
   // How many zeros the file begins with. They aren't in the archive.
   hole: Size = 0,
-  // With the inode, this makes the file's id.
-  created: Int? = none,
 }
-
-pub fn Place.file(self) -> FileId { FileId { inode: @inode, created: @created } }
 
 data Checkpoint {
   // Text beyond this is from an append that didn't finish, and will be read from the log again.
@@ -33,7 +33,11 @@ data Checkpoint {
   unread_files: List<SeenFile> = [],
 }
 
-Checkpoint is Bytes { is_saved = true }
+Checkpoint is Bytes {
+  is_saved = true
+  version = 2
+  fn upgrade(take old: CheckpointV1) -> Checkpoint { upgraded(old) }
+}
 
 pub type Archive { folder: Path, checkpoint: Checkpoint, is_saved: Bool = true }
 
@@ -56,14 +60,7 @@ pub fn Archive.size(self) -> Size { @checkpoint.size }
 pub fn Archive.place(self) -> Place? { @checkpoint.place }
 
 // Returns the files that have been seen under the log's name and not begun yet, oldest first.
-pub fn Archive.unread_files(self) -> List<SeenFile> {
-  // A log's first file is one of them until it has text, even if it was never noted as one.
-  if @checkpoint.unread_files.is_empty() and @place() is some(place) and place.offset == 0 {
-    return [SeenFile { id: place.file(), modified: place.modified }]
-  }
-
-  @checkpoint.unread_files
-}
+pub fn Archive.unread_files(self) -> [SeenFile] { @checkpoint.unread_files }
 
 pub fn Archive.note_unread_files(edit self, take files: List<SeenFile>) {
   if files == @checkpoint.unread_files { return }

@@ -1,9 +1,10 @@
+import codec
 import system { FakeDisk }
 
 with Fs, Disk, FileInfo, FileControl = FakeDisk.new()
 
 fn place_at(offset: Size) -> Place {
-  Place { inode: 7, offset, modified: FileTime.from_seconds(1) }
+  Place { file_id: FileId { inode: 7, created: none }, offset, modified: FileTime.from_seconds(1) }
 }
 
 fn Archive.add_and_save(edit self, text: Str) {
@@ -78,4 +79,51 @@ test "a checkpoint is accepted just if its gaps are in order and within its text
   io.save("app/checkpoint", bytes.encode(Checkpoint { size: 2, gaps: [first, second] }))
   size = some(Archive.open("app").size()) catch io.Error { reason: :invalid, .. } { none }
   expect (size == 2) == (first <= second <= 2)
+}
+
+fn open_from_hex(hex: Str) -> Archive {
+  _ = Archive.open("app")
+  io.save("app/checkpoint", codec.from_hex(hex) else panic("it's hex"))
+  Archive.open("app")
+}
+
+fn seen_file() -> SeenFile {
+  SeenFile { id: FileId { inode: 9, created: 90 }, modified: FileTime.from_seconds(6) }
+}
+
+// The bytes in these two tests were written by the last version that saved a CheckpointV1.
+test "every part of an older version's checkpoint is read" {
+  archive = open_from_hex(
+    "849e2225862afafcfa4104a102d85d77de820507564509185a620600870507564502c742db77de8d"
+      + "e565fb07184606a10405075645f9ac02c70818505820010101010101010101010101010101010101"
+      + "01010101010101010101010101010362050002010a"
+  )
+
+  place = Place {
+    file_id: FileId { inode: 7, created: 70 },
+    offset: 6,
+    modified: FileTime.from_seconds(5),
+    finished: [Mark { file_id: FileId { inode: 8, created: 80 }, offset: 3, digest: [1; 32] }],
+    may_be_copy: true,
+    hole: 2,
+  }
+
+  expect archive.checkpoint
+    == Checkpoint { size: 10, place, gaps: [4], unread_files: [seen_file()] }
+}
+
+test "in an older version's checkpoint, an empty first file is only one of the unread files" {
+  archive = open_from_hex(
+    "849e2225862afafcfa40a102d85d77de820507564509185a620600870507564502c742db77de8de5"
+      + "65fb09e00060620500000000"
+  )
+
+  expect archive.place() == Place { modified: FileTime.from_seconds(5) }
+  expect archive.unread_files() == [seen_file()]
+}
+
+// Leaves the checkpoint of a version that didn't yet note unread files or creation times.
+pub fn save_empty_log_as_older_version(folder: Path, log: io.Stat) {
+  place = PlaceV1 { inode: log.inode, offset: 0, modified: log.modified }
+  io.save("{folder}/checkpoint", bytes.encode(CheckpointV1 { place }))
 }

@@ -2,14 +2,21 @@
 // the same one, and nor is its text, since logs often begin alike.
 import io
 import system { FileTime }
-import ./mark { creation_time }
+import unix { FileInfo }
 import ./rotation { Naming }
 
 // `created` is none if the disk doesn't keep it, or if this is from a version that didn't save it.
 pub data FileId { inode: Int, created: Int? }
 
 pub fn FileId.of(file: io.File) -> FileId {
-  FileId { inode: file.stat().inode, created: creation_time(file) }
+  inode = file.stat().inode
+  created = if FileInfo.id_of(file.handle) is :ok(identity) { identity.created } else { none }
+  FileId { inode, created }
+}
+
+// Returns false if there's no telling.
+pub fn FileId.is_newer_than(self, other: FileId) -> Bool {
+  (@created, other.created) is (some(own), some(others)) and own > others
 }
 
 // Opens the file, under whatever name it has in the folder. `modified` is the time of a write to

@@ -6,7 +6,7 @@ import system { FileTime }
 import ./archive { Archive, Place }
 import ./file_id { FileId }
 import ./left_files { LeftFiles }
-import ./mark { Mark, creation_time, overlap }
+import ./mark { Mark, overlap }
 import ./rotation { Naming, Rotated }
 import ./unread_files { UnreadFiles }
 
@@ -134,8 +134,8 @@ fn add_text(edit archive: Archive, file: io.File, from: Place, text: [u8]) {
     text.find_where(byte => byte != 0) else text.size
   }
 
-  FileId { inode, created } = FileId.of(file)
-  end = Place { ..from, inode, created, offset: from.offset + text.size, hole: from.hole + zeros }
+  offset = from.offset + text.size
+  end = Place { ..from, file_id: FileId.of(file), offset, hole: from.hole + zeros }
   archive.append(text[zeros..], end)
 }
 
@@ -148,9 +148,8 @@ fn open_if_there(folder: io.Folder, name: Str) -> io.File? {
 // longer version of it under the log's own name.
 fn Follower.search(edit self, folder: io.Folder, edit archive: Archive) -> io.File? {
   place = try archive.place()
-  if place.offset == 0 { return none }
-
-  if place.file().find(folder, @naming, place.modified) is some(file)
+  id = try place.file_id
+  if id.find(folder, @naming, place.modified) is some(file)
       and read_on(file, archive, place, place.offset, 0) is not none {
     return file
   }
@@ -206,7 +205,7 @@ fn Follower.move_on(edit self, folder: io.Folder, names: [Text], edit archive: A
   place = archive.place() else {
     // The log begins here. Files that were rotated before it was first seen are left out.
     stat = live else return false
-    archive.append([], Place { inode: stat.inode, offset: 0, modified: stat.modified })
+    archive.append([], Place { modified: stat.modified })
     return true
   }
 
@@ -338,10 +337,7 @@ fn is_already_archived(file: io.File, archive: Archive, place: Place) -> Bool {
 fn Follower.is_reading_copy_of(self, live: io.File, archive: Archive, place: Place) -> Bool {
   some(current) = @current else return false
   if not place.may_be_copy or place.offset < overlap { return false }
-  if (creation_time(live), creation_time(current)) is (some(own), some(other)) and own > other {
-    return false
-  }
-
+  if FileId.of(live).is_newer_than(FileId.of(current)) { return false }
   read_on(live, archive, place, place.offset, 0) is not none
 }
 
@@ -369,7 +365,7 @@ fn Follower.switch_to_next(
 
   finished = @finished_files(folder, place)
   hole = min(place.hole, from)
-  start = Place { inode: stat.inode, offset: from, modified, finished, may_be_copy, hole }
+  start = Place { offset: from, modified, finished, may_be_copy, hole }
   folder.sync() catch _ {}  // This is for the file's name, as `add_text` does for its text.
   has_loss = @unread.has_loss_before(stat)
   if has_loss { archive.add_gap() }
@@ -392,9 +388,10 @@ fn Follower.switch_to_next(
 // Returns the marks of the current file and of the earlier ones that are still there.
 fn Follower.finished_files(self, folder: io.Folder, place: Place) -> List<Mark> {
   rotated = rotation.rotated_files(@naming, folder.list())
-  var marks = place.finished.filter(finished => rotated.any(file => file.inode == finished.inode))
+  var marks =
+    place.finished.filter(old_mark => rotated.any(file => file.inode == old_mark.file_id.inode))
   if @current is some(file) and Mark.at(file, place.offset) is some(last) {
-    marks.retain(earlier => earlier.inode != last.inode)
+    marks.retain(earlier => earlier.file_id.inode != last.file_id.inode)
     marks.push(last)
   }
 

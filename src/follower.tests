@@ -257,9 +257,7 @@ test "an older version's state of an empty log says which file it was"
   _ = start()
   truncate()
   stat = io.open("logs/app.log").stat()
-  var archive = Archive.open("state")
-  archive.append([], Place { inode: stat.inode, offset: 0, modified: stat.modified })
-  archive.save()
+  archive.save_empty_log_as_older_version("state", stat)
 
   write("one\n")
   is_replaced = each(false, true)

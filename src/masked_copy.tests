@@ -16,7 +16,7 @@ fn start(list: Str) -> Running {
 }
 
 fn Running.log(edit self, text: Str) {
-  @archive.append(text, Place { inode: 1, offset: 0, modified: FileTime.from_seconds(0) })
+  @archive.append(text, Place { modified: FileTime.from_seconds(0) })
   @archive.save()
 }
 
