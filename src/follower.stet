@@ -1,5 +1,8 @@
 // Moves what's written to a log into its archive, one file after another as the log is rotated.
 // The files make one text, so a secret is caught even if a rotation splits it.
+
+part next_file
+
 import file_details
 import io
 import system { FileTime }
@@ -8,26 +11,13 @@ import ./file_id { FileId }
 import ./left_files { LeftFiles }
 import ./mark { Mark, overlap }
 import ./rotation { Naming, Rotated }
-import ./unread_files { UnreadFiles }
+import ./unread_files { UnreadFiles, Written }
 
 // The most that's read from one log before the others get a turn.
 const max_read = 4 << 20
 
-// Some of an application's processes may still be writing to the old file when the new one begins.
-const quiet_before_moving_on = 1s
-
 // Keeping a deleted file open keeps its space from being freed.
 const quiet_before_closing = 1m
-
-// The file to read after the current one, and what its Place will say of it.
-type Next {
-  stat: io.Stat,
-  // The file, if it was never seen under the log's name. Otherwise it's one of the unread files.
-  missed: io.File? = none,
-  modified: FileTime,
-  // How it began when it was chosen, if it was the live file then.
-  beginning: List<u8>? = none,
-}
 
 pub type Follower {
   name: Text,
@@ -35,7 +25,7 @@ pub type Follower {
   // The file that the archive's place is in. It stays open, so it can be read after it's renamed.
   current: io.File? = none,
   unread: UnreadFiles,
-  // The log's new file, while `current` is given time to go quiet.
+  // The file that's been chosen to follow `current`, until it's begun.
   next: Next? = none,
   left: LeftFiles = LeftFiles.new(),
   quiet_since: MonotonicTime,
@@ -82,9 +72,10 @@ pub fn Follower.collect(
     if not text.is_empty() {
       is_live = folder.stat(@name) is some(live) and live.is_same_file(stat)
       modified = if is_live { stat.modified } else { place.modified }
-      add_text(edit archive, file, Place { ..place, modified }, text)
+      is_full = text.size == max_read
+      Excerpt.of(file, Place { ..place, modified }, text).add_to(edit archive)
       @quiet_since = Clock.monotonic()
-      if text.size == max_read { return true }
+      if is_full { return true }
     }
   }
 
@@ -121,8 +112,11 @@ fn read_on(
   copy try text.strip_prefix(known)
 }
 
-// Archives the text that was read from a place in a file.
-fn add_text(edit archive: Archive, file: io.File, from: Place, text: [u8]) {
+// Text that's ready to be archived, and the place where it ends.
+type Excerpt { text: List<u8>, end: Place }
+
+// `text` has just been read from that place in the file.
+fn Excerpt.of(file: io.File, from: Place, take text: List<u8>) -> Excerpt {
   // If a power failure took text from the file that the archive kept, the file would be read again
   // from its start. That's no reason to stop following one that can't be synced.
   file.sync() catch _ {}
@@ -136,8 +130,11 @@ fn add_text(edit archive: Archive, file: io.File, from: Place, text: [u8]) {
 
   offset = from.offset + text.size
   end = Place { ..from, file_id: FileId.of(file), offset, hole: from.hole + zeros }
-  archive.append(text[zeros..], end)
+  text.remove_range(0, zeros)
+  Excerpt { text, end }
 }
+
+fn Excerpt.add_to(self, edit archive: Archive) { archive.append(@text, @end) }
 
 fn open_if_there(folder: io.Folder, name: Str) -> io.File? {
   folder.open(name) catch io.Error { reason: :missing, .. } { none }
@@ -199,47 +196,28 @@ fn Follower.move_on(edit self, folder: io.Folder, names: [Text], edit archive: A
   }
 
   @update_unread_files(folder, live_file, edit archive)
-  written = @unread.first_with_text()
-  if live is none and @is_closed and written is none { return false }
-
-  place = archive.place() else {
-    // The log begins here. Files that were rotated before it was first seen are left out.
-    stat = live else return false
-    archive.append([], Place { modified: stat.modified })
-    return true
-  }
-
-  if @may_next_have_a_copy(folder) { @next = none }
-
-  // Once a later file has been rotated in its turn, there's no need to wait for the current one.
-  var is_live = false
-  was_live = @next is some(next) and is_same_file(next.stat, live)
-  if was_live or @next_file() is none {
-    live_modified = live?.modified else place.modified
-    renamed = if written is some(first) and is_same_file(first.stat, live) { none } else { written }
-    may_move_on = written is not none or @has_later_file(folder, names, place)
-    if may_move_on and @missed_file(folder, archive, place, renamed?.stat) is some(file) {
-      // A time after the live file's is from a late write, and says nothing about later files.
-      stat = file.stat()
-      modified = if stat.modified <= live_modified { stat.modified } else { place.modified }
-      @next = Next { stat, missed: file, modified }
-    } else if renamed is some(first) {
-      @next = Next { stat: first.stat, modified: first.seen.modified }
-    } else if written is some(first) and @unread.file(first.stat) is some(file) {
-      beginning = file.read_exact(0, min(file.size(), overlap))
-      if not was_live { @quiet_since = Clock.monotonic() }
-      @next = Next { stat: first.stat, modified: live_modified, beginning }
-      is_live = true
-      has_old_file = @current is not none or @unread.is_empty_file_next()
-      if has_old_file and not @is_quiet_for(quiet_before_moving_on) { return false }
-    } else {
-      // An empty file may only mean that the application hasn't reopened its log yet.
+  place = archive.place() else return begin_log(live, edit archive)
+  match @plan(folder, names, archive, place, live) {
+    :stay => {
       @close_if_deleted()
-      return false
+      false
+    }
+    :wait => false
+    :switch => {
+      if @read_beginning(folder, archive, place) is some(beginning) {
+        @switch_to(beginning, folder, edit archive, place)
+      }
+
+      true
     }
   }
+}
 
-  @switch_to_next(folder, edit archive, place, is_live)
+// Notes that the log has been seen, if it's there. Files that were rotated before that are left
+// out.
+fn begin_log(live: io.Stat?, edit archive: Archive) -> Bool {
+  stat = live else return false
+  archive.append([], Place { modified: stat.modified })
   true
 }
 
@@ -267,69 +245,47 @@ fn is_same_file(file: io.Stat, live: io.Stat?) -> Bool {
   live is some(other) and file.is_same_file(other)
 }
 
-// Returns none if an unread file was chosen, and it's no longer the first that has text.
-fn Follower.next_file(self) -> read io.File? {
-  some(next) = @next else return none
-  if next.missed is some(file) { return file }
-  if not is_same_file(next.stat, @unread.first_with_text()?.stat) { return none }
-  @unread.file(next.stat)
-}
-
-// If the next file has been truncated and then rotated, its copy has to be read first.
-fn Follower.may_next_have_a_copy(self, folder: io.Folder) -> Bool {
-  some(Next { stat, beginning: some(text), .. }) = @next else return false
-  file = @next_file() else return false
-  if file.read_exact(0, text.size) == text { return false }
-  rotation.rotated_files(@naming, folder.list()).any(rotated => rotated.inode == stat.inode)
-}
-
 fn Follower.is_quiet_for(self, time: Duration) -> Bool { Clock.monotonic() - @quiet_since >= time }
 
-// This spares an idle log from listing the folder. What `names` lacks will be in the next round's.
-fn Follower.has_later_file(self, folder: io.Folder, names: [Text], place: Place) -> Bool {
-  listing = names
-    .filter(name => @naming.suffix_of(name) is not none)
-    .filter_map(name => io.Entry { name, stat: try folder.stat(name) })
-  rotated = rotation.rotated_files(@naming, listing)
-  not rotation.files_after(rotated, @current?.stat().inode, place.modified).is_empty()
+// The first text of the next file.
+type Beginning {
+  stat: io.Stat,
+  excerpt: Excerpt,
+  // The current file is a copy of this one's start, so this is read from where that one ends.
+  follows_own_copy: Bool,
 }
 
-// Returns the oldest rotated file that wasn't seen, and that came after the current one and before
-// the first unread file with text. `renamed` is that unread file, unless it's still the live one.
-fn Follower.missed_file(
-  self,
+// Returns none if the files have changed since the next one was chosen, so that it isn't its turn.
+fn Follower.read_beginning(
+  edit self,
   folder: io.Folder,
   archive: Archive,
   place: Place,
-  renamed: io.Stat? = none,
-) -> io.File? {
-  current = @current?.stat()
-  rotated = rotation.rotated_files(@naming, folder.list())
-  for missed in rotation.files_after(rotated, current?.inode, place.modified) {
-    // If `renamed` isn't one of these, only its last write says where it belongs among them.
-    if renamed is some(stat)
-        and not rotated.any(file => file.inode == stat.inode)
-        and missed.age.modified >= stat.modified {
-      break
-    }
+) -> Beginning? {
+  some(next) = @next else return none
+  file = try next.file_among(@unread)
+  if @current is some(current) and current.size() > place.offset { return none }
 
-    file = folder.open(missed.name)
-    if @unread.has(file.stat()) { break }
-    @fail_if_rotated(folder, rotated)
-    if place.finished.any(finished => finished.is_of(file)) { continue }
-    is_newer = current is some(stat) and missed.age.modified >= stat.modified
-    if is_newer or not is_already_archived(file, archive, place) { return file }
+  follows_own_copy = next.kind is :live and @is_reading_copy_of(file, archive, place)
+  offset = if follows_own_copy { place.offset } else { 0 }
+  text = try read_on(file, archive, place, offset, max_read)  // It may have just been truncated.
+  if text.is_empty() {
+    @next = none
+    return none
   }
 
-  @fail_if_rotated(folder, rotated)
-  none
-}
+  // If the file was copied and truncated just before that read, its copy has to come first.
+  if next.kind is :live and @missed_file(folder, archive, place) is not none { return none }
 
-// A log can grow between being copied and being truncated, and then more was read than its copy
-// has.
-fn is_already_archived(file: io.File, archive: Archive, place: Place) -> Bool {
-  size = file.size()
-  size <= place.offset and read_on(file, archive, place, size, 0) is not none
+  from = Place {
+    offset,
+    modified: next.modified,
+    finished: @finished_files(folder, place),
+    may_be_copy: next.kind is :missed(_),
+    hole: min(place.hole, offset),
+  }
+
+  Beginning { stat: next.stat, excerpt: Excerpt.of(file, from, text), follows_own_copy }
 }
 
 // Returns true if the live file has been copied to the current one, and not yet truncated. Short
@@ -341,39 +297,23 @@ fn Follower.is_reading_copy_of(self, live: io.File, archive: Archive, place: Pla
   read_on(live, archive, place, place.offset, 0) is not none
 }
 
-fn Follower.switch_to_next(
+// Archives the next file's beginning, and makes that file the current one. `left_at` is the place
+// that was reached in the one that it follows.
+fn Follower.switch_to(
   edit self,
+  beginning: Beginning,
   folder: io.Folder,
   edit archive: Archive,
-  place: Place,
-  is_live: Bool,
+  left_at: Place,
 ) {
-  some(Next { stat, modified, missed, .. }) = @next else panic("the caller chose a next file")
-  may_be_copy = missed is not none
-  file = @next_file() else return
-  if @current is some(current) and current.size() > place.offset { return }
-
-  from = if is_live and @is_reading_copy_of(file, archive, place) { place.offset } else { 0 }
-  text = read_on(file, archive, place, from, max_read) else return  // It has just been truncated.
-  if text.is_empty() {
-    @next = none
-    return
-  }
-
-  // If the file was copied and truncated just before that read, its copy has to come first.
-  if is_live and @missed_file(folder, archive, place) is not none { return }
-
-  finished = @finished_files(folder, place)
-  hole = min(place.hole, from)
-  start = Place { offset: from, modified, finished, may_be_copy, hole }
-  folder.sync() catch _ {}  // This is for the file's name, as `add_text` does for its text.
-  has_loss = @unread.has_loss_before(stat)
+  folder.sync() catch _ {}  // This is for the file's name, as `Excerpt.of` does for its text.
+  has_loss = @unread.has_loss_before(beginning.stat)
   if has_loss { archive.add_gap() }
-  add_text(edit archive, file, start, text)
+  beginning.excerpt.add_to(edit archive)
   if has_loss { @warn_of_loss() }
 
-  skipped = @unread.remove_before(stat)
-  previous = replace(edit @current, @next.take()?.missed else @unread.remove(stat))
+  skipped = @unread.remove_before(beginning.stat)
+  previous = replace(edit @current, @next.take()?.into_file(edit @unread))
   archive.note_unread_files(@unread.to_save())
   @quiet_since = Clock.monotonic()
   @is_closed = false
@@ -381,7 +321,10 @@ fn Follower.switch_to_next(
   @is_short_of_files = false
 
   // Whatever is added to the live file's copy will be read from the live file.
-  if from == 0 and take previous is some(left) { @left.add(left, place.offset) }
+  if not beginning.follows_own_copy and take previous is some(left) {
+    @left.add(left, left_at.offset)
+  }
+
   for empty in take skipped { @left.add(empty, 0) }
 }
 

@@ -91,25 +91,18 @@ fn UnreadFiles.position_of(self, stat: io.Stat) -> Size? {
 
 pub fn UnreadFiles.has(self, stat: io.Stat) -> Bool { @position_of(stat) is not none }
 
-pub fn UnreadFiles.file(self, stat: io.Stat) -> read io.File? {
-  :open(opened) = @files[try @position_of(stat)].access else return none
-  opened.file
-}
-
 // Returns the files that come before the first that has text.
 fn UnreadFiles.leading(self) -> [UnreadFile] {
   @files[..(@files.find_where(unread => unread.has_text()) else @files.size)]
 }
 
-pub data Written { seen: SeenFile, stat: io.Stat }
+// An unread file that has text. `stat` is as it is now.
+pub data Written { seen: SeenFile, file: read io.File, stat: io.Stat }
 
 pub fn UnreadFiles.first_with_text(self) -> Written? {
   unread = try @files.get(@leading().size)
-  if unread.access is :open(opened) {
-    Written { seen: unread.seen, stat: opened.file.stat() }
-  } else {
-    none
-  }
+  :open(opened) = unread.access else return none
+  Written { seen: unread.seen, file: opened.file, stat: opened.file.stat() }
 }
 
 pub fn UnreadFiles.is_empty_file_next(self) -> Bool {
