@@ -21,7 +21,7 @@ const quiet_before_closing = 1m
 
 pub type Follower {
   name: Text,
-  pub readonly naming: Naming,
+  naming: Naming,
   // The file that the archive's place is in. It stays open, so it can be read after it's renamed.
   current: io.File? = none,
   unread: UnreadFiles,

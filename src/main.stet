@@ -10,7 +10,7 @@ import ./archive { Archive }
 import ./folders { Folders, Paths }
 import ./masked_copy { MaskedCopy }
 import ./runner
-import ./watched_list { WatchedList }
+import ./watched_list { ListOptions, WatchedList }
 
 // The claims in `round` say when a copy may be added to, and nothing goes around them.
 claim never uses MaskedCopy.write except [runner.Runner.round]
@@ -64,9 +64,12 @@ fn main() -> u8 {
     state: options.state.path(),
   }
 
-  runner.run(paths, pattern, options.forgets_removed, options.shows_last_four) catch e {
-    return io.report(1, "logmask: {e}")
+  list_options = ListOptions {
+    forgets_removed: options.forgets_removed,
+    shows_last_four: options.shows_last_four,
   }
+
+  runner.run(paths, pattern, list_options) catch e { return io.report(1, "logmask: {e}") }
 
   0
 }

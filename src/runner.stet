@@ -6,10 +6,11 @@ import tasks
 import ./archive { Archive }
 import ./folders { Folders, Paths }
 import ./follower { Follower }
+import ./log_names { LogNames, is_compressed }
 import ./masked_copy { MaskedCopy }
 import ./trouble { Trouble }
 import ./wakeups { Wakeups }
-import ./watched_list { WatchedList }
+import ./watched_list { ListOptions, WatchedList }
 
 type FollowedLog {
   archive: Archive,
@@ -21,16 +22,10 @@ type FollowedLog {
 
 type Runner {
   paths: Paths,
-  pattern: glob.Pattern,
+  names: LogNames,
   folders: Folders,
   list: WatchedList,
   logs: Map<Text, FollowedLog> = Map(),
-  // The names that were reported as unfit to follow.
-  left_out: Set<Text> = Set(),
-  // Those of them that an older version followed, until their copies have been withdrawn.
-  to_withdraw: Map<Text, Trouble> = Map(),
-  // The names that match, and that were taken for rotated files. Those stay so for the whole run.
-  rotated: Set<Text> = Set(),
   listing: Trouble = Trouble.new(),
   pause: Trouble = Trouble.new(),
   remembering: Trouble = Trouble.new(),
@@ -41,33 +36,20 @@ type Runner {
     every _, log in @logs { log.masked.goes_with(rules) }
   }
 
-fn Runner.new(
-  paths: Paths,
-  pattern: glob.Pattern,
-  forgets_removed: Bool,
-  shows_last_four: Bool,
-) -> Runner {
+fn Runner.new(paths: Paths, pattern: glob.Pattern, options: ListOptions) -> Runner {
   opened = Folders.open(paths)
-  list =
-    WatchedList.open(paths.list, paths.remembered(), opened.key, forgets_removed, shows_last_four)
-  var runner = Runner { paths, pattern, folders: opened, list }
-
-  // A log that's gone still has a copy to look after.
-  known = io.list_names(paths.archives())
-  for name in known {
-    if is_compressed(name) {
-      runner.leave_out(name, compressed)
-      runner.to_withdraw[name] = Trouble.new()
-    } else {
-      runner.follow(name, known)
-    }
+  list = WatchedList.open(paths.list, paths.remembered(), opened.key, options)
+  var runner = Runner { paths, names: LogNames.new(pattern), folders: opened, list }
+  saved = io.list_names(paths.archives())
+  for name in saved {
+    if runner.names.admits_saved(name) { runner.follow(name, saved) }
   }
 
   runner
 }
 
-pub fn run(paths: Paths, pattern: glob.Pattern, forgets_removed: Bool, shows_last_four: Bool) {
-  var runner = Runner.new(paths, pattern, forgets_removed, shows_last_four)
+pub fn run(paths: Paths, pattern: glob.Pattern, options: ListOptions) {
+  var runner = Runner.new(paths, pattern, options)
   _ = runner.collect()  // This finds the logs that are new.
   runner.warn_of_stray_copies()
 
@@ -82,7 +64,7 @@ pub fn run(paths: Paths, pattern: glob.Pattern, forgets_removed: Bool, shows_las
 // These aren't withdrawn, since one can't be rebuilt and may be all that's left of its log.
 fn Runner.warn_of_stray_copies(self) {
   for name in @folders.copies.list_names() {
-    if name != masked_copy.drafts and not @logs.has(name) and not @to_withdraw.has(name) {
+    if name != masked_copy.drafts and not @names.accounts_for(name) {
       Log.line("{name}: it's in --copies but not in --state, so new entries won't reach it")
     }
   }
@@ -94,11 +76,7 @@ fn Runner.follow(edit self, name: Str, known: [Text]) {
   archive = Archive.open("{@paths.archives()}/{name}")
   follower = Follower.new(name, known, archive)
   @logs[name] = FollowedLog { archive, follower, masked: MaskedCopy.new(name) }
-}
-
-fn Runner.leave_out(edit self, name: Str, reason: LogLine) {
-  if not @left_out.has(name) { Log.line("{name}: it's left out, since {reason}") }
-  @left_out.add(name)
+  @names.note_followed(name)
 }
 
 // Returns true if there's more to do right away.
@@ -117,26 +95,12 @@ fn Runner.round(edit self) -> Bool {
   // A pause doesn't stop a review: once there are entries, each round checks every copy.
   claim if @list.rules is not none { MaskedCopy.check.calls.size == @logs.size }
 
-  @withdraw_left_out()
+  @names.withdraw_left_out(@folders.copies)
   more_to_collect = @collect()
   is_list_valid = @refresh_list()
   is_remembered = @remember_entries()
   more_to_copy = @update_copies(is_paused: not (is_list_valid and is_remembered))
   more_to_collect or more_to_copy
-}
-
-fn Runner.withdraw_left_out(edit self) {
-  for name in @to_withdraw.keys() {
-    masked_copy.withdraw(@folders.copies, name, "won't come back") catch e {
-      if edit @to_withdraw.get(name) is some(trouble) {
-        trouble.report("{name}: can't withdraw its copy: {e}")
-      }
-
-      continue
-    }
-
-    _ = @to_withdraw.swap_remove(name)
-  }
 }
 
 fn Runner.refresh_list(edit self) -> Bool {
@@ -163,43 +127,13 @@ fn Runner.remember_entries(edit self) -> Bool {
   true
 }
 
-// A compressed file would pass through the masker with its secrets intact.
-const compressed_endings: List<Text> = [
-  ".gz", ".bz2", ".xz", ".zst", ".lz4", ".zip", ".z", ".tgz", ".taz", ".tbz", ".tbz2", ".txz",
-  ".tzst", ".lzma", ".lz", ".lzo", ".br", ".7z", ".rar",
-]
-
-const compressed: LogLine = "it's compressed"
-
-fn is_compressed(name: Str) -> Bool {
-  compressed_endings.any(ending => name.bytes.last_items(ending.size).equals_no_case_ascii(ending))
-}
-
-fn refusal(name: Str, stat: io.Stat) -> LogLine? {
-  if stat.kind is not :file { return "it isn't a regular file" }
-  if is_compressed(name) { return compressed }
-  none
-}
-
 // Returns the folder of logs, and the names in it.
 fn Runner.follow_new_logs(edit self) -> (io.Folder, List<Text>) {
   folder = io.Folder.open_to_read(@paths.logs)
   names = folder.list_names()
-  unknown = names.filter(name => {
-    not (@logs.has(name) or @rotated.has(name) or name.starts_with(".")) and @pattern.matches(name)
-  })
-
-  // A log's name is shorter than those of its rotated files, and it has to be followed first.
-  for name in unknown.sorted_by(name => name.size) {
+  for name in @names.candidates_among(names) {
     stat = folder.stat(name) else continue
-    if refusal(name, stat) is some(reason) {
-      @leave_out(name, reason)
-    } else if @logs.any((_, log) => log.follower.naming.is_numbered_inside(name)) {
-      Log.line("{name}: it's taken for a rotated file, so it gets no copy of its own")
-      @rotated.add(name)
-    } else {
-      @follow(name, @logs.keys())
-    }
+    if @names.admits_new(name, stat) { @follow(name, @logs.keys()) }
   }
 
   (folder, names)

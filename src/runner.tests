@@ -15,12 +15,7 @@ fn set_up(list: Str) {
 
 fn start(forgets_removed: Bool = false, pattern: Str = "*.log") -> Runner {
   paths = Paths { list: "masks", logs: "logs", copies: "out", state: "state" }
-  Runner.new(
-    paths,
-    glob.Pattern.read(pattern, glob.Options {}),
-    forgets_removed,
-    shows_last_four: false,
-  )
+  Runner.new(paths, glob.Pattern.read(pattern, glob.Options {}), ListOptions { forgets_removed })
 }
 
 fn Runner.settle(edit self) {
@@ -193,7 +188,8 @@ test "no name with a compressed file's ending has a copy, in any case and whatev
       == run
     expect not Log.lines.any(line => line.contains("rebuilt") or line.contains("won't reach"))
     for other in others {
-      expect io.exists("out/{other}") == (not is_list_broken and runner.pattern.matches(other))
+      expect io.exists("out/{other}")
+        == (not is_list_broken and runner.names.pattern.matches(other))
     }
   }
 }

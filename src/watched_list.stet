@@ -6,6 +6,13 @@ import ./masking_list { Entry }
 import ./remembered
 import ./stand_ins
 
+// How the command line asks for the list to be used.
+pub data ListOptions {
+  // The entries that this run's first valid list lacks are dropped.
+  forgets_removed: Bool = false,
+  shows_last_four: Bool = false,
+}
+
 pub type WatchedList {
   path: Path,
   remembered_at: Path,
@@ -17,9 +24,7 @@ pub type WatchedList {
   entries: Set<Entry>,
   // The next run would begin with these same entries.
   pub readonly is_remembered: Bool = true,
-  // The entries that this run's first valid list lacks are dropped.
-  forgets_removed: Bool,
-  shows_last_four: Bool,
+  options: ListOptions,
   // This is none until there's an entry.
   pub readonly rules: Rules?,
 }
@@ -28,7 +33,7 @@ pub type WatchedList {
     masking_list.parse(contents) returns listed and @entries.has_all(listed)
   }
   claim if @rules is some(rules) {
-    identical(rules, Rules.new(@entries, @key, @shows_last_four))
+    identical(rules, Rules.new(@entries, @key, @options.shows_last_four))
   } else {
     @entries.is_empty()
   }
@@ -37,23 +42,27 @@ pub fn WatchedList.open(
   path: Path,
   remembered_at: Path,
   key: stand_ins.Key,
-  forgets_removed: Bool,
-  shows_last_four: Bool,
+  options: ListOptions,
 ) -> WatchedList {
   claim if succeeds {
     last remembered.load returned loaded and identical(result.entries, loaded)
   }
 
   entries = remembered.load(remembered_at)
-  rules = if entries.is_empty() { none } else { some(Rules.new(entries, key, shows_last_four)) }
-  WatchedList { path, remembered_at, key, entries, forgets_removed, shows_last_four, rules }
+  rules = if entries.is_empty() {
+    none
+  } else {
+    some(Rules.new(entries, key, options.shows_last_four))
+  }
+
+  WatchedList { path, remembered_at, key, entries, options, rules }
 }
 
 // Reads the list again, and returns true if the rules have changed. It fails if the list is
 // unreadable or invalid.
 pub fn WatchedList.refresh(edit self) -> Bool {
   // Whatever the file holds, no entry is forgotten, except once and on request.
-  claim if not (old @forgets_removed and old @contents is none) {
+  claim if not (old @options.forgets_removed and old @contents is none) {
     every entry in old @entries { @entries.has(entry) }
   }
 
@@ -73,12 +82,12 @@ pub fn WatchedList.refresh(edit self) -> Bool {
   @contents = contents
 
   removed = @entries.count(entry => not listed.has(entry))
-  forgets = is_first and @forgets_removed
+  forgets = is_first and @options.forgets_removed
   entries = if forgets { listed } else { @entries.union(listed) }
   has_changed = entries != @entries
   if has_changed {
     @entries = entries
-    @rules = Rules.new(@entries, @key, @shows_last_four)
+    @rules = Rules.new(@entries, @key, @options.shows_last_four)
     @is_remembered = false
   }
 
