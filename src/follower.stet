@@ -1,7 +1,7 @@
 // Moves what's written to a log into its archive, one file after another as the log is rotated.
 // The files make one text, so a secret is caught even if a rotation splits it.
 
-part next_file
+part next_file, file_shortage
 
 import file_details
 import io
@@ -32,9 +32,8 @@ pub type Follower {
   must_search: Bool = true,
   // The log was deleted and has been read to its end.
   is_closed: Bool = false,
-  // These two last until the next file is begun.
+  // This lasts until the next file is begun.
   has_warned_of_loss: Bool = false,
-  is_short_of_files: Bool = false,
 }
 
 // `logs` are the names of those that are already followed.
@@ -80,16 +79,8 @@ pub fn Follower.collect(
   }
 
   has_more = @move_on(folder, names, edit archive)
-  if @is_short_of_files { @unread.close_all() }
+  @unread.end_turn()
   has_more
-}
-
-pub fn Follower.close_left_files(edit self) { @left.close_all(@name) }
-
-// Call this when no more files can be opened, so that logs that are empty don't stop the others.
-pub fn Follower.stop_keeping_unread_files(edit self) {
-  @is_short_of_files = true
-  @unread.close_all()
 }
 
 // Returns a file's text from `offset` on, or none if what's before that isn't what was archived
@@ -190,7 +181,7 @@ fn Follower.move_on(edit self, folder: io.Folder, names: [Text], edit archive: A
   live_file = open_if_there(folder, @name)
   live = live_file?.stat()
   if @current is some(current) and is_same_file(current.stat(), live) {
-    @unread = UnreadFiles.new([])
+    @unread.clear()
     archive.note_unread_files([])
     return false
   }
@@ -312,13 +303,12 @@ fn Follower.switch_to(
   beginning.excerpt.add_to(edit archive)
   if has_loss { @warn_of_loss() }
 
-  skipped = @unread.remove_before(beginning.stat)
+  skipped = @unread.advance_to(beginning.stat)
   previous = replace(edit @current, @next.take()?.into_file(edit @unread))
   archive.note_unread_files(@unread.to_save())
   @quiet_since = Clock.monotonic()
   @is_closed = false
   @has_warned_of_loss = false
-  @is_short_of_files = false
 
   // Whatever is added to the live file's copy will be read from the live file.
   if not beginning.follows_own_copy and take previous is some(left) {

@@ -321,12 +321,39 @@ test "empty files that are removed don't pile up, and aren't a loss later" {
   expect running.settle() == "one\n" and warnings() == 0
 }
 
+fn Running.run_out_of_files(edit self) {
+  var shortage = FileShortage.new()
+  shortage.note_failure(io.error("logs", :too_many), edit @follower)
+  shortage.make_room(edit @follower)
+}
+
+test "a shortage of files closes those that were left, and ends when the next file is begun" {
+  var running = after_one_line()
+  rotate(:rename)
+  write("two\n")
+  _ = running.settle()
+  expect Disk.open_count() == 2
+
+  running.run_out_of_files()
+  _ = running.look()
+  rotate(:rename)
+  _ = running.look()
+  expect Disk.open_count() == 1
+  expect Log.lines.count(line => line.contains("no longer watched")) == 1
+
+  write("three\n")
+  expect running.settle() == "one\ntwo\nthree\n"
+  rotate(:rename)
+  _ = running.look()
+  expect Disk.open_count() == 3  // One has been left, one is current and one is unread.
+}
+
 test "an empty file that can't be kept open is found by its id, or else is a loss"
     with FileInfo = CreationTimes {} {
   var running = start()
   truncate()
   _ = running.look()
-  running.follower.stop_keeping_unread_files()
+  running.run_out_of_files()
   _ = running.look()
   expect Disk.open_count() == 0
 

@@ -32,7 +32,7 @@ pub fn LeftFiles.warn_of_late_writes(edit self, log: Str) {
   })
 }
 
-// Call this when no more files can be opened, since new lines matter more than warnings.
+// Call this when no more files can be opened.
 pub fn LeftFiles.close_all(edit self, log: Str) {
   if @watched.is_empty() { return }
   Log.line("{log}: too many files are open, so its old ones are no longer watched for late writes")

@@ -5,7 +5,7 @@ import io
 import tasks
 import ./archive { Archive }
 import ./folders { Folders, Paths }
-import ./follower { Follower }
+import ./follower { FileShortage, Follower }
 import ./log_names { LogNames, is_compressed }
 import ./masked_copy { MaskedCopy }
 import ./trouble { Trouble }
@@ -146,7 +146,7 @@ fn Runner.collect(edit self) -> Bool {
   }
 
   @listing.clear("looking for logs again")
-  var has_more = false, is_short_of_files = false
+  var has_more = false, shortage = FileShortage.new()
   for name, edit log in @logs {
     {
       if log.follower.collect(folder, names, edit log.archive) { has_more = true }
@@ -154,17 +154,11 @@ fn Runner.collect(edit self) -> Bool {
       log.reading.clear("{name}: following it again")
     } catch e {
       log.reading.report("{name}: can't follow it: {e}")
-      if e.reason is :too_many {
-        log.follower.close_left_files()
-        is_short_of_files = true
-      }
+      shortage.note_failure(e, edit log.follower)
     }
   }
 
-  if is_short_of_files {
-    for _, edit log in @logs { log.follower.stop_keeping_unread_files() }
-  }
-
+  for _, edit log in @logs { shortage.make_room(edit log.follower) }
   has_more
 }
 

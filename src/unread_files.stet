@@ -42,7 +42,11 @@ fn UnreadFile.is_abandoned(self) -> Bool {
   metadata.links == 0 and metadata.size == 0
 }
 
-pub type UnreadFiles { files: List<UnreadFile> }
+pub type UnreadFiles {
+  files: List<UnreadFile>,
+  // Otherwise they're only open during the log's turn.
+  are_kept_open: Bool = true,
+}
 
 pub fn UnreadFiles.new(saved: [SeenFile]) -> UnreadFiles {
   UnreadFiles { files: saved.map(seen => UnreadFile { seen, access: :closed }) }
@@ -78,8 +82,17 @@ pub fn UnreadFiles.remove(edit self, stat: io.Stat) -> io.File? {
   @files.remove(try @position_of(stat)).into_file()
 }
 
-// The next `refresh` will only find the ones that are still in the folder.
-pub fn UnreadFiles.close_all(edit self) {
+pub fn UnreadFiles.clear(edit self) { @files.clear() }
+
+// Until the next file is begun, each `refresh` will only find the ones that are still in the
+// folder.
+pub fn UnreadFiles.stop_keeping_open(edit self) {
+  @are_kept_open = false
+  @end_turn()
+}
+
+pub fn UnreadFiles.end_turn(edit self) {
+  if @are_kept_open { return }
   for edit unread in @files {
     if unread.access is :open(_) { unread.access = :closed }
   }
@@ -125,6 +138,7 @@ pub fn UnreadFiles.has_loss_before(self, next: io.Stat) -> Bool {
 }
 
 // Call this once `next` has been begun. Returns the empty files that it leaves behind.
-pub fn UnreadFiles.remove_before(edit self, next: io.Stat) -> List<io.File> {
+pub fn UnreadFiles.advance_to(edit self, next: io.Stat) -> List<io.File> {
+  @are_kept_open = true
   @before(next).reversed().filter_map(at => @files.remove(at).into_file())
 }
