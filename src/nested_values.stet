@@ -4,8 +4,7 @@
 // A line can have any number of these open at once, so they're looked up by their quotes. With a
 // reader for each, the time would grow faster than the line's size.
 import ./cover { Cover, Value }
-
-pub data NestedQuote { mark: u8, backslashes: Size }
+import ./quotes { NestedQuote }
 
 pub type NestedValues { starts: Map<NestedQuote, Size> = Map() }
 
