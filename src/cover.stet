@@ -1,5 +1,6 @@
 // Decides which bytes of a log are shown, given where its sensitive values are. Positions count
 // bytes from the start of the text.
+import ./tails { Tails }
 
 pub data Span { start: Size, end: Size } where start < end
 
@@ -12,7 +13,7 @@ pub data Value {
   tail_size: u8 = 0,
 } where start < end and start + tail_size <= end
 
-fn Value.tail(self) -> Span? {
+pub fn Value.tail(self) -> Span? {
   if @tail_size > 0 { Span { start: @end - @tail_size, end: @end } } else { none }
 }
 
@@ -26,12 +27,7 @@ pub type Cover {
   pub readonly values: List<Value> = [],
   // Every byte before this position has been shown or hidden.
   pub readonly done: Size = 0,
-  // The tail of the last value that was hidden, until every value that could overlap it is known.
-  pub readonly waiting: Span? = none,
-  // Of the released values that have no tail, none ends after this position.
-  secret_until: Size = 0,
-  // Nor does one that has a tail end after this.
-  tailed_until: Size = 0,
+  pub readonly tails: Tails = Tails.new(),
   // For proofs: every value that was ever added, every piece that was ever released, and the latest
   // frontier.
   pub readonly found: ProofOnly<List<Value>> = proof_only([]),
@@ -58,7 +54,7 @@ pub type Cover {
       every value in @found { agrees_with(value, @released.get(at - 1)) }
     }
   }
-  claim if @waiting is not none {
+  claim if @tails.waiting is not none {
     every value in @found { @values.has(value) or agrees_with(value, @released.last()) }
   }
 
@@ -66,7 +62,7 @@ pub type Cover {
   claim every at, piece in @released {
     if piece is :tail(span) { is_tail_of(span, @released.get(at - 1)) }
   }
-  claim if @waiting is some(span) { is_tail_of(span, @released.last()) }
+  claim if @tails.waiting is some(span) { is_tail_of(span, @released.last()) }
 
   // The pieces make up the whole text as far as `done`, and only values are hidden.
   claim @frontier <= @done == reach(@released, @released.size, 0)
@@ -75,9 +71,7 @@ pub type Cover {
     if piece is :hidden(value) { @found.has(value) }
   }
 
-  claim every value in @found {
-    is_behind(value, @done, @secret_until, @tailed_until) or @values.has(value)
-  }
+  claim every value in @found { is_behind(value, @done, @tails) or @values.has(value) }
   claim every value in @values { @frontier <= value.start and @found.has(value) }
 
 pub spec fn are_apart(span: Span, value: Value) -> Bool {
@@ -98,15 +92,16 @@ spec fn agrees_with(value: Value, piece: Piece?) -> Bool {
   }
 }
 
-spec fn is_behind(value: Value, done: Int, secret_until: Int, tailed_until: Int) -> Bool {
-  value.end <= done and value.end <= if value.tail_size > 0 { tailed_until } else { secret_until }
+spec fn is_behind(value: Value, done: Int, tails: Tails) -> Bool {
+  value.end <= done
+    and value.end <= if value.tail_size > 0 { tails.cards_until } else { tails.others_until }
 }
 
 // All that's changed since `before` is that values were added, which end by `end`.
 pub spec fn Cover.extends(self, before: Cover, end: Int) -> Bool {
   @released == before.released
     and @frontier == before.frontier
-    and @waiting == before.waiting
+    and @tails.waiting == before.tails.waiting
     and (every value in before.found { @found.has(value) })
     and every value in @found { before.found.has(value) or value.end <= end }
 }
@@ -115,7 +110,9 @@ pub fn Cover.new() -> Cover { Cover {} }
 
 pub fn Cover.add(edit self, value: Value) {
   proved require value.start >= @frontier
-  claim @values == old @values + [value] and @done == old @done and @waiting == old @waiting
+  claim @values == old @values + [value]
+    and @done == old @done
+    and @tails.waiting == old @tails.waiting
   claim @found == old @found + [value] and @released == old @released and @frontier == old @frontier
 
   @values.push(value)
@@ -146,9 +143,8 @@ spec fn continues(piece: Piece, from: Int) -> Bool {
 // neighbors. One that's wholly inside another needs none. Of two with the same start and end, one
 // that has groups is chosen.
 //
-// A value's tail comes straight after it, but not until `frontier` has passed its end. It's left
-// out if it overlaps a value that has no tail, or if any of its value overlaps one with another end
-// that has a tail too.
+// A value's tail comes straight after it, but not until `frontier` has passed its end, and only if
+// the rule in src/tails.stet allows it.
 pub fn Cover.release(edit self, frontier: Size) -> List<Piece> {
   proved require frontier >= @frontier
   claim @released == old @released + result and @frontier == frontier and @found == old @found
@@ -177,12 +173,12 @@ pub fn Cover.release(edit self, frontier: Size) -> List<Piece> {
   // A tail that wasn't already waiting is in the text that this call deals with.
   claim every piece in result {
     if piece is :tail(span) {
-      span == old @waiting or (old @frontier <= span.start and span.end <= frontier)
+      span == old @tails.waiting or (old @frontier <= span.start and span.end <= frontier)
     }
   }
 
-  claim if @waiting is some(span) {
-    span == old @waiting
+  claim if @tails.waiting is some(span) {
+    span == old @tails.waiting
       or any value in old @values { value.start <= span.start and span.end == value.end }
   }
 
@@ -195,16 +191,15 @@ pub fn Cover.release(edit self, frontier: Size) -> List<Piece> {
   while released < @values.size and @values[released].start < frontier {
     invariant 0 <= released <= @values.size and @done >= old @done
     invariant @done == reach(pieces, pieces.size, old @done)
-    invariant every at in 0..released {
-      is_behind(@values[at], @done, @secret_until, @tailed_until)
-    }
+    invariant every at in 0..released { is_behind(@values[at], @done, @tails) }
 
-    invariant @secret_until >= old @secret_until and @tailed_until >= old @tailed_until
-    invariant if @waiting is some(span) {
+    invariant @tails.others_until >= old @tails.others_until
+      and @tails.cards_until >= old @tails.cards_until
+    invariant if @tails.waiting is some(span) {
       span.end == @done and is_tail_of(span, (@released + pieces).last())
     }
 
-    invariant if @waiting is not none {
+    invariant if @tails.waiting is not none {
       spec last = (@released + pieces).last()
       (every value in @found { @values.has(value) or agrees_with(value, last) })
         and every at in 0..released { agrees_with(@values[at], last) }
@@ -235,27 +230,16 @@ pub fn Cover.release(edit self, frontier: Size) -> List<Piece> {
 
     value = @values[released]
     released += 1
-    if take_tail(edit @waiting, value.start, @secret_until) is some(tail) {
-      pieces.push(:tail(tail))
-    }
-
-    is_disputed = value.start < @tailed_until
-    if value.tail_size == 0 {
-      @secret_until = max(@secret_until, value.end)
-    } else {
-      @tailed_until = max(@tailed_until, value.end)
-      if value.end < @done { @waiting = none }
-    }
-
+    if @tails.take_settled(value.start) is some(tail) { pieces.push(:tail(tail)) }
+    @tails.note(value, @done)
     if value.end <= @done { continue }
     if @done < value.start { pieces.push(:shown(Span { start: @done, end: value.start })) }
     pieces.push(:hidden(value))
     @done = value.end
-    @waiting = if is_disputed { none } else { value.tail() }
   }
 
   @values = copy @values[released..]
-  if take_tail(edit @waiting, frontier, @secret_until) is some(tail) { pieces.push(:tail(tail)) }
+  if @tails.take_settled(frontier) is some(tail) { pieces.push(:tail(tail)) }
   if @done < frontier {
     pieces.push(:shown(Span { start: @done, end: frontier }))
     @done = frontier
@@ -270,13 +254,4 @@ pub fn Cover.release(edit self, frontier: Size) -> List<Piece> {
   @released = proof_only(@released + pieces)
   @frontier = proof_only(frontier)
   pieces
-}
-
-// Every value that begins before `position` has been released. If that settles the waiting tail,
-// this takes it, and returns it if it may be shown.
-fn take_tail(edit waiting: Span?, position: Size, secret_until: Size) -> Span? {
-  tail = try waiting
-  if position < tail.end { return none }
-  waiting = none
-  if secret_until <= tail.start { tail } else { none }
 }

@@ -76,22 +76,23 @@ fn Shapes.is_empty(self) -> Bool { @lengths.is_empty() and not @has_cards and no
 type Finding =
   | nothing
   | unsettled  // all of the text looks like the start of a match
-  | value(size: Size, has_groups: Bool)
+  | digits(size: Size)
   | card(size: Size)
+  | iban(size: Size)
 
 // Nothing is shown of a match of this size.
 spec fn Finding.covers(self, word_size: Int) -> Bool {
-  self is :unsettled or (self is :value(size, _) | :card(size) and size >= word_size)
+  self is :unsettled or (self is :digits(size) | :card(size) | :iban(size) and size >= word_size)
 }
 
 spec fn Finding.is_within(self, text: [u8]) -> Bool {
-  if self is :value(size, _) | :card(size) { 0 < size <= text.size }
+  if self is :digits(size) | :card(size) | :iban(size) { 0 < size <= text.size }
 }
 
 const digits = ascii_set("0123456789")
 
 fn find_digits(text: [u8], listed: [Lengths]) -> Finding {
-  claim result.is_within(text) and result is not :card(_)
+  claim result.is_within(text) and result is :nothing | :unsettled | :digits(_)
   claim every word: [u8] {
     if is_digit_run(word, listed)
         and may_have(text, word, 0)
@@ -102,16 +103,13 @@ fn find_digits(text: [u8], listed: [Lengths]) -> Finding {
 
   size = text.skip(0, digits)
   if size == text.size and listed.any(lengths => size <= lengths.most) { return :unsettled }
-  if listed.any(lengths => lengths.least <= size <= lengths.most) { return :value(size, false) }
+  if listed.any(lengths => lengths.least <= size <= lengths.most) { return :digits(size) }
   :nothing
 }
 
 fn find_card(text: [u8]) -> Finding {
-  claim result.is_within(text) and result is not :value(_, _)
-  claim if result is :value(size, _) | :card(size) {
-    size < text.size and not text[size].is_digit()
-  }
-
+  claim result.is_within(text) and result is :nothing | :unsettled | :card(_)
+  claim if result is :card(size) { size < text.size and not text[size].is_digit() }
   claim every word: [u8] {
     if cards.is_card(word)
         and may_have(text, word, 0)
@@ -130,7 +128,7 @@ fn find_card(text: [u8]) -> Finding {
 }
 
 fn find_iban(text: [u8]) -> Finding {
-  claim result.is_within(text) and result is not :card(_)
+  claim result.is_within(text) and result is :nothing | :unsettled | :iban(_)
   claim every word: [u8] {
     if ibans.is_iban(word)
         and may_have(text, word, 0)
@@ -142,7 +140,7 @@ fn find_iban(text: [u8]) -> Finding {
   extent = ibans.extent(text)
   if extent == text.size { return :unsettled }
   for end in reverse ibans.min_characters..extent + 1 {
-    if ibans.ends_at(text, end) { return :value(end, true) }
+    if ibans.ends_at(text, end) { return :iban(end) }
   }
 
   :nothing
@@ -237,8 +235,8 @@ pub fn Scan.read(
     match shapes.find(rest[at..], @follows_digit) {
       :nothing => {}
       :unsettled => return
-      :value(size, has_groups) =>
-        cover.add(Value { start: @position, end: @position + size, has_groups })
+      :digits(size) => cover.add(Value { start: @position, end: @position + size })
+      :iban(size) => cover.add(Value { start: @position, end: @position + size, has_groups: true })
       :card(size) => cover_card(shapes, rest[at..], @position, size, edit cover)
     }
 
@@ -279,7 +277,7 @@ fn cover_card(shapes: Shapes, text: [u8], start: Size, size: Size, edit cover: C
   }
 
   // So is a match of `digits`, which has to keep a tag from showing it.
-  if find_digits(text, shapes.lengths) is :value(run, _) {
+  if find_digits(text, shapes.lengths) is :digits(run) {
     cover.add(Value { start, end: start + run })
   }
 }
