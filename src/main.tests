@@ -5,7 +5,7 @@ import server/scenarios {
   run_command, set_disk_fault, start_command, wait, write_file,
 }
 import sim
-import ./examples { test_key, with_stand_ins }
+import ./helpers { test_key, with_stand_ins }
 
 with scenarios
 

@@ -1,14 +1,11 @@
 import system { FakeDisk, FakeLog, FileTime }
 import ./archive { Place }
-import ./examples { test_key, with_stand_ins }
+import ./helpers { rules_of, with_stand_ins }
 import ./masker { Masker }
-import ./masking_list
 
 with Fs, Disk, FileInfo, FileControl = FakeDisk.new(), Log = FakeLog.new()
 
 type Running { archive: Archive, rules: Rules, masked: MaskedCopy }
-
-fn rules_of(list: Str) -> Rules { Rules.new(masking_list.parse(list), test_key) }
 
 fn start(list: Str) -> Running {
   io.make_folders("out/{drafts}")

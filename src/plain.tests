@@ -1,6 +1,6 @@
 // The slow and obvious way to mask whole lines, which the masker is compared with. It's written
 // from README.md and NOTES.md, looks ahead as far as it likes, and shares no code with the masker.
-import ./examples { test_key }
+import ./helpers { test_key }
 import ./masking_list { Entry }
 import ./stand_ins { StandIns }
 

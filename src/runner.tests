@@ -2,7 +2,7 @@
 import file_details
 import system { FakeDisk, FakeLog }
 import tasks
-import ./examples { test_key, with_stand_ins }
+import ./helpers { test_key, with_stand_ins }
 
 with Fs, Disk, FileInfo, FileControl = FakeDisk.new(), Log = FakeLog.new()
 

@@ -1,4 +1,4 @@
-import ./examples { test_key }
+import ./helpers { test_key }
 
 // The plain masker and the claims both take `of` on trust, so these answers don't come from it.
 test "all of a long value goes into its stand-in, as Python's hmac module says" {

@@ -1,4 +1,6 @@
-// Helpers for writing expected output.
+// Helpers that the tests of several modules share.
+import ./masker { Rules }
+import ./masking_list
 import ./stand_ins { StandIns }
 
 pub const test_key: stand_ins.Key = List.filled(stand_ins.key_size, u8('k'))
@@ -13,4 +15,8 @@ pub fn with_stand_ins(pattern: Str) -> Text {
   }
 
   text
+}
+
+pub fn rules_of(list: Str, shows_last_four: Bool = false) -> Rules {
+  Rules.new(masking_list.parse(list), test_key, shows_last_four)
 }
