@@ -2,6 +2,7 @@ import file_details
 import system { FakeDisk, FakeLog, FileTime }
 import tasks
 import unix { FileIdentity, FileInfo }
+import ./helpers { Style, long_text, rotate }
 
 // Adds creation times to the fake disk, which has none.
 shared type CreationTimes { are_kept: Bool = true, by_inode: Map<Int, Int?> = Map() }
@@ -96,23 +97,6 @@ fn Running.settle(edit self) -> Text {
   _ = @look()
   _ = tasks.sleep(2s)
   @look()
-}
-
-type Style = rename | copy_and_truncate
-
-fn rotate(style: Style) {
-  var count = 0
-  while io.exists("logs/app.log.{count + 1}") { count += 1 }
-  for number in reverse 1..count + 1 {
-    io.rename("logs/app.log.{number}", "logs/app.log.{number + 1}")
-  }
-
-  match style {
-    :rename => io.rename("logs/app.log", "logs/app.log.1")
-    :copy_and_truncate => write(io.read_text("logs/app.log"), "app.log.1")
-  }
-
-  truncate()
 }
 
 fn after_one_line() -> Running {
@@ -418,7 +402,7 @@ test "a time far in the future is forgotten once the log is written again" {
 
 test "a long log's copy is found even if the log was written to after it was copied" {
   var running = after_one_line()
-  long = "{"-".repeat(999)}\n".repeat(4500)
+  long = long_text()
   write(long)
   io.copy_file("logs/app.log", "logs/app.log.1")
   write("lost by the rotation itself\n")
@@ -429,7 +413,7 @@ test "a long log's copy is found even if the log was written to after it was cop
 
 test "a rotated file that takes several reads is read to its end" {
   var running = after_one_line()
-  long = "{"-".repeat(999)}\n".repeat(4500)
+  long = long_text()
   write(long)
   expect running.look() == "one\n{long}"
   write(long)

@@ -5,7 +5,7 @@ import server/scenarios {
   run_command, set_disk_fault, start_command, wait, write_file,
 }
 import sim
-import ./helpers { test_key, with_stand_ins }
+import ./helpers { Style, follow_as_older_version, rotate, test_key, with_stand_ins }
 
 with scenarios
 
@@ -29,6 +29,7 @@ fn on_machine(step: fn() fails io.Error) {
 
 fn append(path: Path, text: Str) { on_machine(() => file_details.append(path, text, 0o644)) }
 
+// Gives a rotated file time to go quiet, and the program time to finish its work.
 fn settle() { wait(3s) }
 
 fn launch(options: Str = "") -> HostProcess {
@@ -128,23 +129,14 @@ test "no kind of compressed file is copied, and nor is a name that begins with a
   })
 }
 
-// Leaves a log and its copy as an older version would have, which followed that name.
-fn follow_as_older_version(names: [Str]) {
-  for name in names { append("logs/{name}.log", "packed\n") }
-  stop(launch())
-  on_machine(
-    () => for name in names {
-      io.rename("logs/{name}.log", "logs/{name}")
-      io.rename("state/logs/{name}.log", "state/logs/{name}")
-      io.rename("out/{name}.log", "out/{name}")
-    }
-  )
-}
-
 test "a .tgz, .GZ or .lzma file is left out, and an older version's copy of it is withdrawn" {
   with_machine(() => {
     names = ["pay-2026.tgz", "pay.GZ", "pay.lzma"]
-    if each(false, true) { follow_as_older_version(names) }
+    if each(false, true) {
+      stop(launch())
+      on_machine(() => for name in names { follow_as_older_version(name) })
+    }
+
     for name in names { append("logs/{name}", "packed\n") }
     append("logs/pay.log", "account=12345678 typed hunter2\n")
 
@@ -639,29 +631,11 @@ test "--last-four is in the help, and takes no value" {
   })
 }
 
-type Rotation = rename | copy_and_truncate
-
-fn rotate(style: Rotation) {
-  on_machine(() => {
-    for number in reverse 1..=2 {
-      older: Path = "logs/app.log.{number}"
-      if io.exists(older) { io.rename(older, "logs/app.log.{number + 1}") }
-    }
-
-    match style {
-      :rename => io.rename("logs/app.log", "logs/app.log.1")
-      :copy_and_truncate => io.copy_file("logs/app.log", "logs/app.log.1")
-    }
-
-    io.open_to_write("logs/app.log").resize(0)
-  })
-}
-
 test "a field is masked across a truncation even if its writer doesn't append" {
   with_machine(() => {
     append("logs/app.log", "one\nacco")
     _ = launch()
-    rotate(:copy_and_truncate)
+    on_machine(() => rotate(:copy_and_truncate))
     on_machine(() => io.open_to_write("logs/app.log").write_at(8, "unt=42\n"))
     expect_copy("app.log", "one\naccount=«42»\n")
   })
@@ -692,7 +666,7 @@ test "there's one warning of late writes to a file that's been left" {
   with_machine(() => {
     append("logs/app.log", "one\n")
     process = launch()
-    rotate(:rename)
+    on_machine(() => rotate(:rename))
     append("logs/app.log", "new\n")
     wait(3s)
     append("logs/app.log.1", "late\n")
@@ -703,57 +677,47 @@ test "there's one warning of late writes to a file that's been left" {
   })
 }
 
+// Starts the program, and before each of its first file operations in turn, rotates the log and
+// finishes the secret that it ends with.
+fn check_rotation_at_each_operation(style: Style, last_operation: Int, expected: Str) {
+  operation = each(1..=last_operation)
+  (_, rotated) = sim.pause_at_file_operation(
+    operation,
+    1m,
+    () => launch(),
+    _ => {
+      on_machine(() => rotate(style))
+      append("logs/app.log", "ter2\n")
+    },
+  )
+
+  if operation == last_operation { expect rotated is none }  // So none was left out.
+  if rotated is not none { expect_copy("app.log", expected) }
+}
+
 test "a rotation between any two of the program's file operations loses and repeats nothing" {
   set_time_limit(120s)
-  style = each(Rotation.all)
-  last_operation = 450
+  style = each(Style.all)
   with_machine(() => {
     append("logs/app.log", "one\n")
     stop(launch())
     for line in ["two\n", "three\n"] {
       append("logs/app.log", line)
-      rotate(style)
+      on_machine(() => rotate(style))
     }
 
     append("logs/app.log", "four hun")
-    operation = each(1..=last_operation)
-    (_, rotated) = sim.pause_at_file_operation(
-      operation,
-      1m,
-      () => launch(),
-      _ => {
-        rotate(style)
-        append("logs/app.log", "ter2\n")
-      },
-    )
-
-    if operation == last_operation { expect rotated is none }  // So none was left out.
-    if rotated is none { return }
-    expect_copy("app.log", "one\ntwo\nthree\nfour «hunter2»\n")
+    check_rotation_at_each_operation(style, 450, "one\ntwo\nthree\nfour «hunter2»\n")
   })
 }
 
 test "a log that was last seen empty can be rotated between any two file operations too" {
   set_time_limit(120s)
-  style = each(Rotation.all)
-  last_operation = 300
+  style = each(Style.all)
   with_machine(() => {
     stop(launch())
     append("logs/app.log", "one hun")
-    operation = each(1..=last_operation)
-    (_, rotated) = sim.pause_at_file_operation(
-      operation,
-      1m,
-      () => launch(),
-      _ => {
-        rotate(style)
-        append("logs/app.log", "ter2\n")
-      },
-    )
-
-    if operation == last_operation { expect rotated is none }  // So none was left out.
-    if rotated is none { return }
-    expect_copy("app.log", "one «hunter2»\n")
+    check_rotation_at_each_operation(style, 300, "one «hunter2»\n")
   })
 }
 

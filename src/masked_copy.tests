@@ -1,6 +1,6 @@
 import system { FakeDisk, FakeLog, FileTime }
 import ./archive { Place }
-import ./helpers { rules_of, with_stand_ins }
+import ./helpers { long_text, rules_of, with_stand_ins }
 import ./masker { Masker }
 
 with Fs, Disk, FileInfo, FileControl = FakeDisk.new(), Log = FakeLog.new()
@@ -26,7 +26,7 @@ fn Running.write(edit self) -> Bool {
 }
 
 // Works until there's nothing left to do, and returns the copy.
-fn Running.settle(edit self) -> Text {
+fn Running.catch_up(edit self) -> Text {
   while @check() or @write() {}
   io.read_text("out/app")
 }
@@ -36,45 +36,45 @@ fn withdrawals() -> Int { Log.lines.count(line => line.contains("withdrawn")) }
 test "a copy grows with its archive, and a restart leaves it in place" {
   var running = start("secret abc\n")
   running.log("1 abc\n2 a")
-  expect running.settle() == with_stand_ins("1 «abc»\n2 ")
+  expect running.catch_up() == with_stand_ins("1 «abc»\n2 ")
 
   running = start("secret abc\n")
   running.log("bc\n")
-  expect running.settle() == with_stand_ins("1 «abc»\n2 «abc»\n")
+  expect running.catch_up() == with_stand_ins("1 «abc»\n2 «abc»\n")
   expect withdrawals() == 0
 }
 
 test "a copy that another list made is taken even from a reader who has it open" {
   var running = start("secret abc\n")
   running.log("abc xyz\n")
-  _ = running.settle()
+  _ = running.catch_up()
   reader = io.open("out/app")
 
   running = start("secret xyz\n")
   while running.check() {}
   expect not io.exists("out/app") and reader.size() == 0
-  expect running.settle() == with_stand_ins("abc «xyz»\n")
+  expect running.catch_up() == with_stand_ins("abc «xyz»\n")
 }
 
 test "a copy that was removed, cut short or added to is made again" {
   var running = start("secret abc\n")
   running.log("one\n")
-  _ = running.settle()
+  _ = running.catch_up()
   match each(none, some("on"), some("one\nabc")) {
     some(text) => io.save("out/app", text)
     none => io.remove("out/app")
   }
 
-  expect running.settle() == "one\n"
+  expect running.catch_up() == "one\n"
 }
 
 test "a copy is rebuilt even if the empty drafts folder was tidied away" {
   var running = start("secret abc\n")
   running.log("one\n")
-  _ = running.settle()
+  _ = running.catch_up()
   io.remove("out/{drafts}")
   io.remove("out/app")
-  expect running.settle() == "one\n"
+  expect running.catch_up() == "one\n"
   expect file_details.metadata("out/{drafts}", follow: false)?.mode == 0o700
 }
 
@@ -88,18 +88,18 @@ test "a link in a copy's place is replaced, and its target is left alone" {
     file_details.make_hard_link("original", "out/app")
   }
 
-  expect running.settle() == with_stand_ins("«abc»\n")
+  expect running.catch_up() == with_stand_ins("«abc»\n")
   expect io.read_text("original") == "abc\n"
 }
 
 test "a write that a full disk cut short is finished later" {
   var running = start("secret abc\n")
-  if each(false, true) { _ = running.settle() }
+  if each(false, true) { _ = running.catch_up() }
   running.log("one abc two\n")
   Fs.free_bytes = 6
-  expect running.settle() fails io.Error { reason: :full, .. }
+  expect running.catch_up() fails io.Error { reason: :full, .. }
   Fs.free_bytes = 1_000_000
-  expect running.settle() == with_stand_ins("one «abc» two\n")
+  expect running.catch_up() == with_stand_ins("one «abc» two\n")
   expect withdrawals() == 0
 }
 
@@ -111,43 +111,40 @@ fn Running.change_list(edit self, list: Str) {
 test "a new entry that overlaps a masked value is fully covered" {
   var running = start("secret abcd\n")
   running.log("abcdef\nend\n")
-  _ = running.settle()
+  _ = running.catch_up()
   running.change_list("secret abcd\nsecret cdef\n")
   while running.check() {}
   expect not io.exists("out/app")
-  expect running.settle() == with_stand_ins("«abcd»«cdef»\nend\n")
+  expect running.catch_up() == with_stand_ins("«abcd»«cdef»\nend\n")
 }
 
 test "a copy is withdrawn if its unfinished line may be the start of a new entry" {
   var running = start("secret abc\n")
   running.log("one\nxy")
-  _ = running.settle()
+  _ = running.catch_up()
   running.change_list("secret abc\nsecret xyz\n")
-  expect running.settle() == "one\n"
+  expect running.catch_up() == "one\n"
   running.log("z\n")
-  expect running.settle() == with_stand_ins("one\n«xyz»\n")
+  expect running.catch_up() == with_stand_ins("one\n«xyz»\n")
 }
-
-// This takes more than one slice to mask.
-fn long_text() -> Text { "{"-".repeat(999)}\n".repeat(4500) }
 
 test "new lines are added to a copy while it's being reviewed" {
   var running = start("secret abc\n")
   running.log(long_text())
-  _ = running.settle()
+  _ = running.catch_up()
   running.change_list("secret abc\nsecret xyz\n")
   running.log("xyz\n")
   expect running.check()
   _ = running.write()
   expect io.read_text("out/app").ends_with(with_stand_ins("-\n«xyz»\n"))
-  _ = running.settle()
+  _ = running.catch_up()
   expect withdrawals() == 0
 }
 
 test "a copy is withdrawn even if the list gains an entry in every round" {
   var running = start("secret abc\n")
   running.log(long_text() + "xyz\n")
-  _ = running.settle()
+  _ = running.catch_up()
   var list = "secret abc\n"
   for secret in ["xyz", "one", "two", "three"] {
     list.add("secret {secret}\n")
@@ -185,7 +182,7 @@ test "whatever else happens, a copy that shows an entry is withdrawn within two 
   var running = start(list)
   running.masked = MaskedCopy.new("app", max_slice: 4)  // That's a line in each round.
   running.log("---\n".repeat(lines_before % 10))
-  _ = running.settle()
+  _ = running.catch_up()
   for meanwhile in before_logging { running.take_round(meanwhile, edit list) }
   running.log("xyz\n")
   running.take_round(:nothing, edit list)
@@ -209,7 +206,7 @@ test "whatever else happens, a withdrawn copy is back within two passes over it,
   running.masked = MaskedCopy.new("app", max_slice: 4)
   lines = line_sizes.map(size => "-".repeat(size % 20)).join("\n")
   running.log("xyz\n{lines}{if is_last_line_ended { "\n" } else { "" }}")
-  _ = running.settle()
+  _ = running.catch_up()
 
   list.add("secret xyz\n")
   running.change_list(list)
@@ -217,7 +214,7 @@ test "whatever else happens, a withdrawn copy is back within two passes over it,
   for round in 0..2 * slices { running.take_round(afterward[round % 4], edit list) }
   expect io.exists("out/app")
   expect io.read_text("out/app").starts_with(with_stand_ins("«xyz»\n{lines}"))
-  _ = running.settle()
+  _ = running.catch_up()
   expect withdrawals() == 1
 }
 
@@ -228,7 +225,7 @@ test "a draft isn't shared, and an entry that arrives meanwhile ends up masked" 
   expect running.write() and not io.exists("out/app")
   running.change_list("secret abc\nsecret xyz\n")
   running.log("last\n")
-  expect running.settle() == with_stand_ins("«xyz»\n") + long_text() + "last\n"
+  expect running.catch_up() == with_stand_ins("«xyz»\n") + long_text() + "last\n"
 }
 
 test "an entry that arrives in a rebuild never shows in later lines, and reaches earlier ones" {
@@ -261,7 +258,7 @@ test "a line that new rules make shorter leaves nothing behind in a draft" {
   _ = running.check()
   _ = running.write()
   running.change_list("secret a\nsecret a-a-x\n")
-  expect running.settle() == with_stand_ins("---\n«a-a-x»\n") and withdrawals() == 0
+  expect running.catch_up() == with_stand_ins("---\n«a-a-x»\n") and withdrawals() == 0
 }
 
 test "a copy that came back before its review is withdrawn if it can't be reviewed" {
@@ -294,26 +291,26 @@ test "a draft that's cut short is never shared with a hole in it" {
   io.open_to_write("out/{drafts}/app").resize(10)
   _ = running.write()
   expect not io.exists("out/app")
-  expect running.settle() == long_text()
+  expect running.catch_up() == long_text()
 }
 
 test "a copy that's changed just after its check isn't added to" {
   var running = start("secret abc\n")
   running.log("one\n")
-  _ = running.settle()
+  _ = running.catch_up()
   running.log("two\n")
   _ = running.check()
   changed = each("on", "one\n-")
   io.save("out/app", changed)
   _ = running.write()
   expect io.read_text("out/app") == changed
-  expect running.settle() == "one\ntwo\n"
+  expect running.catch_up() == "one\ntwo\n"
 }
 
 test "a power failure doesn't bring back a copy that was withdrawn" {
   var running = start("secret abc\n")
   running.log("xyz\n")
-  _ = running.settle()
+  _ = running.catch_up()
   io.sync_tree("out")
   running.change_list("secret abc\nsecret xyz\n")
   while running.check() {}
@@ -324,10 +321,10 @@ test "a power failure doesn't bring back a copy that was withdrawn" {
 test "a copy doesn't go on showing a new entry because its archive is gone" {
   var running = start("secret abc\n")
   running.log("xyz\n")
-  _ = running.settle()
+  _ = running.catch_up()
   io.remove("state/text")
   running.change_list("secret abc\nsecret xyz\n")
-  expect running.settle() fails io.Error { reason: :missing, .. }
+  expect running.catch_up() fails io.Error { reason: :missing, .. }
   expect not io.exists("out/app")
 }
 
@@ -351,10 +348,10 @@ fn Fault.during(self, step: fn() fails io.Error) {
 test "whatever can't be read, and whenever, a copy only stays if it's known to be right" {
   var running = start("secret abc\n")
   running.log("one\ntwo\nxyz\n")
-  _ = running.settle()
+  _ = running.catch_up()
   running.masked = MaskedCopy.new("app", max_slice: 4)
   is_restart = each(false, true)
-  if not is_restart { _ = running.settle() }
+  if not is_restart { _ = running.catch_up() }
   running.change_list("secret abc\nsecret xyz\n")
   for _ in 0..each(0..3) { _ = running.check() }
 
@@ -367,22 +364,22 @@ test "whatever can't be read, and whenever, a copy only stays if it's known to b
     expect not io.exists("out/app")
   })
 
-  expect running.settle() == with_stand_ins("one\ntwo\n«xyz»\n")
+  expect running.catch_up() == with_stand_ins("one\ntwo\n«xyz»\n")
   running.log("end\n")
-  fault.during(() => { expect running.settle() fails io.Error { .. } })
-  expect running.settle() == with_stand_ins("one\ntwo\n«xyz»\nend\n") and withdrawals() == 1
+  fault.during(() => { expect running.catch_up() fails io.Error { .. } })
+  expect running.catch_up() == with_stand_ins("one\ntwo\n«xyz»\nend\n") and withdrawals() == 1
 }
 
 test "a half-written copy stays in place when it doesn't show the new entry" {
   var running = start("secret abc\n")
-  _ = running.settle()
+  _ = running.catch_up()
   running.log("one\ntwo\n")
   Fs.free_bytes = 6
-  expect running.settle() fails io.Error { reason: :full, .. }
+  expect running.catch_up() fails io.Error { reason: :full, .. }
   _ = running.check()
   Fs.free_bytes = 1_000_000
   running.change_list("secret abc\nsecret xyz\n")
-  expect running.settle() == "one\ntwo\n"
+  expect running.catch_up() == "one\ntwo\n"
   expect withdrawals() == 0
 }
 
@@ -441,5 +438,5 @@ test "whatever happens on the way, a copy ends up as its text masked by one mask
     expected.append(masker.feed(running.rules, [byte]))
   }
 
-  expect running.settle().bytes == expected
+  expect running.catch_up().bytes == expected
 }

@@ -2,7 +2,7 @@
 import file_details
 import system { FakeDisk, FakeLog }
 import tasks
-import ./helpers { test_key, with_stand_ins }
+import ./helpers { follow_as_older_version, long_text, test_key, with_stand_ins }
 
 with Fs, Disk, FileInfo, FileControl = FakeDisk.new(), Log = FakeLog.new()
 
@@ -18,29 +18,27 @@ fn start(forgets_removed: Bool = false, pattern: Str = "*.log") -> Runner {
   Runner.new(paths, glob.Pattern.read(pattern, glob.Options {}), ListOptions { forgets_removed })
 }
 
-fn Runner.settle(edit self) {
+// Works until there's nothing more to do right away.
+fn Runner.catch_up(edit self) {
   while @round() {}
 }
 
 fn append(path: Path, text: Str) { file_details.append(path, text, 0o644) }
 
-// This takes more than one round to read, to mask or to review.
-fn long_text() -> Text { "{"-".repeat(999)}\n".repeat(4500) }
-
 test "a copy that shows a new entry is withdrawn even if the list breaks during its review" {
   set_up("secret abc\n")
   append("logs/app.log", long_text() + "xyz\n")
   var runner = start()
-  runner.settle()
+  runner.catch_up()
 
   append("masks", "secret xyz\n")
   expect runner.round() and io.read_text("out/app.log").ends_with("xyz\n")
   append("masks", "oops\n")
-  runner.settle()
+  runner.catch_up()
   expect not io.exists("out/app.log") and io.list_names("out/.logmask").is_empty()
 
   io.save("masks", "secret abc\nsecret xyz\n")
-  runner.settle()
+  runner.catch_up()
   expect io.read_text("out/app.log") == long_text() + with_stand_ins("«xyz»\n")
 }
 
@@ -49,23 +47,23 @@ test "an entry that can't be saved withdraws a copy, but isn't used on one" {
   append("logs/app.log", "xyz\n")
   append("logs/web.log", "one\n")
   var runner = start()
-  runner.settle()
+  runner.catch_up()
 
   file_details.chmod("state", 0o500)
   append("masks", "secret xyz\n")
   append("logs/web.log", "xyz\n")
-  runner.settle()
+  runner.catch_up()
   expect not io.exists("out/app.log") and io.read_text("out/web.log") == "one\n"
   expect Log.lines.count(line => line.contains("until the entries can be saved")) == 1
 
   file_details.chmod("state", 0o700)
-  runner.settle()
+  runner.catch_up()
   expect io.read_text("out/web.log") == with_stand_ins("one\n«xyz»\n")
 }
 
 fn run_until_idle() {
   var runner = start()
-  runner.settle()
+  runner.catch_up()
 }
 
 test "a state with no remembered entries begins with its next valid list" {
@@ -96,7 +94,7 @@ test "a long rebuild holds up neither the other copies nor the collection of new
   append("logs/app.log", "xyz\n" + long_text())
   append("logs/web.log", "one\n")
   var runner = start()
-  runner.settle()
+  runner.catch_up()
 
   append("masks", "secret xyz\n")
   append("logs/app.log", "last\n")
@@ -105,7 +103,7 @@ test "a long rebuild holds up neither the other copies nor the collection of new
   expect io.read_text("out/web.log") == with_stand_ins("one\ntwo «xyz»\n")
   expect io.read_text("state/logs/app.log/text").ends_with("last\n")
 
-  runner.settle()
+  runner.catch_up()
   expect io.read_text("out/app.log") == with_stand_ins("«xyz»\n") + long_text() + "last\n"
 }
 
@@ -113,7 +111,7 @@ test "a withdrawn copy comes back while the list is still growing" {
   set_up("secret abc\n")
   append("logs/app.log", "leak-me\n" + long_text())
   var runner = start()
-  runner.settle()
+  runner.catch_up()
 
   append("masks", "secret leak-me\n")
   expect runner.round() and not io.exists("out/app.log")
@@ -130,29 +128,19 @@ test "a log that can't be read or copied doesn't stop the others" {
   set_up("secret abc\n")
   for name in ["a.log", "b.log"] { append("logs/{name}", "one\n") }
   var runner = start()
-  runner.settle()
+  runner.catch_up()
 
   blocked: Path = if each(false, true) { "logs/a.log" } else { "out/a.log" }
   for name in ["a.log", "b.log"] { append("logs/{name}", "two\n") }
   file_details.chmod(blocked, 0)
-  runner.settle()
-  runner.settle()
+  runner.catch_up()
+  runner.catch_up()
   expect io.read_text("out/b.log") == "one\ntwo\n"
   expect Log.lines.count(line => line.starts_with(`"a.log": can't`)) == 1
 
   file_details.chmod(blocked, 0o644)
-  runner.settle()
+  runner.catch_up()
   expect io.read_text("out/a.log") == "one\ntwo\n"
-}
-
-// Leaves what an older version would have, if it had followed this name.
-fn follow_as_older_version(name: Str) {
-  append("logs/old.log", "packed\n")
-  run_until_idle()
-  io.rename("logs/old.log", "logs/{name}")
-  io.rename("state/logs/old.log", "state/logs/{name}")
-  io.rename("out/old.log", "out/{name}")
-  io.save("out/.logmask/{name}", "pack")
 }
 
 type History = new | followed | followed_and_removed | followed_and_unmatched
@@ -171,7 +159,13 @@ test "no name with a compressed file's ending has a copy, in any case and whatev
   }
 
   set_up("secret abc\n")
-  if history is :new { append("logs/{name}", "packed\n") } else { follow_as_older_version(name) }
+  if history is :new {
+    append("logs/{name}", "packed\n")
+  } else {
+    run_until_idle()
+    follow_as_older_version(name)
+  }
+
   if history is :followed_and_removed { io.remove("logs/{name}") }
   if is_list_broken { io.remove("masks") }
 
@@ -182,7 +176,7 @@ test "no name with a compressed file's ending has a copy, in any case and whatev
   for run in 1..=2 {
     var runner = start(pattern: pattern)
     runner.warn_of_stray_copies()
-    runner.catch_up()
+    runner.settle()
     expect not io.exists("out/{name}") and not io.exists("out/.logmask/{name}")
     expect Log.lines.count(line => line == "\"{name}\": it's left out, since it's compressed")
       == run
@@ -196,15 +190,16 @@ test "no name with a compressed file's ending has a copy, in any case and whatev
 
 test "a compressed file's copy is emptied for its readers, and a failed withdrawal is tried again" {
   set_up("secret abc\n")
+  run_until_idle()
   follow_as_older_version("pay.tgz")
   reader = io.open("out/pay.tgz")
   var runner = start()
   file_details.chmod("out", 0o500)
-  runner.catch_up()
+  runner.settle()
   expect reader.size() == 0 and Log.lines.count(line => line.contains("can't withdraw")) == 1
 
   file_details.chmod("out", 0o755)
-  runner.settle()
+  runner.catch_up()
   expect not io.exists("out/pay.tgz")
 }
 
@@ -213,7 +208,7 @@ fn listings() -> Int {
 }
 
 fn listings_in_an_idle_round(edit runner: Runner) -> Int {
-  runner.settle()
+  runner.catch_up()
   before = listings()
   _ = runner.round()
   listings() - before
@@ -238,7 +233,7 @@ test "an idle round lists the folder once, whatever has become of its logs" (fat
   for number, fate in fates {
     log: Path = "logs/{number}.log"
     append(log, "one\n")
-    runner.settle()
+    runner.catch_up()
     if fate is :removed { io.remove(log) }
     if fate is :renamed | :renamed_and_created { io.rename(log, "{log}.1") }
     if fate is :copied_and_truncated { io.copy_file(log, "{log}.1") }
@@ -262,10 +257,10 @@ fn Naming.of(self, rotation: Int) -> Path {
 }
 
 // Gives a rotated file time to go quiet, too.
-fn Runner.catch_up(edit self) {
-  @settle()
+fn Runner.settle(edit self) {
+  @catch_up()
   _ = tasks.sleep(2s)
-  @settle()
+  @catch_up()
 }
 
 test "a name that's already in the state stays a log, and its lines stay out of other copies" {
@@ -275,20 +270,20 @@ test "a name that's already in the state stays a log, and its lines stay out of 
   append("logs/worker.log", "one\n")
   if each(false, true) { run_until_idle() }
   var runner = start()
-  runner.catch_up()
+  runner.settle()
 
   append("logs/worker.1.log", "b\n")
   io.rename("logs/worker.1.log", "logs/worker.1.2027-01-08.log")
   io.rename("logs/worker.log", "logs/worker.2027-01-08.log")
   append("logs/worker.1.log", "c\n")
   append("logs/worker.log", "two\n")
-  runner.catch_up()
+  runner.settle()
   expect io.list_names("out") == [".logmask", "worker.1.log", "worker.log"]
   expect io.read_text("out/worker.1.log") == "a\nb\nc\n"
   expect io.read_text("out/worker.log") == "one\ntwo\n"
 }
 
-type RotationStep = write_line | rename | copy_and_truncate | round | catch_up | restart
+type RotationStep = write_line | rename | copy_and_truncate | round | settle | restart
 
 test "however its rotated files are named, a log has one copy, with each line once and in order" (
   naming: Naming,
@@ -299,8 +294,8 @@ test "however its rotated files are named, a log has one copy, with each line on
   append(naming.of(0), "from before it was first seen\n")
   append(log, "first\n")
   var runner: Runner? = start(), expected = "first\n"
-  catch_up: List<RotationStep> = [:catch_up]
-  for number, step in catch_up + steps[..] + catch_up {
+  settle: List<RotationStep> = [:settle]
+  for number, step in settle + steps[..] + settle {
     match step {
       :write_line => {
         append(log, "line {number}\n")
@@ -308,8 +303,8 @@ test "however its rotated files are named, a log has one copy, with each line on
       }
       :rename => io.rename(log, naming.of(number))
       :copy_and_truncate => io.copy_file(log, naming.of(number))
-      :round => if edit runner is some(running) { running.settle() }
-      :catch_up => if edit runner is some(running) { running.catch_up() }
+      :round => if edit runner is some(running) { running.catch_up() }
+      :settle => if edit runner is some(running) { running.settle() }
       :restart => {
         runner = none
         runner = start()
@@ -335,17 +330,17 @@ test "whichever parts of a log are lost, no value shows, and a rebuild makes the
   for (size, fate) in writes {
     end = at + 1 + Int(size) % 16
     append(log, text[at..end])
-    if edit runner is some(running) { running.settle() }
+    if edit runner is some(running) { running.catch_up() }
     at = if fate is :seen { end } else { end + Int(size) % 7 }
     if fate is :truncated_while_stopped | :removed_while_stopped { runner = none }
     if fate is :truncated | :truncated_while_stopped { io.open_to_write(log).resize(0) }
     if fate is :removed_while_stopped { io.remove(log) }
     if runner is none { runner = start() }
-    if edit runner is some(running) { running.settle() }
+    if edit runner is some(running) { running.catch_up() }
   }
 
   append(log, text[at..])
-  if edit runner is some(running) { running.settle() }
+  if edit runner is some(running) { running.catch_up() }
   shared = io.read_text("out/app.log")
   expect not shared.contains("Z") and shared.ends_with(with_stand_ins("b «ZZZZ» c\nlast\n"))
   expect not Log.lines.any(line => line.contains("withdrawn"))
@@ -410,7 +405,7 @@ test "the copies follow the logs and the list, and stand still in a pause" (step
       :replace_list(word) => model.listed = Set.of([word])
       :break_list => {}
       :round => {
-        if edit runner is some(running) { running.settle() }
+        if edit runner is some(running) { running.catch_up() }
         model.round()
       }
       :restart(forgets) => {
