@@ -45,6 +45,22 @@ fn Running.look(edit self) -> Text {
   @archive.read(0, @archive.size()).utf8_lossy()
 }
 
+// Looks, gives the old file time to go quiet, and looks again.
+fn Running.settle(edit self) -> Text {
+  _ = @look()
+  _ = tasks.sleep(2s)
+  @look()
+}
+
+fn Running.gaps(self) -> List<Size> { copy @archive.gaps_in(0, @archive.size() + 1) }
+
+fn after_one_line() -> Running {
+  var running = start()
+  write("one\n")
+  expect running.look() == "one\n"
+  running
+}
+
 fn write(text: Str, name: Str = "app.log") { file_details.append("logs/{name}", text, 0o644) }
 
 // An application that's run as `app > app.log` keeps its offset when the file is truncated.
@@ -57,6 +73,28 @@ fn set_modified(name: Str, ahead: Duration) {
   file_details.set_times("logs/{name}", time, time)
 }
 
+// Removes a file and makes another, which gets its inode as it may on a real disk.
+fn reuse_inode(removed: Str, name: Str, text: Str) -> io.Stat {
+  io.rename("logs/{removed}", "logs/{name}")
+  file = io.open_to_write("logs/{name}")
+  file.resize(0)
+  file.add(text)
+  file.stat()
+}
+
+// These lines take up more than the 4096 bytes that a file is known by.
+fn numbered_lines(batch: Int) -> Text {
+  List.filled_by(50, line => "{batch} {line} {"-".repeat(90)}\n").join("")
+}
+
+fn warnings() -> Int {
+  Log.lines.count(line => line.contains("unread lines at its end are lost"))
+}
+
+fn late_warnings() -> Int { Log.lines.count(line => line.contains("lines were missed")) }
+
+// One file
+
 test "a log is followed from when it appears, and across a restart" {
   var running = start()
   expect running.look() == ""
@@ -68,6 +106,15 @@ test "a log is followed from when it appears, and across a restart" {
   write("three\n")
   running = start()
   expect running.look() == "one\ntwo\nthree\n"
+}
+
+test "files that were rotated before the log was first seen are left out" {
+  var running = start()
+  write("old\n")
+  rotate(:rename)
+  _ = running.look()
+  write("new\n")
+  expect running.settle() == "new\n"
 }
 
 test "a truncated log is read from its start, even if it has grown back" {
@@ -92,19 +139,25 @@ test "a log that has grown back is noticed even if it only differs 4096 bytes ba
   expect running.look() == "same\n1{ending}same\n2{ending}"
 }
 
-// Looks, gives the old file time to go quiet, and looks again.
-fn Running.settle(edit self) -> Text {
-  _ = @look()
-  _ = tasks.sleep(2s)
-  @look()
+test "there's a warning if a truncated file has no copy" {
+  var running = after_one_line()
+  truncate()
+  write("two\n")
+  expect running.settle() == "one\ntwo\n" and warnings() == 1
 }
 
-fn after_one_line() -> Running {
-  var running = start()
-  write("one\n")
-  expect running.look() == "one\n"
-  running
+test "a log isn't archived again because a power failure took its last line" {
+  var running = after_one_line()
+  io.sync_tree("logs")
+  write("two\n")
+  _ = running.look()
+  Disk.restart(0)
+  write("three\n")
+  running = start()
+  expect running.settle() == "one\ntwo\nthree\n"
 }
+
+// Moving on to the next file
 
 test "the end of a rotated file is read first, even after a restart" {
   var running = after_one_line()
@@ -145,6 +198,200 @@ test "the old file is followed for as long as it's written to, even after a sile
   expect running.settle() == "one\nlate\nlate\nlate\nnew\n"
 }
 
+test "a rotated file that takes several reads is read to its end" {
+  var running = after_one_line()
+  long = long_text()
+  write(long)
+  expect running.look() == "one\n{long}"
+  write(long)
+  for line in ["two\n", "three\n"] {
+    rotate(:rename)
+    write(line)
+  }
+
+  expect running.settle() == "one\n{long}{long}two\nthree\n"
+}
+
+test "a renamed file is still followed after a long silence" {
+  var running = after_one_line()
+  io.rename("logs/app.log", "logs/old")
+  _ = tasks.sleep(2m)
+  _ = running.look()
+  write("two\n", "old")
+  expect running.look() == "one\ntwo\n"
+}
+
+test "files that are deleted are still read to their ends, and then let go" {
+  var running = after_one_line()
+  write("two\n")
+  io.remove("logs/app.log")
+  write("three\n")
+  _ = running.look()
+  io.remove("logs/app.log")
+  expect running.settle() == "one\ntwo\nthree\n"
+
+  _ = tasks.sleep(2m)
+  _ = running.look()
+  expect Disk.open_count() == 0
+  write("four\n")
+  expect running.look() == "one\ntwo\nthree\nfour\n"
+}
+
+test "a time far in the future is forgotten once the log is written again" {
+  var running = start()
+  write("one\n")
+  set_modified("app.log", 24h * 3650)
+  _ = running.look()
+  write("two\n")
+  _ = running.look()
+  style = each(Style.all)
+  for line in ["three\n", "four\n"] {
+    write(line)
+    rotate(style)
+  }
+
+  expect running.settle() == "one\ntwo\nthree\nfour\n"
+}
+
+test "a compressed file, a link or a folder isn't taken for a rotated file" {
+  var running = after_one_line()
+  write("packed", "app.log.gz.1")
+  io.save("other", "other\n")
+  file_details.make_symlink("../other", "logs/app.log.2")
+  io.make_folders("logs/app.log.3/inner")
+  io.remove("logs/app.log")
+  write("two\n")
+  expect running.settle() == "one\ntwo\n"
+}
+
+// Copying and truncating
+
+test "a new file's copy comes first, even if that file is then renamed before it's been read" {
+  var running = after_one_line()
+  rotate(:rename)
+  write("two\n")
+  _ = running.look()
+  rotate(:copy_and_truncate)
+  write("three\n")
+  rotate(:rename)
+  expect running.settle() == "one\ntwo\nthree\n"
+}
+
+test "a long log's copy is found even if the log was written to after it was copied" {
+  var running = after_one_line()
+  long = long_text()
+  write(long)
+  io.copy_file("logs/app.log", "logs/app.log.1")
+  write("lost by the rotation itself\n")
+  _ = running.collect()
+  truncate()
+  expect running.settle().size == "one\n{long}".size
+}
+
+test "a copy is found even if the disk's clock hasn't moved since the last read" {
+  var running = after_one_line()
+  some(place) = running.archive.place() else panic("a line was read")
+  write("two\n")
+  rotate(:copy_and_truncate)
+  file_details.set_times("logs/app.log.1", place.modified, place.modified)
+  write("three\n")
+  expect running.settle() == "one\ntwo\nthree\n" and warnings() == 0
+}
+
+test "a copy that's shorter than what was read isn't read again" {
+  var running = after_one_line()
+  write("two\n")
+  _ = running.look()
+  _ = tasks.sleep(1s)
+  write("one\n", "app.log.1")
+  truncate()
+  write("three\n")
+  expect running.settle() == "one\ntwo\nthree\n"
+}
+
+test "a log that's been copied and not yet truncated isn't read as well as its copy" {
+  var running = after_one_line()
+  rotate(:copy_and_truncate)
+  write(numbered_lines(1))
+  io.rename("logs/app.log.1", "logs/app.log.2")
+  io.copy_file("logs/app.log", "logs/app.log.1")
+  _ = running.settle()
+  truncate()
+  write("last\n")
+  expect running.settle() == "one\n{numbered_lines(1)}last\n"
+}
+
+test "a file isn't taken for a copy just because the next one has the same text" {
+  var running = after_one_line()
+  (text, is_seen) = each(("two\n", false), (numbered_lines(1), true))
+  for _ in 0..2 {
+    rotate(:rename)
+    write(text)
+    if is_seen { _ = running.settle() }
+  }
+
+  expect running.settle() == "one\n{text}{text}"
+}
+
+test "a file isn't taken for a copy of one that was created after it" {
+  var running = after_one_line()
+  text = numbered_lines(1)
+  for _ in 0..2 {
+    rotate(:rename)
+    write(text)
+  }
+
+  _ = running.look()
+  for created in [2, 1] {
+    FileInfo.id_of.answer_next(:ok(FileIdentity { mount: 1, created }))
+  }
+
+  expect running.settle() == "one\n{text}{text}"
+}
+
+test "marks don't pile up, even if each copy gets the last one's inode" {
+  var running = after_one_line()
+  is_inode_reused = each(false, true)
+  for number in 0..5 {
+    if not is_inode_reused { io.remove("logs/app.log.1") }
+    io.open_to_write("logs/app.log.1").resize(0)
+    write(io.read_text("logs/app.log"), "app.log.1")
+    truncate()
+    write("{number}\n")
+    _ = running.settle()
+  }
+
+  expect running.look() == "one\n0\n1\n2\n3\n4\n"
+  expect running.archive.place()?.finished.size == 1
+}
+
+test "a hole of any size at a file's start is left out, and other zeros are kept" {
+  var running = after_one_line()
+  rotate(:copy_and_truncate)
+  write_at(each(1, overlap, max_read - 1, max_read, max_read + 1), "two\0")
+  _ = running.look()
+  _ = tasks.sleep(2s)
+  _ = running.collect()
+  running.archive.save()
+  if each(false, true) { running = start() }
+  _ = running.look()
+  write("\0three\n")
+  expect running.settle().first_bytes(99) == "one\ntwo\0\0three\n" and warnings() == 0
+}
+
+// Late writes to old files
+
+test "a late write to the current file doesn't hide the one that came after it" {
+  var running = after_one_line()
+  rotate(:rename)
+  write("two\n")
+  _ = tasks.sleep(1s)
+  write("late\n", "app.log.1")
+  rotate(:rename)
+  write("three\n")
+  expect running.settle() == "one\nlate\ntwo\nthree\n"
+}
+
 test "a late write to a file that's been left doesn't get it read again" {
   var running = after_one_line()
   rotate(:rename)
@@ -156,8 +403,6 @@ test "a late write to a file that's been left doesn't get it read again" {
   if each(false, true) { running = start() }
   expect running.settle() == "one\ntwo\nthree\n"
 }
-
-fn late_warnings() -> Int { Log.lines.count(line => line.contains("lines were missed")) }
 
 test "a file that's been left is watched for a minute, and then let go" {
   var running = after_one_line()
@@ -187,6 +432,75 @@ test "a first file that was left empty is watched too, unless it's still the log
   _ = running.look()
   expect late_warnings() == 1
 }
+
+test "a copy that's written over by a longer one hasn't had a late write" {
+  var running = after_one_line()
+  for line in ["a longer line\n", "three\n"] {
+    io.open_to_write("logs/app.log.1").resize(0)
+    write(io.read_text("logs/app.log"), "app.log.1")
+    truncate()
+    write(line)
+    _ = running.settle()
+  }
+
+  expect running.look() == "one\na longer line\nthree\n" and late_warnings() == 0
+}
+
+// Finding a file after a restart
+
+test "a file is found under any name after a restart" with FileInfo = CreationTimes {} {
+  FileInfo.are_kept = each(false, true)  // An older version's state has no creation time.
+  var running = after_one_line()
+  FileInfo.are_kept = true
+  write("two\n")
+  io.rename("logs/app.log", "logs/old")
+  write("three\n")
+  running = start()
+  expect running.settle() == "one\ntwo\nthree\n"
+}
+
+test "without creation times, a file is only found under the log's names after a restart" {
+  var running = after_one_line()
+  write("two\n")
+  (name, expected, losses) = each(("old", "one\nthree\n", 1), ("app.log.1", "one\ntwo\nthree\n", 0))
+  io.rename("logs/app.log", "logs/{name}")
+  write("three\n")
+  running = start()
+  expect running.settle() == expected and warnings() == losses
+}
+
+type Stranger = absent | alike | longer | unreadable
+
+test "whatever another file holds, the archive is what it is when that file isn't there" (
+  lines: [u8; 3],
+  are_times_kept: [Bool; 2],
+  stranger: Stranger,
+  is_longer_version: Bool,
+) with FileInfo = CreationTimes {} {
+  FileInfo.are_kept = are_times_kept[0]
+  text = lines.map(size => "{"-".repeat(Int(size) * 16)}\n").join("")
+  var running = start()
+  write(text)
+  _ = running.look()
+
+  // An older version's state has no creation time, even if the disk does.
+  FileInfo.are_kept = are_times_kept[1]
+  name = each("web.log", "web.log.1", "app.log.old", "app.log.1.gz", "audit.csv", ".hidden")
+  FileInfo.note_new(
+    reuse_inode("app.log", name, if stranger is :longer { "{text}private\n" } else { text })
+  )
+  if stranger is :absent { io.remove("logs/{name}") }
+  if stranger is :unreadable { file_details.chmod("logs/{name}", 0) }
+
+  // A new file under the log's own name that begins alike is a longer version of it.
+  write(if is_longer_version { "{text}new\n" } else { "new\n" })
+  running = start()
+  expect running.settle() == "{text}new\n"
+  expect running.gaps() == if is_longer_version { [] } else { [text.size] }
+  expect warnings() == running.gaps().size
+}
+
+// Empty files
 
 // The log's file is empty and has been seen, either from the first or since a rotation.
 fn with_empty_log() -> (Running, Text) {
@@ -305,6 +619,8 @@ test "empty files that are removed don't pile up, and aren't a loss later" {
   expect running.settle() == "one\n" and warnings() == 0
 }
 
+// Running out of open files
+
 fn Running.run_out_of_files(edit self) {
   var shortage = FileShortage.new()
   shortage.note_failure(io.error("logs", :too_many), edit @follower)
@@ -349,307 +665,7 @@ test "an empty file that can't be kept open is found by its id, or else is a los
     == if is_moved_away { ("two\n", [0]) } else { ("one\ntwo\n", []) }
 }
 
-test "a copy that's written over by a longer one hasn't had a late write" {
-  var running = after_one_line()
-  for line in ["a longer line\n", "three\n"] {
-    io.open_to_write("logs/app.log.1").resize(0)
-    write(io.read_text("logs/app.log"), "app.log.1")
-    truncate()
-    write(line)
-    _ = running.settle()
-  }
-
-  expect running.look() == "one\na longer line\nthree\n" and late_warnings() == 0
-}
-
-test "a late write to the current file doesn't hide the one that came after it" {
-  var running = after_one_line()
-  rotate(:rename)
-  write("two\n")
-  _ = tasks.sleep(1s)
-  write("late\n", "app.log.1")
-  rotate(:rename)
-  write("three\n")
-  expect running.settle() == "one\nlate\ntwo\nthree\n"
-}
-
-test "a new file's copy comes first, even if that file is then renamed before it's been read" {
-  var running = after_one_line()
-  rotate(:rename)
-  write("two\n")
-  _ = running.look()
-  rotate(:copy_and_truncate)
-  write("three\n")
-  rotate(:rename)
-  expect running.settle() == "one\ntwo\nthree\n"
-}
-
-test "a time far in the future is forgotten once the log is written again" {
-  var running = start()
-  write("one\n")
-  set_modified("app.log", 24h * 3650)
-  _ = running.look()
-  write("two\n")
-  _ = running.look()
-  style = each(Style.all)
-  for line in ["three\n", "four\n"] {
-    write(line)
-    rotate(style)
-  }
-
-  expect running.settle() == "one\ntwo\nthree\nfour\n"
-}
-
-test "a long log's copy is found even if the log was written to after it was copied" {
-  var running = after_one_line()
-  long = long_text()
-  write(long)
-  io.copy_file("logs/app.log", "logs/app.log.1")
-  write("lost by the rotation itself\n")
-  _ = running.collect()
-  truncate()
-  expect running.settle().size == "one\n{long}".size
-}
-
-test "a rotated file that takes several reads is read to its end" {
-  var running = after_one_line()
-  long = long_text()
-  write(long)
-  expect running.look() == "one\n{long}"
-  write(long)
-  for line in ["two\n", "three\n"] {
-    rotate(:rename)
-    write(line)
-  }
-
-  expect running.settle() == "one\n{long}{long}two\nthree\n"
-}
-
-fn warnings() -> Int {
-  Log.lines.count(line => line.contains("unread lines at its end are lost"))
-}
-
-test "there's a warning if a truncated file has no copy" {
-  var running = after_one_line()
-  truncate()
-  write("two\n")
-  expect running.settle() == "one\ntwo\n" and warnings() == 1
-}
-
-test "a copy is found even if the disk's clock hasn't moved since the last read" {
-  var running = after_one_line()
-  some(place) = running.archive.place() else panic("a line was read")
-  write("two\n")
-  rotate(:copy_and_truncate)
-  file_details.set_times("logs/app.log.1", place.modified, place.modified)
-  write("three\n")
-  expect running.settle() == "one\ntwo\nthree\n" and warnings() == 0
-}
-
-test "a compressed file, a link or a folder isn't taken for a rotated file" {
-  var running = after_one_line()
-  write("packed", "app.log.gz.1")
-  io.save("other", "other\n")
-  file_details.make_symlink("../other", "logs/app.log.2")
-  io.make_folders("logs/app.log.3/inner")
-  io.remove("logs/app.log")
-  write("two\n")
-  expect running.settle() == "one\ntwo\n"
-}
-
-test "a file is found under any name after a restart" with FileInfo = CreationTimes {} {
-  FileInfo.are_kept = each(false, true)  // An older version's state has no creation time.
-  var running = after_one_line()
-  FileInfo.are_kept = true
-  write("two\n")
-  io.rename("logs/app.log", "logs/old")
-  write("three\n")
-  running = start()
-  expect running.settle() == "one\ntwo\nthree\n"
-}
-
-test "without creation times, a file is only found under the log's names after a restart" {
-  var running = after_one_line()
-  write("two\n")
-  (name, expected, losses) = each(("old", "one\nthree\n", 1), ("app.log.1", "one\ntwo\nthree\n", 0))
-  io.rename("logs/app.log", "logs/{name}")
-  write("three\n")
-  running = start()
-  expect running.settle() == expected and warnings() == losses
-}
-
-// Removes a file and makes another, which gets its inode as it may on a real disk.
-fn reuse_inode(removed: Str, name: Str, text: Str) -> io.Stat {
-  io.rename("logs/{removed}", "logs/{name}")
-  file = io.open_to_write("logs/{name}")
-  file.resize(0)
-  file.add(text)
-  file.stat()
-}
-
-fn Running.gaps(self) -> List<Size> { copy @archive.gaps_in(0, @archive.size() + 1) }
-
-type Stranger = absent | alike | longer | unreadable
-
-test "whatever another file holds, the archive is what it is when that file isn't there" (
-  lines: [u8; 3],
-  are_times_kept: [Bool; 2],
-  stranger: Stranger,
-  is_longer_version: Bool,
-) with FileInfo = CreationTimes {} {
-  FileInfo.are_kept = are_times_kept[0]
-  text = lines.map(size => "{"-".repeat(Int(size) * 16)}\n").join("")
-  var running = start()
-  write(text)
-  _ = running.look()
-
-  // An older version's state has no creation time, even if the disk does.
-  FileInfo.are_kept = are_times_kept[1]
-  name = each("web.log", "web.log.1", "app.log.old", "app.log.1.gz", "audit.csv", ".hidden")
-  FileInfo.note_new(
-    reuse_inode("app.log", name, if stranger is :longer { "{text}private\n" } else { text })
-  )
-  if stranger is :absent { io.remove("logs/{name}") }
-  if stranger is :unreadable { file_details.chmod("logs/{name}", 0) }
-
-  // A new file under the log's own name that begins alike is a longer version of it.
-  write(if is_longer_version { "{text}new\n" } else { "new\n" })
-  running = start()
-  expect running.settle() == "{text}new\n"
-  expect running.gaps() == if is_longer_version { [] } else { [text.size] }
-  expect warnings() == running.gaps().size
-}
-
-test "files that are deleted are still read to their ends, and then let go" {
-  var running = after_one_line()
-  write("two\n")
-  io.remove("logs/app.log")
-  write("three\n")
-  _ = running.look()
-  io.remove("logs/app.log")
-  expect running.settle() == "one\ntwo\nthree\n"
-
-  _ = tasks.sleep(2m)
-  _ = running.look()
-  expect Disk.open_count() == 0
-  write("four\n")
-  expect running.look() == "one\ntwo\nthree\nfour\n"
-}
-
-test "a renamed file is still followed after a long silence" {
-  var running = after_one_line()
-  io.rename("logs/app.log", "logs/old")
-  _ = tasks.sleep(2m)
-  _ = running.look()
-  write("two\n", "old")
-  expect running.look() == "one\ntwo\n"
-}
-
-test "a copy that's shorter than what was read isn't read again" {
-  var running = after_one_line()
-  write("two\n")
-  _ = running.look()
-  _ = tasks.sleep(1s)
-  write("one\n", "app.log.1")
-  truncate()
-  write("three\n")
-  expect running.settle() == "one\ntwo\nthree\n"
-}
-
-// These lines take up more than the 4096 bytes that a file is known by.
-fn numbered_lines(batch: Int) -> Text {
-  List.filled_by(50, line => "{batch} {line} {"-".repeat(90)}\n").join("")
-}
-
-test "a log that's been copied and not yet truncated isn't read as well as its copy" {
-  var running = after_one_line()
-  rotate(:copy_and_truncate)
-  write(numbered_lines(1))
-  io.rename("logs/app.log.1", "logs/app.log.2")
-  io.copy_file("logs/app.log", "logs/app.log.1")
-  _ = running.settle()
-  truncate()
-  write("last\n")
-  expect running.settle() == "one\n{numbered_lines(1)}last\n"
-}
-
-test "a file isn't taken for a copy just because the next one has the same text" {
-  var running = after_one_line()
-  (text, is_seen) = each(("two\n", false), (numbered_lines(1), true))
-  for _ in 0..2 {
-    rotate(:rename)
-    write(text)
-    if is_seen { _ = running.settle() }
-  }
-
-  expect running.settle() == "one\n{text}{text}"
-}
-
-test "a file isn't taken for a copy of one that was created after it" {
-  var running = after_one_line()
-  text = numbered_lines(1)
-  for _ in 0..2 {
-    rotate(:rename)
-    write(text)
-  }
-
-  _ = running.look()
-  for created in [2, 1] {
-    FileInfo.id_of.answer_next(:ok(FileIdentity { mount: 1, created }))
-  }
-
-  expect running.settle() == "one\n{text}{text}"
-}
-
-test "marks don't pile up, even if each copy gets the last one's inode" {
-  var running = after_one_line()
-  is_inode_reused = each(false, true)
-  for number in 0..5 {
-    if not is_inode_reused { io.remove("logs/app.log.1") }
-    io.open_to_write("logs/app.log.1").resize(0)
-    write(io.read_text("logs/app.log"), "app.log.1")
-    truncate()
-    write("{number}\n")
-    _ = running.settle()
-  }
-
-  expect running.look() == "one\n0\n1\n2\n3\n4\n"
-  expect running.archive.place()?.finished.size == 1
-}
-
-test "a hole of any size at a file's start is left out, and other zeros are kept" {
-  var running = after_one_line()
-  rotate(:copy_and_truncate)
-  write_at(each(1, overlap, max_read - 1, max_read, max_read + 1), "two\0")
-  _ = running.look()
-  _ = tasks.sleep(2s)
-  _ = running.collect()
-  running.archive.save()
-  if each(false, true) { running = start() }
-  _ = running.look()
-  write("\0three\n")
-  expect running.settle().first_bytes(99) == "one\ntwo\0\0three\n" and warnings() == 0
-}
-
-test "files that were rotated before the log was first seen are left out" {
-  var running = start()
-  write("old\n")
-  rotate(:rename)
-  _ = running.look()
-  write("new\n")
-  expect running.settle() == "new\n"
-}
-
-test "a log isn't archived again because a power failure took its last line" {
-  var running = after_one_line()
-  io.sync_tree("logs")
-  write("two\n")
-  _ = running.look()
-  Disk.restart(0)
-  write("three\n")
-  running = start()
-  expect running.settle() == "one\ntwo\nthree\n"
-}
+// Generated sequences of steps
 
 type Step = write_line | rotate | look | pause | restart
 
@@ -678,6 +694,36 @@ test "every line is archived once and in order" (
       :rotate => rotate(style)
       :look => expect expected.starts_with(running.look())
       :pause => _ = tasks.sleep(2s)
+      :restart => running = start()
+    }
+  }
+
+  expect running.settle() == expected and late_warnings() == 0
+}
+
+test "every line is archived once and in order, however slowly a log is copied and truncated" (
+  steps: [Step; 40],
+) {
+  var running = after_one_line(), expected = "one\n", stage = 0
+  for number, step in steps {
+    match step {
+      // A line that's written between the copy's end and the truncation is lost by any reader.
+      :write_line => if stage % 3 != 2 {
+        write(numbered_lines(number))
+        expected.add(numbered_lines(number))
+      }
+      :rotate => {
+        if stage % 3 == 2 {
+          truncate()
+        } else {
+          rotated = io.open_to_write("logs/app.log-{20270101 + stage / 3}")
+          rotated.add(io.read("logs/app.log")[rotated.size()..])
+        }
+
+        stage += 1
+      }
+      :look => _ = running.look()
+      :pause => _ = running.settle()
       :restart => running = start()
     }
   }
@@ -837,36 +883,6 @@ test "wherever a log's files go, empty or not, a line is archived or there's a g
 
   expect warnings() >= model.gaps.size and (warnings() == 0) == model.gaps.is_empty()
   expect late_warnings() == 0
-}
-
-test "every line is archived once and in order, however slowly a log is copied and truncated" (
-  steps: [Step; 40],
-) {
-  var running = after_one_line(), expected = "one\n", stage = 0
-  for number, step in steps {
-    match step {
-      // A line that's written between the copy's end and the truncation is lost by any reader.
-      :write_line => if stage % 3 != 2 {
-        write(numbered_lines(number))
-        expected.add(numbered_lines(number))
-      }
-      :rotate => {
-        if stage % 3 == 2 {
-          truncate()
-        } else {
-          rotated = io.open_to_write("logs/app.log-{20270101 + stage / 3}")
-          rotated.add(io.read("logs/app.log")[rotated.size()..])
-        }
-
-        stage += 1
-      }
-      :look => _ = running.look()
-      :pause => _ = running.settle()
-      :restart => running = start()
-    }
-  }
-
-  expect running.settle() == expected and late_warnings() == 0
 }
 
 type PowerStep = write_line | rotate | look | power_failure

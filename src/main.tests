@@ -48,6 +48,34 @@ fn expect_copy(name: Str, pattern: Str) {
   expect read_file("out/{name}") == with_stand_ins(pattern)
 }
 
+fn expect_only_copies(names: [Str]) {
+  on_machine(() => {
+    expect io.list_names("out").join(" ") == ".logmask {names.join(" ")}"
+  })
+}
+
+fn inode_of(path: Path) -> Int? {
+  main_host().run_function(() => (io.stat(path) catch e { panic("{e}") })?.inode)
+}
+
+type Breakage = removed | emptied | mistyped | half_written | denied | folder
+
+fn break_list(breakage: Breakage) {
+  on_machine(() => match breakage {
+    :removed => io.remove("masks")
+    :emptied => io.save("masks", "")
+    :mistyped => io.save("masks", "{list}sesame\n")
+    :half_written => io.save("masks", "{list}secret sesame")
+    :denied => file_details.chmod("masks", 0)
+    :folder => {
+      io.make_folders("folder")
+      expect io.swap("folder", "masks")
+    }
+  })
+}
+
+// Following a log
+
 test "a secret that's split across writes and a restart never shows" {
   with_machine(() => {
     process = launch()
@@ -61,6 +89,23 @@ test "a secret that's split across writes and a restart never shows" {
     _ = launch()
     expect_copy("app.log", "account=«42» said «hunter2» to the hunter\n")
     expect read_file("logs/app.log") == "account=42 said hunter2 to the hunter\n"
+  })
+}
+
+test "a match that's split across a restart and a rotation never shows" {
+  with_machine(() => {
+    append("masks", "digits 8\ndigits 10-11\ncard\niban\nprefix eyJ\nprefix sk_live_\n")
+    process = launch()
+    append("logs/app.log", "pay 4111 1111 ")
+    expect_copy("app.log", "pay ")
+
+    stop(process)
+    _ = launch()
+    on_machine(() => io.rename("logs/app.log", "logs/app.log.1"))
+    append("logs/app.log", "1111 1111 ok\nref 12345678")
+    expect_copy("app.log", "pay «4111111111111111» ok\nref ")
+    append("logs/app.log", "9\n")
+    expect_copy("app.log", "pay «4111111111111111» ok\nref 123456789\n")
   })
 }
 
@@ -78,6 +123,54 @@ test "a write or a new entry is acted on at once, without waiting for the timer"
     }
   })
 }
+
+test "a field is masked across a truncation even if its writer doesn't append" {
+  with_machine(() => {
+    append("logs/app.log", "one\nacco")
+    _ = launch()
+    on_machine(() => rotate(:copy_and_truncate))
+    on_machine(() => io.open_to_write("logs/app.log").write_at(8, "unt=42\n"))
+    expect_copy("app.log", "one\naccount=«42»\n")
+  })
+}
+
+test "a line whose start was lost is hidden, and stays so in a rebuild" {
+  with_machine(() => {
+    append("logs/app.log", "one\nsaid hunt")
+    stop(launch())
+    append("logs/app.log", "er2\ntwo acco")
+    on_machine(() => io.open_to_write("logs/app.log").resize(0))
+    append("logs/app.log", "unt=12345678\nthree\n")
+
+    process = launch()
+    expect process.stderr().count("truncated or removed") == 1
+    expect_copy("app.log", "one\nsaid «huntunt=12345678»\nthree\n")
+    if each(false, true) {
+      stop(process)
+      _ = launch()
+    }
+
+    on_machine(() => io.remove("out/app.log"))
+    expect_copy("app.log", "one\nsaid «huntunt=12345678»\nthree\n")
+  })
+}
+
+test "there's one warning of late writes to a file that's been left" {
+  with_machine(() => {
+    append("logs/app.log", "one\n")
+    process = launch()
+    on_machine(() => rotate(:rename))
+    append("logs/app.log", "new\n")
+    wait(3s)
+    append("logs/app.log.1", "late\n")
+    wait(1s)
+    append("logs/app.log.1", "later\n")
+    expect_copy("app.log", "one\nnew\n")
+    expect process.stderr().count(`"app.log": lines were missed`) == 1
+  })
+}
+
+// Which names are logs
 
 test "new logs are picked up, if their names match" {
   with_machine(() => {
@@ -149,52 +242,37 @@ test "a .tgz, .GZ or .lzma file is left out, and an older version's copy of it i
   })
 }
 
-test "the key is made once, and a value has one stand-in in every log and run" {
+test "a log that's rotated to app.1.log has just one copy" {
   with_machine(() => {
-    on_machine(() => io.remove("state/key"))
-    append("logs/app.log", "account=42\n")
+    append("logs/app.log", "one acco")
+    process = launch()
+    on_machine(() => io.rename("logs/app.log", "logs/app.2.log"))
+    append("logs/app.log", "unt=12345678\n")
+    wait(2s)
+    on_machine(() => io.rename("logs/app.log", "logs/app.1.log"))
+    append("logs/app.log", "three\n")
+    expect_copy("app.log", "one account=«12345678»\nthree\n")
+    expect_only_copies(["app.log"])
+    expect process.stderr().count("app.1.log") == 1 and process.stderr().count("app.2.log") == 1
+  })
+}
+
+test "app.1.log is read if it was rotated unseen, but with no worker.log, worker.1.log is a log" {
+  with_machine(() => {
+    append("logs/app.log", "one\n")
     stop(launch())
-    append("logs/web.log", "account=42\n")
+    on_machine(() => io.rename("logs/app.log", "logs/app.2.log"))
+    append("logs/app.1.log", "two\n")
+    append("logs/app.log", "three\n")
+    append("logs/worker.1.log", "w\n")
     _ = launch()
-    expect read_file("out/app.log") is some(text) and text.starts_with("account=[masked:")
-    expect read_file("out/web.log") == read_file("out/app.log")
+    expect_copy("app.log", "one\ntwo\nthree\n")
+    expect_copy("worker.1.log", "w\n")
+    expect_only_copies(["app.log", "worker.1.log"])
   })
 }
 
-test "each new state gets a key of its own, so nobody else can work out its stand-ins" {
-  with_machine(() => {
-    append("logs/app.log", "account=42\n")
-    for name in ["one", "two"] {
-      _ = start_command("--list masks --logs logs --copies {name} --state {name}.state")
-    }
-
-    settle()
-    copies = ["one", "two"].map(name => read_file("{name}/app.log") else "")
-    expect copies.all(text => text.starts_with("account=[masked:"))
-    expect copies[0] != copies[1]
-  })
-}
-
-fn mode_of(path: Path) -> Int? {
-  main_host()
-    .run_function(() => (file_details.metadata(path, follow: false) catch e { panic("{e}") })?.mode)
-}
-
-test "only the copies can be read by other users" {
-  with_machine(() => {
-    on_machine(() => io.remove_tree("state"))
-    _ = launch()
-    expect mode_of("state") == 0o700 and mode_of("state/key") == 0o600
-    expect mode_of("state/remembered-entries") == 0o600
-    expect mode_of("state/logs") == 0o700 and mode_of("state/logs/app.log") == 0o700
-    expect mode_of("out/.logmask") == 0o700
-    expect mode_of("out") == 0o755 and mode_of("out/app.log") == 0o644
-  })
-}
-
-fn inode_of(path: Path) -> Int? {
-  main_host().run_function(() => (io.stat(path) catch e { panic("{e}") })?.inode)
-}
+// Adding and removing entries
 
 test "a new entry rebuilds the copies that show it, even from files that are long gone" {
   with_machine(() => {
@@ -236,206 +314,6 @@ test "a line that's logged after its entry is saved is never written unmasked" {
     expect count_writes_containing("open sesame") == 1
     expect_copy("app.log", "open «sesame»\n")
     expect count_writes_containing("open sesame") == 2  // The second is to the archive.
-  })
-}
-
-type Breakage = removed | emptied | mistyped | half_written | denied | folder
-
-fn break_list(breakage: Breakage) {
-  on_machine(() => match breakage {
-    :removed => io.remove("masks")
-    :emptied => io.save("masks", "")
-    :mistyped => io.save("masks", "{list}sesame\n")
-    :half_written => io.save("masks", "{list}secret sesame")
-    :denied => file_details.chmod("masks", 0)
-    :folder => {
-      io.make_folders("folder")
-      expect io.swap("folder", "masks")
-    }
-  })
-}
-
-test "output pauses while the list is broken, and nothing is lost to a rotation meanwhile" {
-  with_machine(() => {
-    append("logs/app.log", "one\n")
-    var process = launch()
-    break_list(each(Breakage.all))
-    if each(false, true) {
-      stop(process)
-      process = launch()
-    }
-
-    append("logs/app.log", "two sesame\n")
-    on_machine(() => io.remove("logs/app.log"))
-    append("logs/app.log", "three\n")
-    expect_copy("app.log", "one\n")
-    expect process.stderr().count("output is paused") == 1
-    expect not process.stderr().contains("sesame")
-
-    on_machine(() => {
-      io.remove("masks")
-      io.save("masks", "{list}secret sesame\n")
-    })
-
-    expect_copy("app.log", "one\ntwo «sesame»\nthree\n")
-  })
-}
-
-test "an entry that's removed stays masked until a start with --forget-removed" {
-  with_machine(() => {
-    append("logs/app.log", "hunter2\n")
-    process = launch()
-    write_file("masks", "field account\nsecret other\n")
-    append("logs/app.log", "hunter2\n")
-    expect_copy("app.log", "«hunter2»\n«hunter2»\n")
-
-    stop(process)
-    _ = launch("--forget-removed")
-    expect_copy("app.log", "hunter2\nhunter2\n")
-  })
-}
-
-test "a restart on a half-saved list unmasks nothing, unless it's told to forget" {
-  with_machine(() => {
-    append("masks", "field authorization\n")
-    append("logs/app.log", "one hunter2\n")
-    stop(launch())
-
-    write_file("masks", "field account\n")
-    var process = launch()
-    append("logs/app.log", "two hunter2\n")
-    expect_copy("app.log", "one «hunter2»\ntwo «hunter2»\n")
-    expect process.stderr().count("2 removed entries are kept") == 1
-    expect not process.stderr().contains("hunter2") and not process.stderr().contains("withdrawn")
-    stop(process)
-
-    process = launch("--forget-removed")
-    expect_copy("app.log", "one hunter2\ntwo hunter2\n")
-    expect process.stderr().count("2 removed entries are dropped") == 1
-    expect not process.stderr().contains("hunter2")
-    stop(process)
-
-    expect not launch().stderr().contains("removed")
-    expect_copy("app.log", "one hunter2\ntwo hunter2\n")
-  })
-}
-
-test "once a copy has used an entry, no crash or disk fault makes the next run forget it" {
-  set_time_limit(120s)
-  with_machine(() => {
-    append("logs/app.log", "hunter2 sesame\n")
-    stop(launch())
-    on_machine(() => io.save("masks", "secret sesame\n"))
-    simulate(() => stop(launch()))
-    was_used = (read_file("out/app.log") else "").contains(with_stand_ins("«sesame»"))
-
-    power_loss()
-    write_file("masks", "field account\n")
-    _ = launch()
-    expect read_file("out/app.log") is some(text) and text.starts_with(with_stand_ins("«hunter2»"))
-    if was_used { expect_copy("app.log", "«hunter2» «sesame»\n") }
-  })
-}
-
-test "there's a warning of a copy that new entries can't reach" {
-  with_machine(() => {
-    append("logs/old.log", "sesame\n")
-    stop(launch())
-    on_machine(() => {
-      io.remove("logs/old.log")
-      io.remove_tree(if each(false, true) { "state" } else { "state/logs/old.log" })
-    })
-
-    messages = launch().stderr()
-    expect messages.count("new entries won't reach it") == 1 and messages.contains("old.log")
-    expect_copy("old.log", "sesame\n")
-  })
-}
-
-test "a full disk delays the copy, and loses nothing" {
-  with_machine(() => {
-    process = launch()
-    append("logs/app.log", "one hunter2\n")
-    set_disk_fault(:full)
-    expect_copy("app.log", "")
-    expect process.stderr().contains("can't follow it")
-    set_disk_fault(:ok)
-    expect_copy("app.log", "one «hunter2»\n")
-  })
-}
-
-test "no crash or disk fault in a rotation and a rebuild loses, repeats or shows anything" {
-  set_time_limit(120s)
-  with_machine(() => {
-    append("logs/app.log", "one sesame\ntwo hun")
-    stop(launch())
-
-    append("logs/app.log", "ter")
-    on_machine(() => {
-      io.rename("logs/app.log", "logs/app.log.1")
-      io.save("logs/app.log", "2\nthree account=42\n")
-      io.save("masks", "{list}secret sesame\n")
-      io.sync("logs/app.log.1")
-    })
-
-    simulate(() => stop(launch()))
-    expect not (read_file("out/app.log") else "").contains("hun")
-
-    _ = launch()
-    expect_copy("app.log", "one «sesame»\ntwo «hunter2»\nthree account=«42»\n")
-  })
-}
-
-fn expect_only_copies(names: [Str]) {
-  on_machine(() => {
-    expect io.list_names("out").join(" ") == ".logmask {names.join(" ")}"
-  })
-}
-
-test "a log that's rotated to app.1.log has just one copy" {
-  with_machine(() => {
-    append("logs/app.log", "one acco")
-    process = launch()
-    on_machine(() => io.rename("logs/app.log", "logs/app.2.log"))
-    append("logs/app.log", "unt=12345678\n")
-    wait(2s)
-    on_machine(() => io.rename("logs/app.log", "logs/app.1.log"))
-    append("logs/app.log", "three\n")
-    expect_copy("app.log", "one account=«12345678»\nthree\n")
-    expect_only_copies(["app.log"])
-    expect process.stderr().count("app.1.log") == 1 and process.stderr().count("app.2.log") == 1
-  })
-}
-
-test "app.1.log is read if it was rotated unseen, but with no worker.log, worker.1.log is a log" {
-  with_machine(() => {
-    append("logs/app.log", "one\n")
-    stop(launch())
-    on_machine(() => io.rename("logs/app.log", "logs/app.2.log"))
-    append("logs/app.1.log", "two\n")
-    append("logs/app.log", "three\n")
-    append("logs/worker.1.log", "w\n")
-    _ = launch()
-    expect_copy("app.log", "one\ntwo\nthree\n")
-    expect_copy("worker.1.log", "w\n")
-    expect_only_copies(["app.log", "worker.1.log"])
-  })
-}
-
-test "a match that's split across a restart and a rotation never shows" {
-  with_machine(() => {
-    append("masks", "digits 8\ndigits 10-11\ncard\niban\nprefix eyJ\nprefix sk_live_\n")
-    process = launch()
-    append("logs/app.log", "pay 4111 1111 ")
-    expect_copy("app.log", "pay ")
-
-    stop(process)
-    _ = launch()
-    on_machine(() => io.rename("logs/app.log", "logs/app.log.1"))
-    append("logs/app.log", "1111 1111 ok\nref 12345678")
-    expect_copy("app.log", "pay «4111111111111111» ok\nref ")
-    append("logs/app.log", "9\n")
-    expect_copy("app.log", "pay «4111111111111111» ok\nref 123456789\n")
   })
 }
 
@@ -486,6 +364,88 @@ test "a new shape withdraws a copy whose unfinished line may be the start of a m
   })
 }
 
+test "an entry that's removed stays masked until a start with --forget-removed" {
+  with_machine(() => {
+    append("logs/app.log", "hunter2\n")
+    process = launch()
+    write_file("masks", "field account\nsecret other\n")
+    append("logs/app.log", "hunter2\n")
+    expect_copy("app.log", "«hunter2»\n«hunter2»\n")
+
+    stop(process)
+    _ = launch("--forget-removed")
+    expect_copy("app.log", "hunter2\nhunter2\n")
+  })
+}
+
+test "a restart on a half-saved list unmasks nothing, unless it's told to forget" {
+  with_machine(() => {
+    append("masks", "field authorization\n")
+    append("logs/app.log", "one hunter2\n")
+    stop(launch())
+
+    write_file("masks", "field account\n")
+    var process = launch()
+    append("logs/app.log", "two hunter2\n")
+    expect_copy("app.log", "one «hunter2»\ntwo «hunter2»\n")
+    expect process.stderr().count("2 removed entries are kept") == 1
+    expect not process.stderr().contains("hunter2") and not process.stderr().contains("withdrawn")
+    stop(process)
+
+    process = launch("--forget-removed")
+    expect_copy("app.log", "one hunter2\ntwo hunter2\n")
+    expect process.stderr().count("2 removed entries are dropped") == 1
+    expect not process.stderr().contains("hunter2")
+    stop(process)
+
+    expect not launch().stderr().contains("removed")
+    expect_copy("app.log", "one hunter2\ntwo hunter2\n")
+  })
+}
+
+test "there's a warning of a copy that new entries can't reach" {
+  with_machine(() => {
+    append("logs/old.log", "sesame\n")
+    stop(launch())
+    on_machine(() => {
+      io.remove("logs/old.log")
+      io.remove_tree(if each(false, true) { "state" } else { "state/logs/old.log" })
+    })
+
+    messages = launch().stderr()
+    expect messages.count("new entries won't reach it") == 1 and messages.contains("old.log")
+    expect_copy("old.log", "sesame\n")
+  })
+}
+
+// Pauses
+
+test "output pauses while the list is broken, and nothing is lost to a rotation meanwhile" {
+  with_machine(() => {
+    append("logs/app.log", "one\n")
+    var process = launch()
+    break_list(each(Breakage.all))
+    if each(false, true) {
+      stop(process)
+      process = launch()
+    }
+
+    append("logs/app.log", "two sesame\n")
+    on_machine(() => io.remove("logs/app.log"))
+    append("logs/app.log", "three\n")
+    expect_copy("app.log", "one\n")
+    expect process.stderr().count("output is paused") == 1
+    expect not process.stderr().contains("sesame")
+
+    on_machine(() => {
+      io.remove("masks")
+      io.save("masks", "{list}secret sesame\n")
+    })
+
+    expect_copy("app.log", "one\ntwo «sesame»\nthree\n")
+  })
+}
+
 test "a shape that's written wrongly pauses output, and is reported by its line's number alone" {
   line = each(
     "digits",
@@ -510,6 +470,8 @@ test "a shape that's written wrongly pauses output, and is reported by its line'
     expect_copy("app.log", "one\n")
   })
 }
+
+// Tags
 
 const card_list = "field account\ndigits 8\ncard\niban\n"
 
@@ -631,49 +593,56 @@ test "--last-four is in the help, and takes no value" {
   })
 }
 
-test "a field is masked across a truncation even if its writer doesn't append" {
+// Crashes, disk faults and races
+
+test "a full disk delays the copy, and loses nothing" {
   with_machine(() => {
-    append("logs/app.log", "one\nacco")
-    _ = launch()
-    on_machine(() => rotate(:copy_and_truncate))
-    on_machine(() => io.open_to_write("logs/app.log").write_at(8, "unt=42\n"))
-    expect_copy("app.log", "one\naccount=«42»\n")
+    process = launch()
+    append("logs/app.log", "one hunter2\n")
+    set_disk_fault(:full)
+    expect_copy("app.log", "")
+    expect process.stderr().contains("can't follow it")
+    set_disk_fault(:ok)
+    expect_copy("app.log", "one «hunter2»\n")
   })
 }
 
-test "a line whose start was lost is hidden, and stays so in a rebuild" {
+test "once a copy has used an entry, no crash or disk fault makes the next run forget it" {
+  set_time_limit(120s)
   with_machine(() => {
-    append("logs/app.log", "one\nsaid hunt")
+    append("logs/app.log", "hunter2 sesame\n")
     stop(launch())
-    append("logs/app.log", "er2\ntwo acco")
-    on_machine(() => io.open_to_write("logs/app.log").resize(0))
-    append("logs/app.log", "unt=12345678\nthree\n")
+    on_machine(() => io.save("masks", "secret sesame\n"))
+    simulate(() => stop(launch()))
+    was_used = (read_file("out/app.log") else "").contains(with_stand_ins("«sesame»"))
 
-    process = launch()
-    expect process.stderr().count("truncated or removed") == 1
-    expect_copy("app.log", "one\nsaid «huntunt=12345678»\nthree\n")
-    if each(false, true) {
-      stop(process)
-      _ = launch()
-    }
-
-    on_machine(() => io.remove("out/app.log"))
-    expect_copy("app.log", "one\nsaid «huntunt=12345678»\nthree\n")
+    power_loss()
+    write_file("masks", "field account\n")
+    _ = launch()
+    expect read_file("out/app.log") is some(text) and text.starts_with(with_stand_ins("«hunter2»"))
+    if was_used { expect_copy("app.log", "«hunter2» «sesame»\n") }
   })
 }
 
-test "there's one warning of late writes to a file that's been left" {
+test "no crash or disk fault in a rotation and a rebuild loses, repeats or shows anything" {
+  set_time_limit(120s)
   with_machine(() => {
-    append("logs/app.log", "one\n")
-    process = launch()
-    on_machine(() => rotate(:rename))
-    append("logs/app.log", "new\n")
-    wait(3s)
-    append("logs/app.log.1", "late\n")
-    wait(1s)
-    append("logs/app.log.1", "later\n")
-    expect_copy("app.log", "one\nnew\n")
-    expect process.stderr().count(`"app.log": lines were missed`) == 1
+    append("logs/app.log", "one sesame\ntwo hun")
+    stop(launch())
+
+    append("logs/app.log", "ter")
+    on_machine(() => {
+      io.rename("logs/app.log", "logs/app.log.1")
+      io.save("logs/app.log", "2\nthree account=42\n")
+      io.save("masks", "{list}secret sesame\n")
+      io.sync("logs/app.log.1")
+    })
+
+    simulate(() => stop(launch()))
+    expect not (read_file("out/app.log") else "").contains("hun")
+
+    _ = launch()
+    expect_copy("app.log", "one «sesame»\ntwo «hunter2»\nthree account=«42»\n")
   })
 }
 
@@ -718,6 +687,51 @@ test "a log that was last seen empty can be rotated between any two file operati
     stop(launch())
     append("logs/app.log", "one hun")
     check_rotation_at_each_operation(style, 300, "one «hunter2»\n")
+  })
+}
+
+// The key, the folders and the command line
+
+test "the key is made once, and a value has one stand-in in every log and run" {
+  with_machine(() => {
+    on_machine(() => io.remove("state/key"))
+    append("logs/app.log", "account=42\n")
+    stop(launch())
+    append("logs/web.log", "account=42\n")
+    _ = launch()
+    expect read_file("out/app.log") is some(text) and text.starts_with("account=[masked:")
+    expect read_file("out/web.log") == read_file("out/app.log")
+  })
+}
+
+test "each new state gets a key of its own, so nobody else can work out its stand-ins" {
+  with_machine(() => {
+    append("logs/app.log", "account=42\n")
+    for name in ["one", "two"] {
+      _ = start_command("--list masks --logs logs --copies {name} --state {name}.state")
+    }
+
+    settle()
+    copies = ["one", "two"].map(name => read_file("{name}/app.log") else "")
+    expect copies.all(text => text.starts_with("account=[masked:"))
+    expect copies[0] != copies[1]
+  })
+}
+
+fn mode_of(path: Path) -> Int? {
+  main_host()
+    .run_function(() => (file_details.metadata(path, follow: false) catch e { panic("{e}") })?.mode)
+}
+
+test "only the copies can be read by other users" {
+  with_machine(() => {
+    on_machine(() => io.remove_tree("state"))
+    _ = launch()
+    expect mode_of("state") == 0o700 and mode_of("state/key") == 0o600
+    expect mode_of("state/remembered-entries") == 0o600
+    expect mode_of("state/logs") == 0o700 and mode_of("state/logs/app.log") == 0o700
+    expect mode_of("out/.logmask") == 0o700
+    expect mode_of("out") == 0o755 and mode_of("out/app.log") == 0o644
   })
 }
 

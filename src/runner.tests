@@ -23,42 +23,11 @@ fn Runner.catch_up(edit self) {
   while @round() {}
 }
 
-fn append(path: Path, text: Str) { file_details.append(path, text, 0o644) }
-
-test "a copy that shows a new entry is withdrawn even if the list breaks during its review" {
-  set_up("secret abc\n")
-  append("logs/app.log", long_text() + "xyz\n")
-  var runner = start()
-  runner.catch_up()
-
-  append("masks", "secret xyz\n")
-  expect runner.round() and io.read_text("out/app.log").ends_with("xyz\n")
-  append("masks", "oops\n")
-  runner.catch_up()
-  expect not io.exists("out/app.log") and io.list_names("out/.logmask").is_empty()
-
-  io.save("masks", "secret abc\nsecret xyz\n")
-  runner.catch_up()
-  expect io.read_text("out/app.log") == long_text() + with_stand_ins("«xyz»\n")
-}
-
-test "an entry that can't be saved withdraws a copy, but isn't used on one" {
-  set_up("secret abc\n")
-  append("logs/app.log", "xyz\n")
-  append("logs/web.log", "one\n")
-  var runner = start()
-  runner.catch_up()
-
-  file_details.chmod("state", 0o500)
-  append("masks", "secret xyz\n")
-  append("logs/web.log", "xyz\n")
-  runner.catch_up()
-  expect not io.exists("out/app.log") and io.read_text("out/web.log") == "one\n"
-  expect Log.lines.count(line => line.contains("until the entries can be saved")) == 1
-
-  file_details.chmod("state", 0o700)
-  runner.catch_up()
-  expect io.read_text("out/web.log") == with_stand_ins("one\n«xyz»\n")
+// Gives a rotated file time to go quiet, too.
+fn Runner.settle(edit self) {
+  @catch_up()
+  _ = tasks.sleep(2s)
+  @catch_up()
 }
 
 fn run_until_idle() {
@@ -66,28 +35,9 @@ fn run_until_idle() {
   runner.catch_up()
 }
 
-test "a state with no remembered entries begins with its next valid list" {
-  set_up("secret abc\n")
-  append("logs/app.log", "abc xyz\n")
-  run_until_idle()
-  io.remove("state/remembered-entries")
-  for list in ["secret abc\noops\n", "secret xyz\n", "secret other\n"] {
-    io.save("masks", list)
-    run_until_idle()
-  }
+fn append(path: Path, text: Str) { file_details.append(path, text, 0o644) }
 
-  expect io.read_text("out/app.log") == with_stand_ins("abc «xyz»\n")
-}
-
-test "remembered entries that are cut short are refused, and not taken for fewer" {
-  set_up("secret abc\nfield pin\n")
-  run_until_idle()
-  saved = io.read("state/remembered-entries")
-  for size in 0..saved.size {
-    io.save("state/remembered-entries", saved[..size])
-    expect run_until_idle() fails io.Error { reason: :invalid, .. }
-  }
-}
+// Rebuilding
 
 test "a long rebuild holds up neither the other copies nor the collection of new lines" {
   set_up("secret abc\n")
@@ -124,6 +74,69 @@ test "a withdrawn copy comes back while the list is still growing" {
   expect io.read_text("out/app.log") == with_stand_ins("«leak-me»\n") + long_text()
 }
 
+test "a copy that shows a new entry is withdrawn even if the list breaks during its review" {
+  set_up("secret abc\n")
+  append("logs/app.log", long_text() + "xyz\n")
+  var runner = start()
+  runner.catch_up()
+
+  append("masks", "secret xyz\n")
+  expect runner.round() and io.read_text("out/app.log").ends_with("xyz\n")
+  append("masks", "oops\n")
+  runner.catch_up()
+  expect not io.exists("out/app.log") and io.list_names("out/.logmask").is_empty()
+
+  io.save("masks", "secret abc\nsecret xyz\n")
+  runner.catch_up()
+  expect io.read_text("out/app.log") == long_text() + with_stand_ins("«xyz»\n")
+}
+
+// Remembered entries
+
+test "an entry that can't be saved withdraws a copy, but isn't used on one" {
+  set_up("secret abc\n")
+  append("logs/app.log", "xyz\n")
+  append("logs/web.log", "one\n")
+  var runner = start()
+  runner.catch_up()
+
+  file_details.chmod("state", 0o500)
+  append("masks", "secret xyz\n")
+  append("logs/web.log", "xyz\n")
+  runner.catch_up()
+  expect not io.exists("out/app.log") and io.read_text("out/web.log") == "one\n"
+  expect Log.lines.count(line => line.contains("until the entries can be saved")) == 1
+
+  file_details.chmod("state", 0o700)
+  runner.catch_up()
+  expect io.read_text("out/web.log") == with_stand_ins("one\n«xyz»\n")
+}
+
+test "a state with no remembered entries begins with its next valid list" {
+  set_up("secret abc\n")
+  append("logs/app.log", "abc xyz\n")
+  run_until_idle()
+  io.remove("state/remembered-entries")
+  for list in ["secret abc\noops\n", "secret xyz\n", "secret other\n"] {
+    io.save("masks", list)
+    run_until_idle()
+  }
+
+  expect io.read_text("out/app.log") == with_stand_ins("abc «xyz»\n")
+}
+
+test "remembered entries that are cut short are refused, and not taken for fewer" {
+  set_up("secret abc\nfield pin\n")
+  run_until_idle()
+  saved = io.read("state/remembered-entries")
+  for size in 0..saved.size {
+    io.save("state/remembered-entries", saved[..size])
+    expect run_until_idle() fails io.Error { reason: :invalid, .. }
+  }
+}
+
+// Logs that fail, or lose text
+
 test "a log that can't be read or copied doesn't stop the others" {
   set_up("secret abc\n")
   for name in ["a.log", "b.log"] { append("logs/{name}", "one\n") }
@@ -142,6 +155,41 @@ test "a log that can't be read or copied doesn't stop the others" {
   runner.catch_up()
   expect io.read_text("out/a.log") == "one\ntwo\n"
 }
+
+type Fate = seen | truncated | truncated_while_stopped | removed_while_stopped
+
+test "whichever parts of a log are lost, no value shows, and a rebuild makes the same copy" (
+  writes: [(u8, Fate); 8],
+) {
+  set_up("field pin\nsecret ZZZZ\n")
+  log: Path = "logs/app.log"
+  text = "{"a pin=ZZ b ZZZZ c\n".repeat(20)}last\n"
+  var runner: Runner? = start(), at = 0
+  for (size, fate) in writes {
+    end = at + 1 + Int(size) % 16
+    append(log, text[at..end])
+    if edit runner is some(running) { running.catch_up() }
+    at = if fate is :seen { end } else { end + Int(size) % 7 }
+    if fate is :truncated_while_stopped | :removed_while_stopped { runner = none }
+    if fate is :truncated | :truncated_while_stopped { io.open_to_write(log).resize(0) }
+    if fate is :removed_while_stopped { io.remove(log) }
+    if runner is none { runner = start() }
+    if edit runner is some(running) { running.catch_up() }
+  }
+
+  append(log, text[at..])
+  if edit runner is some(running) { running.catch_up() }
+  shared = io.read_text("out/app.log")
+  expect not shared.contains("Z") and shared.ends_with(with_stand_ins("b «ZZZZ» c\nlast\n"))
+  expect not Log.lines.any(line => line.contains("withdrawn"))
+
+  runner = none
+  io.remove("out/app.log")
+  run_until_idle()
+  expect io.read_text("out/app.log") == shared
+}
+
+// Which names are logs
 
 type History = new | followed | followed_and_removed | followed_and_unmatched
 
@@ -203,48 +251,6 @@ test "a compressed file's copy is emptied for its readers, and a failed withdraw
   expect not io.exists("out/pay.tgz")
 }
 
-fn listings() -> Int {
-  Fs.list.calls.size + Fs.list_with_stat.calls.size + FileInfo.read_folder.calls.size
-}
-
-fn listings_in_an_idle_round(edit runner: Runner) -> Int {
-  runner.catch_up()
-  before = listings()
-  _ = runner.round()
-  listings() - before
-}
-
-test "an empty log doesn't make each round list the folder again" {
-  set_up("secret abc\n")
-  append("logs/app.log", "one\n")
-  var runner = start()
-  for_one_log = listings_in_an_idle_round(edit runner)
-  append("logs/web.log", "")
-  expect listings_in_an_idle_round(edit runner) == for_one_log > 0
-}
-
-type Idle = unchanged | removed | truncated | renamed | renamed_and_created | copied_and_truncated
-
-test "an idle round lists the folder once, whatever has become of its logs" (fates: [Idle; 3]) {
-  set_up("secret abc\n")
-  append("logs/app.log", "one\n")
-  var runner = start()
-  for_one_log = listings_in_an_idle_round(edit runner)
-  for number, fate in fates {
-    log: Path = "logs/{number}.log"
-    append(log, "one\n")
-    runner.catch_up()
-    if fate is :removed { io.remove(log) }
-    if fate is :renamed | :renamed_and_created { io.rename(log, "{log}.1") }
-    if fate is :copied_and_truncated { io.copy_file(log, "{log}.1") }
-    if fate is :truncated | :renamed_and_created | :copied_and_truncated {
-      io.open_to_write(log).resize(0)
-    }
-  }
-
-  expect listings_in_an_idle_round(edit runner) == for_one_log
-}
-
 type Naming = after_ending | number | date | date_and_time
 
 fn Naming.of(self, rotation: Int) -> Path {
@@ -254,13 +260,6 @@ fn Naming.of(self, rotation: Int) -> Path {
     :date => "logs/my.app.2027-01-{10 + rotation}.0.log"
     :date_and_time => "logs/my.app-2027-01-08T10-00-{10 + rotation}.000.log"
   }
-}
-
-// Gives a rotated file time to go quiet, too.
-fn Runner.settle(edit self) {
-  @catch_up()
-  _ = tasks.sleep(2s)
-  @catch_up()
 }
 
 test "a name that's already in the state stays a log, and its lines stay out of other copies" {
@@ -318,38 +317,51 @@ test "however its rotated files are named, a log has one copy, with each line on
   expect io.read_text("out/my.app.log") == expected
 }
 
-type Fate = seen | truncated | truncated_while_stopped | removed_while_stopped
+// The cost of an idle round
 
-test "whichever parts of a log are lost, no value shows, and a rebuild makes the same copy" (
-  writes: [(u8, Fate); 8],
-) {
-  set_up("field pin\nsecret ZZZZ\n")
-  log: Path = "logs/app.log"
-  text = "{"a pin=ZZ b ZZZZ c\n".repeat(20)}last\n"
-  var runner: Runner? = start(), at = 0
-  for (size, fate) in writes {
-    end = at + 1 + Int(size) % 16
-    append(log, text[at..end])
-    if edit runner is some(running) { running.catch_up() }
-    at = if fate is :seen { end } else { end + Int(size) % 7 }
-    if fate is :truncated_while_stopped | :removed_while_stopped { runner = none }
-    if fate is :truncated | :truncated_while_stopped { io.open_to_write(log).resize(0) }
-    if fate is :removed_while_stopped { io.remove(log) }
-    if runner is none { runner = start() }
-    if edit runner is some(running) { running.catch_up() }
+fn listings() -> Int {
+  Fs.list.calls.size + Fs.list_with_stat.calls.size + FileInfo.read_folder.calls.size
+}
+
+fn listings_in_an_idle_round(edit runner: Runner) -> Int {
+  runner.catch_up()
+  before = listings()
+  _ = runner.round()
+  listings() - before
+}
+
+test "an empty log doesn't make each round list the folder again" {
+  set_up("secret abc\n")
+  append("logs/app.log", "one\n")
+  var runner = start()
+  for_one_log = listings_in_an_idle_round(edit runner)
+  append("logs/web.log", "")
+  expect listings_in_an_idle_round(edit runner) == for_one_log > 0
+}
+
+type Idle = unchanged | removed | truncated | renamed | renamed_and_created | copied_and_truncated
+
+test "an idle round lists the folder once, whatever has become of its logs" (fates: [Idle; 3]) {
+  set_up("secret abc\n")
+  append("logs/app.log", "one\n")
+  var runner = start()
+  for_one_log = listings_in_an_idle_round(edit runner)
+  for number, fate in fates {
+    log: Path = "logs/{number}.log"
+    append(log, "one\n")
+    runner.catch_up()
+    if fate is :removed { io.remove(log) }
+    if fate is :renamed | :renamed_and_created { io.rename(log, "{log}.1") }
+    if fate is :copied_and_truncated { io.copy_file(log, "{log}.1") }
+    if fate is :truncated | :renamed_and_created | :copied_and_truncated {
+      io.open_to_write(log).resize(0)
+    }
   }
 
-  append(log, text[at..])
-  if edit runner is some(running) { running.catch_up() }
-  shared = io.read_text("out/app.log")
-  expect not shared.contains("Z") and shared.ends_with(with_stand_ins("b «ZZZZ» c\nlast\n"))
-  expect not Log.lines.any(line => line.contains("withdrawn"))
-
-  runner = none
-  io.remove("out/app.log")
-  run_until_idle()
-  expect io.read_text("out/app.log") == shared
+  expect listings_in_an_idle_round(edit runner) == for_one_log
 }
+
+// The whole loop, against a model
 
 type Name = app | web
 type Word = ant | bee | cow
