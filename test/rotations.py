@@ -1,64 +1,20 @@
 #!/usr/bin/env python3
 # Rotates logs under the built program, $PROGRAM, where it matters that the disk is a real one, which
 # reuses inodes and knows when each file was created. Each case has a folder of its own.
-import hmac
 import os
-import re
 import subprocess
-import tempfile
 import time
+from contextlib import contextmanager
 from pathlib import Path
 
-key = b"k" * 32
+from harness import Logmask, with_stand_ins
+
 header = "time,level,message\n"
 
 
-def with_stand_ins(pattern):
-    digest = lambda found: hmac.digest(key, found[1].encode(), "sha256")[:8].hex()
-    return re.sub("«(.*?)»", lambda found: f"[masked:{digest(found)}]", pattern)
-
-
-class Case:
-    def __init__(self, logs):
-        self.folder = Path(tempfile.mkdtemp(dir="."))
-        self.logs = self.folder / "logs"
-        self.logs.mkdir()
-        (self.folder / "state").mkdir(0o700)
-        (self.folder / "state/key").write_bytes(key)
-        (self.folder / "masks").write_text("field account\nsecret hunter2\n")
-        self.first_texts = logs
-
-    def __enter__(self):
-        for name, text in self.first_texts.items():
-            self.write(name, text)
-        self.start()
-        try:
-            for name, text in self.first_texts.items():
-                self.expect_copy(name, text)
-        except BaseException:
-            self.stop()
-            raise
-        return self
-
-    def __exit__(self, *_):
-        self.stop()
-
-    def start(self):
-        options = "--list masks --logs logs --copies out --state state".split()
-        with open(self.folder / "messages", "w") as messages:
-            command = [os.environ["PROGRAM"], *options]
-            self.program = subprocess.Popen(command, cwd=self.folder, stderr=messages)
-
-    def stop(self):
-        self.program.kill()
-        self.program.wait()
-
+class Case(Logmask):
     def shell(self, command):
         subprocess.run(command, shell=True, check=True, cwd=self.logs)
-
-    def write(self, name, text):
-        with open(self.logs / name, "a") as log:
-            log.write(text)
 
     def inode(self, name):
         return (self.logs / name).stat().st_ino
@@ -74,10 +30,7 @@ class Case:
             (self.logs / spare).unlink()
 
     def expect_copy(self, name, pattern):
-        copy, deadline = self.folder / "out" / name, time.monotonic() + 20
-        while (text := copy.read_text() if copy.exists() else None) != with_stand_ins(pattern):
-            assert time.monotonic() < deadline, f"{name} has {text!r}, and not {pattern!r}"
-            time.sleep(0.05)
+        self.wait_for_copies({name: with_stand_ins(pattern)}, seconds=20)
 
     def wait_for_a_round(self):
         """Returns once the program has looked at every log again."""
@@ -86,8 +39,18 @@ class Case:
         self.expect_copy(name, "")
 
     def expect_losses(self, count):
-        messages = (self.folder / "messages").read_text()
-        assert messages.count("truncated or removed") == count, messages
+        assert self.messages().count("truncated or removed") == count, self.messages()
+
+
+@contextmanager
+def following(logs):
+    """Gives a Case whose program is running, and has copied these logs."""
+    with Case("field account\nsecret hunter2\n") as case:
+        for name, text in logs.items():
+            case.write(name, text)
+        case.start()
+        case.wait_for_copies(logs, seconds=20)
+        yield case
 
 
 if subprocess.check_output(["stat", "-c", "%W", "."]).strip() == b"0":
@@ -95,7 +58,7 @@ if subprocess.check_output(["stat", "-c", "%W", "."]).strip() == b"0":
     raise SystemExit
 
 # One log gets the inode of another that has the same header.
-with Case({"a.log": header, "b.log": header}) as case:
+with following({"a.log": header, "b.log": header}) as case:
     case.stop()
     inode = case.inode("a.log")
     case.shell("mv a.log a.log.1; : > a.log; gzip a.log.1; mv b.log b.log.1")
@@ -108,7 +71,7 @@ with Case({"a.log": header, "b.log": header}) as case:
     case.expect_copy("b.log", header + "2,info,from b\n")
 
 # So does a file that isn't to be shared.
-with Case({"a.log": header}) as case:
+with following({"a.log": header}) as case:
     case.stop()
     inode = case.inode("a.log")
     case.shell("gzip a.log")
@@ -123,7 +86,7 @@ with Case({"a.log": header}) as case:
 # last rotation.
 for old_name in ["app.log.old", "old/app.log.1"]:
     for earlier in ["", "zero\n"]:
-        with Case({"app.log": earlier}) as case:
+        with following({"app.log": earlier}) as case:
             if earlier:
                 case.shell("mv app.log app.log.1; : > app.log")
                 case.wait_for_a_round()
@@ -141,7 +104,7 @@ for first, rotation, second, expected, losses in [
     ("one\nacco", "mv app.log app.log.1; gzip app.log.1", "unt=12345678\ntwo\n", "«unt=12345678»\ntwo\n", 1),
     ("one\n", None, None, "one\n", 0),
 ]:
-    with Case({"app.log": ""}) as case:
+    with following({"app.log": ""}) as case:
         case.stop()
         inode = case.inode("app.log")
         case.write("app.log", first)
@@ -154,7 +117,7 @@ for first, rotation, second, expected, losses in [
         case.expect_losses(losses)
 
 # Two empty files are seen under one name, and both are written to while the program is stopped.
-with Case({"app.log": ""}) as case:
+with following({"app.log": ""}) as case:
     case.shell("mv app.log app.log.old; : > app.log")
     case.wait_for_a_round()
     case.stop()
@@ -167,7 +130,7 @@ with Case({"app.log": ""}) as case:
     case.expect_losses(0)
 
 # An empty log is removed while its application has it open.
-with Case({"app.log": ""}) as case:
+with following({"app.log": ""}) as case:
     with open(case.logs / "app.log", "a") as removed:
         case.shell("rm app.log; : > app.log")
         time.sleep(2)
@@ -178,7 +141,7 @@ with Case({"app.log": ""}) as case:
     case.expect_losses(0)
 
 # A start takes up one log that has been rotated, and one that was empty.
-with Case({"a.log": "one\n", "b.log": ""}) as case:
+with following({"a.log": "one\n", "b.log": ""}) as case:
     case.shell("mv a.log a.log.1")
     case.write("a.log", "two hun")
     case.expect_copy("a.log", "one\ntwo ")
@@ -191,4 +154,4 @@ with Case({"a.log": "one\n", "b.log": ""}) as case:
     case.expect_copy("a.log", "one\ntwo «hunter2»\n")
     case.expect_copy("b.log", "one\ntwo\n")
     case.expect_losses(0)
-    assert "withdrawn" not in (case.folder / "messages").read_text()
+    assert "withdrawn" not in case.messages()

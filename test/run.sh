@@ -19,10 +19,23 @@ shows() {
   test -e out/app.log && sed 's/\[masked:[0-9a-f]\{16\}\]/#/g' out/app.log | cmp -s - expected
 }
 
+# start [LIMIT]: starts the program, which may have that many files open.
+start() {
+  (
+    if [ $# = 1 ]; then ulimit -n "$1"; fi
+    exec "$PROGRAM" --list masks --logs logs --copies out --state state 2> messages
+  ) &
+  logmask=$!
+}
+
+stop() {
+  kill $logmask
+  wait $logmask || true
+}
+
 mkdir logs
 printf 'field account\nsecret hunter2\n' > masks
-"$PROGRAM" --list masks --logs logs --copies out --state state 2> messages &
-logmask=$!
+start
 trap 'kill $logmask 2> /dev/null || true' EXIT
 
 exec 3>> logs/app.log
@@ -72,17 +85,14 @@ shows 'account=# # ok\nopen # #\npaused\ntruncated\n'
 # have files open.
 mv logs/app.log logs/app.101.log
 for number in $(seq 100 -1 1); do printf '%s\n' "-$number" > "logs/app.$number.log"; done
-(ulimit -n 64 && exec "$PROGRAM" --list masks --logs logs --copies out --state state 2> messages) &
-logmask=$!
+start 64
 wait_for shows "account=# # ok\nopen # #\npaused\ntruncated\nhunter$(seq -100 -1)\n"
 
 # Nor does keeping empty logs open, if there are more of them than that.
-kill $logmask
-wait $logmask || true
+stop
 rm logs/*
 for number in $(seq 100); do : > "logs/empty$number.log"; done
-(ulimit -n 64 && exec "$PROGRAM" --list masks --logs logs --copies out --state state 2> messages) &
-logmask=$!
+start 64
 wait_for test -e out/empty100.log
 printf 'one\n' >> logs/empty100.log
 wait_for grep -q one out/empty100.log
@@ -93,12 +103,10 @@ all_show() {
   for number in $(seq 40); do cmp -s expected "out/$number.log" || return 1; done
 }
 
-kill $logmask
-wait $logmask || true
+stop
 rm -r logs/* out state
 for number in $(seq 40); do printf 'one\n' > "logs/$number.log"; done
-(ulimit -n 64 && exec "$PROGRAM" --list masks --logs logs --copies out --state state 2> messages) &
-logmask=$!
+start 64
 wait_for all_show 'one\n'
 for number in $(seq 40); do
   mv "logs/$number.log" "logs/$number.log.1"

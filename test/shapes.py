@@ -2,20 +2,12 @@
 # Runs the built program, $PROGRAM, on a large log that's full of matches, and on single lines that
 # are made to be slow. If the time grew faster than a line's size, they'd take hours. Then it
 # starts again with --last-four, which adds the tags to those copies.
-import hmac
-import os
 import random
 import re
-import subprocess
-import time
-from pathlib import Path
 
-key = b"k" * 32
+from harness import Logmask, stand_in
+
 chance = random.Random(1)
-
-
-def stand_in(value):
-    return f"[masked:{hmac.digest(key, value.encode(), 'sha256')[:8].hex()}]"
 
 
 def digits(count):
@@ -69,35 +61,16 @@ logs["depths"] = (f"{opening}{value}\n", f"{opening}{stand_in(value)}\n")
 groups = 300_000
 logs["overlaps"] = ("4242 " * groups + "\n", stand_in("4242" * 4) * (groups - 3) + " \n")
 
-os.mkdir("logs")
-os.mkdir("state", 0o700)
-Path("state/key").write_bytes(key)
-Path("masks").write_text("field account\ndigits 8\ndigits 10-64\ncard\niban\nprefix eyJ\n")
-for name, (text, _) in logs.items():
-    Path(f"logs/{name}.log").write_text(text)
+tagged = {f"{name}.log": copy for name, (_, copy) in logs.items()}
+untagged = {name: re.sub(r"\[ends:\d{4}\]", "", copy) for name, copy in tagged.items()}
 
+with Logmask("field account\ndigits 8\ndigits 10-64\ncard\niban\nprefix eyJ\n") as logmask:
+    for name, (text, _) in logs.items():
+        logmask.write(f"{name}.log", text)
 
-def check_copies(option, copies):
-    options = f"--list masks --logs logs --copies out --state state {option}".split()
-    program = subprocess.Popen([os.environ["PROGRAM"], *options])
-    try:
-        deadline = time.monotonic() + 60
-        for name, expected in copies.items():
-            while copy_of(name) != expected:
-                assert time.monotonic() < deadline, f"{name}.log still isn't exact"
-                time.sleep(0.2)
-    finally:
-        program.kill()
-        program.wait()
+    logmask.start()
+    logmask.wait_for_copies(untagged, seconds=60)
+    logmask.stop()
 
-
-def copy_of(name):
-    try:
-        return Path(f"out/{name}.log").read_text()
-    except FileNotFoundError:
-        return None
-
-
-tagged = {name: copy for name, (_, copy) in logs.items()}
-check_copies("", {name: re.sub(r"\[ends:\d{4}\]", "", copy) for name, copy in tagged.items()})
-check_copies("--last-four", tagged)
+    logmask.start("--last-four")
+    logmask.wait_for_copies(tagged, seconds=60)
