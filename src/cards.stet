@@ -7,7 +7,7 @@ const first_group = 4
 const max_group = 6
 pub const tag_digits = 4
 
-// The rule as it's written in README.md. Only claims use this.
+// The rule as it's written in NOTES.md. Only claims use this.
 pub spec fn is_card(word: [u8]) -> Bool {
   word.size >= 13
     and 13 <= digit_count(word) <= 19

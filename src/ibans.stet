@@ -7,7 +7,7 @@ const group_size = 4
 
 fn is_character(byte: u8) -> Bool { byte is 'A'..='Z' | '0'..='9' }
 
-// The rule as it's written in README.md. Only claims use this.
+// The rule as it's written in NOTES.md. Only claims use this.
 pub spec fn is_iban(word: [u8]) -> Bool {
   word.size >= 15
     and 11 <= character_count(word) - 4 <= 30
