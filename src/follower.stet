@@ -106,7 +106,7 @@ fn read_on(
 // Text that's ready to be archived, and the place where it ends.
 type Excerpt { text: List<u8>, end: Place }
 
-// `text` has just been read from that place in the file.
+// `text` has just been read from that place in the file. This fills in the file's id.
 fn Excerpt.of(file: io.File, from: Place, take text: List<u8>) -> Excerpt {
   // If a power failure took text from the file that the archive kept, the file would be read again
   // from its start. That's no reason to stop following one that can't be synced.
@@ -204,8 +204,7 @@ fn Follower.move_on(edit self, folder: io.Folder, names: [Text], edit archive: A
   }
 }
 
-// Notes that the log has been seen, if it's there. Files that were rotated before that are left
-// out.
+// Notes that the log has been seen, if it's there. Files that were rotated earlier are left out.
 fn begin_log(live: io.Stat?, edit archive: Archive) -> Bool {
   stat = live else return false
   archive.append([], Place { modified: stat.modified })

@@ -55,6 +55,7 @@ fn Follower.plan(
   place: Place,
   live: io.Stat?,
 ) -> Plan {
+  // A log that's been deleted isn't looked for among rotated files until it comes back.
   if @is_closed and live is none and @unread.first_with_text() is none { return :stay }
   if @next is some(next) and next.may_have_a_copy(@unread, folder, @naming) { @next = none }
 
