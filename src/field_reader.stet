@@ -72,8 +72,7 @@ pub inline fn Reader.read(self, before: [u8], position: Size, byte: u8) -> Outco
   reader.read_text(before, position, byte)
 }
 
-// Reads a byte that isn't part of a color code. This runs for most bytes of a field, and masking is
-// about a tenth slower if it isn't inline.
+// Reads a byte that isn't part of a color code.
 inline fn Reader.read_text(self, before: [u8], position: Size, byte: u8) -> Outcome {
   if byte == '\n' { return :ends(@value_before(position, byte)) }
   next = position + 1
