@@ -22,8 +22,8 @@ Run this from the top of the project. Each … is 16 hex digits, which depend on
     kill $!
 
 The program held back `hunt`, since it might have been the start of a secret. When the list gained
-`ann`, it withdrew the copy and rebuilt it. A rebuilt copy is a new file, so read one with `tail
--F`. It's safe to kill the program at any time, and the next run carries on where it left off.
+`ann`, it withdrew the copy and rebuilt it. A rebuilt copy is a new file, so read one with
+`tail -F`. It's safe to kill the program at any time, and the next run carries on where it left off.
 
 ## Options
 The first four are required.
@@ -41,8 +41,8 @@ The first four are required.
 - `--forget-removed` unmasks the entries that the run's first valid list lacks. Without it, a
   removed entry stays masked, even after a restart, since a half-saved list looks just the same.
 - `--last-four` adds a *tag* to each card that `card` finds, so that `4012 8888 8888 1881` gives
-  `[masked:…][ends:1881]`. It lasts for one run, and applies to the existing copies too. A card gets
-  no tag if anything else hides one of those digits, or if the text can't settle where it ends.
+  `[masked:…][ends:1881]`. It lasts for one run, and applies to the existing copies too. A card
+  gets no tag if anything else hides one of those digits, or if the text can't settle where it ends.
 
 ## The masking list
 The list has an entry on each line, and ends with a newline. A line that begins with `#` is a

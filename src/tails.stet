@@ -1,6 +1,5 @@
 // The rule for tags. A card is a value that has a *tail*, which is the bytes that its tag would
-// show.
-// It gets the tag unless:
+// show. It gets the tag unless:
 //
 // 1. a value that isn't a card overlaps the tail, or
 // 2. a card that ends somewhere else overlaps any part of it.
