@@ -3,7 +3,7 @@
 part color_codes
 
 import ./cover { Value }
-import ./quotes { NestedQuote, Quote }
+import ./quotes { EscapedQuote, NestedQuote, PlainQuote }
 
 pub type Extent = one_value | whole_line
 
@@ -14,7 +14,8 @@ type Step =
   | after_quote(u8)       // this may be the first of two, as in CSV or SQL
   | after_two_quotes(u8)  // these may open a value, or be an empty one
   | bare
-  | quoted(Quote)
+  | quoted(PlainQuote)
+  | escaped(EscapedQuote)
   | rest_of_line
   | ended  // within something that turned out not to be a color code
 
@@ -62,6 +63,9 @@ pub fn Reader.covers(self, other: Reader) -> Bool {
 
 // Reads the byte at `position`. `before` is the text up to it, from at least as far back as
 // `start`.
+//
+// This and its steps are inline so that they all end up in `Fields.read`. If that's small, it's
+// inlined into the masker's loop, which slows the text that has no fields by about a tenth.
 pub inline fn Reader.read(self, before: [u8], position: Size, byte: u8) -> Outcome {
   var reader = self
   if @may_be_in_code(byte) {
@@ -88,11 +92,14 @@ inline fn Reader.read_text(self, before: [u8], position: Size, byte: u8) -> Outc
       open_after_backslashes(position - @start, byte, next)
     :after_backslashes | :bare => @read_bare(before, position, byte)
     :after_quote(mark) if byte == mark => :goes_on(waiting(:after_two_quotes(mark), next))
-    :after_quote(mark) => @read_quoted(Quote.of_one(mark), position, byte)
+    :after_quote(mark) => @read_quoted(:quoted(PlainQuote.new(mark, 1).after(byte)), position, byte)
     :after_two_quotes(_) if follows_empty_value.has(byte) => :ends(none)
-    :after_two_quotes(mark) => @read_quoted(Quote.of_two(mark), position, byte)
+    :after_two_quotes(mark) =>
+      @read_quoted(:quoted(PlainQuote.new(mark, 2).after(byte)), position, byte)
     :quoted(quote) if quote.closing_before(byte) is not none => :ends(@value_before(position, byte))
-    :quoted(quote) => @read_quoted(quote, position, byte)
+    :quoted(quote) => @read_quoted(:quoted(quote.after(byte)), position, byte)
+    :escaped(quote) if quote.is_closed_by(byte) => :ends(@value_before(position, byte))
+    :escaped(quote) => @read_quoted(:escaped(quote.after(byte)), position, byte)
     :rest_of_line => :goes_on(Reader { ..self, end: if byte.is_space() { @end } else { next } })
   }
 }
@@ -101,6 +108,7 @@ inline fn Reader.read_text(self, before: [u8], position: Size, byte: u8) -> Outc
 fn Reader.value_before(self, position: Size, byte: u8) -> Value? {
   end = match @step {
     :quoted(quote) if quote.closing_before(byte) is some(size) => position - size
+    :escaped(quote) if quote.is_closed_by(byte) => position - 1
     else => @end
   }
 
@@ -108,7 +116,7 @@ fn Reader.value_before(self, position: Size, byte: u8) -> Value? {
 }
 
 // Reads a value's first byte.
-fn begin_value(extent: Extent, before: [u8], position: Size, byte: u8) -> Outcome {
+inline fn begin_value(extent: Extent, before: [u8], position: Size, byte: u8) -> Outcome {
   next = position + 1
 
   // Brackets can nest and can be quoted, so no closing one is trusted to be the end.
@@ -125,7 +133,7 @@ fn begin_value(extent: Extent, before: [u8], position: Size, byte: u8) -> Outcom
 
 fn open_after_backslashes(backslashes: Size, mark: u8, start: Size) -> Outcome {
   if backslashes >= 2 { return :opens(NestedQuote { mark, backslashes }) }
-  :goes_on(waiting(:quoted(Quote.after_backslash(mark)), start))
+  :goes_on(waiting(:escaped(EscapedQuote.new(mark)), start))
 }
 
 inline fn Reader.read_bare(self, before: [u8], position: Size, byte: u8) -> Outcome {
@@ -142,12 +150,12 @@ inline fn Reader.read_bare(self, before: [u8], position: Size, byte: u8) -> Outc
   :goes_on(Reader { ..self, step: :bare, end })
 }
 
-fn Reader.read_quoted(self, quote: Quote, position: Size, byte: u8) -> Outcome {
+inline fn Reader.read_quoted(self, step: Step, position: Size, byte: u8) -> Outcome {
   end = if byte == '\r' { @end } else { position + 1 }
-  :goes_on(Reader { ..self, step: :quoted(quote.after(byte)), end })
+  :goes_on(Reader { ..self, step, end })
 }
 
-fn ends_with_scheme(text: [u8]) -> Bool {
+inline fn ends_with_scheme(text: [u8]) -> Bool {
   word = strip_codes_at_end(text)
   schemes.any(scheme => word.last_items(scheme.size).equals_no_case_ascii(scheme))
 }
